@@ -1,0 +1,45 @@
+// The features that a study's offers vary in, and the levels that each can take.
+import error
+import json { Json }
+import unicode
+
+pub type Name = Text
+  where not unicode.trim(it).is_empty(), "can't be blank",
+    it.char_count() <= 200, "can have at most 200 characters"
+
+pub type Levels = List<Name> where 2 <= it.size <= 15
+pub data Feature is Json { name: Name, levels: Levels }
+pub type Features = List<Feature> where 1 <= it.size <= 12
+
+// Refuses names that a panelist couldn't tell apart, since two offers could then look identical.
+pub fn check_names(features: [Feature]) {
+  if first_lookalike(features.map(feature => feature.name)) is some(at) {
+    fail duplicate_name("features[{at}].name")
+  }
+
+  for index, feature in features {
+    if first_lookalike(feature.levels) is some(at) {
+      fail duplicate_name("features[{index}].levels[{at}]")
+    }
+  }
+}
+
+// Returns the position of the first name that reads the same as an earlier one.
+fn first_lookalike(names: [Name]) -> Int? {
+  var seen = Set<Text>()
+  for at, name in names {
+    if not seen.add(unicode.name_key(name.words().list().join(" "))) { return at }
+  }
+
+  none
+}
+
+fn duplicate_name(field: Str) -> error.Error {
+  error.with_field(
+    error.new(422, "reads the same as an earlier one", code: "duplicate_name"),
+    field,
+  )
+}
+
+expect first_lookalike(["1 year", "2 years"]) is none
+expect first_lookalike(["1 year", "2 years", " 1  Year"]) == 2

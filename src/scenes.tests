@@ -1,0 +1,29 @@
+// Steps that the tests of the routes share. They run the real server on a simulated network, disk
+// and clock.
+import server/scenarios { Reply, TestClient, anonymous, as_user }
+import ./main
+
+pub fn with_server(scene: fn()) { scenarios.run(main.main, scene) }
+
+pub fn sign_up(name: Str) -> TestClient {
+  as_user(name).with_login(anonymous().post("/join", "name={name}&password={name}+password", :form))
+}
+
+pub fn log_in(name: Str) -> TestClient {
+  as_user(name)
+    .with_login(anonymous().post("/login", "name={name}&password={name}+password", :form))
+}
+
+pub const kettles = `
+  {
+    "title": "Kettles",
+    "features": [
+      {"name": "delivery", "levels": ["free", "paid"]},
+      {"name": "warranty", "levels": ["1 year", "2 years", "5 years"]},
+      {"name": "price", "levels": ["$30", "$40", "$50"]}
+    ]
+  }
+  `
+
+// A refusal's status and code, as in "409 not_open".
+pub fn refusal(reply: Reply) -> Text { "{reply.status()} {reply.text_at("error")}" }

@@ -1,0 +1,4 @@
+// A study, as it's stored.
+import ./features { Features, Name }
+
+pub data Study { title: Name, features: Features }
