@@ -9,7 +9,10 @@ import ./scenes { kettles, log_in, sign_up, with_server }
 // route a request here.
 fn set_up_customer(name: Str) -> Customer {
   (analyst, spare) = (sign_up(name), log_in(name))
-  _ = analyst.post("/studies", kettles.replace("Kettles", "Kettles for {name}"))
+  form = kettles
+    .replace("Kettles", "Kettles for {name}")
+    .replace(`"forbidden": [`, `"forbidden": [{"delivery": "free", "price": "$30"}, `)
+  _ = analyst.post("/studies", form)
   Customer { people: [analyst], leavers: [(spare, spare.new_request("POST", "/logout", ""))] }
 }
 

@@ -21,7 +21,10 @@ pub const kettles = `
       {"name": "delivery", "levels": ["free", "paid"]},
       {"name": "warranty", "levels": ["1 year", "2 years", "5 years"]},
       {"name": "price", "levels": ["$30", "$40", "$50"]}
-    ]
+    ],
+    "forbidden": [{"warranty": "5 years", "price": "$30"}],
+    "offers_per_set": 3,
+    "sets": 4
   }
   `
 

@@ -1,6 +1,6 @@
 // These tests break each rule in `State.rules` on purpose. The routes never do, so nothing else
 // would notice if a rule were weakened or removed.
-import ./features { Feature }
+import ./samples { design_of }
 
 // Returns whether the rules let `user_id` make this edit to `before`.
 fn is_allowed(before: State, user_id: Str, make_edit: fn(edit State)) -> Bool {
@@ -10,9 +10,7 @@ fn is_allowed(before: State, user_id: Str, make_edit: fn(edit State)) -> Bool {
   tx.broken_rule is none
 }
 
-fn sample_study() -> Study {
-  Study { title: "Kettles", features: [Feature { name: "delivery", levels: ["free", "paid"] }] }
-}
+fn sample_study() -> Study { Study { title: "Kettles", design: design_of([2, 2], 2, 2) } }
 
 fn State.put_study(edit self, id: Str, take study: Study) {
   @studies.put(("ann", id), Private("ann", study))

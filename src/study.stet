@@ -1,4 +1,5 @@
 // A study, as it's stored.
-import ./features { Features, Name }
+import ./design { Design }
+import ./features { Name }
 
-pub data Study { title: Name, features: Features }
+pub data Study { title: Name, design: Design }

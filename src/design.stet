@@ -1,0 +1,88 @@
+// A design says which sets of offers a study may show, and how many.
+import error
+import server/store
+import ./features { Features }
+import ./offer_search { OutOfSteps, Search }
+import ./offers { Combination, Offer, Pick }
+
+pub type OffersPerSet = Int where 2 <= it <= 6
+
+// This doesn't count the set that's repeated.
+pub type SetCount = Int where 2 <= it <= 30
+
+// Only `new` makes one, so every design can be carried out.
+pub type Design {
+  pub readonly features: Features,
+  pub readonly forbidden: List<Combination>,
+  pub readonly offers_per_set: OffersPerSet,
+  pub readonly set_count: SetCount,
+  spare_offers: List<Offer>,  // These are allowed, and are enough for `set_count` different sets.
+}
+
+pub Design is store.Row
+
+const search_steps = 100_000
+
+// Fails with 422 if the forbidden combinations leave a level unusable, or leave too few offers.
+pub fn Design.new(
+  features: Features,
+  forbidden: [Combination],
+  offers_per_set: OffersPerSet,
+  set_count: SetCount,
+) -> Design {
+  var search = Search { features, forbidden, steps_left: search_steps }
+  spare_offers = {
+    check_levels_are_usable(edit search)
+    find_spare_offers(edit search, offers_per_set, set_count)
+  } catch OutOfSteps(_) {
+    fail error.new(
+      422,
+      "the forbidden combinations are too tangled to work out",
+      code: "too_tangled",
+    )
+  }
+
+  Design { features, forbidden, offers_per_set, set_count, spare_offers }
+}
+
+fn check_levels_are_usable(edit search: Search) {
+  order = List.filled_by(search.features.size, feature => feature)
+  for feature in order {
+    for level in 0..search.features[feature].levels.size {
+      start = [Pick { feature, level: u8(level) }]
+      if search.find(start, order, (_, _) => 0, _ => true) is none {
+        refusal = error.new(422, "every offer with this level is forbidden", code: "unusable_level")
+        fail error.with_field(refusal, "features[{feature}].levels[{level}]")
+      }
+    }
+  }
+}
+
+fn find_spare_offers(
+  edit search: Search,
+  per_set: OffersPerSet,
+  set_count: SetCount,
+) -> List<Offer> {
+  order = List.filled_by(search.features.size, feature => feature)
+  var found = List<Offer>()
+  while subsets(found, per_set).size < set_count {
+    offer = search.find([], order, (_, _) => 0, offer => not found.has(offer)) else fail error.new(
+      422,
+      "only {found.size} offers are allowed, which can't make {set_count} different sets of {per_set}",
+      code: "too_few_offers",
+    )
+    found.push(offer)
+  }
+
+  found
+}
+
+// Returns every way to choose `size` of a few offers. Nine offers make enough for any design.
+fn subsets(offers: [Offer], size: Int) -> List<List<Offer>> {
+  var chosen: List<List<Offer>> = [[]]
+  for offer in offers { chosen += chosen.map(subset => subset + [offer]) }
+  chosen.filter(subset => subset.size == size)
+}
+
+// Returns `set_count` or more different sets, for when a search finds no better one.
+pub fn Design.spare_sets(self) -> List<List<Offer>> { subsets(@spare_offers, @offers_per_set) }

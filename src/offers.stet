@@ -1,0 +1,45 @@
+// Offers, and the combinations of levels that they mustn't have. Inside the program, features and
+// levels go by their positions. Clients use their names.
+import error
+import ./features { Feature }
+
+// One level for each feature, in the features' order.
+pub type Offer = List<u8>
+
+// One level of one feature.
+pub data Pick { feature: Size, level: u8 }
+
+// An offer has a combination if it has every one of its picks.
+pub type Combination = List<Pick>
+
+// An offer or a combination as clients write it, as in {"delivery": "free", "price": "$30"}.
+pub type Named = Map<Text, Text>
+
+pub fn has_combination(offer: [u8], combination: [Pick]) -> Bool {
+  combination.all(pick => offer.get(pick.feature) == pick.level)
+}
+
+// `field` is where `named` is in the request, for the error.
+pub fn parse_combination(features: [Feature], named: Named, field: Str) -> Combination {
+  var combination = Combination()
+  for feature_name, level_name in named {
+    feature = features.find_where(each => each.name == feature_name)
+      else fail unknown_name("{field}.{feature_name}", "isn't a feature of this study")
+    level = features[feature].levels.find(level_name)
+      else fail unknown_name("{field}.{feature_name}", "isn't a level of that feature")
+    combination.push(Pick { feature, level: u8(level) })
+  }
+
+  combination
+}
+
+fn unknown_name(field: Str, reason: error.Sentence) -> error.Error {
+  error.with_field(error.new(422, reason, code: "unknown_name"), field)
+}
+
+pub fn name_combination(features: [Feature], combination: [Pick]) -> Named {
+  Map.of(combination, pick => {
+    feature = features[pick.feature]
+    (feature.name, feature.levels[pick.level])
+  })
+}

@@ -1,0 +1,55 @@
+// Small designs for tests.
+import ./design { Design, OffersPerSet, SetCount }
+import ./features { Feature }
+import ./offers { Combination, Pick }
+
+// Features named f0, f1 and so on, whose levels are named l0, l1 and so on.
+pub fn numbered_features(level_counts: [Int]) -> List<Feature> {
+  List.filled_by(level_counts.size, feature => Feature {
+    name: "f{feature}",
+    levels: List.filled_by(level_counts[feature], level => "l{level}"),
+  })
+}
+
+// The combination of two features' levels.
+pub fn pair(feature: Size, level: u8, other_feature: Size, other_level: u8) -> Combination {
+  [Pick { feature, level }, Pick { feature: other_feature, level: other_level }]
+}
+
+pub fn design_of(
+  level_counts: [Int],
+  offers_per_set: OffersPerSet,
+  set_count: SetCount,
+  forbidden: [Combination] = [],
+) -> Design {
+  Design(numbered_features(level_counts), forbidden, offers_per_set, set_count)
+}
+
+type FewLevels = Int where 2 <= it <= 4
+
+// A design for tests to generate, which is small enough that all of its offers can be listed.
+pub data Sketch {
+  level_counts: [FewLevels; 3],
+  forbidden_levels: List<[u8?; 3]>,
+  offers_per_set: OffersPerSet,
+  set_count: SetCount,
+}
+
+pub fn Sketch.forbidden(self) -> List<Combination> {
+  @forbidden_levels
+    .map(levels => [0, 1, 2].filter_map(feature => {
+      Pick { feature, level: u8((try levels[feature]) % @level_counts[feature]) }
+    }))
+    .filter(combination => combination.size >= 2)
+}
+
+pub fn Sketch.design(self) -> Design {
+  design_of(@level_counts.map(count => Int(count)), @offers_per_set, @set_count, @forbidden())
+}
+
+// Whether an offer is allowed, worked out with none of the program's code.
+pub fn Sketch.allows(self, offer: [u8]) -> Bool {
+  offer.size == 3
+    and [0, 1, 2].all(feature => offer[feature] < @level_counts[feature])
+    and @forbidden().all(combination => combination.any(pick => offer[pick.feature] != pick.level))
+}
