@@ -17,7 +17,11 @@ import ./studies
 import ./state { database }
 
 // A stored row can only be read by way of these functions, each of which says whom it lets in.
-claim never uses private_rows.read_as except [access.analyst_reading, access.analyst_writing]
+claim never uses private_rows.read_as except [
+  access.analyst_reading,
+  access.analyst_writing,
+  state.State.rules,
+]
 
 fn add_routes(edit router: http.Router<Text>) {
   accounts.add_routes(edit router)

@@ -3,7 +3,7 @@ import server/access_test { Customer }
 import server/request_search
 import server/scenarios { anonymous, day, wait }
 import server/two_worlds
-import ./scenes { kettles, log_in, sign_up, with_server }
+import ./scenes { kettles, log_in, open_study, sign_up, with_server }
 
 // Creates one customer, which is an analyst. If a test below can't make a route work, send that
 // route a request here.
@@ -12,7 +12,8 @@ fn set_up_customer(name: Str) -> Customer {
   form = kettles
     .replace("Kettles", "Kettles for {name}")
     .replace(`"forbidden": [`, `"forbidden": [{"delivery": "free", "price": "$30"}, `)
-  _ = analyst.post("/studies", form)
+  _ = analyst.put("/studies/{analyst.post("/studies", form).text_at("id")}", form)
+  _ = open_study(analyst, form)
   Customer { people: [analyst], leavers: [(spare, spare.new_request("POST", "/logout", ""))] }
 }
 
@@ -30,11 +31,10 @@ test "no sequence of requests breaks a rule" (seed: request_search.Seed) with sc
 test "nobody else can tell that Ann has a study" with scenarios {
   two_worlds.run(with_server, worlds => {
     (ann, bo) = (sign_up("ann"), sign_up("bo"))
-    _ = worlds.secretly(
-      owner: ann,
-      outsiders: [bo, anonymous()],
-      () => ann.post("/studies", kettles),
-    )
+    created =
+      worlds.secretly(owner: ann, outsiders: [bo, anonymous()], () => ann.post("/studies", kettles))
+
+    _ = bo.put("/studies/{created.text_at("id")}", kettles)
   })
 }
 

@@ -30,3 +30,10 @@ pub const kettles = `
 
 // A refusal's status and code, as in "409 not_open".
 pub fn refusal(reply: Reply) -> Text { "{reply.status()} {reply.text_at("error")}" }
+
+// Creates a study and opens it. Returns its path.
+pub fn open_study(analyst: TestClient, form: Str = kettles) -> Text {
+  path = "/studies/{analyst.post("/studies", form).text_at("id")}"
+  expect analyst.post("{path}/open", "").status() == 200
+  path
+}

@@ -13,10 +13,17 @@ pub State is store.Tables
 
 pub const database = saved_state.Database<State>.new()
 
-// Deletes a removed analyst's rows. The library calls it as that analyst.
-pub fn State.remove_member(edit self, edit tx: Tx, _member_id: Str) {
+pub fn State.remove_study(edit self, key: StudyKey) {
   State { studies: _ } = self  // A new table won't compile until it's listed here.
-  _ = @studies.remove_range(:under(tx.user_id))
+  @studies.remove(key)
+}
+
+// Deletes one of a removed analyst's studies, and returns whether there was one. The library calls
+// it as that analyst until there are none.
+pub fn State.remove_member(edit self, edit tx: Tx, _member_id: Str) -> Bool {
+  [key] = @studies.all().under(tx.user_id).limit(1).keys() else return false
+  @remove_study(key)
+  true
 }
 
 pub State is saved_state.Stored {
@@ -33,6 +40,14 @@ pub State is saved_state.Stored {
 
     tx.guard_rule("only its analyst can change a study", only_own_studies)
 
+    stays_fixed = studies.all_changes(before.studies, (_, old_row, new_row) => {
+      was = old_row else return true
+      now = new_row else return true
+      is_next_version(peek(was), peek(now))
+    })
+
+    tx.guard_rule("once a study opens, all that can change is that it closes", stays_fixed)
+
     study_count = studies.count_under(tx.user_id)
     tx.guard_rule(
       "an analyst has at most 100 studies",
@@ -40,4 +55,17 @@ pub State is saved_state.Stored {
       message: "You have too many studies.",
     )
   }
+}
+
+fn is_next_version(was: Study, now: Study) -> Bool {
+  match was.status {
+    :draft => now.status is not :closed
+    :open => now == was or now == Study { ..was, status: :closed }
+    :closed => now == was
+  }
+}
+
+// The rules look inside any analyst's rows. Nothing else may call this, which main.stet claims.
+fn peek<T: Copy>(row: Private<T>) -> T {
+  row.read(private_rows.read_as(row.owner)) else panic("a row's owner can read it")
 }

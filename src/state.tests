@@ -1,6 +1,7 @@
 // These tests break each rule in `State.rules` on purpose. The routes never do, so nothing else
 // would notice if a rule were weakened or removed.
 import ./samples { design_of }
+import ./study { Status }
 
 // Returns whether the rules let `user_id` make this edit to `before`.
 fn is_allowed(before: State, user_id: Str, make_edit: fn(edit State)) -> Bool {
@@ -10,16 +11,18 @@ fn is_allowed(before: State, user_id: Str, make_edit: fn(edit State)) -> Bool {
   tx.broken_rule is none
 }
 
-fn sample_study() -> Study { Study { title: "Kettles", design: design_of([2, 2], 2, 2) } }
+fn sample_study(status: Status = :draft) -> Study {
+  Study { title: "Kettles", design: design_of([2, 2], 2, 2), status }
+}
 
 fn State.put_study(edit self, id: Str, take study: Study) {
   @studies.put(("ann", id), Private("ann", study))
 }
 
 // Ann has one study, whose id is "s".
-fn with_study() -> State {
+fn with_study(status: Status = :draft) -> State {
   var state = State {}
-  state.put_study("s", sample_study())
+  state.put_study("s", sample_study(status))
   state
 }
 
@@ -33,6 +36,22 @@ test "only its analyst can change a study" {
   })
 }
 
+test "a study's status only moves forward, a step at a time" {
+  (was, now) = (each(Status.all), each(Status.all))
+  expect is_allowed(with_study(was), "ann", state => state.put_study("s", sample_study(now)))
+    == (Int(now) - Int(was) is 0 | 1)
+}
+
+test "only a draft can be edited" {
+  status = each(Status.all)
+  edited = Study { ..sample_study(status), design: design_of([2, 3], 2, 2) }
+  expect is_allowed(with_study(status), "ann", state => state.put_study("s", edited))
+    == (status is :draft)
+  expect not is_allowed(with_study(:open), "ann", state => {
+    state.put_study("s", Study { ..edited, status: :closed })
+  })
+}
+
 test "an analyst has at most 100 studies" {
   count = each(100, 101)
   expect (count == 100) == is_allowed(State {}, "ann", state => {
@@ -43,6 +62,7 @@ test "an analyst has at most 100 studies" {
 test "a removed analyst's rows are deleted, and nobody else's are" {
   var state = with_study(), tx = saved_state.fake_tx("ann", Moment.epoch())
   state.studies.put(("bo", "s"), Private("bo", sample_study()))
-  state.remove_member(edit tx, "ann")
+  state.put_study("t", sample_study())
+  while state.remove_member(edit tx, "ann") {}
   expect state.studies.all().keys() == [("bo", "s")]
 }

@@ -1,4 +1,5 @@
-// The routes by which an analyst sets up a study.
+// The routes by which an analyst sets up a study, opens it and closes it.
+import error
 import json { Json }
 import server/http { Created, Reply, Request, Response, SignedIn }
 import server/private_rows { Private }
@@ -8,11 +9,16 @@ import ./design { Design, OffersPerSet, SetCount }
 import ./features { Features, Name }
 import ./offers { Named }
 import ./state { database }
-import ./study { Study }
+import ./study { Status, Study }
 
 pub fn add_routes(edit router: http.Router<Text>) {
   router.write("POST /studies", create)
+  router.read("GET /studies", list)
   router.read("GET /studies/:id", show)
+  router.write("PUT /studies/:id", replace_draft)
+  router.write("POST /studies/:id/open", open)
+  router.write("POST /studies/:id/close", close)
+  router.write("DELETE /studies/:id", delete)
 }
 
 type ForbiddenList = List<Named> where it.size <= 1_000
@@ -37,6 +43,7 @@ fn StudyForm.to_study(self) -> Study {
 data StudyView is Json {
   id: Text,
   title: Text,
+  status: Status,
   features: Features,
   forbidden: List<Named>,
   offers_per_set: Int,
@@ -48,6 +55,7 @@ fn view(id: Str, study: Study) -> StudyView {
   StudyView {
     id,
     title: study.title,
+    status: study.status,
     features: design.features,
     forbidden: design.forbidden.map(each => offers.name_combination(design.features, each)),
     offers_per_set: design.offers_per_set,
@@ -64,6 +72,66 @@ fn create(caller: SignedIn<Text>, request: Request, form: StudyForm) -> Response
   })
 }
 
+data Summary { id: Text, title: Text, status: Status }
+data StudyList is Json { studies: List<Summary> }
+
+// An analyst's quota of studies fits in one reply.
+fn list(caller: SignedIn<Text>, request: Request) -> StudyList {
+  database.read(request, state => {
+    analyst = access.analyst_reading(caller)
+    studies = state.studies.all().under(analyst.id()).keys().map(((_, id)) => {
+      study = analyst.study(state, id)
+      Summary { id, title: study.title, status: study.status }
+    })
+
+    StudyList { studies }
+  })
+}
+
 fn show(caller: SignedIn<Text>, request: Request, id: Str) -> StudyView {
   database.read(request, state => view(id, access.analyst_reading(caller).study(state, id)))
+}
+
+fn replace_draft(caller: SignedIn<Text>, request: Request, id: Str, form: StudyForm) -> Response {
+  study = request.compute(() => form.to_study())
+  database.write(request, caller, (state, tx) => {
+    analyst = access.analyst_writing(tx)
+    analyst.study(state, id).check_is(:draft)
+    state.studies.put(analyst.key(id), Private(tx.user_id, study))
+    http.json_of(200, view(id, study))
+  })
+}
+
+fn open(caller: SignedIn<Text>, request: Request, id: Str) -> Response {
+  database.write(request, caller, (state, tx) => {
+    analyst = access.analyst_writing(tx)
+    var study = analyst.study(state, id)
+    study.check_is(:draft)
+    study.status = :open
+    state.studies.put(analyst.key(id), Private(tx.user_id, study))
+    http.json_of(200, view(id, study))
+  })
+}
+
+fn close(caller: SignedIn<Text>, request: Request, id: Str) -> Response {
+  database.write(request, caller, (state, tx) => {
+    analyst = access.analyst_writing(tx)
+    var study = analyst.study(state, id)
+    study.check_is(:open)
+    study.status = :closed
+    state.studies.put(analyst.key(id), Private(tx.user_id, study))
+    http.json_of(200, view(id, study))
+  })
+}
+
+fn delete(caller: SignedIn<Text>, request: Request, id: Str) -> Response {
+  database.write(request, caller, (state, tx) => {
+    analyst = access.analyst_writing(tx)
+    if analyst.study(state, id).status is :open {
+      fail error.conflict("close the study before deleting it", code: "still_open")
+    }
+
+    state.remove_study(analyst.key(id))
+    http.empty(204)
+  })
 }

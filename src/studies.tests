@@ -1,3 +1,4 @@
+import tasks
 import server/scenarios
 import ./scenes { kettles, refusal, sign_up, with_server }
 
@@ -44,5 +45,44 @@ test "a study's forbidden combinations have to name its levels and leave each on
     ruled_out = ann.post("/studies", kettles.replace(`, "price": "$30"`, ""))
     expect refusal(ruled_out) == "422 unusable_level"
     expect ruled_out.text_at("field") == "features[1].levels[2]"
+  })
+}
+
+test "a study is edited, opened, closed and deleted, in that order" with scenarios {
+  with_server(() => {
+    ann = sign_up("ann")
+    path = "/studies/{ann.post("/studies", kettles).text_at("id")}"
+    expect refusal(ann.post("{path}/close", "")) == "409 not_open"
+    expect ann.put(path, kettles.replace("Kettles", "Toasters")).text_at("status") == "draft"
+
+    expect ann.post("{path}/open", "").text_at("status") == "open"
+    expect refusal(ann.put(path, kettles)) == "409 not_draft"
+    expect refusal(ann.delete(path)) == "409 still_open"
+
+    expect ann.post("{path}/close", "").text_at("status") == "closed"
+    expect refusal(ann.post("{path}/open", "")) == "409 not_draft"
+    expect refusal(ann.put(path, kettles)) == "409 not_draft"
+    expect ann.get("/studies").text_at("studies.0.title") == "Toasters"
+
+    expect ann.delete(path).status() == 204
+    expect ann.get(path).status() == 404
+    expect ann.get("/studies").int_at("studies.size") == 0
+  })
+}
+
+test "an edit that races with opening either comes first or is refused" with scenarios {
+  with_server(() => {
+    ann = sign_up("ann")
+    path = "/studies/{ann.post("/studies", kettles).text_at("id")}"
+    replies = simulate(only: [], () => tasks.map_index(2, i => {
+      if i == 0 {
+        ann.put(path, kettles.replace("Kettles", "Toasters"))
+      } else {
+        ann.post("{path}/open", "")
+      }
+    }))
+
+    expect ann.get(path).body == replies[1].body
+    expect replies[0].status() == if replies[1].text_at("title") == "Toasters" { 200 } else { 409 }
   })
 }

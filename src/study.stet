@@ -1,5 +1,21 @@
 // A study, as it's stored.
+import error
 import ./design { Design }
 import ./features { Name }
 
-pub data Study { title: Name, design: Design }
+// A study goes through these in order, and never goes back.
+pub type Status = draft | open | closed
+
+pub data Study { title: Name, design: Design, status: Status = :draft }
+
+// Fails with 409 unless the study has this status.
+pub fn Study.check_is(self, status: Status) {
+  claim succeeds == (@status == status)
+
+  if @status == status { return }
+  fail match status {
+    :draft => error.conflict("the study has already been opened", code: "not_draft")
+    :open => error.conflict("the study isn't open", code: "not_open")
+    :closed => error.conflict("the choices are sealed until the study closes", code: "not_closed")
+  }
+}
