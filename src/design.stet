@@ -86,3 +86,15 @@ fn subsets(offers: [Offer], size: Int) -> List<List<Offer>> {
 
 // Returns `set_count` or more different sets, for when a search finds no better one.
 pub fn Design.spare_sets(self) -> List<List<Offer>> { subsets(@spare_offers, @offers_per_set) }
+
+// Whether a panelist may be shown this set.
+pub fn Design.permits(self, set: [Offer]) -> Bool {
+  set.size == @offers_per_set
+    and set.all(offer => @allows(offer) and set.count(other => other == offer) == 1)
+}
+
+fn Design.allows(self, offer: [u8]) -> Bool {
+  offer.size == @features.size
+    and (every feature, level in offer { level < @features[feature].levels.size })
+    and not @forbidden.any(combination => offers.has_combination(offer, combination))
+}

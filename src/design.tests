@@ -58,3 +58,13 @@ test "a search that would take too long is refused" {
 
   expect outcome(() => design_of(List.filled(12, 11), 2, 2, forbidden)) == "too_tangled"
 }
+
+test "a set is permitted only if its offers are whole, allowed and different" {
+  design = design_of([2, 3], 2, 2, [pair(0, 1, 1, 2)])
+  expect design.permits([[0, 2], [1, 1]])
+  expect not design.permits([[0, 2], [1, 2]])
+  expect not design.permits([[0, 2], [0, 2]])
+  expect not design.permits([[0, 2], [0, 3]])
+  expect not design.permits([[0, 2], [0]])
+  expect not design.permits([[0, 2]])
+}

@@ -11,6 +11,12 @@ pub type Levels = List<Name> where 2 <= it.size <= 15
 pub data Feature is Json { name: Name, levels: Levels }
 pub type Features = List<Feature> where 1 <= it.size <= 12
 
+// Numbering all of the features' levels in a row gives each a slot. Returns the slot of each
+// feature's first level.
+pub fn first_slots(features: [Feature]) -> List<Int> {
+  List.filled_by(features.size, at => features[..at].sum(feature => feature.levels.size))
+}
+
 // Refuses names that a panelist couldn't tell apart, since two offers could then look identical.
 pub fn check_names(features: [Feature]) {
   if first_lookalike(features.map(feature => feature.name)) is some(at) {

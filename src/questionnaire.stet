@@ -1,0 +1,184 @@
+// Builds the sets of offers that one panelist sees.
+import random { Rng }
+import ./design { Design }
+import ./features { Feature }
+import ./offer_search { OutOfSteps, PartialOffer, Search }
+import ./offers { Offer, Pick }
+
+// The last set has the same offers as the one at `repeated`, each in another position. So someone
+// who always chooses the same position contradicts themselves.
+pub data Questionnaire { sets: List<List<Offer>>, repeated: Size }
+
+pub fn build(design: Design, edit rng: Rng) -> Questionnaire {
+  var sets = balanced_sets(design, edit rng)
+
+  // It comes from the first half, so that it isn't fresh in the panelist's mind.
+  repeated = rng.below(design.set_count / 2)
+  sets.push(rotated(sets[repeated], rng.between(1, design.offers_per_set - 1)))
+  Questionnaire { sets, repeated }
+}
+
+fn rotated(set: [Offer], places: Size) -> List<Offer> {
+  List.filled_by(set.size, at => set[(at + places) % set.size])
+}
+
+const max_drafts = 8
+const proposals_per_set = 3
+const steps_per_proposal = 500
+
+// A draft can end up uneven, if all of the sets that would even it out are forbidden or used. So
+// this returns the first draft that's even, or else the best of several.
+fn balanced_sets(design: Design, edit rng: Rng) -> List<List<Offer>> {
+  var best = draft(design, edit rng)
+  for _ in 1..max_drafts {
+    if best.unevenness == 0 { break }
+    other = draft(design, edit rng)
+    if other.unevenness < best.unevenness { best = other }
+  }
+
+  best.sets
+}
+
+data Draft { sets: List<List<Offer>>, unevenness: Int }
+
+fn draft(design: Design, edit rng: Rng) -> Draft {
+  var sets = List<List<Offer>>(), tally = Tally(design)
+  while sets.size < design.set_count {
+    set = next_set(design, sets, tally, edit rng)
+    if not design.permits(set) { panic("the search made a set that the design forbids") }
+    for offer in set { tally.add(offer) }
+    sets.push(set)
+  }
+
+  Draft { sets, unevenness: tally.unevenness(design) }
+}
+
+// Returns a set that differs from the earlier ones, and evens out the levels as well as it can.
+fn next_set(design: Design, earlier: [List<Offer>], tally: Tally, edit rng: Rng) -> List<Offer> {
+  var candidates = List<List<Offer>>()
+  for _ in 0..proposals_per_set {
+    proposal = propose_set(design, earlier, tally, edit rng) catch OutOfSteps(_) { none }
+    if proposal is some(set) { candidates.push(set) }
+  }
+
+  if candidates.is_empty() {
+    candidates = design.spare_sets().filter(set => is_new(set, earlier))
+  }
+
+  var best = copy candidates.min_by(set => tally.imbalance_from(set))
+    else panic("a design has enough spare sets")
+  rng.shuffle(edit best)
+  best
+}
+
+fn is_new(set: [Offer], earlier: [List<Offer>]) -> Bool {
+  not earlier.any(other => other.size == set.size and set.all(offer => other.has(offer)))
+}
+
+// Gives each feature the level that the panelist has seen least. Among those, it prefers one that
+// doesn't have its share of this set yet, and then one that's been seen least with the offer's
+// other levels. Returns none at a dead end.
+fn propose_set(
+  design: Design,
+  earlier: [List<Offer>],
+  tally: Tally,
+  edit rng: Rng,
+) -> List<Offer>? {
+  var search = Search {
+    features: design.features,
+    forbidden: design.forbidden,
+    steps_left: steps_per_proposal,
+  }
+
+  var set = List<Offer>()
+  while set.size < design.offers_per_set {
+    order = shuffled_range(design.features.size, edit rng)
+    tie_breakers = design.features.map(feature => shuffled_range(feature.levels.size, edit rng))
+    offer = try search.find(
+      [],
+      order,
+      (partial, pick) => {
+        in_set = set.count(other => other[pick.feature] == pick.level)
+        share = design.offers_per_set.ceil_div(design.features[pick.feature].levels.size)
+        tie_breaker = tie_breakers[pick.feature][pick.level]
+        (tally.seen(pick) + in_set, in_set >= share, tally.seen_with(pick, partial), tie_breaker)
+      },
+      offer => not set.has(offer) and is_new(set + [offer], earlier),
+    )
+
+    set.push(offer)
+  }
+
+  set
+}
+
+fn shuffled_range(size: Size, edit rng: Rng) -> List<Int> {
+  var numbers = List.filled_by(size, number => number)
+  rng.shuffle(edit numbers)
+  numbers
+}
+
+// How many offers so far have had each pair of levels. A level that's paired with itself counts the
+// offers that had it.
+type Tally { first_slots: List<Int>, pairs: List<List<Int>> }
+
+fn Tally.new(design: Design) -> Tally {
+  slot_count = design.features.sum(feature => feature.levels.size)
+  Tally {
+    first_slots: features.first_slots(design.features),
+    pairs: List.filled(slot_count, List.filled(slot_count, 0)),
+  }
+}
+
+fn Tally.slot(self, feature: Int, level: u8) -> Int { @first_slots[feature] + level }
+
+fn Tally.add(edit self, offer: [u8]) {
+  slots = List.filled_by(offer.size, feature => @slot(feature, offer[feature]))
+  for slot in slots {
+    for other in slots { @pairs[slot][other] += 1 }
+  }
+}
+
+fn Tally.seen(self, pick: Pick) -> Int {
+  slot = @slot(pick.feature, pick.level)
+  @pairs[slot][slot]
+}
+
+fn Tally.seen_with(self, pick: Pick, partial: PartialOffer) -> Int {
+  pairs = @pairs[@slot(pick.feature, pick.level)]
+  var total = 0
+  for feature, chosen in partial {
+    if chosen is some(level) { total += pairs[@slot(feature, level)] }
+  }
+
+  total
+}
+
+// How far the levels' counts are from their fair shares. It's 0 if each feature's counts are within
+// one of each other.
+fn Tally.unevenness(self, design: Design) -> Int {
+  offer_count = design.set_count * design.offers_per_set
+  var total = 0
+  for feature, Feature { levels, .. } in design.features {
+    for level in 0..levels.size {
+      seen = @seen(Pick { feature, level: u8(level) })
+      gap = seen - seen.clamp(offer_count / levels.size, offer_count.ceil_div(levels.size))
+      total += gap * gap
+    }
+  }
+
+  total
+}
+
+// Adds up how often each of the set's levels will have been seen before. The set for which that's
+// lowest leaves the counts most even, by their sum of squares.
+fn Tally.imbalance_from(self, set: [Offer]) -> Int {
+  var total = 0
+  for at, offer in set {
+    for feature, level in offer {
+      total += @seen(Pick { feature, level }) + set[..at].count(other => other[feature] == level)
+    }
+  }
+
+  total
+}

@@ -1,0 +1,92 @@
+import ./offers { Combination }
+import ./samples { design_of, pair, Sketch }
+
+fn built(design: Design, seed: Int) -> Questionnaire {
+  var rng = random.new(seed)
+  build(design, edit rng)
+}
+
+// The offers that count toward balance, which leaves out the repeat.
+fn Questionnaire.offers(self) -> List<Offer> { @sets[..@sets.size - 1].flat_map(set => set) }
+
+fn level_counts(design: Design, shown: [Offer], feature: Int) -> List<Int> {
+  List.filled_by(design.features[feature].levels.size, level => {
+    shown.count(offer => offer[feature] == level)
+  })
+}
+
+fn spread(counts: [Int]) -> Int { counts.sorted()[counts.size - 1] - counts.sorted()[0] }
+
+// The most by which the counts of any one feature's levels differ.
+fn worst_spread(design: Design, shown: [Offer]) -> Int {
+  spreads = List.filled_by(design.features.size, f => spread(level_counts(design, shown, f)))
+  spreads.sorted()[spreads.size - 1]
+}
+
+fn expect_well_formed(sketch: Sketch, questionnaire: Questionnaire) {
+  Questionnaire { sets, repeated } = questionnaire
+  expect sets.size == sketch.set_count + 1
+  for set in sets {
+    expect set.size == sketch.offers_per_set and Set.of(set).size == set.size
+    expect set.all(offer => sketch.allows(offer))
+  }
+
+  // Just one set is repeated, not straight away, and with every offer moved.
+  repeat = sets[sketch.set_count]
+  expect Set.of(sets.map(set => set.sorted())).size == sketch.set_count
+  expect repeated < sketch.set_count - 1 and sets[repeated].sorted() == repeat.sorted()
+  for at, offer in repeat { expect sets[repeated][at] != offer }
+}
+
+test "any design that's accepted gives a well-formed questionnaire" (sketch: Sketch, seed: Int) {
+  design = sketch.design() catch _ { return }
+  expect_well_formed(sketch, built(design, seed))
+}
+
+test "a design that needs every possible set gets them all" {
+  (offers_per_set, set_count) = each((2, 28), (6, 28))
+  sketch = Sketch { level_counts: [2, 2, 2], forbidden_levels: [], offers_per_set, set_count }
+  expect_well_formed(sketch, built(sketch.design(), each(0..10)))
+}
+
+test "a panelist sees a feature's levels equally often, to within one" {
+  shape = each<List<Int>>([2, 3, 3], [4, 4, 4, 4], [2, 2, 2, 2, 2], [2, 5, 7, 15])
+  design = design_of(shape, each(2, 3, 4), each(2, 7, 12))
+  for seed in 0..20 {
+    expect worst_spread(design, built(design, seed).offers()) <= 1
+  }
+}
+
+test "a set doesn't repeat a level while the feature has others" {
+  design = design_of([3, 4, 5, 7], 3, 12)
+  for set in built(design, each(0..20)).sets {
+    for feature in 0..4 { expect Set.of(set.map(offer => offer[feature])).size == 3 }
+  }
+}
+
+test "a few forbidden combinations leave the levels balanced to within two" {
+  design = design_of([2, 3, 4, 4], 3, 12, [pair(1, 2, 2, 0), pair(0, 0, 2, 0), pair(2, 3, 3, 3)])
+  for seed in 0..200 {
+    expect worst_spread(design, built(design, seed).offers()) <= 2
+  }
+}
+
+test "across a panel, pairs of levels and positions are balanced too" {
+  design = design_of([3, 3, 4], 3, 8)
+  panel = List.filled_by(200, seed => built(design, seed))
+  shown = panel.flat_map(questionnaire => questionnaire.offers())
+
+  // Each of these nine pairs is due 533 times.
+  expect spread(List.filled_by(9, code => {
+    shown.count(offer => offer[0] == code / 3 and offer[1] == code % 3)
+  })) <= 40
+
+  // Each of these levels is due 450 times in the first position.
+  firsts = panel.flat_map(questionnaire => questionnaire.sets.map(set => set[0]))
+  expect spread(level_counts(design, firsts, 2)) <= 90
+}
+
+test "levels that only go together are still mixed" {
+  design = design_of([2, 2, 4], 2, 8, [pair(0, 0, 1, 1), pair(0, 1, 1, 0)])
+  expect worst_spread(design, built(design, each(0..20)).offers()) == 0
+}
