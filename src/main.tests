@@ -13,7 +13,8 @@ fn set_up_customer(name: Str) -> Customer {
     .replace("Kettles", "Kettles for {name}")
     .replace(`"forbidden": [`, `"forbidden": [{"delivery": "free", "price": "$30"}, `)
   _ = analyst.put("/studies/{analyst.post("/studies", form).text_at("id")}", form)
-  _ = open_study(analyst, form)
+  study = open_study(analyst, form)
+  _ = analyst.post("{study}/panelists", "\{\"label\":\"friend of {name}\"}")
   Customer { people: [analyst], leavers: [(spare, spare.new_request("POST", "/logout", ""))] }
 }
 

@@ -2,20 +2,32 @@
 import server/private_rows { Private }
 import server/saved_state { Tx }
 import server/store
+import ./questionnaire { Questionnaire }
 import ./study { Study }
 
 // The analyst's id, and the study's.
 pub type StudyKey = (Text, Text)
 
+// The same, and then the panelist's id.
+pub type PanelistKey = (Text, Text, Text)
+
+// `label` is the analyst's own name for the panelist.
+pub data Invitation { label: Text, token_hash: Text, questionnaire: Questionnaire }
+
 // Every `Private` row is owned by the study's analyst, and is read through access.stet.
-pub type State { pub studies: store.Table<StudyKey, Private<Study>> = store.Table() }
+pub type State {
+  pub studies: store.Table<StudyKey, Private<Study>> = store.Table(),
+  pub invitations: store.Table<PanelistKey, Private<Invitation>> = store.Table(),
+}
+
 pub State is store.Tables
 
 pub const database = saved_state.Database<State>.new()
 
 pub fn State.remove_study(edit self, key: StudyKey) {
-  State { studies: _ } = self  // A new table won't compile until it's listed here.
+  State { studies: _, invitations: _ } = self  // A new table won't compile until it's listed here.
   @studies.remove(key)
+  _ = @invitations.remove_range(:under(key))
 }
 
 // Deletes one of a removed analyst's studies, and returns whether there was one. The library calls
@@ -32,29 +44,35 @@ pub State is saved_state.Stored {
   // This runs after every change, whichever route or job made it. If a rule is broken, nothing is
   // saved.
   fn rules(before: State, after: State, edit tx: Tx) {
-    State { studies } = after  // A new table won't compile until it's listed here.
+    // A new table won't compile until it's listed here.
+    State { studies: _, invitations: _ } = after
 
-    only_own_studies = studies.all_changes(before.studies, ((analyst, _), _, row) => {
-      analyst == tx.user_id and (row is none or row?.owner == analyst)
-    })
-
-    tx.guard_rule("only its analyst can change a study", only_own_studies)
-
-    stays_fixed = studies.all_changes(before.studies, (_, old_row, new_row) => {
-      was = old_row else return true
-      now = new_row else return true
-      is_next_version(peek(was), peek(now))
-    })
-
-    tx.guard_rule("once a study opens, all that can change is that it closes", stays_fixed)
-
-    study_count = studies.count_under(tx.user_id)
-    tx.guard_rule(
-      "an analyst has at most 100 studies",
-      study_count <= 100 or study_count <= before.studies.count_under(tx.user_id),
-      message: "You have too many studies.",
-    )
+    guard_studies(before, after, edit tx)
+    guard_invitations(before, after, edit tx)
+    guard_quotas(before, after, edit tx)
   }
+}
+
+fn guard_studies(before: State, after: State, edit tx: Tx) {
+  only_own_studies = after.studies.all_changes(before.studies, ((analyst, _), _, row) => {
+    analyst == tx.user_id and (row is none or row?.owner == analyst)
+  })
+
+  tx.guard_rule("only its analyst can change a study", only_own_studies)
+
+  stays_fixed = after.studies.all_changes(before.studies, (_, old_row, new_row) => {
+    was = old_row else return true
+    now = new_row else return true
+    is_next_version(peek(was), peek(now))
+  })
+
+  tx.guard_rule("once a study opens, all that can change is that it closes", stays_fixed)
+
+  leaves_nothing = after.studies.all_changes(before.studies, (key, _, row) => {
+    row is not none or after.invitations.count_under(key) == 0
+  })
+
+  tx.guard_rule("a study's rows are deleted with it", leaves_nothing)
 }
 
 fn is_next_version(was: Study, now: Study) -> Bool {
@@ -64,6 +82,47 @@ fn is_next_version(was: Study, now: Study) -> Bool {
     :closed => now == was
   }
 }
+
+fn guard_invitations(before: State, after: State, edit tx: Tx) {
+  made_once = after.invitations.all_changes(before.invitations, ((analyst, id, _), was, now) => {
+    study = after.peek_study((analyst, id)) else return now is none
+    was is none and study.status is :open and now?.owner == analyst and tx.user_id == analyst
+  })
+
+  tx.guard_rule("an analyst invites to their own open study, and that's final", made_once)
+
+  fits_design = after.invitations.all_changes(before.invitations, ((analyst, id, _), _, now) => {
+    row = now else return true
+    study = after.peek_study((analyst, id)) else return false
+    peek(row).questionnaire.sets.all(set => study.design.permits(set))
+  })
+
+  tx.guard_rule("a panelist is given only sets that the design permits", fits_design)
+}
+
+// A request may break these. They have messages, so it gets 409 and that text.
+fn guard_quotas(before: State, after: State, edit tx: Tx) {
+  study_count = after.studies.count_under(tx.user_id)
+  tx.guard_rule(
+    "an analyst has at most 100 studies",
+    study_count <= 100 or study_count <= before.studies.count_under(tx.user_id),
+    message: "You have too many studies.",
+  )
+
+  within_quota = after.invitations.all_changes(before.invitations, ((analyst, id, _), _, now) => {
+    now is none
+      or (after.invitations.count_under((analyst, id)) <= 5_000
+        and after.invitations.count_under(analyst) <= 50_000)
+  })
+
+  tx.guard_rule(
+    "a study has at most 5,000 panelists, and an analyst 50,000",
+    within_quota,
+    message: "You have too many panelists.",
+  )
+}
+
+fn State.peek_study(self, key: StudyKey) -> Study? { peek(try @studies.get(key)) }
 
 // The rules look inside any analyst's rows. Nothing else may call this, which main.stet claims.
 fn peek<T: Copy>(row: Private<T>) -> T {

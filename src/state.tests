@@ -1,5 +1,6 @@
 // These tests break each rule in `State.rules` on purpose. The routes never do, so nothing else
 // would notice if a rule were weakened or removed.
+import ./offers { Offer }
 import ./samples { design_of }
 import ./study { Status }
 
@@ -23,6 +24,20 @@ fn State.put_study(edit self, id: Str, take study: Study) {
 fn with_study(status: Status = :draft) -> State {
   var state = State {}
   state.put_study("s", sample_study(status))
+  state
+}
+
+// Each of the invitation's sets is `set`.
+fn State.put_invitation(edit self, study: Str, id: Str, set: List<Offer> = [[0, 0], [1, 1]]) {
+  questionnaire = Questionnaire { sets: List.filled(3, set), repeated: 0 }
+  invitation = Invitation { label: "", token_hash: "{study} {id}", questionnaire }
+  @invitations.put(("ann", study, id), Private("ann", invitation))
+}
+
+// Ann's study has one panelist, whose id is "p".
+fn with_panelist(status: Status = :open) -> State {
+  var state = with_study(status)
+  state.put_invitation("s", "p")
   state
 }
 
@@ -52,6 +67,43 @@ test "only a draft can be edited" {
   })
 }
 
+test "an analyst invites to their own open study, and that's final" {
+  (status, user) = (each(Status.all), each("ann", "bo"))
+  expect is_allowed(with_study(status), user, state => state.put_invitation("s", "p"))
+    == (status is :open and user == "ann")
+
+  before = with_panelist()
+  expect not is_allowed(before, "ann", state => state.put_invitation("missing", "p"))
+  expect not is_allowed(before, "ann", state => state.put_invitation("s", "p", [[0, 1], [1, 0]]))
+  expect not is_allowed(before, "ann", state => state.invitations.remove(("ann", "s", "p")))
+}
+
+test "a panelist is given only sets that the design permits" {
+  expect not is_allowed(with_study(:open), "ann", state => {
+    state.put_invitation("s", "p", [[0, 1], [0, 1]])
+  })
+}
+
+test "a study's rows are deleted with it" {
+  before = with_panelist(:closed)
+  expect is_allowed(before, "ann", state => state.remove_study(("ann", "s")))
+  expect not is_allowed(before, "ann", state => state.studies.remove(("ann", "s")))
+}
+
+test "a study has at most 5,000 panelists, and an analyst 50,000" {
+  var before = with_study(:open)
+  before.put_study("t", sample_study(:open))
+  for i in 1..5_000 { before.put_invitation("s", "{i}") }
+  expect is_allowed(before, "ann", state => state.put_invitation("s", "last"))
+  before.put_invitation("s", "last")
+  expect not is_allowed(before, "ann", state => state.put_invitation("s", "extra"))
+
+  for i in 1..45_000 { before.put_invitation("other", "{i}", []) }
+  expect is_allowed(before, "ann", state => state.put_invitation("t", "last"))
+  before.put_invitation("t", "last")
+  expect not is_allowed(before, "ann", state => state.put_invitation("t", "extra"))
+}
+
 test "an analyst has at most 100 studies" {
   count = each(100, 101)
   expect (count == 100) == is_allowed(State {}, "ann", state => {
@@ -60,9 +112,9 @@ test "an analyst has at most 100 studies" {
 }
 
 test "a removed analyst's rows are deleted, and nobody else's are" {
-  var state = with_study(), tx = saved_state.fake_tx("ann", Moment.epoch())
+  var state = with_panelist(), tx = saved_state.fake_tx("ann", Moment.epoch())
   state.studies.put(("bo", "s"), Private("bo", sample_study()))
   state.put_study("t", sample_study())
   while state.remove_member(edit tx, "ann") {}
-  expect state.studies.all().keys() == [("bo", "s")]
+  expect state.studies.all().keys() == [("bo", "s")] and state.invitations.size() == 0
 }

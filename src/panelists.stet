@@ -1,0 +1,69 @@
+// The routes by which an analyst invites panelists, and follows them.
+import codec
+import json { Json }
+import random
+import server/auth
+import server/http { Created, Reply, Request, Response, SignedIn }
+import server/private_rows { Private }
+import server/verbs { Verbs }
+import ./access
+import ./questionnaire
+import ./state { database, Invitation }
+
+pub fn add_routes(edit router: http.Router<Text>) {
+  router.write("POST /studies/:id/panelists", invite)
+  router.read("GET /studies/:id/panelists", list)
+}
+
+type Label = Text where it.char_count() <= 200
+data InvitationForm is Json { label: Label = "" }
+data PanelistView is Json { id: Text, label: Text }
+
+// The reply has the panelist's token, and that's the only time it's shown.
+fn invite(caller: SignedIn<Text>, request: Request, id: Str, form: InvitationForm) -> Response {
+  study = database.read(request, state => access.analyst_reading(caller).study(state, id))
+  study.check_is(:open)
+
+  // An open study's design can't change, so this can be done before the write.
+  seed = Random.below(Int.max_value())
+  sets = request.compute(() => {
+    var rng = random.new(seed)
+    questionnaire.build(study.design, edit rng)
+  })
+
+  token = auth.new_token()
+  invitation = Invitation {
+    label: form.label,
+    token_hash: codec.hex(token.hash),
+    questionnaire: sets,
+  }
+
+  response = database.write(request, caller, (state, tx) => {
+    analyst = access.analyst_writing(tx)
+    analyst.study(state, id).check_is(:open)
+    panelist_id = tx.new_id()
+    state.invitations.insert((analyst.id(), id, panelist_id), Private(tx.user_id, invitation))
+    Created(PanelistView { id: panelist_id, label: form.label }).respond()
+  })
+
+  response.with_token("token", token)
+}
+
+type PageSize = Int where 1 <= it <= 200
+data Wanted is http.Query { from: Text = "", limit: PageSize = 50 }
+
+data PanelistPage { panelists: List<PanelistView>, next: Text? }
+PanelistPage is Json { writes_null = true }
+
+fn list(caller: SignedIn<Text>, request: Request, id: Str, wanted: Wanted) -> PanelistPage {
+  database.read(request, state => {
+    analyst = access.analyst_reading(caller)
+    _ = analyst.study(state, id)
+    rows = state.invitations.all().under(analyst.key(id))
+    page = rows.page(wanted.from, wanted.limit, (key, stored) => {
+      PanelistView { id: key.2, label: analyst.read(some(stored)).label }
+    })
+
+    PanelistPage { panelists: page.items, next: page.next }
+  })
+}

@@ -1,0 +1,33 @@
+import server/scenarios
+import ./scenes { kettles, open_study, refusal, sign_up, with_server }
+
+test "panelists are invited only while the study is open" with scenarios {
+  with_server(() => {
+    ann = sign_up("ann")
+    path = "/studies/{ann.post("/studies", kettles).text_at("id")}"
+    expect refusal(ann.post("{path}/panelists", `{}`)) == "409 not_open"
+
+    _ = ann.post("{path}/open", "")
+    invited = ann.post("{path}/panelists", `{"label":"pat"}`)
+    expect invited.status() == 201
+    listed = ann.get("{path}/panelists")
+    expect listed.text_at("panelists.0.label") == "pat"
+    expect not listed.contains(invited.text_at("token"))
+
+    _ = ann.post("{path}/close", "")
+    expect refusal(ann.post("{path}/panelists", `{}`)) == "409 not_open"
+  })
+}
+
+test "a study's panelists are listed in pages" with scenarios {
+  with_server(() => {
+    ann = sign_up("ann")
+    (path, other) = (open_study(ann), open_study(ann))
+    for study in [path, other, path, path] { _ = ann.post("{study}/panelists", `{}`) }
+
+    first = ann.get("{path}/panelists?limit=2")
+    second = ann.get("{path}/panelists?limit=2&from={first.text_at("next")}")
+    expect first.int_at("panelists.size") == 2 and second.int_at("panelists.size") == 1
+    expect second.json_at("next") == "null"
+  })
+}
