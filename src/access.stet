@@ -1,13 +1,16 @@
 // Who may do what. Handlers look inside rows only through these functions, and don't test the
 // caller themselves.
 //
-// An analyst works with their own studies, and nobody else's.
+// An analyst works with their own studies, and nobody else's. A panelist works with their own
+// questionnaire and response, while their study is open.
 
 import error
 import server/http
 import server/private_rows { Private, Reader }
 import server/saved_state { Tx }
-import ./state { State, StudyKey }
+import ./questionnaire { Questionnaire }
+import ./response { Response }
+import ./state { PanelistKey, State, StudyKey }
 import ./study { Study }
 
 // The field is private, so that handlers can't read a row themselves.
@@ -39,3 +42,34 @@ pub fn Analyst.read<T: Copy>(self, stored: Private<T>?) -> T {
 }
 
 pub fn Analyst.study(self, state: State, id: Str) -> Study { @read(state.studies.get(@key(id))) }
+
+// The reader is for the study's analyst, so each method below reads just one row by `key`.
+pub check Panelist { pub readonly key: PanelistKey, reader: Reader }
+
+pub fn panelist_reading(state: State, caller: http.SignedIn<Text>) -> Panelist {
+  key = error.found(state.panelist_key(caller.id))
+  Panelist { key, reader: private_rows.read_as(key.0) }
+}
+
+pub fn panelist_writing(state: State, tx: Tx) -> Panelist {
+  key = error.found(state.panelist_key(tx.user_id))
+  Panelist { key, reader: private_rows.read_as(key.0) }
+}
+
+// Fails with 409 once the study has closed.
+pub fn Panelist.open_study(self, state: State) -> Study {
+  claim if succeeds { result.status is :open }
+
+  study = state.studies.get((@key.0, @key.1))?.read(@reader) else panic("a panelist has a study")
+  study.check_is(:open)
+  study
+}
+
+pub fn Panelist.questionnaire(self, state: State) -> Questionnaire {
+  state.invitations.get(@key)?.read(@reader)?.questionnaire else panic("a panelist was invited")
+}
+
+// Returns none until they've started.
+pub fn Panelist.response(self, state: State) -> Response? {
+  state.responses.get(@key)?.read(@reader)
+}

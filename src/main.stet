@@ -2,6 +2,7 @@
 // how much each feature matters. NOTES.md lists the rules that must always hold, and README.md says
 // how each is checked.
 
+import codec
 import cores
 import settings
 import system
@@ -15,12 +16,15 @@ import ./access
 import ./accounts
 import ./panelists
 import ./studies
+import ./survey
 import ./state { database }
 
 // A stored row can only be read by way of these functions, each of which says whom it lets in.
 claim never uses private_rows.read_as except [
   access.analyst_reading,
   access.analyst_writing,
+  access.panelist_reading,
+  access.panelist_writing,
   state.State.rules,
 ]
 
@@ -28,10 +32,19 @@ fn add_routes(edit router: http.Router<Text>) {
   accounts.add_routes(edit router)
   studies.add_routes(edit router)
   panelists.add_routes(edit router)
+  survey.add_routes(edit router)
   router.health("/healthz", () => true)
 }
 
+// A panelist's token only works on the routes that ask for that kind of caller.
 fn sign_in(request: http.SignInRequest) -> auth.SignIn<Text> {
+  panelist = auth.by_hash(request.bearer(), hash => {
+    (key, _) =
+      database.state().invitations.find(it => it.token_hash, codec.hex(hash)) else return :unknown
+    :found(state.caller_id_of(key), 0)
+  })
+
+  if panelist is :known(_) { return auth.restrict_to_routes_of_kind("panelist", panelist) }
   members.identify_caller(request, database.members())
 }
 

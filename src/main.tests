@@ -3,10 +3,10 @@ import server/access_test { Customer }
 import server/request_search
 import server/scenarios { anonymous, day, wait }
 import server/two_worlds
-import ./scenes { kettles, log_in, open_study, sign_up, with_server }
+import ./scenes { invite, kettles, log_in, open_study, pick, sign_up, with_server }
 
-// Creates one customer, which is an analyst. If a test below can't make a route work, send that
-// route a request here.
+// Creates one customer, which is an analyst and their panelist. If a test below can't make a route
+// work, send that route a request here.
 fn set_up_customer(name: Str) -> Customer {
   (analyst, spare) = (sign_up(name), log_in(name))
   form = kettles
@@ -14,8 +14,14 @@ fn set_up_customer(name: Str) -> Customer {
     .replace(`"forbidden": [`, `"forbidden": [{"delivery": "free", "price": "$30"}, `)
   _ = analyst.put("/studies/{analyst.post("/studies", form).text_at("id")}", form)
   study = open_study(analyst, form)
-  _ = analyst.post("{study}/panelists", "\{\"label\":\"friend of {name}\"}")
-  Customer { people: [analyst], leavers: [(spare, spare.new_request("POST", "/logout", ""))] }
+  panelist = invite(analyst, study, "friend of {name}")
+  _ = panelist.post("/survey/start", "")
+  _ = pick(panelist, 1, 1)
+  Customer {
+    people: [analyst, panelist],
+    refused: [(panelist, "/studies/*")],
+    leavers: [(spare, spare.new_request("POST", "/logout", ""))],
+  }
 }
 
 test "each route keeps analysts apart" with scenarios {

@@ -43,3 +43,10 @@ pub fn name_combination(features: [Feature], combination: [Pick]) -> Named {
     (feature.name, feature.levels[pick.level])
   })
 }
+
+pub fn name_offer(features: [Feature], offer: [u8]) -> Named {
+  name_combination(features, List.filled_by(offer.size, feature => Pick {
+    feature,
+    level: offer[feature],
+  }))
+}

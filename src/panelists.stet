@@ -8,6 +8,7 @@ import server/private_rows { Private }
 import server/verbs { Verbs }
 import ./access
 import ./questionnaire
+import ./response { Progress }
 import ./state { database, Invitation }
 
 pub fn add_routes(edit router: http.Router<Text>) {
@@ -17,7 +18,7 @@ pub fn add_routes(edit router: http.Router<Text>) {
 
 type Label = Text where it.char_count() <= 200
 data InvitationForm is Json { label: Label = "" }
-data PanelistView is Json { id: Text, label: Text }
+data PanelistView is Json { id: Text, label: Text, progress: Progress }
 
 // The reply has the panelist's token, and that's the only time it's shown.
 fn invite(caller: SignedIn<Text>, request: Request, id: Str, form: InvitationForm) -> Response {
@@ -38,15 +39,15 @@ fn invite(caller: SignedIn<Text>, request: Request, id: Str, form: InvitationFor
     questionnaire: sets,
   }
 
-  response = database.write(request, caller, (state, tx) => {
+  reply = database.write(request, caller, (state, tx) => {
     analyst = access.analyst_writing(tx)
     analyst.study(state, id).check_is(:open)
     panelist_id = tx.new_id()
     state.invitations.insert((analyst.id(), id, panelist_id), Private(tx.user_id, invitation))
-    Created(PanelistView { id: panelist_id, label: form.label }).respond()
+    Created(PanelistView { id: panelist_id, label: form.label, progress: :invited }).respond()
   })
 
-  response.with_token("token", token)
+  reply.with_token("token", token)
 }
 
 type PageSize = Int where 1 <= it <= 200
@@ -61,7 +62,10 @@ fn list(caller: SignedIn<Text>, request: Request, id: Str, wanted: Wanted) -> Pa
     _ = analyst.study(state, id)
     rows = state.invitations.all().under(analyst.key(id))
     page = rows.page(wanted.from, wanted.limit, (key, stored) => {
-      PanelistView { id: key.2, label: analyst.read(some(stored)).label }
+      invitation = analyst.read(some(stored))
+      so_far = state.responses.get(key).map(row => analyst.read(some(row)))
+      progress = response.progress(so_far, invitation.questionnaire.sets.size)
+      PanelistView { id: key.2, label: invitation.label, progress }
     })
 
     PanelistPage { panelists: page.items, next: page.next }

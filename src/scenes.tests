@@ -1,5 +1,6 @@
 // Steps that the tests of the routes share. They run the real server on a simulated network, disk
 // and clock.
+import json
 import server/scenarios { Reply, TestClient, anonymous, as_user }
 import ./main
 
@@ -36,4 +37,14 @@ pub fn open_study(analyst: TestClient, form: Str = kettles) -> Text {
   path = "/studies/{analyst.post("/studies", form).text_at("id")}"
   expect analyst.post("{path}/open", "").status() == 200
   path
+}
+
+// Returns a client who has the new panelist's token.
+pub fn invite(analyst: TestClient, study: Str, label: Str = "pat") -> TestClient {
+  invited = analyst.post("{study}/panelists", json.object().put("label", label).finish())
+  as_user(label).with_login(invited)
+}
+
+pub fn pick(panelist: TestClient, set: Int, offer: Int) -> Reply {
+  panelist.post("/survey/choices", json.object().put("set", set).put("offer", offer).finish())
 }

@@ -1,8 +1,10 @@
 // The stored data, and the rules that every change to it has to follow.
+import error
 import server/private_rows { Private }
 import server/saved_state { Tx }
 import server/store
 import ./questionnaire { Questionnaire }
+import ./response { Response }
 import ./study { Study }
 
 // The analyst's id, and the study's.
@@ -14,20 +16,41 @@ pub type PanelistKey = (Text, Text, Text)
 // `label` is the analyst's own name for the panelist.
 pub data Invitation { label: Text, token_hash: Text, questionnaire: Questionnaire }
 
+// Analysts and panelists share one set of callers' ids, so a panelist's has a prefix.
+pub fn caller_id_of(panelist: PanelistKey) -> Text { "panelist:{panelist.2}" }
+
+pub data InvitationIndexes { token_hash: store.Index<Text>, caller_id: store.Index<Text> }
+
+pub InvitationIndexes is store.Indexes<PanelistKey, Private<Invitation>> {
+  fn add_keys(edit self, key: PanelistKey, row: Private<Invitation>) {
+    @token_hash.add_unique(row.read_for_index(@token_hash).token_hash)
+    @caller_id.add_unique(caller_id_of(key))
+  }
+}
+
 // Every `Private` row is owned by the study's analyst, and is read through access.stet.
 pub type State {
   pub studies: store.Table<StudyKey, Private<Study>> = store.Table(),
-  pub invitations: store.Table<PanelistKey, Private<Invitation>> = store.Table(),
+  pub invitations: store.Table<PanelistKey, Private<Invitation>, store.InMemory, InvitationIndexes> =
+    store.Table(),
+  pub responses: store.Table<PanelistKey, Private<Response>> = store.Table(),
 }
 
 pub State is store.Tables
 
 pub const database = saved_state.Database<State>.new()
 
+pub fn State.panelist_key(self, caller_id: Str) -> PanelistKey? {
+  (key, _) = try @invitations.find(it => it.caller_id, caller_id)
+  key
+}
+
 pub fn State.remove_study(edit self, key: StudyKey) {
-  State { studies: _, invitations: _ } = self  // A new table won't compile until it's listed here.
+  // A new table won't compile until it's listed here.
+  State { studies: _, invitations: _, responses: _ } = self
   @studies.remove(key)
   _ = @invitations.remove_range(:under(key))
+  _ = @responses.remove_range(:under(key))
 }
 
 // Deletes one of a removed analyst's studies, and returns whether there was one. The library calls
@@ -41,14 +64,22 @@ pub fn State.remove_member(edit self, edit tx: Tx, _member_id: Str) -> Bool {
 pub State is saved_state.Stored {
   keeps_members = true
 
+  // A panelist's study may be deleted while their request is running.
+  fn check_caller(self, user: saved_state.AppUser, _now: Moment) {
+    if user.id.starts_with("panelist:") and @panelist_key(user.id) is none {
+      fail error.new(401, code: "key_revoked")
+    }
+  }
+
   // This runs after every change, whichever route or job made it. If a rule is broken, nothing is
   // saved.
   fn rules(before: State, after: State, edit tx: Tx) {
     // A new table won't compile until it's listed here.
-    State { studies: _, invitations: _ } = after
+    State { studies: _, invitations: _, responses: _ } = after
 
     guard_studies(before, after, edit tx)
     guard_invitations(before, after, edit tx)
+    guard_responses(before, after, edit tx)
     guard_quotas(before, after, edit tx)
   }
 }
@@ -69,7 +100,7 @@ fn guard_studies(before: State, after: State, edit tx: Tx) {
   tx.guard_rule("once a study opens, all that can change is that it closes", stays_fixed)
 
   leaves_nothing = after.studies.all_changes(before.studies, (key, _, row) => {
-    row is not none or after.invitations.count_under(key) == 0
+    row is not none or after.invitations.count_under(key) + after.responses.count_under(key) == 0
   })
 
   tx.guard_rule("a study's rows are deleted with it", leaves_nothing)
@@ -98,6 +129,20 @@ fn guard_invitations(before: State, after: State, edit tx: Tx) {
   })
 
   tx.guard_rule("a panelist is given only sets that the design permits", fits_design)
+}
+
+fn guard_responses(before: State, after: State, edit tx: Tx) {
+  only_grows = after.responses.all_changes(before.responses, (key, old_row, new_row) => {
+    study = after.peek_study((key.0, key.1)) else return new_row is none
+    now = new_row else return false
+    study.status is :open
+      and after.invitations.has(key)
+      and tx.user_id == caller_id_of(key)
+      and now.owner == key.0
+      and if old_row is some(was) { peek(now).continues(peek(was)) } else { true }
+  })
+
+  tx.guard_rule("a response is only added to, by its panelist, while the study is open", only_grows)
 }
 
 // A request may break these. They have messages, so it gets 409 and that text.

@@ -34,10 +34,17 @@ fn State.put_invitation(edit self, study: Str, id: Str, set: List<Offer> = [[0, 
   @invitations.put(("ann", study, id), Private("ann", invitation))
 }
 
-// Ann's study has one panelist, whose id is "p".
+fn State.put_response(edit self, id: Str, choices: [u8], started_at: Moment = Moment.epoch()) {
+  var response = Response(started_at)
+  for position in choices { response.choose(position, started_at) }
+  @responses.put(("ann", "s", id), Private("ann", response))
+}
+
+// Ann's study has one panelist, whose id is "p", and who has made one choice.
 fn with_panelist(status: Status = :open) -> State {
   var state = with_study(status)
   state.put_invitation("s", "p")
+  state.put_response("p", [1])
   state
 }
 
@@ -84,6 +91,19 @@ test "a panelist is given only sets that the design permits" {
   })
 }
 
+test "a response is only added to, by its panelist, while the study is open" {
+  (status, user) = (each(Status.all), each("panelist:p", "panelist:q", "ann", ""))
+  expect is_allowed(with_panelist(status), user, state => state.put_response("p", [1, 0]))
+    == (status is :open and user == "panelist:p")
+
+  before = with_panelist()
+  expect not is_allowed(before, user, state => state.put_response("p", [0]))
+  expect not is_allowed(before, user, state => state.put_response("p", []))
+  expect not is_allowed(before, user, state => state.put_response("p", [1], Moment.epoch() - 1h))
+  expect not is_allowed(before, user, state => state.put_response("q", []))
+  expect not is_allowed(before, user, state => state.responses.remove(("ann", "s", "p")))
+}
+
 test "a study's rows are deleted with it" {
   before = with_panelist(:closed)
   expect is_allowed(before, "ann", state => state.remove_study(("ann", "s")))
@@ -116,5 +136,6 @@ test "a removed analyst's rows are deleted, and nobody else's are" {
   state.studies.put(("bo", "s"), Private("bo", sample_study()))
   state.put_study("t", sample_study())
   while state.remove_member(edit tx, "ann") {}
-  expect state.studies.all().keys() == [("bo", "s")] and state.invitations.size() == 0
+  expect state.studies.all().keys() == [("bo", "s")]
+  expect state.invitations.size() == 0 and state.responses.size() == 0
 }

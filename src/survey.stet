@@ -1,0 +1,94 @@
+// The routes by which a panelist sees their sets, one at a time, and chooses from each.
+import error
+import json { Json }
+import server/http { Request, SignedIn }
+import server/private_rows { Private }
+import server/rules
+import server/verbs { Verbs }
+import ./access { Panelist }
+import ./offers { Named }
+import ./response { Progress, Response }
+import ./state { database, State }
+
+pub fn add_routes(edit router: http.Router<Text>) {
+  router.with(http.Options { caller_kinds: ["panelist"] }, group => {
+    group.read("GET /survey", show)
+    group.write("POST /survey/start", start)
+    group.write("POST /survey/choices", choose)
+  })
+}
+
+// Sets and offers are numbered from 1. Nothing here says which set is the repeat, or what was
+// chosen earlier.
+data SetView { number: Int, offers: List<Named> }
+data SurveyView is Json { title: Text, progress: Progress, set_count: Int, set: SetView? }
+
+fn view(state: State, panelist: Panelist) -> SurveyView {
+  study = panelist.open_study(state)
+  sets = panelist.questionnaire(state).sets
+  so_far = panelist.response(state)
+  next_set = if so_far is some(started) and sets.get(started.choice_count()) is some(set) {
+    SetView {
+      number: started.choice_count() + 1,
+      offers: set.map(offer => offers.name_offer(study.design.features, offer)),
+    }
+  } else {
+    none
+  }
+
+  SurveyView {
+    title: study.title,
+    progress: response.progress(so_far, sets.size),
+    set_count: sets.size,
+    set: next_set,
+  }
+}
+
+fn show(caller: SignedIn<Text>, request: Request) -> SurveyView {
+  database.read(request, state => view(state, access.panelist_reading(state, caller)))
+}
+
+// The panelist's time runs from the first call of this.
+fn start(caller: SignedIn<Text>, request: Request) -> http.Response {
+  database.write(request, caller, (state, tx) => {
+    panelist = access.panelist_writing(state, tx)
+    _ = panelist.open_study(state)
+    if not state.responses.has(panelist.key) {
+      state.responses.insert(panelist.key, Private(panelist.key.0, Response(tx.now)))
+    }
+
+    http.json_of(200, view(state, panelist))
+  })
+}
+
+data Choice is Json { set: Int, offer: Int }
+
+// The analyst has had the panelist's token, so a second try gets the same refusal whether or not it
+// matches the first. An idempotency key would tell the two apart, so it's ignored. The set's number
+// already makes a retry safe.
+fn choose(caller: SignedIn<Text>, request: Request, choice: Choice) -> http.Response {
+  database.write(request, rules.caller(caller).ignore_idempotency_key(), (state, tx) => {
+    panelist = access.panelist_writing(state, tx)
+    design = panelist.open_study(state).design
+    var so_far = panelist.response(state)
+      else fail error.conflict("start the survey first", code: "not_started")
+    check_number("set", choice.set, panelist.questionnaire(state).sets.size)
+    check_number("offer", choice.offer, design.offers_per_set)
+    if choice.set <= so_far.choice_count() {
+      fail error.conflict("that choice has been made, and is sealed", code: "already_chosen")
+    }
+
+    if choice.set > so_far.choice_count() + 1 {
+      fail error.conflict("that set hasn't been shown yet", code: "out_of_order")
+    }
+
+    so_far.choose(u8(choice.offer - 1), tx.now)
+    state.responses.put(panelist.key, Private(panelist.key.0, so_far))
+    http.json_of(200, view(state, panelist))
+  })
+}
+
+fn check_number(field: Str, number: Int, count: Int) {
+  if 1 <= number <= count { return }
+  fail error.with_field(error.new(422, "must be 1 to {count}", code: "out_of_range"), field)
+}
