@@ -48,3 +48,7 @@ pub fn invite(analyst: TestClient, study: Str, label: Str = "pat") -> TestClient
 pub fn pick(panelist: TestClient, set: Int, offer: Int) -> Reply {
   panelist.post("/survey/choices", json.object().put("set", set).put("offer", offer).finish())
 }
+
+pub fn kettles_with_exclusions(rules: Str) -> Text {
+  kettles.replace(`"sets": 4`, `"sets": 4, "exclusions": ` + rules)
+}

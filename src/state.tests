@@ -1,5 +1,6 @@
 // These tests break each rule in `State.rules` on purpose. The routes never do, so nothing else
 // would notice if a rule were weakened or removed.
+import ./exclusions { ExclusionRules }
 import ./offers { Offer }
 import ./samples { design_of }
 import ./study { Status }
@@ -13,7 +14,7 @@ fn is_allowed(before: State, user_id: Str, make_edit: fn(edit State)) -> Bool {
 }
 
 fn sample_study(status: Status = :draft) -> Study {
-  Study { title: "Kettles", design: design_of([2, 2], 2, 2), status }
+  Study { title: "Kettles", design: design_of([2, 2], 2, 2), exclusions: ExclusionRules {}, status }
 }
 
 fn State.put_study(edit self, id: Str, take study: Study) {
@@ -66,7 +67,11 @@ test "a study's status only moves forward, a step at a time" {
 
 test "only a draft can be edited" {
   status = each(Status.all)
-  edited = Study { ..sample_study(status), design: design_of([2, 3], 2, 2) }
+  edited = each(
+    Study { ..sample_study(status), design: design_of([2, 3], 2, 2) },
+    Study { ..sample_study(status), exclusions: ExclusionRules { min_seconds: 5 } },
+  )
+
   expect is_allowed(with_study(status), "ann", state => state.put_study("s", edited))
     == (status is :draft)
   expect not is_allowed(with_study(:open), "ann", state => {

@@ -6,6 +6,7 @@ import server/private_rows { Private }
 import server/verbs { Verbs }
 import ./access
 import ./design { Design, OffersPerSet, SetCount }
+import ./exclusions { ExclusionRules }
 import ./features { Features, Name }
 import ./offers { Named }
 import ./state { database }
@@ -29,6 +30,7 @@ data StudyForm is Json {
   forbidden: ForbiddenList = [],
   offers_per_set: OffersPerSet = 3,
   sets: SetCount = 8,
+  exclusions: ExclusionRules = ExclusionRules {},
 }
 
 fn StudyForm.to_study(self) -> Study {
@@ -37,7 +39,8 @@ fn StudyForm.to_study(self) -> Study {
     offers.parse_combination(@features, @forbidden[at], "forbidden[{at}]")
   })
 
-  Study { title: @title, design: Design(@features, forbidden, @offers_per_set, @sets) }
+  design = Design(@features, forbidden, @offers_per_set, @sets)
+  Study { title: @title, design, exclusions: @exclusions }
 }
 
 data StudyView is Json {
@@ -48,6 +51,7 @@ data StudyView is Json {
   forbidden: List<Named>,
   offers_per_set: Int,
   sets: Int,
+  exclusions: ExclusionRules,
 }
 
 fn view(id: Str, study: Study) -> StudyView {
@@ -60,6 +64,7 @@ fn view(id: Str, study: Study) -> StudyView {
     forbidden: design.forbidden.map(each => offers.name_combination(design.features, each)),
     offers_per_set: design.offers_per_set,
     sets: design.set_count,
+    exclusions: study.exclusions,
   }
 }
 

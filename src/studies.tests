@@ -1,6 +1,6 @@
 import tasks
 import server/scenarios
-import ./scenes { kettles, refusal, sign_up, with_server }
+import ./scenes { kettles, kettles_with_exclusions, open_study, refusal, sign_up, with_server }
 
 test "an analyst lists features and their levels" with scenarios {
   with_server(() => {
@@ -84,5 +84,17 @@ test "an edit that races with opening either comes first or is refused" with sce
 
     expect ann.get(path).body == replies[1].body
     expect replies[0].status() == if replies[1].text_at("title") == "Toasters" { 200 } else { 409 }
+  })
+}
+
+test "the exclusion rules are fixed when the study opens" with scenarios {
+  with_server(() => {
+    ann = sign_up("ann")
+    path = open_study(ann, kettles_with_exclusions(`{"min_seconds": 20}`))
+    expect refusal(ann.put(path, kettles)) == "409 not_draft"
+    expect ann.get(path).json_at("exclusions") == `{"failed_attention":true,"min_seconds":20}`
+
+    // A misspelled rule would otherwise go unnoticed until it was too late to change.
+    expect ann.post("/studies", kettles_with_exclusions(`{"min_second": 20}`)).status() == 400
   })
 }

@@ -1,12 +1,13 @@
 // A study, as it's stored.
 import error
 import ./design { Design }
+import ./exclusions { ExclusionRules }
 import ./features { Name }
 
 // A study goes through these in order, and never goes back.
 pub type Status = draft | open | closed
 
-pub data Study { title: Name, design: Design, status: Status = :draft }
+pub data Study { title: Name, design: Design, exclusions: ExclusionRules, status: Status = :draft }
 
 // Fails with 409 unless the study has this status.
 pub fn Study.check_is(self, status: Status) {

@@ -1,0 +1,50 @@
+// Decides whether a response is used or excluded, by the rules that the study opened with.
+import json { Json }
+import ./questionnaire { Questionnaire }
+
+pub type MinSeconds = Int where 0 <= it <= 86_400
+
+// An unfinished response is always excluded.
+pub data ExclusionRules is Json { failed_attention: Bool = true, min_seconds: MinSeconds = 0 }
+
+// Every case but the first is a reason for exclusion. A response gets the first that applies.
+pub type Verdict = used | incomplete | failed_attention | too_fast
+
+// A response whose choices can be read. Each is the position of an offer in its set.
+pub data Unsealed { questionnaire: Questionnaire, choices: List<u8>, time_taken: Duration }
+
+pub fn ExclusionRules.judge(self, response: Unsealed) -> Verdict {
+  if response.choices.size < response.questionnaire.sets.size { return :incomplete }
+  if @failed_attention and not response.is_consistent() { return :failed_attention }
+
+  // A time can be negative if the clock was set back, which mustn't exclude anyone when there's no
+  // minimum.
+  if @min_seconds > 0 and response.time_taken < Duration.from_seconds(@min_seconds) {
+    return :too_fast
+  }
+
+  :used
+}
+
+// Whether the panelist chose the same offer both times that they saw the repeated set.
+fn Unsealed.is_consistent(self) -> Bool {
+  Questionnaire { sets, repeated } = @questionnaire
+  last = sets.size - 1
+  sets[repeated][@choices[repeated]] == sets[last][@choices[last]]
+}
+
+// How many responses got each verdict.
+pub data Counts { used: Int, incomplete: Int, failed_attention: Int, too_fast: Int }
+
+pub fn Counts.of(verdicts: [Verdict]) -> Counts {
+  claim result.used + result.incomplete + result.failed_attention + result.too_fast == verdicts.size
+
+  Counts {
+    used: verdicts.count(verdict => verdict is :used),
+    incomplete: verdicts.count(verdict => verdict is :incomplete),
+    failed_attention: verdicts.count(verdict => verdict is :failed_attention),
+    too_fast: verdicts.count(verdict => verdict is :too_fast),
+  }
+}
+
+pub fn Counts.excluded(self) -> Int { @incomplete + @failed_attention + @too_fast }
