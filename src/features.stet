@@ -13,7 +13,7 @@ pub type Features = List<Feature> where 1 <= it.size <= 12
 
 // Numbering all of the features' levels in a row gives each a slot. Returns the slot of each
 // feature's first level.
-pub fn first_slots(features: [Feature]) -> List<Int> {
+pub fn first_slots_of(features: [Feature]) -> List<Int> {
   List.filled_by(features.size, at => features[..at].sum(feature => feature.levels.size))
 }
 

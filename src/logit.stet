@@ -2,7 +2,7 @@
 // levels' scores, and an offer is chosen with a probability in proportion to exp(utility).
 import ./matrix { Matrix }
 
-// The slots of an offer's levels (see `features.first_slots`), in the features' order.
+// The slots of an offer's levels (see `features.first_slots_of`), in the features' order.
 pub type Slots = List<u8>
 
 // A set of offers, and the position of the one that was chosen.

@@ -125,7 +125,7 @@ type Tally { first_slots: List<Int>, pairs: List<List<Int>> }
 fn Tally.new(design: Design) -> Tally {
   slot_count = design.features.sum(feature => feature.levels.size)
   Tally {
-    first_slots: features.first_slots(design.features),
+    first_slots: features.first_slots_of(design.features),
     pairs: List.filled(slot_count, List.filled(slot_count, 0)),
   }
 }

@@ -1,0 +1,16 @@
+// Turns a closed study's responses into its results.
+import ./exclusions { Counts, Unsealed, Verdict }
+import ./model { Model }
+import ./study { Study }
+
+pub data Results { counts: Counts, model: Model }
+
+// `verdicts` has one for each response, in their order.
+pub data Analysis { verdicts: List<Verdict>, results: Results }
+
+pub fn analyze(study: Study, responses: [Unsealed]) -> Analysis {
+  verdicts = responses.map(response => study.exclusions.judge(response))
+  used = responses.filter(response => study.exclusions.judge(response) is :used)
+  results = Results { counts: Counts.of(verdicts), model: Model.of(study.design.features, used) }
+  Analysis { verdicts, results }
+}

@@ -1,0 +1,97 @@
+// What the used responses say about each level of a study.
+import json { Json }
+import ./exclusions { Unsealed }
+import ./features { Feature, first_slots_of }
+import ./logit { Fit, Observation, Slots }
+import ./matrix
+
+// `times_shown` goes by slot, and counts the offers behind the fit that had each level.
+pub data Model { fit: Fit, choice_count: Int, times_shown: List<Int> }
+
+// The responses have to be complete. The repeated set only checks attention, so it's left out here,
+// or it would count twice.
+pub fn Model.of(features: [Feature], used: [Unsealed]) -> Model {
+  first_slots = first_slots_of(features)
+  var observations = List<Observation>()
+  for Unsealed { questionnaire, choices, .. } in used {
+    for at, set in questionnaire.sets[..questionnaire.sets.size - 1] {
+      offers = set.map(offer => slots_of(first_slots, offer))
+      observations.push(Observation { offers, chosen: choices[at] })
+    }
+  }
+
+  var times_shown = List.filled(features.sum(feature => feature.levels.size), 0)
+  for observation in observations {
+    for slots in observation.offers {
+      for slot in slots { times_shown[slot] += 1 }
+    }
+  }
+
+  fit = logit.fit(times_shown.size, observations)
+  Model { fit, choice_count: observations.size, times_shown }
+}
+
+fn slots_of(first_slots: [Int], offer: [u8]) -> Slots {
+  List.filled_by(offer.size, feature => u8(first_slots[feature] + offer[feature]))
+}
+
+// The standard error of a weighted sum of the scores.
+fn Model.standard_error(self, weights: [F64]) -> F64 {
+  matrix.dot(weights, matrix.times(@fit.covariance, weights)).sqrt()
+}
+
+// A level that wasn't shown has no score.
+pub data LevelReport { name: Text, times_shown: Int, score: F64?, standard_error: F64? }
+pub LevelReport is Json { writes_null = true }
+
+// A feature's importance is the range of its scores, as a fraction of all the features' ranges. It
+// has none if there's nothing to compare: fewer than two of its levels were shown, or no level of
+// any feature made a difference.
+pub data FeatureReport { name: Text, importance: F64?, levels: List<LevelReport> }
+pub FeatureReport is Json { writes_null = true }
+
+// Ranges that add up to less than this are rounding error.
+const least_total_range = 1e-6
+
+pub fn Model.report(self, features: [Feature]) -> List<FeatureReport> {
+  first_slots = first_slots_of(features)
+  levels = List.filled_by(features.size, at => @report_levels(features[at], first_slots[at]))
+  ranges = levels.map(reports => score_range(reports))
+  total = ranges.filter_map(range => range).sum()
+  List.filled_by(features.size, at => FeatureReport {
+    name: features[at].name,
+    importance: if total < least_total_range {
+      none
+    } else {
+      ranges[at].map(range => range / total)
+    },
+    levels: levels[at],
+  })
+}
+
+fn Model.report_levels(self, feature: Feature, first_slot: Int) -> List<LevelReport> {
+  slots = List.filled_by(feature.levels.size, level => first_slot + level)
+  shown = slots.filter(slot => @times_shown[slot] > 0)
+  slots.map(slot => {
+    name = feature.levels[slot - first_slot]
+    if not shown.has(slot) {
+      return LevelReport { name, times_shown: 0, score: none, standard_error: none }
+    }
+
+    // Choices only reveal differences, so a score is measured from its feature's average.
+    var weights = List.filled(@times_shown.size, 0.0)
+    for other in shown { weights[other] = -1.0 / F64(shown.size) }
+    weights[slot] += 1.0
+    LevelReport {
+      name,
+      times_shown: @times_shown[slot],
+      score: matrix.dot(weights, @fit.scores),
+      standard_error: @standard_error(weights),
+    }
+  })
+}
+
+fn score_range(levels: [LevelReport]) -> F64? {
+  scores = levels.filter_map(level => level.score).sorted_by(score => score)
+  if scores.size < 2 { none } else { scores[scores.size - 1] - scores[0] }
+}
