@@ -6,3 +6,5 @@ limits src/main.stet
   may read $BACKUP_SENT
   // `including` lets an operator link a subfolder to another disk, which they name in MORE_DATA.
   may edit ($DATA or data) including $MORE_DATA
+  // No route can get at one panelist's choices, even after the study closes.
+  only src/fitting may use src/access.unseal

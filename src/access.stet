@@ -8,6 +8,8 @@ import error
 import server/http
 import server/private_rows { Private, Reader }
 import server/saved_state { Tx }
+import ./analysis { Results }
+import ./exclusions { Unsealed }
 import ./questionnaire { Questionnaire }
 import ./response { Response }
 import ./state { PanelistKey, State, StudyKey }
@@ -43,6 +45,15 @@ pub fn Analyst.read<T: Copy>(self, stored: Private<T>?) -> T {
 
 pub fn Analyst.study(self, state: State, id: Str) -> Study { @read(state.studies.get(@key(id))) }
 
+// Fails with 409 until the study has closed and been fitted.
+pub fn Analyst.results(self, state: State, id: Str) -> (Study, Results) {
+  study = @study(state, id)
+  study.check_is(:closed)
+  stored = state.results.get(@key(id))
+    else fail error.conflict("the model is still being fitted, so try again soon", code: "fitting")
+  (study, @read(some(stored)))
+}
+
 // The reader is for the study's analyst, so each method below reads just one row by `key`.
 pub check Panelist { pub readonly key: PanelistKey, reader: Reader }
 
@@ -72,4 +83,29 @@ pub fn Panelist.questionnaire(self, state: State) -> Questionnaire {
 // Returns none until they've started.
 pub fn Panelist.response(self, state: State) -> Response? {
   state.responses.get(@key)?.read(@reader)
+}
+
+// `panelists` says whose each response is.
+pub data ClosedStudy { study: Study, panelists: List<PanelistKey>, responses: List<Unsealed> }
+
+// The only way to anyone's choices. Returns none unless there's such a study, and it has closed.
+pub fn unseal(state: State, key: StudyKey) -> ClosedStudy? {
+  claim if result is some(closed) { closed.study.status is :closed }
+
+  reader = private_rows.read_as(key.0)
+  study = try state.studies.get(key)?.read(reader)
+  if study.status is not :closed { return none }
+
+  panelists = state.responses.all().under(key).keys()
+  responses = panelists.map(panelist => {
+    response = state.responses.get(panelist)?.read(reader) else panic("its key was just listed")
+    invitation = state.invitations.get(panelist)?.read(reader) else panic("a panelist was invited")
+    Unsealed {
+      questionnaire: invitation.questionnaire,
+      choices: response.read_choices(),
+      time_taken: response.last_active_at - response.started_at,
+    }
+  })
+
+  ClosedStudy { study, panelists, responses }
 }

@@ -14,7 +14,10 @@ import server/private_rows
 import server/saved_state
 import ./access
 import ./accounts
+import ./fitting
 import ./panelists
+import ./response
+import ./results
 import ./studies
 import ./survey
 import ./state { database }
@@ -25,14 +28,20 @@ claim never uses private_rows.read_as except [
   access.analyst_writing,
   access.panelist_reading,
   access.panelist_writing,
+  access.unseal,
   state.State.rules,
 ]
+
+// Choices are only read out by the function that checks that their study has closed.
+claim never uses response.Response.read_choices except [access.unseal]
 
 fn add_routes(edit router: http.Router<Text>) {
   accounts.add_routes(edit router)
   studies.add_routes(edit router)
   panelists.add_routes(edit router)
   survey.add_routes(edit router)
+  results.add_routes(edit router)
+  fitting.add_worker(edit router)
   router.health("/healthz", () => true)
 }
 

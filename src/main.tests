@@ -3,13 +3,16 @@ import server/access_test { Customer }
 import server/request_search
 import server/scenarios { anonymous, day, wait }
 import server/two_worlds
-import ./scenes { invite, kettles, log_in, open_study, pick, sign_up, with_server }
+import ./scenes {
+  answer_all, invite, kettles, kettles_with_exclusions, log_in, open_study, pick, sign_up,
+  with_server,
+}
 
 // Creates one customer, which is an analyst and their panelist. If a test below can't make a route
 // work, send that route a request here.
 fn set_up_customer(name: Str) -> Customer {
   (analyst, spare) = (sign_up(name), log_in(name))
-  form = kettles
+  form = kettles_with_exclusions(`{"min_seconds": 0}`)
     .replace("Kettles", "Kettles for {name}")
     .replace(`"forbidden": [`, `"forbidden": [{"delivery": "free", "price": "$30"}, `)
   _ = analyst.put("/studies/{analyst.post("/studies", form).text_at("id")}", form)
@@ -17,6 +20,10 @@ fn set_up_customer(name: Str) -> Customer {
   panelist = invite(analyst, study, "friend of {name}")
   _ = panelist.post("/survey/start", "")
   _ = pick(panelist, 1, 1)
+  finished = open_study(analyst, form)
+  answer_all(invite(analyst, finished, "neighbor of {name}"))
+  _ = analyst.post("{finished}/close", "")
+  _ = analyst.get("{finished}/results")
   Customer {
     people: [analyst, panelist],
     refused: [(panelist, "/studies/*")],

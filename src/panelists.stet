@@ -7,6 +7,7 @@ import server/http { Created, Reply, Request, Response, SignedIn }
 import server/private_rows { Private }
 import server/verbs { Verbs }
 import ./access
+import ./exclusions { Verdict }
 import ./questionnaire
 import ./response { Progress }
 import ./state { database, Invitation }
@@ -18,7 +19,9 @@ pub fn add_routes(edit router: http.Router<Text>) {
 
 type Label = Text where it.char_count() <= 200
 data InvitationForm is Json { label: Label = "" }
-data PanelistView is Json { id: Text, label: Text, progress: Progress }
+
+// A panelist who started has a verdict once the study has its results.
+data PanelistView is Json { id: Text, label: Text, progress: Progress, verdict: Verdict? = none }
 
 // The reply has the panelist's token, and that's the only time it's shown.
 fn invite(caller: SignedIn<Text>, request: Request, id: Str, form: InvitationForm) -> Response {
@@ -65,7 +68,8 @@ fn list(caller: SignedIn<Text>, request: Request, id: Str, wanted: Wanted) -> Pa
       invitation = analyst.read(some(stored))
       so_far = state.responses.get(key).map(row => analyst.read(some(row)))
       progress = response.progress(so_far, invitation.questionnaire.sets.size)
-      PanelistView { id: key.2, label: invitation.label, progress }
+      verdict = state.verdicts.get(key).map(row => analyst.read(some(row)))
+      PanelistView { id: key.2, label: invitation.label, progress, verdict }
     })
 
     PanelistPage { panelists: page.items, next: page.next }

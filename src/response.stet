@@ -1,5 +1,5 @@
 // One panelist's response. Its choices are private, so other modules can add to them, but can't
-// change them.
+// change them, and can only get them out by `read_choices`.
 import server/store
 
 pub type Response {
@@ -22,6 +22,9 @@ pub fn Response.choose(edit self, position: u8, now: Moment) {
   @choices.push(position)
   @last_active_at = now
 }
+
+// Only access.unseal calls this, which main.stet claims.
+pub fn Response.read_choices(self) -> [u8] { @choices }
 
 // Whether this is `earlier` with more choices, or the same ones.
 pub fn Response.continues(self, earlier: Response) -> Bool {

@@ -1,7 +1,7 @@
 // Steps that the tests of the routes share. They run the real server on a simulated network, disk
 // and clock.
 import json
-import server/scenarios { Reply, TestClient, anonymous, as_user }
+import server/scenarios { Reply, TestClient, anonymous, as_user, wait }
 import ./main
 
 pub fn with_server(scene: fn()) { scenarios.run(main.main, scene) }
@@ -51,4 +51,20 @@ pub fn pick(panelist: TestClient, set: Int, offer: Int) -> Reply {
 
 pub fn kettles_with_exclusions(rules: Str) -> Text {
   kettles.replace(`"sets": 4`, `"sets": 4, "exclusions": ` + rules)
+}
+
+// Answers a kettles survey, pausing before each choice. The panelist takes the longest warranty,
+// and breaks a tie the same way each time.
+pub fn answer_all(panelist: TestClient, pause: Duration = 0s) {
+  var reply = panelist.post("/survey/start", "")
+  for set in 1..=reply.int_at("set_count") {
+    best = [0, 1, 2].find_max_by(at => {
+      (reply.text_at("set.offers.{at}.warranty"), reply.json_at("set.offers.{at}"))
+    })
+
+    wait(pause)
+    reply = pick(panelist, set, 1 + (best else panic("a set has offers")))
+  }
+
+  expect reply.text_at("progress") == "finished"
 }

@@ -3,6 +3,8 @@ import error
 import server/private_rows { Private }
 import server/saved_state { Tx }
 import server/store
+import ./analysis { Results }
+import ./exclusions { Verdict }
 import ./questionnaire { Questionnaire }
 import ./response { Response }
 import ./study { Study }
@@ -34,6 +36,8 @@ pub type State {
   pub invitations: store.Table<PanelistKey, Private<Invitation>, store.InMemory, InvitationIndexes> =
     store.Table(),
   pub responses: store.Table<PanelistKey, Private<Response>> = store.Table(),
+  pub verdicts: store.Table<PanelistKey, Private<Verdict>> = store.Table(),
+  pub results: store.Table<StudyKey, Private<Results>> = store.Table(),
 }
 
 pub State is store.Tables
@@ -47,10 +51,12 @@ pub fn State.panelist_key(self, caller_id: Str) -> PanelistKey? {
 
 pub fn State.remove_study(edit self, key: StudyKey) {
   // A new table won't compile until it's listed here.
-  State { studies: _, invitations: _, responses: _ } = self
+  State { studies: _, invitations: _, responses: _, verdicts: _, results: _ } = self
   @studies.remove(key)
   _ = @invitations.remove_range(:under(key))
   _ = @responses.remove_range(:under(key))
+  _ = @verdicts.remove_range(:under(key))
+  @results.remove(key)
 }
 
 // Deletes one of a removed analyst's studies, and returns whether there was one. The library calls
@@ -63,6 +69,7 @@ pub fn State.remove_member(edit self, edit tx: Tx, _member_id: Str) -> Bool {
 
 pub State is saved_state.Stored {
   keeps_members = true
+  keeps_jobs = true
 
   // A panelist's study may be deleted while their request is running.
   fn check_caller(self, user: saved_state.AppUser, _now: Moment) {
@@ -75,11 +82,12 @@ pub State is saved_state.Stored {
   // saved.
   fn rules(before: State, after: State, edit tx: Tx) {
     // A new table won't compile until it's listed here.
-    State { studies: _, invitations: _, responses: _ } = after
+    State { studies: _, invitations: _, responses: _, verdicts: _, results: _ } = after
 
     guard_studies(before, after, edit tx)
     guard_invitations(before, after, edit tx)
     guard_responses(before, after, edit tx)
+    guard_results(before, after, edit tx)
     guard_quotas(before, after, edit tx)
   }
 }
@@ -100,10 +108,17 @@ fn guard_studies(before: State, after: State, edit tx: Tx) {
   tx.guard_rule("once a study opens, all that can change is that it closes", stays_fixed)
 
   leaves_nothing = after.studies.all_changes(before.studies, (key, _, row) => {
-    row is not none or after.invitations.count_under(key) + after.responses.count_under(key) == 0
+    row is not none or not after.has_rows_under(key)
   })
 
   tx.guard_rule("a study's rows are deleted with it", leaves_nothing)
+}
+
+fn State.has_rows_under(self, key: StudyKey) -> Bool {
+  @results.has(key)
+    or @invitations.count_under(key) > 0
+    or @responses.count_under(key) > 0
+    or @verdicts.count_under(key) > 0
 }
 
 fn is_next_version(was: Study, now: Study) -> Bool {
@@ -143,6 +158,29 @@ fn guard_responses(before: State, after: State, edit tx: Tx) {
   })
 
   tx.guard_rule("a response is only added to, by its panelist, while the study is open", only_grows)
+}
+
+fn guard_results(before: State, after: State, edit tx: Tx) {
+  counts_everyone = after.results.all_changes(before.results, (key, was, now) => {
+    study = after.peek_study(key) else return now is none
+    row = now else return false
+    counts = peek(row).counts
+    response_count = after.responses.count_under(key)
+    was is none
+      and study.status is :closed
+      and counts.used + counts.excluded() == response_count
+      and after.verdicts.count_under(key) == response_count
+  })
+
+  tx.guard_rule("a closed study gets results once, which count every response", counts_everyone)
+
+  come_with_results = after.verdicts.all_changes(before.verdicts, (key, _, now) => {
+    study = (key.0, key.1)
+    if not after.studies.has(study) { return now is none }
+    after.responses.has(key) and after.results.has(study) and not before.results.has(study)
+  })
+
+  tx.guard_rule("a response gets its verdict along with the results", come_with_results)
 }
 
 // A request may break these. They have messages, so it gets 409 and that text.

@@ -1,6 +1,7 @@
 // These tests break each rule in `State.rules` on purpose. The routes never do, so nothing else
 // would notice if a rule were weakened or removed.
-import ./exclusions { ExclusionRules }
+import ./exclusions { Counts, ExclusionRules }
+import ./model { Model }
 import ./offers { Offer }
 import ./samples { design_of }
 import ./study { Status }
@@ -46,6 +47,26 @@ fn with_panelist(status: Status = :open) -> State {
   var state = with_study(status)
   state.put_invitation("s", "p")
   state.put_response("p", [1])
+  state
+}
+
+fn State.put_results(edit self, counted: [Verdict]) {
+  results = Results { counts: Counts.of(counted), model: Model.of([], []) }
+  @results.put(("ann", "s"), Private("ann", results))
+}
+
+fn State.put_verdict(edit self, id: Str, verdict: Verdict = :incomplete) {
+  @verdicts.put(("ann", "s", id), Private("ann", verdict))
+}
+
+fn State.add_analysis(edit self) {
+  @put_results([:incomplete])
+  @put_verdict("p")
+}
+
+fn with_results() -> State {
+  var state = with_panelist(:closed)
+  state.add_analysis()
   state
 }
 
@@ -109,8 +130,31 @@ test "a response is only added to, by its panelist, while the study is open" {
   expect not is_allowed(before, user, state => state.responses.remove(("ann", "s", "p")))
 }
 
+test "a closed study gets results once, which count every response" {
+  closed = with_panelist(:closed)
+  expect is_allowed(closed, "", state => state.add_analysis())
+  expect not is_allowed(with_panelist(:open), "", state => state.add_analysis())
+  expect not is_allowed(closed, "", state => state.put_results([:incomplete]))
+  expect not is_allowed(closed, "", state => {
+    state.put_results(each<List<Verdict>>([], [:used, :incomplete]))
+    state.put_verdict("p")
+  })
+
+  expect not is_allowed(with_results(), "", state => state.put_results([:used]))
+  expect not is_allowed(with_results(), "ann", state => state.results.remove(("ann", "s")))
+}
+
+test "a response gets its verdict along with the results" {
+  expect not is_allowed(with_panelist(:closed), "", state => state.put_verdict("p"))
+  expect not is_allowed(with_results(), "", state => state.put_verdict("p", :used))
+  expect not is_allowed(with_panelist(:closed), "", state => {
+    state.put_results([:incomplete])
+    state.put_verdict("someone else")
+  })
+}
+
 test "a study's rows are deleted with it" {
-  before = with_panelist(:closed)
+  before = with_results()
   expect is_allowed(before, "ann", state => state.remove_study(("ann", "s")))
   expect not is_allowed(before, "ann", state => state.studies.remove(("ann", "s")))
 }
@@ -137,10 +181,10 @@ test "an analyst has at most 100 studies" {
 }
 
 test "a removed analyst's rows are deleted, and nobody else's are" {
-  var state = with_panelist(), tx = saved_state.fake_tx("ann", Moment.epoch())
+  var state = with_results(), tx = saved_state.fake_tx("ann", Moment.epoch())
   state.studies.put(("bo", "s"), Private("bo", sample_study()))
   state.put_study("t", sample_study())
   while state.remove_member(edit tx, "ann") {}
   expect state.studies.all().keys() == [("bo", "s")]
-  expect state.invitations.size() == 0 and state.responses.size() == 0
+  expect not state.has_rows_under(("ann", "s"))
 }

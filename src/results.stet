@@ -1,0 +1,54 @@
+// The routes by which an analyst learns from a closed study.
+import json { Json }
+import server/http { Request, SignedIn }
+import server/verbs { Verbs }
+import ./access { Analyst }
+import ./model { FeatureReport }
+import ./state { database }
+
+pub fn add_routes(edit router: http.Router<Text>) { router.read("GET /studies/:id/results", show) }
+
+// A study's fit starts when it closes, and seldom takes a second. So a request that comes straight
+// afterward waits for it, and isn't turned away.
+fn wait_for_fit(analyst: Analyst, id: Str) {
+  key = analyst.key(id)
+  if analyst.study(database.state(), id).status is not :closed { return }
+  fitted = database.watch(state => state.results.has(key))
+  _ = fitted.key.wait_until(20s, () => fitted.is_due())
+}
+
+data Reasons { incomplete: Int, failed_attention: Int, too_fast: Int }
+
+data ResultsView is Json {
+  invited: Int,
+  responses: Int,
+  used: Int,
+  excluded: Int,
+  excluded_for: Reasons,
+  choices_fitted: Int,
+  log_likelihood: F64,
+  features: List<FeatureReport>,
+}
+
+fn show(caller: SignedIn<Text>, request: Request, id: Str) -> ResultsView {
+  wait_for_fit(access.analyst_reading(caller), id)
+  database.read(request, state => {
+    analyst = access.analyst_reading(caller)
+    (study, results) = analyst.results(state, id)
+    counts = results.counts
+    ResultsView {
+      invited: state.invitations.count_under(analyst.key(id)),
+      responses: state.responses.count_under(analyst.key(id)),
+      used: counts.used,
+      excluded: counts.excluded(),
+      excluded_for: Reasons {
+        incomplete: counts.incomplete,
+        failed_attention: counts.failed_attention,
+        too_fast: counts.too_fast,
+      },
+      choices_fitted: results.model.choice_count,
+      log_likelihood: results.model.fit.log_likelihood,
+      features: results.model.report(study.design.features),
+    }
+  })
+}
