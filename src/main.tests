@@ -5,14 +5,14 @@ import server/scenarios { anonymous, day, wait }
 import server/two_worlds
 import ./scenes {
   answer_all, invite, kettles, kettles_with_exclusions, log_in, open_study, pick, sign_up,
-  with_server,
+  two_kettles, with_server,
 }
 
 // Creates one customer, which is an analyst and their panelist. If a test below can't make a route
 // work, send that route a request here.
 fn set_up_customer(name: Str) -> Customer {
   (analyst, spare) = (sign_up(name), log_in(name))
-  form = kettles_with_exclusions(`{"min_seconds": 0}`)
+  form = kettles_with_exclusions(`{"failed_attention": true, "min_seconds": 0}`)
     .replace("Kettles", "Kettles for {name}")
     .replace(`"forbidden": [`, `"forbidden": [{"delivery": "free", "price": "$30"}, `)
   _ = analyst.put("/studies/{analyst.post("/studies", form).text_at("id")}", form)
@@ -23,7 +23,7 @@ fn set_up_customer(name: Str) -> Customer {
   finished = open_study(analyst, form)
   answer_all(invite(analyst, finished, "neighbor of {name}"))
   _ = analyst.post("{finished}/close", "")
-  _ = analyst.get("{finished}/results")
+  expect analyst.post("{finished}/predictions", two_kettles).status() == 200
   Customer {
     people: [analyst, panelist],
     refused: [(panelist, "/studies/*")],
@@ -39,6 +39,7 @@ test "each route keeps analysts apart" with scenarios {
 // This sends thousands of generated requests, and fails if one breaks a rule in state.stet, causes
 // a panic or gets a 500.
 test "no sequence of requests breaks a rule" (seed: request_search.Seed) with scenarios {
+  set_time_limit(5m)
   request_search.run(with_server, seed, set_up_customer)
 }
 

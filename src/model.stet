@@ -4,6 +4,7 @@ import ./exclusions { Unsealed }
 import ./features { Feature, first_slots_of }
 import ./logit { Fit, Observation, Slots }
 import ./matrix
+import ./offers { Offer }
 
 // `times_shown` goes by slot, and counts the offers behind the fit that had each level.
 pub data Model { fit: Fit, choice_count: Int, times_shown: List<Int> }
@@ -15,8 +16,8 @@ pub fn Model.of(features: [Feature], used: [Unsealed]) -> Model {
   var observations = List<Observation>()
   for Unsealed { questionnaire, choices, .. } in used {
     for at, set in questionnaire.sets[..questionnaire.sets.size - 1] {
-      offers = set.map(offer => slots_of(first_slots, offer))
-      observations.push(Observation { offers, chosen: choices[at] })
+      shown = set.map(offer => slots_of(first_slots, offer))
+      observations.push(Observation { offers: shown, chosen: choices[at] })
     }
   }
 
@@ -94,4 +95,33 @@ fn Model.report_levels(self, feature: Feature, first_slot: Int) -> List<LevelRep
 fn score_range(levels: [LevelReport]) -> F64? {
   scores = levels.filter_map(level => level.score).sorted_by(score => score)
   if scores.size < 2 { none } else { scores[scores.size - 1] - scores[0] }
+}
+
+// The positions of an offer, and of the feature whose level it was.
+pub data NotShown { offer: Size, feature: Size }
+
+pub data Prediction { share: F64, standard_error: F64 }
+
+// Returns each offer's share of the choices, if these were all there was to choose from. Fails with
+// NotShown if the model has no score for one of their levels.
+pub fn Model.predict(self, features: [Feature], competing: [Offer]) -> List<Prediction> {
+  first_slots = first_slots_of(features)
+  market = competing.map(offer => slots_of(first_slots, offer))
+  for offer, slots in market {
+    for feature, slot in slots {
+      if @times_shown[slot] == 0 { fail NotShown { offer, feature } }
+    }
+  }
+
+  shares = logit.shares(@fit.scores, market)
+  List.filled_by(market.size, at => {
+    // The delta method: the share's error follows from how fast it changes with each score.
+    var slopes = List.filled(@times_shown.size, 0.0)
+    for other, slots in market {
+      slope = shares[at] * (if other == at { 1.0 - shares[other] } else { -shares[other] })
+      for slot in slots { slopes[slot] += slope }
+    }
+
+    Prediction { share: shares[at], standard_error: @standard_error(slopes) }
+  })
 }

@@ -1,4 +1,3 @@
-import ./offers { Offer }
 import ./questionnaire { Questionnaire }
 import ./samples { numbered_features }
 
@@ -28,4 +27,36 @@ test "levels that always came together have large standard errors, however many 
   report =
     Model.of(features, List.filled(900, for_one) + List.filled(100, for_other)).report(features)
   expect report[0].levels[0].standard_error is some(error) and error > 2.0
+}
+
+test "two offers get the shares that they won, with the textbook standard error" {
+  features = numbered_features([2])
+  (for_one, for_other) = (preferring([[[0], [1]]]), preferring([[[1], [0]]]))
+  model = Model.of(features, List.filled(750, for_one) + List.filled(250, for_other))
+  for at, prediction in model.predict(features, [[0], [1]]) {
+    expect (prediction.share - [0.75, 0.25][at]).abs() < 1e-4
+    expect (prediction.standard_error - (0.75 * 0.25 / 1_000.0).sqrt()).abs() < 1e-5
+  }
+}
+
+type Level = u8 where it < 3
+type Market = List<[Level; 2]> where it.size >= 2
+
+test "shares add up to one, and are given exactly when every level was shown" (
+  seen: Market,
+  competing: Market,
+) {
+  features = numbered_features([3, 3])
+  model = Model.of(features, [preferring([seen.map(offer => copy offer[..])])])
+  predictions = model.predict(features, competing.map(offer => copy offer[..])) catch NotShown(at) {
+    expect not seen.any(offer => offer[at.feature] == competing[at.offer][at.feature])
+    return
+  }
+
+  for at, offer in competing {
+    for feature in 0..2 { expect seen.any(other => other[feature] == offer[feature]) }
+    expect predictions[at].share > 0.0 and predictions[at].standard_error >= 0.0
+  }
+
+  expect (predictions.sum(prediction => prediction.share) - 1.0).abs() < 1e-9
 }

@@ -25,12 +25,24 @@ pub fn parse_combination(features: [Feature], named: Named, field: Str) -> Combi
   for feature_name, level_name in named {
     feature = features.find_where(each => each.name == feature_name)
       else fail unknown_name("{field}.{feature_name}", "isn't a feature of this study")
-    level = features[feature].levels.find(level_name)
+    level = features[feature].levels.find_where(each => each == level_name)
       else fail unknown_name("{field}.{feature_name}", "isn't a level of that feature")
     combination.push(Pick { feature, level: u8(level) })
   }
 
   combination
+}
+
+pub fn parse_offer(features: [Feature], named: Named, field: Str) -> Offer {
+  picks = parse_combination(features, named, field)
+  List.filled_by(features.size, feature => {
+    pick = picks.first_where(each => each.feature == feature) else {
+      refusal = error.new(422, "an offer needs a level for every feature", code: "missing_feature")
+      fail error.with_field(refusal, "{field}.{features[feature].name}")
+    }
+
+    pick.level
+  })
 }
 
 fn unknown_name(field: Str, reason: error.Sentence) -> error.Error {

@@ -1,12 +1,17 @@
 // The routes by which an analyst learns from a closed study.
+import error
 import json { Json }
 import server/http { Request, SignedIn }
 import server/verbs { Verbs }
 import ./access { Analyst }
-import ./model { FeatureReport }
+import ./model { FeatureReport, NotShown }
+import ./offers { Named }
 import ./state { database }
 
-pub fn add_routes(edit router: http.Router<Text>) { router.read("GET /studies/:id/results", show) }
+pub fn add_routes(edit router: http.Router<Text>) {
+  router.read("GET /studies/:id/results", show)
+  router.read("POST /studies/:id/predictions", predict)
+}
 
 // A study's fit starts when it closes, and seldom takes a second. So a request that comes straight
 // afterward waits for it, and isn't turned away.
@@ -49,6 +54,36 @@ fn show(caller: SignedIn<Text>, request: Request, id: Str) -> ResultsView {
       choices_fitted: results.model.choice_count,
       log_likelihood: results.model.fit.log_likelihood,
       features: results.model.report(study.design.features),
+    }
+  })
+}
+
+type Competitors = List<Named> where 2 <= it.size <= 100
+data Market is Json { offers: Competitors }
+
+data ShareView { offer: Named, share: F64, standard_error: F64 }
+data PredictionsView is Json { shares: List<ShareView> }
+
+fn predict(caller: SignedIn<Text>, request: Request, id: Str, market: Market) -> PredictionsView {
+  wait_for_fit(access.analyst_reading(caller), id)
+  database.read(request, state => {
+    (study, results) = access.analyst_reading(caller).results(state, id)
+    features = study.design.features
+    competing = List.filled_by(market.offers.size, at => {
+      offers.parse_offer(features, market.offers[at], "offers[{at}]")
+    })
+
+    predictions = results.model.predict(features, competing) catch NotShown(at) {
+      refusal = error.new(422, "no used response was shown this level", code: "level_not_shown")
+      fail error.with_field(refusal, "offers[{at.offer}].{features[at.feature].name}")
+    }
+
+    PredictionsView {
+      shares: List.filled_by(competing.size, at => ShareView {
+        offer: offers.name_offer(features, competing[at]),
+        share: predictions[at].share,
+        standard_error: predictions[at].standard_error,
+      }),
     }
   })
 }

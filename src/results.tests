@@ -2,7 +2,8 @@ import json
 import tasks
 import server/scenarios { wait }
 import ./scenes {
-  answer_all, invite, kettles_with_exclusions, open_study, pick, refusal, sign_up, with_server,
+  answer_all, invite, kettles_with_exclusions, open_study, pick, refusal, sign_up, two_kettles,
+  with_server,
 }
 
 test "every response is counted as used or excluded, once the study closes" with scenarios {
@@ -118,5 +119,71 @@ test "a study can be deleted while it's being fitted" with scenarios {
     expect ann.get("{study}/results").status() == 404
     _ = ann.post("{next}/close", "")
     expect ann.get("{next}/results").status() == 200
+  })
+}
+
+test "competing offers get shares once the study has closed" with scenarios {
+  with_server(() => {
+    ann = sign_up("ann")
+    study = open_study(ann)
+    for _ in 0..5 { answer_all(invite(ann, study)) }
+    path = "{study}/predictions"
+    expect refusal(ann.post(path, two_kettles)) == "409 not_closed"
+
+    _ = ann.post("{study}/close", "")
+    longer = json.parse(ann.post(path, two_kettles).json_at("shares.1"))
+    expect longer.at("offer").at("warranty").text() == "5 years"
+      and longer.at("share").float() > 0.9
+
+    for level in ["9 years", "", "9".repeat(201)] {
+      expect refusal(ann.post(path, two_kettles.replace("5 years", level))) == "422 unknown_name"
+    }
+
+    partial = ann.post(path, two_kettles.replace(`"delivery": "paid", `, ""))
+    expect refusal(partial) == "422 missing_feature"
+    expect partial.text_at("field") == "offers[1].delivery"
+    expect ann.post(path, `{"offers":[]}`).status() == 400
+  })
+}
+
+test "a prediction is refused for each level that no used response was shown" with scenarios {
+  with_server(() => {
+    // Two sets of two can only show four of these levels.
+    ann = sign_up("ann")
+    study = open_study(ann, `
+      {
+        "title": "Sizes",
+        "features": [{"name": "size", "levels": ["0", "1", "2", "3", "4", "5", "6", "7", "8"]}],
+        "offers_per_set": 2,
+        "sets": 2,
+        "exclusions": {"failed_attention": false}
+      }
+      `)
+
+    pat = invite(ann, study)
+    var reply = pat.post("/survey/start", ""), seen = List<Text>()
+    for set in 1..=3 {
+      for at in 0..2 { seen.push(reply.text_at("set.offers.{at}.size")) }
+      reply = pick(pat, set, 1)
+    }
+
+    // These see other levels, but are excluded.
+    for _ in 0..5 {
+      quitter = invite(ann, study)
+      _ = quitter.post("/survey/start", "")
+      _ = pick(quitter, 1, 1)
+    }
+
+    _ = ann.post("{study}/close", "")
+    for size in 0..9 {
+      market = [seen[0], "{size}"].map(level => Map.of_pairs([("size", level)]))
+      reply = ann.post("{study}/predictions", json.object().put("offers", market).finish())
+      if seen.has("{size}") {
+        expect reply.status() == 200
+      } else {
+        expect refusal(reply) == "422 level_not_shown"
+          and reply.text_at("field") == "offers[1].size"
+      }
+    }
   })
 }

@@ -68,3 +68,11 @@ pub fn answer_all(panelist: TestClient, pause: Duration = 0s) {
 
   expect reply.text_at("progress") == "finished"
 }
+
+// Would shoppers give up free delivery for a longer warranty?
+pub const two_kettles = `
+  {"offers": [
+    {"delivery": "free", "warranty": "1 year", "price": "$40"},
+    {"price": "$40", "delivery": "paid", "warranty": "5 years"}
+  ]}
+  `
