@@ -30,10 +30,10 @@ pub fn Design.new(
   offers_per_set: OffersPerSet,
   set_count: SetCount,
 ) -> Design {
-  var search = Search { features, forbidden, steps_left: search_steps }
+  var search = Search(features, forbidden, search_steps)
   spare_offers = {
-    check_levels_are_usable(edit search)
-    find_spare_offers(edit search, offers_per_set, set_count)
+    check_levels_are_usable(edit search, features)
+    find_spare_offers(edit search, features, offers_per_set, set_count)
   } catch OutOfSteps(_) {
     fail error.new(
       422,
@@ -45,12 +45,12 @@ pub fn Design.new(
   Design { features, forbidden, offers_per_set, set_count, spare_offers }
 }
 
-fn check_levels_are_usable(edit search: Search) {
-  order = List.filled_by(search.features.size, feature => feature)
+fn check_levels_are_usable(edit search: Search, features: Features) {
+  order = List.filled_by(features.size, feature => feature)
   for feature in order {
-    for level in 0..search.features[feature].levels.size {
-      start = [Pick { feature, level: u8(level) }]
-      if search.find(start, order, (_, _) => 0, _ => true) is none {
+    for level in 0..features[feature].levels.size {
+      wanted = [Pick { feature, level: u8(level) }]
+      if search.find(wanted, order, (_, _) => 0, _ => true) is none {
         refusal = error.new(422, "every offer with this level is forbidden", code: "unusable_level")
         fail error.with_field(refusal, "features[{feature}].levels[{level}]")
       }
@@ -60,10 +60,11 @@ fn check_levels_are_usable(edit search: Search) {
 
 fn find_spare_offers(
   edit search: Search,
+  features: Features,
   per_set: OffersPerSet,
   set_count: SetCount,
 ) -> List<Offer> {
-  order = List.filled_by(search.features.size, feature => feature)
+  order = List.filled_by(features.size, feature => feature)
   var found = List<Offer>()
   while subsets(found, per_set).size < set_count {
     offer = search.find([], order, (_, _) => 0, offer => not found.has(offer)) else fail error.new(

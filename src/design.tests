@@ -39,6 +39,10 @@ test "four offers make six pairs, and no more" {
   expect outcome(() => design_of([2, 2], 2, 4, [pair(0, 0, 1, 0)])) == "too_few_offers"
 }
 
+test "an empty combination forbids everything" {
+  expect outcome(() => design_of([2, 2], 2, 2, [[]])) == "unusable_level"
+}
+
 test "a level that's only ruled out by way of two later features is found among many" {
   // Level 0 of the first feature leaves the last two with two levels each, which all clash.
   var forbidden = [pair(0, 0, 10, 2), pair(0, 0, 11, 2)].map(each => each)

@@ -8,26 +8,52 @@ pub data OutOfSteps {}
 // An offer that's being built. A feature's level is none until it's chosen.
 pub type PartialOffer = List<u8?>
 
-pub data Search { features: [Feature], forbidden: [Combination], steps_left: Int }
+// A bit for each level that a feature could still take without completing a forbidden combination.
+type OpenLevels = u16
 
-// Returns an offer that has the picks in `start` and that `accepts` agrees to, or none if there
+pub type Search {
+  pub steps_left: Int,
+  level_counts: List<Int>,
+  open_at_first: List<OpenLevels>,
+
+  // The combinations that have each level of each feature, so that a step looks at only those.
+  forbidden_with: List<List<List<Combination>>>,
+}
+
+pub fn Search.new(features: [Feature], forbidden: [Combination], steps: Int) -> Search {
+  level_counts = features.map(feature => feature.levels.size)
+  var open = level_counts.map(count => u16((1 << count) - 1))
+  var forbidden_with = level_counts.map(count => List.filled(count, List<Combination>()))
+  for combination in forbidden {
+    for pick in combination { forbidden_with[pick.feature][pick.level].push(combination) }
+  }
+
+  // Every offer has the empty combination.
+  if forbidden.any(combination => combination.is_empty()) { open = List.filled(open.size, 0) }
+  narrow(edit open, List.filled(features.size, none), forbidden)
+  Search { steps_left: steps, level_counts, open_at_first: open, forbidden_with }
+}
+
+// Returns an offer that has the picks in `wanted` and that `accepts` agrees to, or none if there
 // isn't one. The features are filled in roughly as `order` lists them, and each tries its levels
 // from the lowest `rank` up.
 pub fn Search.find<R: Ordered + Copy + Owned>(
   edit self,
-  start: [Pick],
+  wanted: [Pick],
   order: [Int],
   rank: fn(PartialOffer, Pick) -> R,
   accepts: fn(Offer) -> Bool,
 ) -> Offer? {
-  var partial = List<u8?>.filled(@features.size, none)
-  for pick in start { partial[pick.feature] = pick.level }
-  @complete(edit partial, order, rank, accepts)
+  var partial = List<u8?>.filled(order.size, none), open = copy @open_at_first
+  for pick in wanted { open[pick.feature] &= bit(pick.level) }
+  @complete(edit partial, open, order, rank, accepts)
 }
 
+// allow(may-not-terminate): each call fills in one more of at most twelve features.
 fn Search.complete<R: Ordered + Copy + Owned>(
   edit self,
   edit partial: PartialOffer,
+  open: [OpenLevels],
   order: [Int],
   rank: fn(PartialOffer, Pick) -> R,
   accepts: fn(Offer) -> Bool,
@@ -35,48 +61,47 @@ fn Search.complete<R: Ordered + Copy + Owned>(
   if @steps_left <= 0 { fail OutOfSteps {} }
   @steps_left -= 1
 
-  open = try @open_levels(partial)
-
-  // A feature that has lost levels goes first, so that a dead end shows up early.
-  unchosen = order.filter(feature => partial[feature] is none)
-  next = unchosen.min_by(feature => {
-    if open[feature].size < @features[feature].levels.size {
-      open[feature].size
-    } else {
-      Int.max_value()
-    }
-  })
-
-  feature = next else {
+  feature = @next_feature(partial, open, order) else {
     offer = partial.filter_map(level => level)
     return if accepts(offer) { offer } else { none }
   }
 
-  ranked = open[feature].map(level => (rank(partial, Pick { feature, level }), level)).sorted()
+  var ranked = List<(R, u8)>()
+  for level in 0..u8(@level_counts[feature]) {
+    if (open[feature] & bit(level)) != 0 {
+      ranked.push((rank(partial, Pick { feature, level }), level))
+    }
+  }
+
+  ranked.sort()
   for (_, level) in ranked {
     partial[feature] = level
-    if @complete(edit partial, order, rank, accepts) is some(offer) { return offer }
+    var narrowed = copy open
+    narrow(edit narrowed, partial, @forbidden_with[feature][level])
+    if @complete(edit partial, narrowed, order, rank, accepts) is some(offer) { return offer }
   }
 
   partial[feature] = none
   none
 }
 
-// Returns the levels that each feature could take without completing a forbidden combination, or
-// none if `partial` already has one.
-fn Search.open_levels(self, partial: PartialOffer) -> List<List<u8>>? {
-  var open = @features.map(feature => List.filled_by(feature.levels.size, level => u8(level)))
-  for combination in @forbidden {
-    if combination.any(pick => partial[pick.feature] is some(level) and level != pick.level) {
-      continue
-    }
+// A feature that has lost levels goes first, so that a dead end shows up early. Returns none if the
+// offer is whole.
+fn Search.next_feature(self, partial: PartialOffer, open: [OpenLevels], order: [Int]) -> Int? {
+  order.filter(feature => partial[feature] is none).min_by(feature => {
+    left = Int(open[feature].count_ones())
+    if left < @level_counts[feature] { left } else { Int.max_value() }
+  })
+}
 
-    match combination.filter(pick => partial[pick.feature] is none) {
-      [] => return none
-      [last] => open[last.feature].retain(level => level != last.level)
-      else => {}
+// Closes each level that's all that `partial` lacks of one of these combinations.
+fn narrow(edit open: [OpenLevels], partial: PartialOffer, combinations: [Combination]) {
+  for combination in combinations {
+    if combination.count(pick => partial[pick.feature] != pick.level) != 1 { continue }
+    for pick in combination {
+      if partial[pick.feature] is none { open[pick.feature] &= ~bit(pick.level) }
     }
   }
-
-  open
 }
+
+fn bit(level: u8) -> OpenLevels { u16(1) << level }

@@ -29,10 +29,11 @@ const steps_per_proposal = 500
 // A draft can end up uneven, if all of the sets that would even it out are forbidden or used. So
 // this returns the first draft that's even, or else the best of several.
 fn balanced_sets(design: Design, edit rng: Rng) -> List<List<Offer>> {
-  var best = draft(design, edit rng)
+  var search = Search(design.features, design.forbidden, steps_per_proposal)
+  var best = draft(design, edit search, edit rng)
   for _ in 1..max_drafts {
     if best.unevenness == 0 { break }
-    other = draft(design, edit rng)
+    other = draft(design, edit search, edit rng)
     if other.unevenness < best.unevenness { best = other }
   }
 
@@ -41,10 +42,10 @@ fn balanced_sets(design: Design, edit rng: Rng) -> List<List<Offer>> {
 
 data Draft { sets: List<List<Offer>>, unevenness: Int }
 
-fn draft(design: Design, edit rng: Rng) -> Draft {
+fn draft(design: Design, edit search: Search, edit rng: Rng) -> Draft {
   var sets = List<List<Offer>>(), tally = Tally(design)
   while sets.size < design.set_count {
-    set = next_set(design, sets, tally, edit rng)
+    set = next_set(design, sets, tally, edit search, edit rng)
     if not design.permits(set) { panic("the search made a set that the design forbids") }
     for offer in set { tally.add(offer) }
     sets.push(set)
@@ -54,10 +55,19 @@ fn draft(design: Design, edit rng: Rng) -> Draft {
 }
 
 // Returns a set that differs from the earlier ones, and evens out the levels as well as it can.
-fn next_set(design: Design, earlier: [List<Offer>], tally: Tally, edit rng: Rng) -> List<Offer> {
+fn next_set(
+  design: Design,
+  earlier: [List<Offer>],
+  tally: Tally,
+  edit search: Search,
+  edit rng: Rng,
+) -> List<Offer> {
   var candidates = List<List<Offer>>()
   for _ in 0..proposals_per_set {
-    proposal = propose_set(design, earlier, tally, edit rng) catch OutOfSteps(_) { none }
+    proposal = propose_set(design, earlier, tally, edit search, edit rng) catch OutOfSteps(_) {
+      none
+    }
+
     if proposal is some(set) { candidates.push(set) }
   }
 
@@ -82,14 +92,10 @@ fn propose_set(
   design: Design,
   earlier: [List<Offer>],
   tally: Tally,
+  edit search: Search,
   edit rng: Rng,
 ) -> List<Offer>? {
-  var search = Search {
-    features: design.features,
-    forbidden: design.forbidden,
-    steps_left: steps_per_proposal,
-  }
-
+  search.steps_left = steps_per_proposal
   var set = List<Offer>()
   while set.size < design.offers_per_set {
     order = shuffled_range(design.features.size, edit rng)
