@@ -9,6 +9,17 @@ pub data Results { counts: Counts, model: Model }
 pub data Analysis { verdicts: List<Verdict>, results: Results }
 
 pub fn analyze(study: Study, responses: [Unsealed]) -> Analysis {
+  claim result.verdicts.size == responses.size
+  claim every at, response in responses { result.verdicts[at] == study.exclusions.judge(response) }
+
+  claim result.results.counts.used == result.verdicts.count(verdict => verdict is :used)
+  claim result.results.counts.used + result.results.counts.excluded() == responses.size
+
+  // The model is made from the used responses, and no others.
+  claim before Model.of(_, fitted) {
+    fitted == responses.filter(response => study.exclusions.judge(response) is :used)
+  }
+
   verdicts = responses.map(response => study.exclusions.judge(response))
   used = responses.filter(response => study.exclusions.judge(response) is :used)
   results = Results { counts: Counts.of(verdicts), model: Model.of(study.design.features, used) }

@@ -88,10 +88,24 @@ fn subsets(offers: [Offer], size: Int) -> List<List<Offer>> {
 // Returns `set_count` or more different sets, for when a search finds no better one.
 pub fn Design.spare_sets(self) -> List<List<Offer>> { subsets(@spare_offers, @offers_per_set) }
 
+// No offer in the set has all the levels of a forbidden combination, and no two are identical.
+pub spec fn Design.is_safe_to_show(self, set: [Offer]) -> Bool {
+  (every offer in set {
+    every combination in @forbidden {
+      any pick in combination { offer.get(pick.feature) != pick.level }
+    }
+  })
+    and every i in 0..set.size {
+      every j in 0..i { set[i] != set[j] }
+    }
+}
+
 // Whether a panelist may be shown this set.
 pub fn Design.permits(self, set: [Offer]) -> Bool {
+  claim if result { set.size == @offers_per_set and @is_safe_to_show(set) }
+
   set.size == @offers_per_set
-    and set.all(offer => @allows(offer) and set.count(other => other == offer) == 1)
+    and every at, offer in set { @allows(offer) and not set[..at].has(offer) }
 }
 
 fn Design.allows(self, offer: [u8]) -> Bool {

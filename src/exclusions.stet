@@ -1,5 +1,6 @@
 // Decides whether a response is used or excluded, by the rules that the study opened with.
 import json { Json }
+import ./offers { Offer }
 import ./questionnaire { Questionnaire }
 
 pub type MinSeconds = Int where 0 <= it <= 86_400
@@ -14,6 +15,17 @@ pub type Verdict = used | incomplete | failed_attention | too_fast
 pub data Unsealed { questionnaire: Questionnaire, choices: List<u8>, time_taken: Duration }
 
 pub fn ExclusionRules.judge(self, response: Unsealed) -> Verdict {
+  // A response is used unless it's unfinished, or breaks a rule that the study has.
+  claim (result is :used)
+    == (response.choices.size >= response.questionnaire.sets.size
+      and not (@failed_attention and response.changed_their_mind())
+      and (@min_seconds == 0 or response.time_taken.micros() >= @min_seconds * 1_000_000))
+
+  // Nobody is excluded for a reason that isn't true of them.
+  claim if result is :incomplete { response.choices.size < response.questionnaire.sets.size }
+  claim if result is :failed_attention { @failed_attention and response.changed_their_mind() }
+  claim if result is :too_fast { response.time_taken.micros() < @min_seconds * 1_000_000 }
+
   if response.choices.size < response.questionnaire.sets.size { return :incomplete }
   if @failed_attention and not response.is_consistent() { return :failed_attention }
 
@@ -24,6 +36,14 @@ pub fn ExclusionRules.judge(self, response: Unsealed) -> Verdict {
   }
 
   :used
+}
+
+spec fn Unsealed.chosen_offer(self, set: Int) -> Offer? {
+  (try @questionnaire.sets.get(set)).get(try @choices.get(set))
+}
+
+spec fn Unsealed.changed_their_mind(self) -> Bool {
+  @chosen_offer(@questionnaire.repeated) != @chosen_offer(@questionnaire.sets.size - 1)
 }
 
 // Whether the panelist chose the same offer both times that they saw the repeated set.

@@ -7,7 +7,7 @@ import ./matrix
 import ./offers { Offer }
 
 // `times_shown` goes by slot, and counts the offers behind the fit that had each level.
-pub data Model { fit: Fit, choice_count: Int, times_shown: List<Int> }
+pub data Model { fit: Fit, choice_count: Int, times_shown: List<Size> }
 
 // The responses have to be complete. The repeated set only checks attention, so it's left out here,
 // or it would count twice.
@@ -21,15 +21,27 @@ pub fn Model.of(features: [Feature], used: [Unsealed]) -> Model {
     }
   }
 
-  var times_shown = List.filled(features.sum(feature => feature.levels.size), 0)
-  for observation in observations {
-    for slots in observation.offers {
-      for slot in slots { times_shown[slot] += 1 }
+  times_shown = count_showings(features.sum(feature => feature.levels.size), observations)
+  fit = logit.fit(times_shown.size, observations)
+  Model { fit, choice_count: observations.size, times_shown }
+}
+
+fn count_showings(slot_count: Size, observations: [Observation]) -> List<Size> {
+  claim result.size == slot_count
+  claim every slot, count in result {
+    (count > 0) == any observation in observations {
+      any slots in observation.offers { slots.any(each => each == slot) }
     }
   }
 
-  fit = logit.fit(times_shown.size, observations)
-  Model { fit, choice_count: observations.size, times_shown }
+  var counts = List<Size>.filled(slot_count, 0)
+  for observation in observations {
+    for slots in observation.offers {
+      for slot in slots { counts[slot] += 1 }
+    }
+  }
+
+  counts
 }
 
 fn slots_of(first_slots: [Int], offer: [u8]) -> Slots {
@@ -102,17 +114,27 @@ pub data NotShown { offer: Size, feature: Size }
 
 pub data Prediction { share: F64, standard_error: F64 }
 
+spec fn Model.has_shown(self, features: [Feature], feature: Int, level: u8) -> Bool {
+  0 <= feature < features.size
+    and @times_shown.get(features[..feature].sum(each => each.levels.size) + level) is some(count)
+    and count > 0
+}
+
 // Returns each offer's share of the choices, if these were all there was to choose from. Fails with
 // NotShown if the model has no score for one of their levels.
 pub fn Model.predict(self, features: [Feature], competing: [Offer]) -> List<Prediction> {
+  claim succeeds == every offer in competing {
+    every feature, level in offer { @has_shown(features, feature, level) }
+  }
+
   first_slots = first_slots_of(features)
-  market = competing.map(offer => slots_of(first_slots, offer))
-  for offer, slots in market {
-    for feature, slot in slots {
-      if @times_shown[slot] == 0 { fail NotShown { offer, feature } }
+  for at, offer in competing {
+    for feature, level in offer {
+      if @times_shown[first_slots[feature] + level] == 0 { fail NotShown { offer: at, feature } }
     }
   }
 
+  market = competing.map(offer => slots_of(first_slots, offer))
   shares = logit.shares(@fit.scores, market)
   List.filled_by(market.size, at => {
     // The delta method: the share's error follows from how fast it changes with each score.

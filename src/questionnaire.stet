@@ -10,11 +10,17 @@ import ./offers { Offer, Pick }
 pub data Questionnaire { sets: List<List<Offer>>, repeated: Size }
 
 pub fn build(design: Design, edit rng: Rng) -> Questionnaire {
+  claim result.sets.size == design.set_count + 1
+  claim every set in result.sets {
+    set.size == design.offers_per_set and design.is_safe_to_show(set)
+  }
+
   var sets = balanced_sets(design, edit rng)
 
   // It comes from the first half, so that it isn't fresh in the panelist's mind.
   repeated = rng.below(design.set_count / 2)
   sets.push(rotated(sets[repeated], rng.between(1, design.offers_per_set - 1)))
+  if not sets.all(set => design.permits(set)) { panic("a set breaks the design's rules") }
   Questionnaire { sets, repeated }
 }
 
@@ -29,6 +35,8 @@ const steps_per_proposal = 500
 // A draft can end up uneven, if all of the sets that would even it out are forbidden or used. So
 // this returns the first draft that's even, or else the best of several.
 fn balanced_sets(design: Design, edit rng: Rng) -> List<List<Offer>> {
+  claim result.size == design.set_count
+
   var search = Search(design.features, design.forbidden, steps_per_proposal)
   var best = draft(design, edit search, edit rng)
   for _ in 1..max_drafts {
@@ -43,10 +51,11 @@ fn balanced_sets(design: Design, edit rng: Rng) -> List<List<Offer>> {
 data Draft { sets: List<List<Offer>>, unevenness: Int }
 
 fn draft(design: Design, edit search: Search, edit rng: Rng) -> Draft {
+  claim result.sets.size == design.set_count
+
   var sets = List<List<Offer>>(), tally = Tally(design)
   while sets.size < design.set_count {
     set = next_set(design, sets, tally, edit search, edit rng)
-    if not design.permits(set) { panic("the search made a set that the design forbids") }
     for offer in set { tally.add(offer) }
     sets.push(set)
   }
