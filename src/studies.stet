@@ -99,10 +99,11 @@ fn show(caller: SignedIn<Text>, request: Request, id: Str) -> StudyView {
 }
 
 fn replace_draft(caller: SignedIn<Text>, request: Request, id: Str, form: StudyForm) -> Response {
-  study = request.compute(() => form.to_study())
+  edited = request.compute(() => form.to_study())
   database.write(request, caller, (state, tx) => {
     analyst = access.analyst_writing(tx)
     analyst.study(state, id).check_is(:draft)
+    study = Study { ..edited, status: :draft }
     state.studies.put(analyst.key(id), Private(tx.user_id, study))
     http.json_of(200, view(id, study))
   })

@@ -1,0 +1,100 @@
+// What each rule in `State.rules` tests. These read only the rows that a change touched.
+part of state
+
+fn changes_only_own_studies(before: State, after: State, user_id: Str) -> Bool {
+  after.studies.all_changes(before.studies, ((analyst, _), _, row) => {
+    analyst == user_id and (row is none or row?.owner == analyst)
+  })
+}
+
+fn keeps_opened_studies(before: State, after: State) -> Bool {
+  after.studies.all_changes(before.studies, (_, old_row, new_row) => {
+    was = peek(old_row else return true)
+    now = peek(new_row else return true)
+    match was.status {
+      :draft => now.status is not :closed
+      :open => now == was or now == Study { ..was, status: :closed }
+      :closed => now == was
+    }
+  })
+}
+
+fn deletes_studies_whole(before: State, after: State) -> Bool {
+  after.studies.all_changes(before.studies, (key, _, row) => {
+    row is not none or not after.has_rows_under(key)
+  })
+}
+
+fn State.has_rows_under(self, key: StudyKey) -> Bool {
+  @results.has(key)
+    or @invitations.count_under(key) > 0
+    or @responses.count_under(key) > 0
+    or @verdicts.count_under(key) > 0
+}
+
+fn only_adds_invitations(before: State, after: State, user_id: Str) -> Bool {
+  after.invitations.all_changes(before.invitations, ((analyst, id, _), was, now) => {
+    study = after.peek_study((analyst, id)) else return now is none
+    was is none and study.status is :open and now?.owner == analyst and user_id == analyst
+  })
+}
+
+fn gives_permitted_sets(before: State, after: State) -> Bool {
+  after.invitations.all_changes(before.invitations, ((analyst, id, _), _, now) => {
+    row = now else return true
+    study = after.peek_study((analyst, id)) else return false
+    peek(row).questionnaire.sets.all(set => study.design.permits(set))
+  })
+}
+
+fn only_adds_choices(before: State, after: State, user_id: Str) -> Bool {
+  after.responses.all_changes(before.responses, (key, old_row, new_row) => {
+    study = after.peek_study((key.0, key.1)) else return new_row is none
+    now = new_row else return false
+    study.status is :open
+      and after.invitations.has(key)
+      and user_id == caller_id_of(key)
+      and now.owner == key.0
+      and if old_row is some(was) { peek(now).continues(peek(was)) } else { true }
+  })
+}
+
+fn counts_every_response(before: State, after: State) -> Bool {
+  after.results.all_changes(before.results, (key, was, now) => {
+    study = after.peek_study(key) else return now is none
+    counts = peek(now else return false).counts
+    response_count = after.responses.count_under(key)
+    was is none
+      and study.status is :closed
+      and counts.used + counts.excluded() == response_count
+      and after.verdicts.count_under(key) == response_count
+  })
+}
+
+fn adds_verdicts_with_results(before: State, after: State) -> Bool {
+  after.verdicts.all_changes(before.verdicts, (key, _, now) => {
+    study = (key.0, key.1)
+    if not after.studies.has(study) { return now is none }
+    after.responses.has(key) and after.results.has(study) and not before.results.has(study)
+  })
+}
+
+fn is_within_study_quota(before: State, after: State, user_id: Str) -> Bool {
+  count = after.studies.count_under(user_id)
+  count <= 100 or count <= before.studies.count_under(user_id)
+}
+
+fn is_within_panelist_quota(before: State, after: State) -> Bool {
+  after.invitations.all_changes(before.invitations, ((analyst, id, _), _, now) => {
+    now is none
+      or (after.invitations.count_under((analyst, id)) <= 5_000
+        and after.invitations.count_under(analyst) <= 50_000)
+  })
+}
+
+fn State.peek_study(self, key: StudyKey) -> Study? { peek(try @studies.get(key)) }
+
+// The rules look inside any analyst's rows. Nothing else may call this, which main.stet claims.
+fn peek<T: Copy>(row: Private<T>) -> T {
+  row.read(private_rows.read_as(row.owner)) else panic("a row's owner can read it")
+}
