@@ -1,3 +1,4 @@
+import tasks
 import server/scenarios
 import ./scenes { kettles, open_study, refusal, sign_up, with_server }
 
@@ -29,5 +30,18 @@ test "a study's panelists are listed in pages" with scenarios {
     second = ann.get("{path}/panelists?limit=2&from={first.text_at("next")}")
     expect first.int_at("panelists.size") == 2 and second.int_at("panelists.size") == 1
     expect second.json_at("next") == "null"
+  })
+}
+
+test "an invitation that races with closing is either listed or refused" with scenarios {
+  with_server(() => {
+    ann = sign_up("ann")
+    study = open_study(ann)
+    statuses = simulate(only: [], () => tasks.map_index(2, i => {
+      ann.post(if i == 0 { "{study}/panelists" } else { "{study}/close" }, `{}`).status()
+    }))
+
+    expect statuses[1] == 200
+    expect (statuses[0], ann.get("{study}/results").int_at("invited")) is (201, 1) | (409, 0)
   })
 }

@@ -91,3 +91,15 @@ test "when two choices for one set race, just one is taken" with scenarios {
     expect pat.get("/survey").int_at("set.number") == 2
   })
 }
+
+test "a panelist's token stops working when their analyst leaves" with scenarios {
+  with_server(() => {
+    ann = sign_up("ann")
+    pat = invite(ann, open_study(ann))
+    _ = pat.post("/survey/start", "")
+    expect ann.delete("/me").status() == 204
+
+    scenarios.wait(1m)
+    expect pick(pat, 1, 1).status() == 401
+  })
+}
