@@ -12,3 +12,17 @@
 4. Every response to my study is counted exactly once, as used or as excluded, and only the used ones shape the scores.
 5. I'm never given a prediction for a level that nobody was shown.
 6. No other analyst can see or change my studies.
+
+## Other rules
+- Anyone who can reach the server may sign up as an analyst. Deleting the account deletes its studies, even open ones.
+- A response begins when the panelist starts. Someone who never starts is counted as invited, and is neither used nor excluded.
+- A response that breaks several rules is counted under the first of `incomplete`, `failed_attention` and `too_fast`.
+- A design is refused if its forbidden combinations rule out a level altogether, leave too few offers for that many different sets, or are too tangled to search.
+- Names in a study that differ only in case or spacing are refused. Elsewhere, a name has to be spelled exactly as in the study.
+- Balance is a goal, which forbidden combinations or very few possible offers can put out of reach. A panelist then gets the most even of several tries.
+- The repeated set comes last, is one from the first half, and has every offer in a new position. Its second answer isn't fitted, or counted in `times_shown`.
+- A set has no "none of these" choice, so predicted shares add up to 1.
+- A second choice for a set gets 409 `already_chosen`, even if it's the same one. After a lost reply, `GET /survey` shows where to go on.
+- A lost token can't be shown again, so the analyst invites that person afresh. Labels needn't be unique, so it's up to the analyst to give each person one token.
+- A level that wasn't shown has a null score. A feature's importance is null if fewer than two of its levels were shown, or if no feature made any difference.
+- Results have no minimum panel size, so with one used response they reflect that person's choices.
