@@ -1,28 +1,37 @@
 // Tests of the server as a whole. Most of them find each route by themselves.
 import server/access_test { Customer }
 import server/request_search
-import server/scenarios { anonymous, day, wait }
+import server/scenarios { TestClient, anonymous, day, wait }
 import server/two_worlds
 import ./scenes {
-  answer_all, invite, kettles, kettles_with_exclusions, log_in, open_study, pick, sign_up,
+  answer_all, invite, kettles, kettles_with_exclusions, log_in, open_study, pick, refusal, sign_up,
   two_kettles, with_server,
+}
+
+fn with_two_forbidden(form: Str) -> Text {
+  form.replace(`"forbidden": [`, `"forbidden": [{"delivery": "free", "price": "$30"}, `)
+}
+
+// Returns the path of a closed study, which one panelist answered.
+fn finished_study(analyst: TestClient, form: Str, label: Str = "pat") -> Text {
+  study = open_study(analyst, form)
+  answer_all(invite(analyst, study, label))
+  _ = analyst.post("{study}/close", "")
+  study
 }
 
 // Creates one customer, which is an analyst and their panelist. If a test below can't make a route
 // work, send that route a request here.
 fn set_up_customer(name: Str) -> Customer {
   (analyst, spare) = (sign_up(name), log_in(name))
-  form = kettles_with_exclusions(`{"failed_attention": true, "min_seconds": 0}`)
+  form = with_two_forbidden(kettles_with_exclusions(`{"failed_attention": true, "min_seconds": 0}`))
     .replace("Kettles", "Kettles for {name}")
-    .replace(`"forbidden": [`, `"forbidden": [{"delivery": "free", "price": "$30"}, `)
   _ = analyst.put("/studies/{analyst.post("/studies", form).text_at("id")}", form)
   study = open_study(analyst, form)
   panelist = invite(analyst, study, "friend of {name}")
   _ = panelist.post("/survey/start", "")
   _ = pick(panelist, 1, 1)
-  finished = open_study(analyst, form)
-  answer_all(invite(analyst, finished, "neighbor of {name}"))
-  _ = analyst.post("{finished}/close", "")
+  finished = finished_study(analyst, form, "neighbor of {name}")
   expect analyst.post("{finished}/predictions", two_kettles).status() == 200
   Customer {
     people: [analyst, panelist],
@@ -31,9 +40,46 @@ fn set_up_customer(name: Str) -> Customer {
   }
 }
 
+// This notes that no request worked with two `forbidden` or two `offers`. It fills those lists with
+// names that it makes up, and not with the set-up's, so the server rightly refuses them. The next
+// test tries those lists by hand.
 test "each route keeps analysts apart" with scenarios {
   set_time_limit(5m)
   access_test.run(with_server, set_up_customer)
+}
+
+test "a list of combinations or offers is no way into another analyst's study" with scenarios {
+  with_server(() => {
+    (ann, bo) = (sign_up("ann"), sign_up("bo"))
+    anns_form = with_two_forbidden(kettles)
+    anns_draft = "/studies/{ann.post("/studies", anns_form).text_at("id")}"
+    anns_closed = finished_study(ann, anns_form)
+    (draft, shares) = (ann.get(anns_draft), ann.post("{anns_closed}/predictions", two_kettles))
+    expect draft.int_at("forbidden.size") == 2 and shares.int_at("shares.size") == 2
+
+    // Requests that work for Ann get what they would if her studies didn't exist.
+    missing = bo.put("/studies/missing", anns_form)
+    expect missing.status() == 404
+    expect bo.put(anns_draft, anns_form.replace("Kettles", "Bo's")).body == missing.body
+    expect bo.post("{anns_closed}/predictions", two_kettles).body == missing.body
+
+    // In Bo's own study, a second item can't name a level that only Ann has.
+    bos_form = anns_form.replace("5 years", "9 years")
+    bos_draft = "/studies/{bo.post("/studies", bos_form).text_at("id")}"
+    expect bo.put(bos_draft, bos_form).int_at("forbidden.size") == 2
+    borrowing = bos_form.replace(`"warranty": "9 years"`, `"warranty": "5 years"`)
+    for reply in [bo.post("/studies", borrowing), bo.put(bos_draft, borrowing)] {
+      expect refusal(reply) == "422 unknown_name"
+      expect reply.text_at("field") == "forbidden[1].warranty"
+    }
+
+    predicted = bo.post("{finished_study(bo, bos_form)}/predictions", two_kettles)
+    expect refusal(predicted) == "422 unknown_name"
+    expect predicted.text_at("field") == "offers[1].warranty"
+
+    expect ann.get(anns_draft).body == draft.body
+    expect ann.post("{anns_closed}/predictions", two_kettles).body == shares.body
+  })
 }
 
 // This sends thousands of generated requests, and fails if one breaks a rule in state.stet, causes
