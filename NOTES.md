@@ -18,7 +18,7 @@
 - A response begins when the panelist starts. Someone who never starts is counted as invited, and is neither used nor excluded.
 - A response that breaks several rules is counted under the first of `incomplete`, `failed_attention` and `too_fast`.
 - A design is refused if its forbidden combinations rule out a level altogether, leave too few offers for that many different sets, or are too tangled to search.
-- Names in a study that differ only in case or spacing are refused. Elsewhere, a name has to be spelled exactly as in the study.
+- Names in a study that differ only in case, spacing or invisible characters are refused. Elsewhere, a name has to be spelled exactly as in the study.
 - Balance is a goal, which forbidden combinations or very few possible offers can put out of reach. A panelist then gets the most even of several tries.
 - The repeated set comes last, is one from the first half, and has every offer in a new position. Its second answer isn't fitted, or counted in `times_shown`.
 - A set has no "none of these" choice, so predicted shares add up to 1.

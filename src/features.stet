@@ -34,10 +34,15 @@ pub fn check_names(features: [Feature]) {
 fn first_lookalike(names: [Name]) -> Int? {
   var seen = Set<Text>()
   for at, name in names {
-    if not seen.add(unicode.name_key(name.words().list().join(" "))) { return at }
+    if not seen.add(unicode.name_key(visible_part(name))) { return at }
   }
 
   none
+}
+
+// Leaves out every kind of space, and the characters that aren't drawn, such as a soft hyphen.
+fn visible_part(name: Str) -> Text {
+  unicode.split_where(name, char => char.is_space() or unicode.is_default_ignorable(char)).join("")
 }
 
 fn duplicate_name(field: Str) -> error.Error {
@@ -49,3 +54,8 @@ fn duplicate_name(field: Str) -> error.Error {
 
 expect first_lookalike(["1 year", "2 years"]) is none
 expect first_lookalike(["1 year", "2 years", " 1  Year"]) == 2
+
+test "spacing and invisible characters don't make a name different" {
+  lookalike = each("1\u{a0}year", "1\u{2009}year", "1year", "1 ye\u{200b}ar", "1 year\u{ad}")
+  expect first_lookalike(["1 year", lookalike]) == 1
+}

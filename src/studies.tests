@@ -18,6 +18,8 @@ test "names that are blank or look alike are refused" with scenarios {
     same_level = ann.post("/studies", kettles.replace("5 years", "1 YEAR "))
     expect refusal(same_level) == "422 duplicate_name"
     expect same_level.text_at("field") == "features[1].levels[2]"
+    no_break_space = ann.post("/studies", kettles.replace("2 years", "1\u{a0}year"))
+    expect refusal(no_break_space) == "422 duplicate_name"
     expect ann.post("/studies", kettles.replace("price", "Delivery")).text_at("field")
       == "features[2].name"
     expect ann.post("/studies", kettles.replace("paid", " ")).status() == 400
