@@ -1,12 +1,9 @@
+import ./forms { binomial }
 import ./samples { design_of, pair, Sketch }
 
 fn outcome(make: fn() -> Design fails error.Error) -> Text {
   _ = make() catch e { return e.client_code() }
   "accepted"
-}
-
-fn binomial(n: Int, k: Int) -> Int {
-  if k == 0 { 1 } else { binomial(n - 1, k - 1) * n / k }
 }
 
 test "a design is accepted exactly when listing all of its offers shows that it can work" (

@@ -1,6 +1,8 @@
 import json
+import random
 import tasks
 import server/scenarios { anonymous, kill }
+import ./forms { random_form }
 import ./scenes { pick, invite, open_study, refusal, sign_up, with_server }
 
 test "a panelist sees each set in turn, and never the forbidden combination" with scenarios {
@@ -23,6 +25,36 @@ test "a panelist sees each set in turn, and never the forbidden combination" wit
 
     expect reply.body == `{"title":"Kettles","progress":"finished","set_count":5}`
     expect ann.get("{study}/panelists").text_at("panelists.0.progress") == "finished"
+  })
+}
+
+test "in any study, a panelist reads no forbidden combination, and no offer twice in a set" (
+  seed: Int,
+) with scenarios {
+  set_time_limit(120s)
+  with_server(() => {
+    ann = sign_up("ann")
+    var rng = random.new(seed)
+    for _ in 0..5 {
+      // The draft is replaced, so what's forbidden has to come from the last form.
+      (first_form, form) = (random_form(edit rng), random_form(edit rng))
+      study = "/studies/{ann.post("/studies", json.encode(first_form)).text_at("id")}"
+      expect ann.put(study, json.encode(form)).status() == 200
+      opened = ann.post("{study}/open", "")
+      expect json.decode<List<Named>>(opened.json_at("forbidden")) == form.forbidden
+
+      allowed = form.all_offers().filter(offer => not form.forbids(offer))
+      pat = invite(ann, study)
+      var reply = pat.post("/survey/start", "")
+      for number in 1..=form.sets + 1 {
+        shown = json.decode<List<Named>>(reply.json_at("set.offers"))
+        expect shown.size == form.offers_per_set
+        for at, offer in shown { expect allowed.has(offer) and not shown[..at].has(offer) }
+        reply = pick(pat, number, 1)
+      }
+
+      expect reply.text_at("progress") == "finished"
+    }
   })
 }
 
