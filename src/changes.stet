@@ -55,9 +55,36 @@ fn only_adds_choices(before: State, after: State, user_id: Str) -> Bool {
       and after.invitations.has(key)
       and user_id == caller_id_of(key)
       and now.owner == key.0
-      and if old_row is some(was) { peek(now).continues(peek(was)) } else { true }
+      and peek(now).read_choices().starts_with(choices_in(old_row))
   })
 }
+
+// The time that a response took decides whether it was too fast.
+fn times_responses_truly(before: State, after: State, time: Moment) -> Bool {
+  after.responses.all_changes(before.responses, (_, old_row, new_row) => {
+    now = peek(new_row else return true)
+    was = peek(old_row else return now.started_at == time and now.last_active_at == time)
+    has_chosen = now.choice_count() > was.choice_count()
+    now.started_at == was.started_at
+      and now.last_active_at == if has_chosen { time } else { was.last_active_at }
+  })
+}
+
+// The earlier choices were tested when they were made, and neither they nor the sets can change.
+fn chooses_from_own_sets(before: State, after: State) -> Bool {
+  after.responses.all_changes(before.responses, (key, old_row, new_row) => {
+    now = peek(new_row else return true)
+    invitation = peek(after.invitations.get(key) else return false)
+    are_positions(now.read_choices(), invitation.questionnaire, from: choices_in(old_row).size)
+  })
+}
+
+fn are_positions(choices: [u8], questionnaire: Questionnaire, from: Size) -> Bool {
+  choices.size <= questionnaire.sets.size
+    and every at in from..choices.size { choices[at] < questionnaire.sets[at].size }
+}
+
+fn choices_in(row: Private<Response>?) -> List<u8> { peek(row else return []).read_choices() }
 
 fn counts_every_response(before: State, after: State) -> Bool {
   after.results.all_changes(before.results, (key, was, now) => {

@@ -32,8 +32,9 @@ claim never uses private_rows.read_as except [
   state.State.rules,
 ]
 
-// Choices are only read out by the function that checks that their study has closed.
-claim never uses response.Response.read_choices except [access.unseal]
+// Choices are only read out by the function that checks that their study has closed, and by the
+// rules on saved data.
+claim never uses response.Response.read_choices except [access.unseal, state.State.rules]
 
 fn add_routes(edit router: http.Router<Text>) {
   accounts.add_routes(edit router)

@@ -23,13 +23,9 @@ pub fn Response.choose(edit self, position: u8, now: Moment) {
   @last_active_at = now
 }
 
-// Only access.unseal calls this, which main.stet claims.
+// Only access.unseal and the rules on saved data call this, which main.stet claims. Don't add
+// another method whose answer depends on what was chosen.
 pub fn Response.read_choices(self) -> [u8] { @choices }
-
-// Whether this is `earlier` with more choices, or the same ones.
-pub fn Response.continues(self, earlier: Response) -> Bool {
-  @started_at == earlier.started_at and @choices.starts_with(earlier.choices)
-}
 
 pub type Progress = invited | started | finished
 

@@ -20,6 +20,10 @@ test "every response is counted as used or excluded, once the study closes" with
     wait(1h)
     answer_all(hasty, pause: 3s)
 
+    // It ends at the last choice, whatever the panelist sends afterward.
+    wait(1h)
+    expect hasty.post("/survey/start", "").status() == 200 and pick(hasty, 5, 1).status() == 409
+
     careless = invite(ann, study, "failed_attention")
     _ = careless.post("/survey/start", "")
     for set in 1..=5 { _ = pick(careless, set, 1) }

@@ -104,6 +104,18 @@ pub State is saved_state.Stored {
     )
     proved require kept_choices
 
+    kept_times = tx.keeps_rule(
+      "a response is timed from its start to its last choice",
+      times_responses_truly(before, after, tx.now),
+    )
+    proved require kept_times
+
+    kept_positions = tx.keeps_rule(
+      "each choice is one of the offers in its set",
+      chooses_from_own_sets(before, after),
+    )
+    proved require kept_positions
+
     tx.guard_rule("a study's rows are deleted with it", deletes_studies_whole(before, after))
     tx.guard_rule(
       "an analyst invites to their own open study, and that's final",

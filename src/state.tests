@@ -6,12 +6,16 @@ import ./offers { Offer }
 import ./samples { design_of }
 import ./study { Status }
 
-// Returns whether the rules let `user_id` make this edit to `before`.
-fn is_allowed(before: State, user_id: Str, make_edit: fn(edit State)) -> Bool {
-  var after = copy before, tx = saved_state.fake_tx(user_id, Moment.epoch())
+// Returns whether the rules let `user_id` make this edit to `before`, at the time `now`.
+fn is_allowed_at(now: Moment, before: State, user_id: Str, make_edit: fn(edit State)) -> Bool {
+  var after = copy before, tx = saved_state.fake_tx(user_id, now)
   make_edit(edit after)
   saved_state.run_rules(before, after, edit tx)
   tx.broken_rule is none
+}
+
+fn is_allowed(before: State, user_id: Str, make_edit: fn(edit State)) -> Bool {
+  is_allowed_at(Moment.epoch(), before, user_id, make_edit)
 }
 
 fn sample_study(status: Status = :draft) -> Study {
@@ -36,9 +40,15 @@ fn State.put_invitation(edit self, study: Str, id: Str, set: List<Offer> = [[0, 
   @invitations.put(("ann", study, id), Private("ann", invitation))
 }
 
-fn State.put_response(edit self, id: Str, choices: [u8], started_at: Moment = Moment.epoch()) {
+fn State.put_response(
+  edit self,
+  id: Str,
+  choices: [u8],
+  started_at: Moment = Moment.epoch(),
+  chosen_at: Moment = Moment.epoch(),
+) {
   var response = Response(started_at)
-  for position in choices { response.choose(position, started_at) }
+  for position in choices { response.choose(position, chosen_at) }
   @responses.put(("ann", "s", id), Private("ann", response))
 }
 
@@ -128,6 +138,46 @@ test "a response is only added to, by its panelist, while the study is open" {
   expect not is_allowed(before, user, state => state.put_response("p", [1], Moment.epoch() - 1h))
   expect not is_allowed(before, user, state => state.put_response("q", []))
   expect not is_allowed(before, user, state => state.responses.remove(("ann", "s", "p")))
+}
+
+test "a response starts at the time that it's first saved" {
+  var before = with_study(:open)
+  before.put_invitation("s", "p")
+  (now, error) = (Moment.epoch() + 1h, each(0s, 1ms, 0s - 1ms))
+  expect (error == 0s) == is_allowed_at(now, before, "panelist:p", state => {
+    state.put_response("p", [], started_at: now + error)
+  })
+
+  expect (error == 0s) == is_allowed_at(now, before, "panelist:p", state => {
+    state.put_response("p", [1], started_at: now, chosen_at: now + error)
+  })
+}
+
+test "a response's clock only moves with a choice, and to the time of that choice" {
+  (now, error) = (Moment.epoch() + 1h, each(0s, 1ms, 0s - 1ms, 0s - 1h))
+  expect (error == 0s) == is_allowed_at(now, with_panelist(), "panelist:p", state => {
+    state.put_response("p", [1, 0], chosen_at: now + error)
+  })
+
+  // Otherwise someone who had hurried could come back later, and be counted as careful.
+  expect not is_allowed_at(now, with_panelist(), "panelist:p", state => {
+    state.put_response("p", [1], chosen_at: now)
+  })
+}
+
+test "each choice is one of the offers in its set" {
+  // There are three sets of two offers.
+  (choices, is_valid) = each<(List<u8>, Bool)>(
+    ([1, 1], true),
+    ([1, 1, 0], true),
+    ([1, 2], false),
+    ([1, 2, 0], false),
+    ([1, 0, 255], false),
+    ([1, 0, 0, 0], false),
+  )
+
+  expect is_allowed(with_panelist(), "panelist:p", state => state.put_response("p", choices))
+    == is_valid
 }
 
 test "a closed study gets results once, which count every response" {

@@ -69,11 +69,12 @@ data Choice is Json { set: Int, offer: Int }
 fn choose(caller: SignedIn<Text>, request: Request, choice: Choice) -> http.Response {
   database.write(request, rules.caller(caller).ignore_idempotency_key(), (state, tx) => {
     panelist = access.panelist_writing(state, tx)
-    design = panelist.open_study(state).design
+    _ = panelist.open_study(state)
     var so_far = panelist.response(state)
       else fail error.conflict("start the survey first", code: "not_started")
-    check_number("set", choice.set, panelist.questionnaire(state).sets.size)
-    check_number("offer", choice.offer, design.offers_per_set)
+    sets = panelist.questionnaire(state).sets
+    check_number("set", choice.set, sets.size)
+    check_number("offer", choice.offer, sets[choice.set - 1].size)
     if choice.set <= so_far.choice_count() {
       fail error.conflict("that choice has been made, and is sealed", code: "already_chosen")
     }
