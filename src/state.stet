@@ -116,11 +116,15 @@ pub State is saved_state.Stored {
     )
     proved require kept_positions
 
-    tx.guard_rule("a study's rows are deleted with it", deletes_studies_whole(before, after))
-    tx.guard_rule(
+    kept_whole =
+      tx.keeps_rule("a study's rows are deleted with it", deletes_studies_whole(before, after))
+    proved require kept_whole
+
+    kept_invitations = tx.keeps_rule(
       "an analyst invites to their own open study, and that's final",
       only_adds_invitations(before, after, tx.user_id),
     )
+    proved require kept_invitations
 
     tx.guard_rule(
       "a panelist is given only sets that the design permits",
