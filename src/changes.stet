@@ -43,7 +43,7 @@ fn gives_permitted_sets(before: State, after: State) -> Bool {
   after.invitations.all_changes(before.invitations, ((analyst, id, _), _, now) => {
     row = now else return true
     study = after.peek_study((analyst, id)) else return false
-    peek(row).questionnaire.sets.all(set => study.design.permits(set))
+    peek(row).questionnaire.suits(study.design)
   })
 }
 

@@ -102,7 +102,10 @@ pub spec fn Design.is_safe_to_show(self, set: [Offer]) -> Bool {
 
 // Whether a panelist may be shown this set.
 pub fn Design.permits(self, set: [Offer]) -> Bool {
-  claim if result { set.size == @offers_per_set and @is_safe_to_show(set) }
+  claim result
+    == (set.size == @offers_per_set
+      and @is_safe_to_show(set)
+      and every offer in set { offers.is_whole(@features, offer) })
 
   set.size == @offers_per_set
     and every at, offer in set { @allows(offer) and not set[..at].has(offer) }

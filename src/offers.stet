@@ -15,6 +15,12 @@ pub type Combination = List<Pick>
 // An offer or a combination as clients write it, as in {"delivery": "free", "price": "$30"}.
 pub type Named = Map<Text, Text>
 
+// The offer has one of each feature's levels.
+pub spec fn is_whole(features: [Feature], offer: [u8]) -> Bool {
+  offer.size == features.size
+    and every feature, level in offer { level < features[feature].levels.size }
+}
+
 pub fn has_combination(offer: [u8], combination: [Pick]) -> Bool {
   combination.all(pick => offer.get(pick.feature) == pick.level)
 }

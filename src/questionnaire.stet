@@ -9,10 +9,28 @@ import ./offers { Offer, Pick }
 // who always chooses the same position contradicts themselves.
 pub data Questionnaire { sets: List<List<Offer>>, repeated: Size }
 
+// Whether a panelist may be given this. The attention check relies on the repeat.
+pub fn Questionnaire.suits(self, design: Design) -> Bool {
+  claim if result {
+    every set in @sets { design.is_safe_to_show(set) }
+  }
+
+  @sets.size == design.set_count + 1
+    and @sets.all(set => design.permits(set))
+    and @repeated < design.set_count
+    and @sets[design.set_count].all(offer => @sets[@repeated].has(offer))
+}
+
 pub fn build(design: Design, edit rng: Rng) -> Questionnaire {
   claim result.sets.size == design.set_count + 1
   claim every set in result.sets {
     set.size == design.offers_per_set and design.is_safe_to_show(set)
+  }
+
+  // The last set has the offers of an earlier one, and none of them is where it was.
+  claim result.repeated < design.set_count / 2
+  claim every at, offer in result.sets[design.set_count] {
+    result.sets[result.repeated].has(offer) and result.sets[result.repeated][at] != offer
   }
 
   var sets = balanced_sets(design, edit rng)

@@ -127,7 +127,7 @@ pub State is saved_state.Stored {
     proved require kept_invitations
 
     tx.guard_rule(
-      "a panelist is given only sets that the design permits",
+      "a panelist is given the sets that the design asks for, and a repeat",
       gives_permitted_sets(before, after),
     )
 

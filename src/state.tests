@@ -3,7 +3,7 @@
 import ./exclusions { Counts, ExclusionRules }
 import ./model { Model }
 import ./offers { Offer }
-import ./samples { design_of }
+import ./samples { design_of, pair }
 import ./study { Status }
 
 // Returns whether the rules let `user_id` make this edit to `before`, at the time `now`.
@@ -35,7 +35,10 @@ fn with_study(status: Status = :draft) -> State {
 
 // Each of the invitation's sets is `set`.
 fn State.put_invitation(edit self, study: Str, id: Str, set: List<Offer> = [[0, 0], [1, 1]]) {
-  questionnaire = Questionnaire { sets: List.filled(3, set), repeated: 0 }
+  @put_questionnaire(study, id, Questionnaire { sets: List.filled(3, set), repeated: 0 })
+}
+
+fn State.put_questionnaire(edit self, study: Str, id: Str, questionnaire: Questionnaire) {
   invitation = Invitation { label: "", token_hash: "{study} {id}", questionnaire }
   @invitations.put(("ann", study, id), Private("ann", invitation))
 }
@@ -125,6 +128,36 @@ test "a panelist is given only sets that the design permits" {
   expect not is_allowed(with_study(:open), "ann", state => {
     state.put_invitation("s", "p", [[0, 1], [0, 1]])
   })
+}
+
+test "a panelist isn't given a forbidden combination" {
+  var before = State {}
+  before.put_study("s", Study {
+    ..sample_study(:open),
+    design: design_of([2, 2], 2, 2, [pair(0, 0, 1, 1)]),
+  })
+
+  expect is_allowed(before, "ann", state => state.put_invitation("s", "p", [[0, 0], [1, 0]]))
+  expect not is_allowed(before, "ann", state => state.put_invitation("s", "p", [[0, 0], [0, 1]]))
+}
+
+test "a panelist is given as many sets as the design has, and then a repeat" {
+  one: List<Offer> = [[0, 0], [1, 1]]
+  other: List<Offer> = [[0, 0], [1, 0]]
+  (questionnaire, is_valid) = each(
+    (Questionnaire { sets: [one, other, one.reversed()], repeated: 0 }, true),
+    (Questionnaire { sets: [one, other, one.reversed()], repeated: 1 }, false),
+    (Questionnaire { sets: [one, other, one.reversed()], repeated: 2 }, false),
+    (Questionnaire { sets: [one, one.reversed()], repeated: 0 }, false),
+    (Questionnaire { sets: [one, other, one, one.reversed()], repeated: 0 }, false),
+    (Questionnaire { sets: [], repeated: 0 }, false),
+  )
+
+  expect is_valid == is_allowed(
+    with_study(:open),
+    "ann",
+    state => state.put_questionnaire("s", "p", questionnaire),
+  )
 }
 
 test "a response is only added to, by its panelist, while the study is open" {
