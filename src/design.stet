@@ -3,7 +3,7 @@ import error
 import server/store
 import ./features { Features }
 import ./offer_search { OutOfSteps, Search }
-import ./offers { Combination, Offer, Pick }
+import ./offers { Combination, Named, Offer, Pick }
 
 pub type OffersPerSet = Int where 2 <= it <= 6
 
@@ -100,6 +100,15 @@ pub spec fn Design.is_safe_to_show(self, set: [Offer]) -> Bool {
     }
 }
 
+// The design has a combination for each of these, with no pick that the analyst didn't name.
+pub spec fn Design.encodes(self, forbidden: [Named]) -> Bool {
+  @forbidden.size == forbidden.size and every at, named in forbidden {
+    every pick in @forbidden[at] {
+      offers.names_level(@features, named, pick.feature, pick.level)
+    }
+  }
+}
+
 // Whether a panelist may be shown this set.
 pub fn Design.permits(self, set: [Offer]) -> Bool {
   claim result
@@ -115,4 +124,22 @@ fn Design.allows(self, offer: [u8]) -> Bool {
   offer.size == @features.size
     and (every feature, level in offer { level < @features[feature].levels.size })
     and not @forbidden.any(combination => offers.has_combination(offer, combination))
+}
+
+// Safety in the names that people read. `forbidden` is what the analyst sent, and `shown` is a
+// permitted set as the panelist gets it.
+pub proof fn reads_safely(design: Design, forbidden: [Named], set: [Offer], shown: [Named]) {
+  require features.have_distinct_names(design.features), design.encodes(forbidden)
+  require design.permits(set), shown.size == set.size
+  require every at, offer in set { offers.names_offer(design.features, shown[at], offer) }
+
+  claim every offer in shown {
+    every combination in forbidden {
+      any feature, level in combination { offer.get(feature) != level }
+    }
+  }
+
+  claim every i in 0..shown.size {
+    every j in 0..i { shown[i] != shown[j] }
+  }
 }

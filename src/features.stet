@@ -17,8 +17,24 @@ pub fn first_slots_of(features: [Feature]) -> List<Int> {
   List.filled_by(features.size, at => features[..at].sum(feature => feature.levels.size))
 }
 
+// No two features have the same name, and nor do two levels of one feature.
+pub spec fn have_distinct_names(features: [Feature]) -> Bool {
+  every at, feature in features {
+    (every earlier in 0..at { features[earlier].name != feature.name })
+      and are_distinct(feature.levels)
+  }
+}
+
+spec fn are_distinct(names: [Name]) -> Bool {
+  every at in 0..names.size {
+    every earlier in 0..at { names[earlier] != names[at] }
+  }
+}
+
 // Refuses names that a panelist couldn't tell apart, since two offers could then look identical.
 pub fn check_names(features: [Feature]) {
+  claim if succeeds { have_distinct_names(features) }
+
   if first_lookalike(features.map(feature => feature.name)) is some(at) {
     fail duplicate_name("features[{at}].name")
   }
@@ -32,6 +48,8 @@ pub fn check_names(features: [Feature]) {
 
 // Returns the position of the first name that reads the same as an earlier one.
 fn first_lookalike(names: [Name]) -> Int? {
+  claim if result is none { are_distinct(names) }
+
   var seen = Set<Text>()
   for at, name in names {
     if not seen.add(unicode.name_key(visible_part(name))) { return at }

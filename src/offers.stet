@@ -1,7 +1,7 @@
 // Offers, and the combinations of levels that they mustn't have. Inside the program, features and
 // levels go by their positions. Clients use their names.
 import error
-import ./features { Feature }
+import ./features { Feature, have_distinct_names }
 
 // One level for each feature, in the features' order.
 pub type Offer = List<u8>
@@ -25,8 +25,24 @@ pub fn has_combination(offer: [u8], combination: [Pick]) -> Bool {
   combination.all(pick => offer.get(pick.feature) == pick.level)
 }
 
+// `named` gives this feature this level.
+pub spec fn names_level(features: [Feature], named: Named, feature: Int, level: u8) -> Bool {
+  0 <= feature < features.size
+    and level < features[feature].levels.size
+    and named.get(features[feature].name) == features[feature].levels[level]
+}
+
+// `named` gives each feature the level that this offer has.
+pub spec fn names_offer(features: [Feature], named: Named, offer: [u8]) -> Bool {
+  every feature, level in offer { names_level(features, named, feature, level) }
+}
+
 // `field` is where `named` is in the request, for the error.
 pub fn parse_combination(features: [Feature], named: Named, field: Str) -> Combination {
+  claim if succeeds {
+    every pick in result { names_level(features, named, pick.feature, pick.level) }
+  }
+
   var combination = Combination()
   for feature_name, level_name in named {
     feature = features.find_where(each => each.name == feature_name)
@@ -40,6 +56,10 @@ pub fn parse_combination(features: [Feature], named: Named, field: Str) -> Combi
 }
 
 pub fn parse_offer(features: [Feature], named: Named, field: Str) -> Offer {
+  claim if succeeds {
+    is_whole(features, result) and names_offer(features, named, result)
+  }
+
   picks = parse_combination(features, named, field)
   List.filled_by(features.size, feature => {
     pick = picks.first_where(each => each.feature == feature) else {
@@ -63,6 +83,8 @@ pub fn name_combination(features: [Feature], combination: [Pick]) -> Named {
 }
 
 pub fn name_offer(features: [Feature], offer: [u8]) -> Named {
+  claim if have_distinct_names(features) { names_offer(features, result, offer) }
+
   name_combination(features, List.filled_by(offer.size, feature => Pick {
     feature,
     level: offer[feature],

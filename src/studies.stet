@@ -35,6 +35,13 @@ data StudyForm is Json {
 }
 
 fn StudyForm.to_study(self) -> Study {
+  claim if succeeds {
+    result.design.features == @features
+      and result.exclusions == @exclusions
+      and features.have_distinct_names(@features)
+      and result.design.encodes(@forbidden)
+  }
+
   features.check_names(@features)
   forbidden = List.filled_by(@forbidden.size, at => {
     offers.parse_combination(@features, @forbidden[at], "forbidden[{at}]")

@@ -6,9 +6,11 @@ import server/private_rows { Private }
 import server/rules
 import server/verbs { Verbs }
 import ./access { Panelist }
-import ./offers { Named }
+import ./features
+import ./offers { Named, Offer }
 import ./response { Progress, Response }
 import ./state { database, State }
+import ./study { Study }
 
 pub fn add_routes(edit router: http.Router<Text>) {
   router.with(http.Options { caller_kinds: ["panelist"] }, group => {
@@ -24,9 +26,23 @@ data SetView { number: Int, offers: List<Named> }
 data SurveyView is Json { title: Text, progress: Progress, set_count: Int, set: SetView? }
 
 fn view(state: State, panelist: Panelist) -> SurveyView {
-  study = panelist.open_study(state)
-  sets = panelist.questionnaire(state).sets
-  so_far = panelist.response(state)
+  view_of(panelist.open_study(state), panelist.questionnaire(state).sets, panelist.response(state))
+}
+
+fn view_of(study: Study, sets: [List<Offer>], so_far: Response?) -> SurveyView {
+  // The set that's shown is the one that the next choice is for, with each offer in its place.
+  claim (result.set is not none) == (so_far is some(started) and started.choice_count() < sets.size)
+  claim if result.set is some(shown) and so_far is some(started) {
+    set = sets[started.choice_count()]
+    shown.number == started.choice_count() + 1
+      and shown.offers.size == set.size
+      and if features.have_distinct_names(study.design.features) {
+        every at, offer in set {
+          offers.names_offer(study.design.features, shown.offers[at], offer)
+        }
+      }
+  }
+
   next_set = if so_far is some(started) and sets.get(started.choice_count()) is some(set) {
     SetView {
       number: started.choice_count() + 1,
