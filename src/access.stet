@@ -91,6 +91,23 @@ pub data ClosedStudy { study: Study, panelists: List<PanelistKey>, responses: Li
 // The only way to anyone's choices. Returns none unless there's such a study, and it has closed.
 pub fn unseal(state: State, key: StudyKey) -> ClosedStudy? {
   claim if result is some(closed) { closed.study.status is :closed }
+  claim (result is not none) == (saved(state.studies.row(key), key.0)?.status == :closed)
+
+  // It has the saved study, and each of its responses once, as it was saved.
+  claim if result is some(closed) {
+    saved(state.studies.row(key), key.0) == closed.study
+      and closed.panelists.all_distinct(panelist => panelist)
+      and every panelist: PanelistKey {
+        closed.panelists.has(panelist)
+          == ((panelist.0, panelist.1) == key and state.responses.row(panelist) is not none)
+      }
+  }
+
+  claim if result is some(closed) {
+    closed.responses.size == closed.panelists.size and every at, panelist in closed.panelists {
+      is_saved_as(state, panelist, closed.responses[at])
+    }
+  }
 
   reader = private_rows.read_as(key.0)
   study = try state.studies.get(key)?.read(reader)
@@ -108,4 +125,15 @@ pub fn unseal(state: State, key: StudyKey) -> ClosedStudy? {
   })
 
   ClosedStudy { study, panelists, responses }
+}
+
+spec fn saved<T: Copy>(row: Private<T>?, analyst: Text) -> T? {
+  (try row).read(private_rows.read_as(analyst))
+}
+
+spec fn is_saved_as(state: State, panelist: PanelistKey, unsealed: Unsealed) -> Bool {
+  saved(state.responses.row(panelist), panelist.0) is some(response)
+    and unsealed.choices == response.read_choices()
+    and unsealed.time_taken == response.last_active_at - response.started_at
+    and saved(state.invitations.row(panelist), panelist.0)?.questionnaire == unsealed.questionnaire
 }

@@ -13,12 +13,19 @@ pub fn analyze(study: Study, responses: [Unsealed]) -> Analysis {
   claim every at, response in responses { result.verdicts[at] == study.exclusions.judge(response) }
 
   claim result.results.counts.used == result.verdicts.count(verdict => verdict is :used)
+  claim every verdict: Verdict {
+    result.results.counts.count_of(verdict) == result.verdicts.count_of(verdict)
+  }
+
   claim result.results.counts.used + result.results.counts.excluded() == responses.size
 
   // The model is made from the used responses, and no others.
-  claim before Model.of(_, fitted) {
-    fitted == responses.filter(response => study.exclusions.judge(response) is :used)
+  claim before Model.of(features, fitted) {
+    features == study.design.features
+      and fitted == responses.filter(response => study.exclusions.judge(response) is :used)
   }
+
+  claim any Model.of(_, _) returned model { identical(result.results.model, model) }
 
   verdicts = responses.map(response => study.exclusions.judge(response))
   used = responses.filter(response => study.exclusions.judge(response) is :used)

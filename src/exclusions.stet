@@ -56,8 +56,18 @@ fn Unsealed.is_consistent(self) -> Bool {
 // How many responses got each verdict.
 pub data Counts { used: Int, incomplete: Int, failed_attention: Int, too_fast: Int }
 
+pub spec fn Counts.count_of(self, verdict: Verdict) -> Int {
+  match verdict {
+    :used => @used
+    :incomplete => @incomplete
+    :failed_attention => @failed_attention
+    :too_fast => @too_fast
+  }
+}
+
 pub fn Counts.of(verdicts: [Verdict]) -> Counts {
   claim result.used + result.incomplete + result.failed_attention + result.too_fast == verdicts.size
+  claim every verdict: Verdict { result.count_of(verdict) == verdicts.count_of(verdict) }
 
   Counts {
     used: verdicts.count(verdict => verdict is :used),

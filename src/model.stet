@@ -9,21 +9,81 @@ import ./offers { Offer }
 // `times_shown` goes by slot, and counts the offers behind the fit that had each level.
 pub data Model { fit: Fit, choice_count: Int, times_shown: List<Size> }
 
-// The responses have to be complete. The repeated set only checks attention, so it's left out here,
-// or it would count twice.
+// The responses have to be complete.
 pub fn Model.of(features: [Feature], used: [Unsealed]) -> Model {
-  first_slots = first_slots_of(features)
-  var observations = List<Observation>()
-  for Unsealed { questionnaire, choices, .. } in used {
-    for at, set in questionnaire.sets[..questionnaire.sets.size - 1] {
-      shown = set.map(offer => slots_of(first_slots, offer))
-      observations.push(Observation { offers: shown, chosen: choices[at] })
-    }
-  }
+  // There's one fit, and it gets each choice once.
+  claim logit.fit.calls.size == 1
+  claim before logit.fit(_, observations) { are_choices_of(features, used, observations) }
+  claim any logit.fit(_, _) returned fit { identical(result.fit, fit) }
+  claim result.choice_count == fitted_count(used)
 
+  observations = observe(features, used)
   times_shown = count_showings(features.sum(feature => feature.levels.size), observations)
   fit = logit.fit(times_shown.size, observations)
   Model { fit, choice_count: observations.size, times_shown }
+}
+
+spec fn slot_of(features: [Feature], feature: Int, level: u8) -> Int {
+  features[..feature].sum(each => each.levels.size) + level
+}
+
+// How many choices these responses made, apart from their repeats.
+spec fn fitted_count(used: [Unsealed]) -> Int {
+  used.sum(response => response.questionnaire.sets.size - 1)
+}
+
+// The observations are the responses' choices in order, each with the set that it was made from,
+// and without the repeats.
+spec fn are_choices_of(features: [Feature], used: [Unsealed], observations: [Observation]) -> Bool {
+  observations.size == fitted_count(used) and every index, response in used {
+    every set in 0..response.questionnaire.sets.size - 1 {
+      observations.get(fitted_count(used[..index]) + set) is some(observation)
+        and is_choice(features, response, set, observation)
+    }
+  }
+}
+
+spec fn is_choice(
+  features: [Feature],
+  response: Unsealed,
+  set: Int,
+  observation: Observation,
+) -> Bool {
+  response.choices.get(set) == observation.chosen
+    and response.questionnaire.sets.get(set) is some(shown)
+    and shown.size == observation.offers.size
+    and every at, offer in shown { are_slots_of(features, offer, observation.offers[at]) }
+}
+
+spec fn are_slots_of(features: [Feature], offer: [u8], slots: [u8]) -> Bool {
+  slots.size == offer.size <= features.size
+    and every feature, level in offer { slots[feature] == slot_of(features, feature, level) }
+}
+
+// The repeated set only checks attention, so it's left out here, or it would count twice.
+fn observe(features: [Feature], used: [Unsealed]) -> List<Observation> {
+  claim are_choices_of(features, used, result)
+
+  var observations = List<Observation>()
+  for index, response in used {
+    invariant are_choices_of(features, used[..index], observations)
+
+    observations.append(observe_one(features, response))
+  }
+
+  observations
+}
+
+fn observe_one(features: [Feature], response: Unsealed) -> List<Observation> {
+  claim result.size == response.questionnaire.sets.size - 1
+  claim every set, observation in result { is_choice(features, response, set, observation) }
+
+  first_slots = first_slots_of(features)
+  sets = response.questionnaire.sets
+  List.filled_by(sets.size - 1, at => Observation {
+    offers: sets[at].map(offer => slots_of(first_slots, offer)),
+    chosen: response.choices[at],
+  })
 }
 
 fn count_showings(slot_count: Size, observations: [Observation]) -> List<Size> {
@@ -116,7 +176,7 @@ pub data Prediction { share: F64, standard_error: F64 }
 
 spec fn Model.has_shown(self, features: [Feature], feature: Int, level: u8) -> Bool {
   0 <= feature < features.size
-    and @times_shown.get(features[..feature].sum(each => each.levels.size) + level) is some(count)
+    and @times_shown.get(slot_of(features, feature, level)) is some(count)
     and count > 0
 }
 
