@@ -8,3 +8,5 @@ limits src/main.stet
   may edit ($DATA or data) including $MORE_DATA
   // No route can get at one panelist's choices, even after the study closes.
   only src/fitting may use src/access.unseal
+  // A share only comes by way of `Model.predict`, which refuses a level that wasn't shown.
+  only src/model may use src/logit.shares

@@ -1,6 +1,7 @@
 // Turns a closed study's responses into its results.
 import ./exclusions { Counts, Unsealed, Verdict }
 import ./model { Model }
+import ./offers { Offer }
 import ./study { Study }
 
 pub data Results { counts: Counts, model: Model }
@@ -31,4 +32,28 @@ pub fn analyze(study: Study, responses: [Unsealed]) -> Analysis {
   used = responses.filter(response => study.exclusions.judge(response) is :used)
   results = Results { counts: Counts.of(verdicts), model: Model.of(study.design.features, used) }
   Analysis { verdicts, results }
+}
+
+// Nothing calls this. It proves that offers get a prediction exactly when each of their levels was
+// shown to a panelist whose response is used.
+pub fn predicts_just_for_shown_levels(
+  study: Study,
+  responses: [Unsealed],
+  competing: [Offer],
+) -> ProofOnly<Bool> fails nothing {
+  proved require every response in responses { response.has_whole_offers(study.design.features) }
+  proved require every offer in competing { offers.is_whole(study.design.features, offer) }
+  claim result
+
+  spec were_shown = every offer in competing {
+    every feature, level in offer {
+      any response in responses {
+        study.exclusions.accepts(response) and response.was_shown(feature, level)
+      }
+    }
+  }
+
+  model = analyze(study, responses).results.model
+  _ = model.predict(study.design.features, competing) catch _ { return proof_only(not were_shown) }
+  proof_only(were_shown)
 }

@@ -1,5 +1,6 @@
 // Decides whether a response is used or excluded, by the rules that the study opened with.
 import json { Json }
+import ./features { Feature }
 import ./offers { Offer }
 import ./questionnaire { Questionnaire }
 
@@ -14,12 +15,15 @@ pub type Verdict = used | incomplete | failed_attention | too_fast
 // A response whose choices can be read. Each is the position of an offer in its set.
 pub data Unsealed { questionnaire: Questionnaire, choices: List<u8>, time_taken: Duration }
 
+// A response is used unless it's unfinished, or breaks a rule that the study has.
+pub spec fn ExclusionRules.accepts(self, response: Unsealed) -> Bool {
+  response.choices.size >= response.questionnaire.sets.size
+    and not (@failed_attention and response.changed_their_mind())
+    and (@min_seconds == 0 or response.time_taken.micros() >= @min_seconds * 1_000_000)
+}
+
 pub fn ExclusionRules.judge(self, response: Unsealed) -> Verdict {
-  // A response is used unless it's unfinished, or breaks a rule that the study has.
-  claim (result is :used)
-    == (response.choices.size >= response.questionnaire.sets.size
-      and not (@failed_attention and response.changed_their_mind())
-      and (@min_seconds == 0 or response.time_taken.micros() >= @min_seconds * 1_000_000))
+  claim (result is :used) == @accepts(response)
 
   // Nobody is excluded for a reason that isn't true of them.
   claim if result is :incomplete { response.choices.size < response.questionnaire.sets.size }
@@ -40,6 +44,20 @@ pub fn ExclusionRules.judge(self, response: Unsealed) -> Verdict {
 
 spec fn Unsealed.chosen_offer(self, set: Int) -> Offer? {
   (try @questionnaire.sets.get(set)).get(try @choices.get(set))
+}
+
+// Whether an offer in one of the panelist's sets had this level. The repeat has no new ones.
+pub spec fn Unsealed.was_shown(self, feature: Int, level: u8) -> Bool {
+  any set in 0..@questionnaire.sets.size - 1 {
+    any offer in @questionnaire.sets[set] { offer.get(feature) == level }
+  }
+}
+
+// The rule on saved questionnaires sees to this.
+pub spec fn Unsealed.has_whole_offers(self, features: [Feature]) -> Bool {
+  every set in @questionnaire.sets {
+    every offer in set { offers.is_whole(features, offer) }
+  }
 }
 
 spec fn Unsealed.changed_their_mind(self) -> Bool {

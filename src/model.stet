@@ -17,6 +17,18 @@ pub fn Model.of(features: [Feature], used: [Unsealed]) -> Model {
   claim any logit.fit(_, _) returned fit { identical(result.fit, fit) }
   claim result.choice_count == fitted_count(used)
 
+  // The model knows just the levels that these panelists were shown.
+  claim if every response in used { response.has_whole_offers(features) } {
+    every feature in 0..features.size {
+      every level: u8 {
+        if level < features[feature].levels.size {
+          result.has_shown(features, feature, level)
+            == any response in used { response.was_shown(feature, level) }
+        }
+      }
+    }
+  }
+
   observations = observe(features, used)
   times_shown = count_showings(features.sum(feature => feature.levels.size), observations)
   fit = logit.fit(times_shown.size, observations)
@@ -63,10 +75,12 @@ spec fn are_slots_of(features: [Feature], offer: [u8], slots: [u8]) -> Bool {
 // The repeated set only checks attention, so it's left out here, or it would count twice.
 fn observe(features: [Feature], used: [Unsealed]) -> List<Observation> {
   claim are_choices_of(features, used, result)
+  claim has_levels_of(features, used, result)
 
   var observations = List<Observation>()
   for index, response in used {
     invariant are_choices_of(features, used[..index], observations)
+    invariant has_levels_of(features, used[..index], observations)
 
     observations.append(observe_one(features, response))
   }
@@ -77,6 +91,7 @@ fn observe(features: [Feature], used: [Unsealed]) -> List<Observation> {
 fn observe_one(features: [Feature], response: Unsealed) -> List<Observation> {
   claim result.size == response.questionnaire.sets.size - 1
   claim every set, observation in result { is_choice(features, response, set, observation) }
+  claim has_levels_of(features, [response], result) by { slots_are_in_order(features) }
 
   first_slots = first_slots_of(features)
   sets = response.questionnaire.sets
@@ -86,13 +101,38 @@ fn observe_one(features: [Feature], response: Unsealed) -> List<Observation> {
   })
 }
 
-fn count_showings(slot_count: Size, observations: [Observation]) -> List<Size> {
-  claim result.size == slot_count
-  claim every slot, count in result {
-    (count > 0) == any observation in observations {
-      any slots in observation.offers { slots.any(each => each == slot) }
+// So no two levels share a slot.
+proof fn slots_are_in_order(features: [Feature]) {
+  claim every later in 0..=features.size {
+    every feature in 0..later {
+      slot_of(features, feature, 0) + features[feature].levels.size <= slot_of(features, later, 0)
     }
   }
+}
+
+spec fn has_slot(observations: [Observation], slot: Int) -> Bool {
+  any observation in observations {
+    any slots in observation.offers { slots.any(each => each == slot) }
+  }
+}
+
+// The observations have a level's slot exactly when one of these panelists was shown that level.
+spec fn has_levels_of(features: [Feature], used: [Unsealed], observations: [Observation]) -> Bool {
+  if every response in used { response.has_whole_offers(features) } {
+    every feature in 0..features.size {
+      every level: u8 {
+        if level < features[feature].levels.size {
+          has_slot(observations, slot_of(features, feature, level))
+            == any response in used { response.was_shown(feature, level) }
+        }
+      }
+    }
+  }
+}
+
+fn count_showings(slot_count: Size, observations: [Observation]) -> List<Size> {
+  claim result.size == slot_count
+  claim every slot, count in result { (count > 0) == has_slot(observations, slot) }
 
   var counts = List<Size>.filled(slot_count, 0)
   for observation in observations {
@@ -174,7 +214,7 @@ pub data NotShown { offer: Size, feature: Size }
 
 pub data Prediction { share: F64, standard_error: F64 }
 
-spec fn Model.has_shown(self, features: [Feature], feature: Int, level: u8) -> Bool {
+pub spec fn Model.has_shown(self, features: [Feature], feature: Int, level: u8) -> Bool {
   0 <= feature < features.size
     and @times_shown.get(slot_of(features, feature, level)) is some(count)
     and count > 0
