@@ -1,4 +1,6 @@
 // What the used responses say about each level of a study.
+part observations
+
 import json { Json }
 import ./exclusions { Unsealed }
 import ./features { Feature, first_slots_of }
@@ -33,119 +35,6 @@ pub fn Model.of(features: [Feature], used: [Unsealed]) -> Model {
   times_shown = count_showings(features.sum(feature => feature.levels.size), observations)
   fit = logit.fit(times_shown.size, observations)
   Model { fit, choice_count: observations.size, times_shown }
-}
-
-spec fn slot_of(features: [Feature], feature: Int, level: u8) -> Int {
-  features[..feature].sum(each => each.levels.size) + level
-}
-
-// How many choices these responses made, apart from their repeats.
-spec fn fitted_count(used: [Unsealed]) -> Int {
-  used.sum(response => response.questionnaire.sets.size - 1)
-}
-
-// The observations are the responses' choices in order, each with the set that it was made from,
-// and without the repeats.
-spec fn are_choices_of(features: [Feature], used: [Unsealed], observations: [Observation]) -> Bool {
-  observations.size == fitted_count(used) and every index, response in used {
-    every set in 0..response.questionnaire.sets.size - 1 {
-      observations.get(fitted_count(used[..index]) + set) is some(observation)
-        and is_choice(features, response, set, observation)
-    }
-  }
-}
-
-spec fn is_choice(
-  features: [Feature],
-  response: Unsealed,
-  set: Int,
-  observation: Observation,
-) -> Bool {
-  response.choices.get(set) == observation.chosen
-    and response.questionnaire.sets.get(set) is some(shown)
-    and shown.size == observation.offers.size
-    and every at, offer in shown { are_slots_of(features, offer, observation.offers[at]) }
-}
-
-spec fn are_slots_of(features: [Feature], offer: [u8], slots: [u8]) -> Bool {
-  slots.size == offer.size <= features.size
-    and every feature, level in offer { slots[feature] == slot_of(features, feature, level) }
-}
-
-// The repeated set only checks attention, so it's left out here, or it would count twice.
-fn observe(features: [Feature], used: [Unsealed]) -> List<Observation> {
-  claim are_choices_of(features, used, result)
-  claim has_levels_of(features, used, result)
-
-  var observations = List<Observation>()
-  for index, response in used {
-    invariant are_choices_of(features, used[..index], observations)
-    invariant has_levels_of(features, used[..index], observations)
-
-    observations.append(observe_one(features, response))
-  }
-
-  observations
-}
-
-fn observe_one(features: [Feature], response: Unsealed) -> List<Observation> {
-  claim result.size == response.questionnaire.sets.size - 1
-  claim every set, observation in result { is_choice(features, response, set, observation) }
-  claim has_levels_of(features, [response], result) by { slots_are_in_order(features) }
-
-  first_slots = first_slots_of(features)
-  sets = response.questionnaire.sets
-  List.filled_by(sets.size - 1, at => Observation {
-    offers: sets[at].map(offer => slots_of(first_slots, offer)),
-    chosen: response.choices[at],
-  })
-}
-
-// So no two levels share a slot.
-proof fn slots_are_in_order(features: [Feature]) {
-  claim every later in 0..=features.size {
-    every feature in 0..later {
-      slot_of(features, feature, 0) + features[feature].levels.size <= slot_of(features, later, 0)
-    }
-  }
-}
-
-spec fn has_slot(observations: [Observation], slot: Int) -> Bool {
-  any observation in observations {
-    any slots in observation.offers { slots.any(each => each == slot) }
-  }
-}
-
-// The observations have a level's slot exactly when one of these panelists was shown that level.
-spec fn has_levels_of(features: [Feature], used: [Unsealed], observations: [Observation]) -> Bool {
-  if every response in used { response.has_whole_offers(features) } {
-    every feature in 0..features.size {
-      every level: u8 {
-        if level < features[feature].levels.size {
-          has_slot(observations, slot_of(features, feature, level))
-            == any response in used { response.was_shown(feature, level) }
-        }
-      }
-    }
-  }
-}
-
-fn count_showings(slot_count: Size, observations: [Observation]) -> List<Size> {
-  claim result.size == slot_count
-  claim every slot, count in result { (count > 0) == has_slot(observations, slot) }
-
-  var counts = List<Size>.filled(slot_count, 0)
-  for observation in observations {
-    for slots in observation.offers {
-      for slot in slots { counts[slot] += 1 }
-    }
-  }
-
-  counts
-}
-
-fn slots_of(first_slots: [Int], offer: [u8]) -> Slots {
-  List.filled_by(offer.size, feature => u8(first_slots[feature] + offer[feature]))
 }
 
 // The standard error of a weighted sum of the scores.
