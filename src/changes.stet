@@ -98,6 +98,26 @@ fn counts_every_response(before: State, after: State) -> Bool {
   })
 }
 
+// Verdicts are only saved along with results, so this looks at each of them once.
+fn judges_each_response(before: State, after: State) -> Bool {
+  after.results.all_changes(before.results, (key, _, now) => {
+    row = now else return true
+    study = after.peek_study(key) else return false
+    var verdicts = List<Verdict>()
+    for panelist in after.responses.all().under(key).keys() {
+      saved = after.verdicts.get(panelist) else return false
+      verdict = study.exclusions.judge(after.peek_response(panelist) else return false)
+      if saved != Private(key.0, verdict) { return false }
+      verdicts.push(verdict)
+    }
+
+    Results { counts, model } = peek(row)
+    row.owner == key.0
+      and counts == Counts.of(verdicts)
+      and model.choice_count == counts.used * study.design.set_count
+  })
+}
+
 fn adds_verdicts_with_results(before: State, after: State) -> Bool {
   after.verdicts.all_changes(before.verdicts, (key, _, now) => {
     study = (key.0, key.1)
@@ -120,6 +140,16 @@ fn is_within_panelist_quota(before: State, after: State) -> Bool {
 }
 
 fn State.peek_study(self, key: StudyKey) -> Study? { peek(try @studies.get(key)) }
+
+// This doesn't share code with `access.unseal`, whose work it's there to check.
+fn State.peek_response(self, key: PanelistKey) -> Unsealed? {
+  response = peek(try @responses.get(key))
+  Unsealed {
+    questionnaire: peek(try @invitations.get(key)).questionnaire,
+    choices: response.read_choices(),
+    time_taken: response.last_active_at - response.started_at,
+  }
+}
 
 // The rules look inside any analyst's rows. Nothing else may call this, which main.stet claims.
 fn peek<T: Copy>(row: Private<T>) -> T {

@@ -6,7 +6,7 @@ import server/private_rows { Private }
 import server/saved_state { Tx }
 import server/store
 import ./analysis { Results }
-import ./exclusions { Verdict }
+import ./exclusions { Counts, Unsealed, Verdict }
 import ./questionnaire { Questionnaire }
 import ./response { Response }
 import ./study { Study }
@@ -139,6 +139,11 @@ pub State is saved_state.Stored {
     tx.guard_rule(
       "a response gets its verdict along with the results",
       adds_verdicts_with_results(before, after),
+    )
+
+    tx.guard_rule(
+      "each verdict is the one that its own response earned, and the results add those up",
+      judges_each_response(before, after),
     )
 
     // A request may break these two. They have messages, so it gets 409 and that text.

@@ -1,6 +1,6 @@
 // These tests break each rule in `State.rules` on purpose. The routes never do, so nothing else
 // would notice if a rule were weakened or removed.
-import ./exclusions { Counts, ExclusionRules }
+import ./exclusions { ExclusionRules }
 import ./model { Model }
 import ./offers { Offer }
 import ./samples { design_of, pair }
@@ -63,8 +63,9 @@ fn with_panelist(status: Status = :open) -> State {
   state
 }
 
-fn State.put_results(edit self, counted: [Verdict]) {
-  results = Results { counts: Counts.of(counted), model: Model.of([], []) }
+fn State.put_results(edit self, counted: [Verdict], choice_count: Int = 0) {
+  model = Model { ..Model.of([], []), choice_count }
+  results = Results { counts: Counts.of(counted), model }
   @results.put(("ann", "s"), Private("ann", results))
 }
 
@@ -233,6 +234,67 @@ test "a response gets its verdict along with the results" {
   expect not is_allowed(with_panelist(:closed), "", state => {
     state.put_results([:incomplete])
     state.put_verdict("someone else")
+  })
+}
+
+// A closed study with a minimum of ten seconds. Each panelist's id is the verdict that they've
+// earned.
+fn with_each_verdict() -> State {
+  var state = State {}
+  state.put_study("s", Study {
+    ..sample_study(:closed),
+    exclusions: ExclusionRules { min_seconds: 10 },
+  })
+
+  for verdict in Verdict.all { state.put_invitation("s", verdict.name) }
+  state.put_response("used", [1, 0, 1], chosen_at: Moment.epoch() + 10s)
+  state.put_response("incomplete", [1, 0], chosen_at: Moment.epoch() + 10s)
+  state.put_response("failed_attention", [1, 0, 0], chosen_at: Moment.epoch() + 10s)
+  state.put_response("too_fast", [1, 0, 1], chosen_at: Moment.epoch() + 9s)
+  state
+}
+
+fn State.put_earned_verdicts(edit self) {
+  for verdict in Verdict.all { @put_verdict(verdict.name, verdict) }
+}
+
+test "two panelists can't be given each other's verdicts" {
+  (one, other) = (each(Verdict.all), each(Verdict.all))
+  expect (one == other) == is_allowed(with_each_verdict(), "", state => {
+    state.put_results(Verdict.all, choice_count: 2)
+    state.put_earned_verdicts()
+    state.put_verdict(one.name, other)
+    state.put_verdict(other.name, one)
+  })
+}
+
+test "the results count each verdict under its own name" {
+  (one, other) = (each(Verdict.all), each(Verdict.all))
+  counted = Verdict.all.map(verdict => if verdict == one { other } else { verdict })
+  expect (one == other) == is_allowed(with_each_verdict(), "", state => {
+    state.put_results(counted, choice_count: 2 * counted.count(verdict => verdict is :used))
+    state.put_earned_verdicts()
+  })
+}
+
+test "the results are fitted to as many choices as the used responses made, without the repeat" {
+  choice_count = each(0..9)
+  expect (choice_count == 2) == is_allowed(with_each_verdict(), "", state => {
+    state.put_results(Verdict.all, choice_count)
+    state.put_earned_verdicts()
+  })
+}
+
+test "verdicts and results belong to the study's analyst" {
+  expect not is_allowed(with_panelist(:closed), "", state => {
+    state.add_analysis()
+    state.verdicts.put(("ann", "s", "p"), Private("bo", Verdict.incomplete))
+  })
+
+  expect not is_allowed(with_panelist(:closed), "", state => {
+    state.add_analysis()
+    results = Results { counts: Counts.of([:incomplete]), model: Model.of([], []) }
+    state.results.put(("ann", "s"), Private("bo", results))
   })
 }
 
