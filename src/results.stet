@@ -6,7 +6,7 @@ import server/verbs { Verbs }
 import ./access { Analyst }
 import ./model { FeatureReport, NotShown }
 import ./offers { Named }
-import ./state { database }
+import ./state { database, State }
 
 pub fn add_routes(edit router: http.Router<Text>) {
   router.read("GET /studies/:id/results", show)
@@ -17,9 +17,18 @@ pub fn add_routes(edit router: http.Router<Text>) {
 // afterward waits for it, and isn't turned away.
 fn wait_for_fit(analyst: Analyst, id: Str) {
   key = analyst.key(id)
-  if analyst.study(database.state(), id).status is not :closed { return }
-  fitted = database.watch(state => state.results.has(key))
-  _ = fitted.key.wait_until(20s, () => fitted.is_due())
+  deadline = Clock.monotonic() + 20s
+
+  // A watch can come due before the results are there, so this looks again each time.
+  while is_fitting(database.state(), analyst, id) {
+    news = database.watch(state => state.results.has(key) or not state.studies.has(key))
+    time_left = deadline - Clock.monotonic()
+    if time_left <= 0s or not news.key.wait_until(time_left, () => news.is_due()) { return }
+  }
+}
+
+fn is_fitting(state: State, analyst: Analyst, id: Str) -> Bool {
+  analyst.study(state, id).status is :closed and not state.results.has(analyst.key(id))
 }
 
 data Reasons { incomplete: Int, failed_attention: Int, too_fast: Int }

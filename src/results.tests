@@ -2,8 +2,8 @@ import json
 import tasks
 import server/scenarios { wait }
 import ./scenes {
-  answer_all, invite, kettles_with_exclusions, open_study, pick, refusal, sign_up, two_kettles,
-  with_server,
+  answer_all, invite, kettles, kettles_with_exclusions, open_study, pick, refusal, sign_up,
+  two_kettles, with_server,
 }
 
 test "every response is counted as used or excluded, once the study closes" with scenarios {
@@ -86,6 +86,27 @@ test "a last choice that races with closing is used exactly if it was accepted" 
     results = ann.get("{study}/results")
     expect (replies[0].status(), results.int_at("used"), results.int_at("excluded")) is (200, 1, 0)
       | (409, 0, 1)
+  })
+}
+
+test "a request for results waits for the fit, whatever else is being saved" with scenarios {
+  with_server(() => {
+    ann = sign_up("ann")
+    (study, other) = (open_study(ann), open_study(ann))
+    answer_all(invite(ann, study))
+    statuses = simulate(only: [], () => tasks.map_index(3, i => match i {
+      0 => {
+        _ = ann.post("{study}/close", "")
+        ann.get("{study}/results").status()
+      }
+      1 => ann.post("{other}/close", "").status()
+      else => {
+        for _ in 0..3 { _ = ann.post("/studies", kettles) }
+        200
+      }
+    }))
+
+    expect statuses == [200, 200, 200]
   })
 }
 

@@ -44,10 +44,12 @@ def call(method, path, token, body=None, status=200):
     headers = {"content-type": "application/json"}
     if token:
         headers["authorization"] = f"Bearer {token}"
+    sent_at = time.monotonic()
     local.connection.request(method, path, None if body is None else json.dumps(body), headers)
     reply = local.connection.getresponse()
     answer = json.loads(reply.read() or "{}")
     if answer.get("error") == "fitting":
+        assert time.monotonic() - sent_at > 19, "the server didn't wait for the fit"
         return call(method, path, token, body, status)
     assert reply.status == status, (method, path, reply.status, answer)
     return answer
