@@ -55,7 +55,7 @@ pub fn Analyst.results(self, state: State, id: Str) -> (Study, Results) {
 }
 
 // The reader is for the study's analyst, so each method below reads just one row by `key`.
-pub check Panelist { pub readonly key: PanelistKey, reader: Reader }
+pub check Panelist { pub readonly key: PanelistKey, reader: Reader } where reader.owner == key.0
 
 pub fn panelist_reading(state: State, caller: http.SignedIn<Text>) -> Panelist {
   key = error.found(state.panelist_key(caller.id))

@@ -18,6 +18,7 @@ import ./fitting
 import ./panelists
 import ./response
 import ./results
+import ./sealing
 import ./studies
 import ./survey
 import ./state { database }

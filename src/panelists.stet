@@ -6,11 +6,11 @@ import server/auth
 import server/http { Created, Reply, Request, Response, SignedIn }
 import server/private_rows { Private }
 import server/verbs { Verbs }
-import ./access
+import ./access { Analyst }
 import ./exclusions { Verdict }
 import ./questionnaire
 import ./response { Progress }
-import ./state { database, Invitation }
+import ./state { database, Invitation, PanelistKey, State }
 
 pub fn add_routes(edit router: http.Router<Text>) {
   router.write("POST /studies/:id/panelists", invite)
@@ -21,7 +21,12 @@ type Label = Text where it.char_count() <= 200
 data InvitationForm is Json { label: Label = "" }
 
 // A panelist who started has a verdict once the study has its results.
-data PanelistView is Json { id: Text, label: Text, progress: Progress, verdict: Verdict? = none }
+pub data PanelistView is Json {
+  id: Text,
+  label: Text,
+  progress: Progress,
+  verdict: Verdict? = none,
+}
 
 // The reply has the panelist's token, and that's the only time it's shown.
 fn invite(caller: SignedIn<Text>, request: Request, id: Str, form: InvitationForm) -> Response {
@@ -53,25 +58,27 @@ fn invite(caller: SignedIn<Text>, request: Request, id: Str, form: InvitationFor
   reply.with_token("token", token)
 }
 
-type PageSize = Int where 1 <= it <= 200
-data Wanted is http.Query { from: Text = "", limit: PageSize = 50 }
+pub type PageSize = Int where 1 <= it <= 200
+pub data Wanted is http.Query { from: Text = "", limit: PageSize = 50 }
 
-data PanelistPage { panelists: List<PanelistView>, next: Text? }
+pub data PanelistPage { panelists: List<PanelistView>, next: Text? }
 PanelistPage is Json { writes_null = true }
 
 fn list(caller: SignedIn<Text>, request: Request, id: Str, wanted: Wanted) -> PanelistPage {
-  database.read(request, state => {
-    analyst = access.analyst_reading(caller)
-    _ = analyst.study(state, id)
-    rows = state.invitations.all().under(analyst.key(id))
-    page = rows.page(wanted.from, wanted.limit, (key, stored) => {
-      invitation = analyst.read(some(stored))
-      so_far = state.responses.get(key).map(row => analyst.read(some(row)))
-      progress = response.progress(so_far, invitation.questionnaire.sets.size)
-      verdict = state.verdicts.get(key).map(row => analyst.read(some(row)))
-      PanelistView { id: key.2, label: invitation.label, progress, verdict }
-    })
+  database.read(request, state => page_of(state, access.analyst_reading(caller), id, wanted))
+}
 
-    PanelistPage { panelists: page.items, next: page.next }
-  })
+pub fn page_of(state: State, analyst: Analyst, id: Str, wanted: Wanted) -> PanelistPage {
+  _ = analyst.study(state, id)
+  rows = state.invitations.all().under(analyst.key(id))
+  page = rows.page(wanted.from, wanted.limit, (key, _) => key)
+  PanelistPage { panelists: page.items.map(key => view(state, analyst, key)), next: page.next }
+}
+
+fn view(state: State, analyst: Analyst, key: PanelistKey) -> PanelistView {
+  invitation = analyst.read(state.invitations.get(key))
+  so_far = state.responses.get(key).map(row => analyst.read(some(row)))
+  progress = response.progress(so_far, invitation.questionnaire.sets.size)
+  verdict = state.verdicts.get(key).map(row => analyst.read(some(row)))
+  PanelistView { id: key.2, label: invitation.label, progress, verdict }
 }

@@ -22,10 +22,10 @@ pub fn add_routes(edit router: http.Router<Text>) {
 
 // Sets and offers are numbered from 1. Nothing here says which set is the repeat, or what was
 // chosen earlier.
-data SetView { number: Int, offers: List<Named> }
-data SurveyView is Json { title: Text, progress: Progress, set_count: Int, set: SetView? }
+pub data SetView { number: Int, offers: List<Named> }
+pub data SurveyView is Json { title: Text, progress: Progress, set_count: Int, set: SetView? }
 
-fn view(state: State, panelist: Panelist) -> SurveyView {
+pub fn view(state: State, panelist: Panelist) -> SurveyView {
   view_of(panelist.open_study(state), panelist.questionnaire(state).sets, panelist.response(state))
 }
 
@@ -64,20 +64,24 @@ fn show(caller: SignedIn<Text>, request: Request) -> SurveyView {
   database.read(request, state => view(state, access.panelist_reading(state, caller)))
 }
 
-// The panelist's time runs from the first call of this.
 fn start(caller: SignedIn<Text>, request: Request) -> http.Response {
   database.write(request, caller, (state, tx) => {
     panelist = access.panelist_writing(state, tx)
-    _ = panelist.open_study(state)
-    if not state.responses.has(panelist.key) {
-      state.responses.insert(panelist.key, Private(panelist.key.0, Response(tx.now)))
-    }
-
-    http.json_of(200, view(state, panelist))
+    http.json_of(200, record_start(edit state, panelist, tx.now))
   })
 }
 
-data Choice is Json { set: Int, offer: Int }
+// The panelist's time runs from the first call of this.
+pub fn record_start(edit state: State, panelist: Panelist, now: Moment) -> SurveyView {
+  _ = panelist.open_study(state)
+  if not state.responses.has(panelist.key) {
+    state.responses.insert(panelist.key, Private(panelist.key.0, Response(now)))
+  }
+
+  view(state, panelist)
+}
+
+pub data Choice is Json { set: Int, offer: Int }
 
 // The analyst has had the panelist's token, so a second try gets the same refusal whether or not it
 // matches the first. An idempotency key would tell the two apart, so it's ignored. The set's number
@@ -85,24 +89,41 @@ data Choice is Json { set: Int, offer: Int }
 fn choose(caller: SignedIn<Text>, request: Request, choice: Choice) -> http.Response {
   database.write(request, rules.caller(caller).ignore_idempotency_key(), (state, tx) => {
     panelist = access.panelist_writing(state, tx)
-    _ = panelist.open_study(state)
-    var so_far = panelist.response(state)
-      else fail error.conflict("start the survey first", code: "not_started")
-    sets = panelist.questionnaire(state).sets
-    check_number("set", choice.set, sets.size)
-    check_number("offer", choice.offer, sets[choice.set - 1].size)
-    if choice.set <= so_far.choice_count() {
-      fail error.conflict("that choice has been made, and is sealed", code: "already_chosen")
-    }
-
-    if choice.set > so_far.choice_count() + 1 {
-      fail error.conflict("that set hasn't been shown yet", code: "out_of_order")
-    }
-
-    so_far.choose(u8(choice.offer - 1), tx.now)
-    state.responses.put(panelist.key, Private(panelist.key.0, so_far))
-    http.json_of(200, view(state, panelist))
+    http.json_of(200, record_choice(edit state, panelist, choice, tx.now))
   })
+}
+
+pub fn record_choice(
+  edit state: State,
+  panelist: Panelist,
+  choice: Choice,
+  now: Moment,
+) -> SurveyView {
+  // What's saved is the offer that was sent, as the choice for the set that was sent.
+  claim if succeeds {
+    panelist.response(old state) is some(earlier)
+      and panelist.response(state) is some(later)
+      and later.choice_count() == choice.set
+      and later.read_choices() == earlier.read_choices() + [choice.offer - 1]
+  }
+
+  _ = panelist.open_study(state)
+  var so_far =
+    panelist.response(state) else fail error.conflict("start the survey first", code: "not_started")
+  sets = panelist.questionnaire(state).sets
+  check_number("set", choice.set, sets.size)
+  check_number("offer", choice.offer, sets[choice.set - 1].size)
+  if choice.set <= so_far.choice_count() {
+    fail error.conflict("that choice has been made, and is sealed", code: "already_chosen")
+  }
+
+  if choice.set > so_far.choice_count() + 1 {
+    fail error.conflict("that set hasn't been shown yet", code: "out_of_order")
+  }
+
+  so_far.choose(u8(choice.offer - 1), now)
+  state.responses.put(panelist.key, Private(panelist.key.0, so_far))
+  view(state, panelist)
 }
 
 fn check_number(field: Str, number: Int, count: Int) {
