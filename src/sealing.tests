@@ -36,8 +36,9 @@ test "until the study closes, no route tells what a panelist chose" with scenari
       },
     )
 
-    // Guess at each choice, carry on with the rest, and have someone else go through the survey.
-    for set in 1..=5 {
+    // Guess at each choice, make one more, and have someone else go through the survey. Someone
+    // who hadn't finished still hasn't, when two_worlds tries each route.
+    for set in 1..=(if has_finished { 5 } else { 3 }) {
       for offer in 0..=4 { _ = pick(pat, set, offer) }
     }
 
