@@ -101,13 +101,25 @@ fn count_showings(slot_count: Size, observations: [Observation]) -> List<Size> {
   claim every slot, count in result { (count > 0) == has_slot(observations, slot) }
 
   var counts = List<Size>.filled(slot_count, 0)
-  for observation in observations {
-    for slots in observation.offers {
-      for slot in slots { counts[slot] += 1 }
-    }
+  for index, observation in observations {
+    invariant counts.size == slot_count
+    invariant every slot, count in counts { (count > 0) == has_slot(observations[..index], slot) }
+
+    count_set(edit counts, observation.offers)
   }
 
   counts
+}
+
+fn count_set(edit counts: List<Size>, offers: [Slots]) {
+  claim counts.size == (old counts).size
+  claim every slot, count in counts {
+    count == (old counts)[slot] + offers.sum(slots => slots.count(each => each == slot))
+  }
+
+  for slots in offers {
+    for slot in slots { counts[slot] += 1 }
+  }
 }
 
 fn slots_of(first_slots: [Int], offer: [u8]) -> Slots {
