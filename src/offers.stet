@@ -43,6 +43,13 @@ pub fn parse_combination(features: [Feature], named: Named, field: Str) -> Combi
     every pick in result { names_level(features, named, pick.feature, pick.level) }
   }
 
+  // Dropping a name would forbid more than the analyst meant.
+  claim if succeeds {
+    every name, _ in named {
+      any pick in result { features.get(pick.feature)?.name == name }
+    }
+  }
+
   var combination = Combination()
   for feature_name, level_name in named {
     feature = features.find_where(each => each.name == feature_name)
