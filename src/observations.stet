@@ -45,6 +45,7 @@ fn observe(features: [Feature], used: [Unsealed]) -> List<Observation> {
 
   var observations = List<Observation>()
   for index, response in used {
+    // Both claims hold of the responses so far.
     invariant are_choices_of(features, used[..index], observations)
     invariant has_levels_of(features, used[..index], observations)
 
@@ -103,6 +104,8 @@ fn count_showings(slot_count: Size, observations: [Observation]) -> List<Size> {
   var counts = List<Size>.filled(slot_count, 0)
   for index, observation in observations {
     invariant counts.size == slot_count
+
+    // The prover can find this itself, but saying it keeps the proof quick and steady.
     invariant every slot, count in counts { (count > 0) == has_slot(observations[..index], slot) }
 
     count_set(edit counts, observation.offers)

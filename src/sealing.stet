@@ -94,7 +94,6 @@ pub fn choosing_tells_nothing(
   // allow(lost-edit): the copy is only there to be compared.
   other = outcome(() => survey.record_choice(edit swapped, panelist, choice, now))
   prove identical(one, other)
-  prove identical(swapped, State { ..state, responses: swapped.responses })
   prove swapped.responses.differs_only_at(state.responses, swap.key)
   proof_only(identical(one, other) and swap.is_still_all_that_differs(state, swapped))
 }
