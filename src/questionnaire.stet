@@ -12,7 +12,7 @@ pub data Questionnaire { sets: List<List<Offer>>, repeated: Size }
 // Whether a panelist may be given this. The attention check relies on the repeat.
 pub fn Questionnaire.suits(self, design: Design) -> Bool {
   claim if result {
-    every set in @sets { design.is_safe_to_show(set) }
+    every set in @sets { design.permits(set) and design.is_safe_to_show(set) }
   }
 
   @sets.size == design.set_count + 1
