@@ -1,7 +1,7 @@
 # Notes
 
 ## Open questions
-- **What does "sealed" cover?** Here a choice can't be changed once it's made, nothing is worked out from the choices until the study closes, and no route ever shows one panelist's choices. So there's no export of raw answers.
+- **What does "sealed" cover?** Here a choice can't be changed once it's made, nothing is worked out from the choices until the study closes, and no route ever shows one panelist's choices. So there's no export of raw answers. How far a panelist has got isn't sealed.
 - **Does a level count as shown if only excluded panelists saw it?** Here it doesn't. Their choices aren't in the model, so it knows nothing about that level, and a prediction for it is refused.
 - **May an analyst predict for a forbidden combination?** Here they may, since a competitor might sell it. Its share comes with a standard error, which is large when the choices can't tell its levels apart.
 

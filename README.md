@@ -78,21 +78,42 @@ A study has up to 12 features of 2 to 15 levels, 1,000 forbidden combinations, 2
 - The model pools the whole panel, and its standard errors treat every choice as independent. They're too small if panelists' tastes differ a lot.
 
 ## What's checked
-**Proved**
-- No route or job changes a study once it has opened, exclusion rules included, except to close or delete it. Only its analyst can do either.
-- A choice is only added by its panelist, while the study is open. It's never changed, and is only removed along with its study.
-- Only one function reads choices out, no route calls it directly, and it gives nothing for a study that hasn't closed.
-- A response is used exactly when it's finished and breaks none of the study's rules, and nobody is excluded for a reason that isn't true of them. The analysis counts each response that it's given as used or excluded, and gives the model just the used ones. Collecting the responses and timing them is only tested.
-- A prediction is refused if one of its levels has a count of no showings, and a level has that count exactly when no offer in the fit had it. Turning responses into the fit's offers, and names into levels, is only tested.
+The numbers are those of the rules in NOTES.md. The proofs take the store's word for how it keeps rows.
 
-**Checked at run time**
-- Every questionnaire is checked when it's built and again when it's saved. It's proved that one that passes has no forbidden combination, and no two identical offers in a set. Showing the saved sets by name is only tested.
-- Results are saved only once, and only if they count every stored response.
+**1. No forbidden combination, and no offer twice in a set**
+- *Checked at run time:* every questionnaire, when it's built and again when it's saved. The second check also wants the right number of sets, with a repeat last.
+- *Proved:* a set that passes has none of the combinations that the analyst named, and no two offers with the same names, as the panelist is shown it. No route replaces a saved questionnaire.
+- *Only tested:* that the handlers pass the right study and questionnaire between those steps, on random studies through the routes. So is refusing names that only look alike.
 
-**Only tested**
-- That levels, pairs of levels and positions are balanced, and that exactly one set is repeated.
-- That a design is accepted exactly when it can be carried out, against a list of all its offers.
+**2. An opened study is fixed**
+- *Proved:* no route or job changes a study once it has opened, exclusion rules included, except to close it or to delete it with all of its rows.
+
+**3. Choices are final and sealed**
+- *Proved:* a choice is only added by its panelist, while the study is open. It's the offer that they sent, and one of those in its set, and there are no more choices than sets. It's never changed, and is only removed along with its study.
+- *Proved:* which offers someone chose makes no difference to any reply or refusal of the survey, the list of panelists, the results or the predictions, except by way of saved verdicts and results. The function that hands choices to the fit gives nothing for a study that hasn't closed. The first proof, in src/sealing.stet, is about the function that makes each of those replies, and says nothing of timing.
+- *Checked at run time:* verdicts and results are saved only for a closed study.
+- *Only tested:* that the handlers around those functions and the other routes give nothing away. src/sealing.tests compares their replies in two runs that differ in what one panelist chose, and finds a new route by itself.
+
+**4. Every response is counted once, and only the used ones are fitted**
+- *Proved:* a response is timed from its start to its last choice. It's used exactly when it's finished and breaks none of the study's rules, and nobody is excluded for a reason that isn't true of them.
+- *Proved:* collecting a closed study's responses gives each saved one once. The analysis counts each under its verdict. The fit gets each used choice once, with the set that it was made from, and gets no repeat and no excluded choice.
+- *Checked at run time:* results are saved only once. Each response is judged again then, and its verdict, the counts and the number of choices fitted have to agree.
+- *Only tested:* the job that passes the responses to the analysis and saves its scores, and the replies that show them. src/whole_study.tests checks those against what each panelist read and chose, on random studies.
+
+**5. No prediction for a level that wasn't shown**
+- *Proved:* an analysis refuses to predict exactly when an offer has a level that no used response was shown, and an offer's names are read as the right levels. That rests on the run-time check under 1.
+- *Only tested:* that the route asks the saved model of the right study.
+
+**6. Analysts are kept apart**
+- *Proved:* no route or job changes, closes or deletes a study, or invites to it, for anyone but its analyst. An analyst's way of reading rows gives only their own.
+- *Only tested:* that no reply shows another analyst's data, or that it exists. The access test notes that it couldn't send two `forbidden` or two `offers`. It makes up the names in those lists, which are rightly refused, so a scene in src/main.tests tries them by hand.
+
+**Also only tested**
+- That levels, pairs of levels and positions are balanced, and that no set but the last is a repeat.
+- That a design is accepted exactly when it can be carried out, against a list of all its offers, and that other valid requests are accepted.
 - The scores, shares and standard errors, against textbook cases and simulated panels with known tastes.
-- That analysts can't see each other's studies, and that races, crashes and a failing disk lose no accepted choice.
+- That races, crashes and a failing disk lose no accepted choice.
+
+The quotas on studies and panelists are checked at run time.
 
 test/largest_study.py runs the largest design through the built server, and slow/largest_panel.sh does so with 5,000 panelists.
