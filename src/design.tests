@@ -1,5 +1,5 @@
 import ./forms { binomial }
-import ./samples { design_of, pair, Sketch }
+import ./samples { all_but, design_of, pair, Sketch }
 
 fn outcome(make: fn() -> Design fails error.Error) -> Text {
   _ = make() catch e { return e.client_code() }
@@ -46,6 +46,12 @@ test "a level that's only ruled out by way of two later features is found among 
   for level in 0..4 { forbidden.push(pair(10, u8(level / 2), 11, u8(level % 2))) }
   level_counts = List.filled(10, 15) + [3, 3]
   expect outcome(() => design_of(level_counts, 3, 10, forbidden)) == "unusable_level"
+}
+
+test "three products are accepted, with other features listed in among theirs" {
+  forbidden = all_but([[0, 0, 0, 0], [1, 1, 1, 1], [2, 2, 2, 2]], [0, 1, 10, 11], 3)
+  level_counts: List<Int> = [3, 3, 5, 5, 5, 5, 5, 5, 5, 5, 3, 3]
+  expect outcome(() => design_of(level_counts, 3, 8, forbidden)) == "accepted"
 }
 
 test "a search that would take too long is refused" {

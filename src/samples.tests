@@ -16,6 +16,19 @@ pub fn pair(feature: Size, level: u8, other_feature: Size, other_level: u8) -> C
   [Pick { feature, level }, Pick { feature: other_feature, level: other_level }]
 }
 
+// Forbids every way to set these features but the ones in `products`, as an analyst does who only
+// sells those. Each of the features has `level_count` levels.
+pub fn all_but(products: [List<u8>], features: [Size], level_count: Int) -> List<Combination> {
+  var combinations: List<Combination> = [[]]
+  for feature in features {
+    combinations = combinations.flat_map(picks => {
+      List.filled_by(level_count, level => picks + [Pick { feature, level: u8(level) }])
+    })
+  }
+
+  combinations.filter(picks => not products.has(picks.map(pick => pick.level)))
+}
+
 pub fn design_of(
   level_counts: [Int],
   offers_per_set: OffersPerSet,
