@@ -1,5 +1,6 @@
+import random
 import ./forms { binomial }
-import ./samples { all_but, design_of, pair, Sketch }
+import ./samples { all_but, design_of, pair, random_catalog, Catalog, Sketch }
 
 fn outcome(make: fn() -> Design fails error.Error) -> Text {
   _ = make() catch e { return e.client_code() }
@@ -51,6 +52,12 @@ test "a level that's only ruled out by way of two later features is found among 
 test "three products are accepted, with other features listed in among theirs" {
   forbidden = all_but([[0, 0, 0, 0], [1, 1, 1, 1], [2, 2, 2, 2]], [0, 1, 10, 11], 3)
   level_counts: List<Int> = [3, 3, 5, 5, 5, 5, 5, 5, 5, 5, 3, 3]
+  expect outcome(() => design_of(level_counts, 3, 8, forbidden)) == "accepted"
+}
+
+test "any catalog of products is accepted, wherever its features are listed" (seed: Int) {
+  var rng = random.new(seed)
+  Catalog { level_counts, forbidden, .. } = random_catalog(edit rng)
   expect outcome(() => design_of(level_counts, 3, 8, forbidden)) == "accepted"
 }
 

@@ -1,4 +1,5 @@
 // Small designs for tests.
+import random { Rng }
 import ./design { Design, OffersPerSet, SetCount }
 import ./features { Feature }
 import ./offers { Combination, Pick }
@@ -36,6 +37,32 @@ pub fn design_of(
   forbidden: [Combination] = [],
 ) -> Design {
   Design(numbered_features(level_counts), forbidden, offers_per_set, set_count)
+}
+
+// Twelve features, of which those in `listed` may only be set as in a few products. Those have each
+// level equally often, so the design can be carried out, and balanced.
+pub data Catalog { level_counts: List<Int>, listed: List<Size>, forbidden: List<Combination> }
+
+pub fn random_catalog(edit rng: Rng) -> Catalog {
+  shapes = [(3, 3), (3, 10), (4, 3), (4, 5), (5, 3), (6, 3), (9, 2)]
+  (listed_count, level_count) = shapes[rng.below(shapes.size)]
+  var shuffled = List<Size>.filled_by(12, feature => feature)
+  rng.shuffle(edit shuffled)
+  (listed, others) = (shuffled[..listed_count], shuffled[listed_count..])
+
+  shifts = listed.map(_ => rng.below(level_count))
+  products = List.filled_by(level_count, at => shifts.map(shift => u8((at + shift) % level_count)))
+  var forbidden = all_but(products, listed, level_count)
+
+  // Some of the other features have a rule of their own, which is easy to keep.
+  for other in others.first_items(rng.below(10)) {
+    partner = rng.below(12)
+    if partner != other { forbidden.push(pair(other, 2, partner, 0)) }
+  }
+
+  level_counts =
+    List.filled_by(12, feature => if listed.has(feature) { level_count } else { rng.between(3, 15) })
+  Catalog { level_counts, listed, forbidden }
 }
 
 type FewLevels = Int where 2 <= it <= 4
