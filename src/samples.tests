@@ -60,8 +60,12 @@ pub fn random_catalog(edit rng: Rng) -> Catalog {
     if partner != other { forbidden.push(pair(other, 2, partner, 0)) }
   }
 
-  level_counts =
-    List.filled_by(12, feature => if listed.has(feature) { level_count } else { rng.between(3, 15) })
+  level_counts = List.filled_by(12, feature => if listed.has(feature) {
+    level_count
+  } else {
+    rng.between(3, 15)
+  })
+
   Catalog { level_counts, listed, forbidden }
 }
 
