@@ -1,5 +1,5 @@
 import ./offers { Combination }
-import ./samples { design_of, pair, Sketch }
+import ./samples { all_but, design_of, pair, Sketch }
 
 fn built(design: Design, seed: Int) -> Questionnaire {
   var rng = random.new(seed)
@@ -89,4 +89,12 @@ test "across a panel, pairs of levels and positions are balanced too" {
 test "levels that only go together are still mixed" {
   design = design_of([2, 2, 4], 2, 8, [pair(0, 0, 1, 1), pair(0, 1, 1, 0)])
   expect worst_spread(design, built(design, each(0..20)).offers()) == 0
+}
+
+test "levels are balanced, though each of two products takes a long search to find" {
+  listed = List<Size>.filled_by(9, feature => feature)
+  forbidden = all_but([List.filled(9, u8(0)), List.filled(9, u8(1))], listed, 2)
+  design = design_of(List.filled(9, 2) + [12, 12], 6, 8, forbidden)
+  shown = List.filled_by(5, seed => built(design, seed)).flat_map(each => each.offers())
+  expect level_counts(design, shown, 9) == List.filled(12, 20)
 }
