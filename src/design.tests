@@ -57,7 +57,7 @@ test "three products are accepted, with other features listed in among theirs" {
 
 test "any catalog of products is accepted, wherever its features are listed" (seed: Int) {
   var rng = random.new(seed)
-  Catalog { level_counts, forbidden, .. } = random_catalog(edit rng)
+  Catalog { level_counts, forbidden } = random_catalog(edit rng)
   expect outcome(() => design_of(level_counts, 3, 8, forbidden)) == "accepted"
 }
 

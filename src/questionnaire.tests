@@ -1,5 +1,6 @@
+import ./design { OffersPerSet }
 import ./offers { Combination }
-import ./samples { all_but, design_of, pair, Sketch }
+import ./samples { all_but, design_of, pair, random_catalog, Catalog, Sketch }
 
 fn built(design: Design, seed: Int) -> Questionnaire {
   var rng = random.new(seed)
@@ -97,4 +98,12 @@ test "levels are balanced, though each of two products takes a long search to fi
   design = design_of(List.filled(9, 2) + [12, 12], 6, 8, forbidden)
   shown = List.filled_by(5, seed => built(design, seed)).flat_map(each => each.offers())
   expect level_counts(design, shown, 9) == List.filled(12, 20)
+}
+
+test "any catalog of products is balanced to within two" (seed: Int, offers_per_set: OffersPerSet) {
+  set_time_limit(120s)
+  var rng = random.new(seed)
+  Catalog { level_counts, forbidden } = random_catalog(edit rng)
+  design = design_of(level_counts, offers_per_set, 6, forbidden)
+  expect worst_spread(design, built(design, seed).offers()) <= 2
 }

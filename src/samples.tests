@@ -39,9 +39,9 @@ pub fn design_of(
   Design(numbered_features(level_counts), forbidden, offers_per_set, set_count)
 }
 
-// Twelve features, of which those in `listed` may only be set as in a few products. Those have each
+// Twelve features, of which some may only be set as in a few products. Those have each
 // level equally often, so the design can be carried out, and balanced.
-pub data Catalog { level_counts: List<Int>, listed: List<Size>, forbidden: List<Combination> }
+pub data Catalog { level_counts: List<Int>, forbidden: List<Combination> }
 
 pub fn random_catalog(edit rng: Rng) -> Catalog {
   shapes = [(3, 3), (3, 10), (4, 3), (4, 5), (5, 3), (6, 3), (9, 2)]
@@ -66,7 +66,7 @@ pub fn random_catalog(edit rng: Rng) -> Catalog {
     rng.between(3, 15)
   })
 
-  Catalog { level_counts, listed, forbidden }
+  Catalog { level_counts, forbidden }
 }
 
 type FewLevels = Int where 2 <= it <= 4
