@@ -13,6 +13,7 @@ type OpenLevels = u16
 
 pub type Search {
   pub steps_left: Int,
+  pub readonly steps_taken: Int = 0,
   level_counts: List<Int>,
   open_at_first: List<OpenLevels>,
 
@@ -67,6 +68,7 @@ fn Search.complete<R: Ordered + Copy + Owned>(
 ) -> Offer? {
   if @steps_left <= 0 { fail OutOfSteps {} }
   @steps_left -= 1
+  @steps_taken += 1
 
   feature = @next_feature(partial, open, order) else {
     offer = partial.filter_map(level => level)

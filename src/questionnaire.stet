@@ -48,17 +48,22 @@ fn rotated(set: [Offer], places: Size) -> List<Offer> {
 
 const max_drafts = 8
 const proposals_per_set = 3
-const steps_per_proposal = 500
+
+// Enough to get past a thousand forbidden ways of setting the same features.
+const steps_per_offer = 1_000
+
+// No more drafts are begun after this many steps. Eight of the largest usually take 60,000.
+const steps_for_drafts = 100_000
 
 // A draft can end up uneven, if all of the sets that would even it out are forbidden or used. So
 // this returns the first draft that's even, or else the best of several.
 fn balanced_sets(design: Design, edit rng: Rng) -> List<List<Offer>> {
   claim result.size == design.set_count
 
-  var search = Search(design.features, design.forbidden, steps_per_proposal)
+  var search = Search(design.features, design.forbidden, steps_per_offer)
   var best = draft(design, edit search, edit rng)
   for _ in 1..max_drafts {
-    if best.unevenness == 0 { break }
+    if best.unevenness == 0 or search.steps_taken >= steps_for_drafts { break }
     other = draft(design, edit search, edit rng)
     if other.unevenness < best.unevenness { best = other }
   }
@@ -122,9 +127,9 @@ fn propose_set(
   edit search: Search,
   edit rng: Rng,
 ) -> List<Offer>? {
-  search.steps_left = steps_per_proposal
   var set = List<Offer>()
   while set.size < design.offers_per_set {
+    search.steps_left = steps_per_offer
     order = shuffled_range(design.features.size, edit rng)
     tie_breakers = design.features.map(feature => shuffled_range(feature.levels.size, edit rng))
     offer = try search.find(
