@@ -12,10 +12,10 @@ fn sample_study() -> Study {
 }
 
 // The features' ranges are 1, 3 and 0.
-const tastes: List<List<F64>> = [[0.5, -0.5], [-1.5, 0.0, 1.5], [0.0, 0.0, 0.0]]
+const usual_tastes: List<List<F64>> = [[0.5, -0.5], [-1.5, 0.0, 1.5], [0.0, 0.0, 0.0]]
 
 // A panelist who chooses as the model says, and stands by their choice in the repeated set.
-fn attentive(study: Study, seed: Int) -> Unsealed {
+fn attentive(study: Study, seed: Int, tastes: [List<F64>] = usual_tastes) -> Unsealed {
   var rng = random.new(seed), choices = List<u8>()
   asked = questionnaire.build(study.design, edit rng)
   for set in asked.sets[..study.design.set_count] {
@@ -40,9 +40,19 @@ test "a panel's tastes are recovered from the questionnaires that it's given" {
       expect estimate.score is some(score)
         and estimate.standard_error is some(error)
         and error < 0.05
-        and (score - tastes[at][level]).abs() < 3.0 * error
+        and (score - usual_tastes[at][level]).abs() < 3.0 * error
     }
   }
+}
+
+test "delivery is told apart from warranty, though the best of both is forbidden" {
+  study = Study { ..sample_study(), design: design_of([2, 2, 6], 2, 8, [pair(0, 0, 1, 0)]) }
+  tastes: List<List<F64>> = [[0.25, -0.25], [1.0, -1.0], List.filled(6, 0.0)]
+  model = analyze(study, List.filled_by(500, seed => attentive(study, seed, tastes))).results.model
+  free_delivery = model.report(study.design.features)[0].levels[0]
+  error = free_delivery.standard_error else panic("it was shown")
+  expect error < 0.1
+  expect free_delivery.score is some(score) and (score - 0.25).abs() < 3.0 * error
 }
 
 type Conduct = careful | quits | hurries | always_picks_the_first
