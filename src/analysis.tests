@@ -1,6 +1,8 @@
-import random
+import random { Rng }
+import ./design { Design, OffersPerSet }
 import ./exclusions { ExclusionRules }
-import ./questionnaire
+import ./offers { Combination, Pick }
+import ./questionnaire { Questionnaire }
 import ./samples { design_of, pair }
 
 fn sample_study() -> Study {
@@ -53,6 +55,51 @@ test "delivery is told apart from warranty, though the best of both is forbidden
   error = free_delivery.standard_error else panic("it was shown")
   expect error < 0.1
   expect free_delivery.score is some(score) and (score - 0.25).abs() < 3.0 * error
+}
+
+// Sets of allowed offers that are drawn with no thought for balance.
+fn drawn_blindly(design: Design, edit rng: Rng) -> Questionnaire {
+  var sets = List.filled(design.set_count + 1, List<Offer>())
+  for edit set in sets {
+    while set.size < design.offers_per_set {
+      offer = design.features.map(feature => u8(rng.below(feature.levels.size)))
+      if not design.forbidden.any(picks => offers.has_combination(offer, picks)) {
+        set.push_unique(offer)
+      }
+    }
+  }
+
+  Questionnaire { sets, repeated: 0 }
+}
+
+// Every level's, from a panel who always take the first offer.
+fn standard_errors(design: Design, asked: [Questionnaire]) -> List<F64> {
+  used = asked.map(questionnaire => {
+    Unsealed { questionnaire, choices: List.filled(questionnaire.sets.size, 0), time_taken: 1m }
+  })
+
+  Model.of(design.features, used).report(design.features).flat_map(feature => {
+    feature.levels.map(level => level.standard_error else F64.infinity())
+  })
+}
+
+test "whatever is forbidden, balance leaves no score much less certain than a blind draw would" (
+  seed: Int,
+  offers_per_set: OffersPerSet,
+) {
+  set_time_limit(120s)
+  var rng = random.new(seed), forbidden = List<Combination>()
+  level_counts = List.filled_by(3, _ => rng.between(2, 3)) + [8]
+  for _ in 0..rng.between(1, 3) {
+    forbidden.push(rng.sample([0, 1, 2], max(2, rng.between(0, 3))).map(feature => {
+      Pick { feature, level: u8(rng.below(level_counts[feature])) }
+    }))
+  }
+
+  design = design_of(level_counts, offers_per_set, rng.between(2, 10), forbidden) catch _ { return }
+  balanced = List.filled_by(80, _ => questionnaire.build(design, edit rng))
+  blind = standard_errors(design, List.filled_by(80, _ => drawn_blindly(design, edit rng)))
+  for slot, error in standard_errors(design, balanced) { expect error < 3.0 * blind[slot] }
 }
 
 type Conduct = careful | quits | hurries | always_picks_the_first
