@@ -20,6 +20,7 @@
 - A design is refused if its forbidden combinations rule out a level altogether, leave too few offers for that many different sets, or are too tangled to search.
 - Names in a study that differ only in case, spacing or invisible characters are refused. Elsewhere, a name has to be spelled exactly as in the study.
 - Balance is a goal, which forbidden combinations or very few possible offers can put out of reach. A panelist then gets the most even of several tries.
+- In the first quarter of a panelist's sets, the features that forbidden combinations name are left to chance, and the later sets even them out as far as they can. Strict balance could hide the very offers that tell two features apart.
 - The repeated set comes last, is one from the first half, and has every offer in a new position. Its second answer isn't fitted, or counted in `times_shown`.
 - A set has no "none of these" choice, so predicted shares add up to 1.
 - A second choice for a set gets 409 `already_chosen`, even if it's the same one. After a lost reply, `GET /survey` shows where to go on.

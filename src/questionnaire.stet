@@ -61,25 +61,49 @@ fn balanced_sets(design: Design, edit rng: Rng) -> List<List<Offer>> {
   claim result.size == design.set_count
 
   var search = Search(design.features, design.forbidden, steps_per_offer)
-  var best = draft(design, edit search, edit rng)
+  opening = opening_sets(design, edit search, edit rng)
+  var best = draft(design, opening, edit search, edit rng)
   for _ in 1..max_drafts {
     if best.unevenness == 0 or search.steps_taken >= steps_for_drafts { break }
-    other = draft(design, edit search, edit rng)
+    other = draft(design, opening, edit search, edit rng)
     if other.unevenness < best.unevenness { best = other }
   }
 
   best.sets
 }
 
+// Strict balance can squeeze out offers that are allowed. If free delivery never comes with the
+// long warranty, the only way to show each half the time is never to show an offer that has
+// neither, and then no choice can tell the two features apart. So in a quarter of the sets, the
+// features that forbidden combinations name are left to chance. Every draft begins with these.
+fn opening_sets(design: Design, edit search: Search, edit rng: Rng) -> List<List<Offer>> {
+  claim result.size <= design.set_count
+
+  if design.forbidden.is_empty() { return [] }
+
+  left_to_chance = Set.of(design.forbidden.flat_map(picks => picks.map(pick => pick.feature)))
+  var sets = List<List<Offer>>(), tally = Tally(design)
+  while sets.size < design.set_count.ceil_div(4) {
+    var set = propose_set(design, sets, tally, edit search, edit rng, left_to_chance) else break
+    rng.shuffle(edit set)
+    tally.add(set)
+    sets.push(set)
+  }
+
+  sets
+}
+
 data Draft { sets: List<List<Offer>>, unevenness: Int }
 
-fn draft(design: Design, edit search: Search, edit rng: Rng) -> Draft {
+fn draft(design: Design, opening: [List<Offer>], edit search: Search, edit rng: Rng) -> Draft {
+  require opening.size <= design.set_count
   claim result.sets.size == design.set_count
 
-  var sets = List<List<Offer>>(), tally = Tally(design)
+  var sets = copy opening, tally = Tally(design)
+  for set in opening { tally.add(set) }
   while sets.size < design.set_count {
     set = next_set(design, sets, tally, edit search, edit rng)
-    for offer in set { tally.add(offer) }
+    tally.add(set)
     sets.push(set)
   }
 
@@ -96,10 +120,7 @@ fn next_set(
 ) -> List<Offer> {
   var candidates = List<List<Offer>>()
   for _ in 0..proposals_per_set {
-    proposal = propose_set(design, earlier, tally, edit search, edit rng) catch OutOfSteps(_) {
-      none
-    }
-
+    proposal = propose_set(design, earlier, tally, edit search, edit rng)
     if proposal is some(set) { candidates.push(set) }
   }
 
@@ -119,32 +140,43 @@ fn is_new(set: [Offer], earlier: [List<Offer>]) -> Bool {
 
 // Gives each feature the level that the panelist has seen least. Among those, it prefers one that
 // doesn't have its share of this set yet, and then one that's been seen least with the offer's
-// other levels. Returns none at a dead end.
+// other levels. A feature that's left to chance gets any level that hasn't had its share of the
+// whole questionnaire. Returns none at a dead end, or if the search takes too long.
 fn propose_set(
   design: Design,
   earlier: [List<Offer>],
   tally: Tally,
   edit search: Search,
   edit rng: Rng,
+  left_to_chance: Set<Size> = Set(),
 ) -> List<Offer>? {
   var set = List<Offer>()
   while set.size < design.offers_per_set {
     search.steps_left = steps_per_offer
     order = shuffled_range(design.features.size, edit rng)
     tie_breakers = design.features.map(feature => shuffled_range(feature.levels.size, edit rng))
-    offer = try search.find(
+    found = search.find(
       [],
       order,
       (partial, pick) => {
         in_set = set.count(other => other[pick.feature] == pick.level)
-        share = design.offers_per_set.ceil_div(design.features[pick.feature].levels.size)
+        seen = tally.seen(pick) + in_set
+        level_count = design.features[pick.feature].levels.size
         tie_breaker = tie_breakers[pick.feature][pick.level]
-        (tally.seen(pick) + in_set, in_set >= share, tally.seen_with(pick, partial), tie_breaker)
+        if left_to_chance.has(pick.feature) {
+          whole_share = max(1, design.set_count * design.offers_per_set / level_count)
+          return (seen / whole_share, false, 0, tie_breaker)
+        }
+
+        share = design.offers_per_set.ceil_div(level_count)
+        (seen, in_set >= share, tally.seen_with(pick, partial), tie_breaker)
       },
       offer => not set.has(offer) and is_new(set + [offer], earlier),
-    )
+    ) catch OutOfSteps(_) {
+      none
+    }
 
-    set.push(offer)
+    set.push(try found)
   }
 
   set
@@ -170,10 +202,12 @@ fn Tally.new(design: Design) -> Tally {
 
 fn Tally.slot(self, feature: Int, level: u8) -> Int { @first_slots[feature] + level }
 
-fn Tally.add(edit self, offer: [u8]) {
-  slots = List.filled_by(offer.size, feature => @slot(feature, offer[feature]))
-  for slot in slots {
-    for other in slots { @pairs[slot][other] += 1 }
+fn Tally.add(edit self, set: [Offer]) {
+  for offer in set {
+    slots = List.filled_by(offer.size, feature => @slot(feature, offer[feature]))
+    for slot in slots {
+      for other in slots { @pairs[slot][other] += 1 }
+    }
   }
 }
 

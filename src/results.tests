@@ -47,7 +47,9 @@ test "every response is counted as used or excluded, once the study closes" with
 test "the feature that decides every choice matters most" with scenarios {
   with_server(() => {
     ann = sign_up("ann")
-    study = open_study(ann)
+
+    // With nothing forbidden, a set has each warranty once, so there's never a tie to break.
+    study = open_study(ann, kettles.replace(`{"warranty": "5 years", "price": "$30"}`, ""))
     for _ in 0..10 { answer_all(invite(ann, study)) }
     _ = ann.post("{study}/close", "")
 
@@ -56,6 +58,20 @@ test "the feature that decides every choice matters most" with scenarios {
     scores = [0, 1, 2].map(level => warranty.at("levels").item(level).at("score").float())
 
     // Every set has the longest warranty, so the choices don't rank the other two.
+    expect scores[0] < 0.0 and scores[1] < 0.0 and scores[2] > 2.0
+  })
+}
+
+test "features that only break ties matter less" with scenarios {
+  with_server(() => {
+    ann = sign_up("ann")
+    study = open_study(ann)
+    for _ in 0..10 { answer_all(invite(ann, study)) }
+    _ = ann.post("{study}/close", "")
+
+    features = json.parse(ann.get("{study}/results").body).at("features")
+    expect [0, 1, 2].find_max_by(at => features.item(at).at("importance").float()) == 1
+    scores = [0, 1, 2].map(level => features.item(1).at("levels").item(level).at("score").float())
     expect scores[0] < 0.0 and scores[1] < 0.0 and scores[2] > 2.0
   })
 }
