@@ -97,6 +97,16 @@ test "starting again, even after a crash, resumes where the panelist was" with s
   })
 }
 
+test "starting again under the same idempotency key shows the next set" with scenarios {
+  with_server(() => {
+    ann = sign_up("ann")
+    pat = invite(ann, open_study(ann)).with_header("idempotency-key", "k")
+    _ = pat.post("/survey/start", "")
+    _ = pick(pat, 1, 2)
+    expect pat.post("/survey/start", "").int_at("set.number") == 2
+  })
+}
+
 test "panelists and analysts can't use each other's routes" with scenarios {
   with_server(() => {
     ann = sign_up("ann")
