@@ -107,6 +107,25 @@ test "starting again under the same idempotency key shows the next set" with sce
   })
 }
 
+// No quota covers anything else, and it would outlast the study.
+test "whatever a panelist sends, their response is the only row that it adds" with scenarios {
+  with_server(() => {
+    ann = sign_up("ann")
+    pat = invite(ann, open_study(ann))
+    before = scenarios.stored_rows().map(row => (row.table, row.key))
+    for set in 1..=6 {
+      for at, (method, path) in scenarios.served_routes() {
+        body = if method == "GET" { "" } else { json.encode(Choice { set, offer: 1 }) }
+        _ = pat.with_header("idempotency-key", "{set}-{at}").call(method, path, body)
+      }
+    }
+
+    expect pat.get("/survey").text_at("progress") == "finished"
+    added = scenarios.stored_rows().filter(row => not before.has((row.table, row.key)))
+    expect added.map(row => row.table) == ["responses"]
+  })
+}
+
 test "panelists and analysts can't use each other's routes" with scenarios {
   with_server(() => {
     ann = sign_up("ann")
