@@ -64,8 +64,10 @@ fn show(caller: SignedIn<Text>, request: Request) -> SurveyView {
   database.read(request, state => view(state, access.panelist_reading(state, caller)))
 }
 
+// This is safe to repeat, and has to show where the panelist is now, so no reply is kept for an
+// idempotency key.
 fn start(caller: SignedIn<Text>, request: Request) -> http.Response {
-  database.write(request, caller, (state, tx) => {
+  database.write(request, rules.caller(caller).ignore_idempotency_key(), (state, tx) => {
     panelist = access.panelist_writing(state, tx)
     http.json_of(200, record_start(edit state, panelist, tx.now))
   })
