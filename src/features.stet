@@ -72,6 +72,7 @@ fn duplicate_name(field: Str) -> error.Error {
 
 expect first_lookalike(["1 year", "2 years"]) is none
 expect first_lookalike(["1 year", "2 years", " 1  Year"]) == 2
+expect first_lookalike(["1 year", "1 year\u{7f}"]) == 1
 
 test "spacing and invisible characters don't make a name different" {
   lookalike = each("1\u{a0}year", "1\u{2009}year", "1year", "1 ye\u{200b}ar", "1 year\u{ad}")
