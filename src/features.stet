@@ -78,3 +78,13 @@ test "spacing and invisible characters don't make a name different" {
   lookalike = each("1\u{a0}year", "1\u{2009}year", "1year", "1 ye\u{200b}ar", "1 year\u{ad}")
   expect first_lookalike(["1 year", lookalike]) == 1
 }
+
+test "no character of a kind that isn't drawn makes a name different" {
+  for code in 0..0x11_0000 {
+    char = Char.of(u32(code)) else continue
+    kind = unicode.category(char).label
+    if kind is "Cc" | "Cf" | "Zs" | "Zl" | "Zp" or char is '\u{2800}' | '\u{3164}' | '\u{fe0f}' {
+      expect first_lookalike(["1 year", "1 ye{char}ar"]) == 1
+    }
+  }
+}
