@@ -58,9 +58,16 @@ fn first_lookalike(names: [Name]) -> Int? {
   none
 }
 
-// Leaves out every kind of space, and the characters that aren't drawn, such as a soft hyphen.
-fn visible_part(name: Str) -> Text {
-  unicode.split_where(name, char => char.is_space() or unicode.is_default_ignorable(char)).join("")
+fn visible_part(name: Str) -> Text { unicode.split_where(name, is_invisible).join("") }
+
+const braille_blank = '\u{2800}'
+
+// Every kind of space, and the characters that aren't drawn, such as a soft hyphen.
+fn is_invisible(char: Char) -> Bool {
+  char.is_space()
+    or char == braille_blank
+    or unicode.is_default_ignorable(char)
+    or unicode.category(char) is :control | :format
 }
 
 fn duplicate_name(field: Str) -> error.Error {
