@@ -120,8 +120,7 @@ fn open(caller: SignedIn<Text>, request: Request, id: Str) -> Response {
   database.write(request, caller, (state, tx) => {
     analyst = access.analyst_writing(tx)
     var study = analyst.study(state, id)
-    study.check_is(:draft)
-    study.status = :open
+    study.open()
     state.studies.put(analyst.key(id), Private(tx.user_id, study))
     http.json_of(200, view(id, study))
   })

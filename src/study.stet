@@ -20,3 +20,10 @@ pub fn Study.check_is(self, status: Status) {
     :closed => error.conflict("the choices are sealed until the study closes", code: "not_closed")
   }
 }
+
+pub fn Study.open(edit self) {
+  claim if succeeds { old @status is :draft and @status is :open }
+
+  @check_is(:draft)
+  @status = :open
+}
