@@ -21,9 +21,11 @@ pub fn Study.check_is(self, status: Status) {
   }
 }
 
+// The names are checked again, since an earlier release may have saved the draft.
 pub fn Study.open(edit self) {
   claim if succeeds { old @status is :draft and @status is :open }
 
   @check_is(:draft)
+  features.check_names(@design.features)
   @status = :open
 }
