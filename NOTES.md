@@ -1,9 +1,12 @@
 # Notes
 
 ## Open questions
-- **What does "sealed" cover?** Here a choice can't be changed once it's made, nothing is worked out from the choices until the study closes, and no route ever shows one panelist's choices. So there's no export of raw answers. How far a panelist has got isn't sealed.
+- **What does "sealed" cover?** Here a choice can't be changed once it's made, nothing is worked out from the choices until the study closes, and there's no export of raw answers. How far a panelist has got isn't sealed.
+- **Should panelists be protected from their own analyst?** Here they aren't. The analyst hands out the tokens, so they could answer in a panelist's place. And results have no minimum panel size, so with one used response, predictions can give away all of that person's choices. A minimum would prevent accidents, though an analyst could pad the panel with answers of their own.
+- **Will strangers be able to reach the server?** Here anyone who can may sign up. The quotas are for each account, and don't count the replies that are kept for a day for an analyst's idempotency keys, which can take half of the server's memory. The alternative is sign-up by invitation.
 - **Does a level count as shown if only excluded panelists saw it?** Here it doesn't. Their choices aren't in the model, so it knows nothing about that level, and a prediction for it is refused.
 - **May an analyst predict for a forbidden combination?** Here they may, since a competitor might sell it. Its share comes with a standard error, which is large when the choices can't tell its levels apart.
+- **Should a design be refused if one feature's level always settles another's?** Here it's accepted. No choice can tell the two apart, so they share the importance, even if just one matters. Only their scores' large standard errors show that.
 
 ## Rules that must always hold
 1. I'm never shown a forbidden combination, or the same offer twice in one set.
@@ -14,16 +17,15 @@
 6. No other analyst can see or change my studies.
 
 ## Other rules
-- Anyone who can reach the server may sign up as an analyst. Deleting the account deletes its studies, even open ones.
+- Deleting an analyst's account deletes its studies, even open ones.
 - A response begins when the panelist starts. Someone who never starts is counted as invited, and is neither used nor excluded.
 - A response that breaks several rules is counted under the first of `incomplete`, `failed_attention` and `too_fast`.
 - A design is refused if its forbidden combinations rule out a level altogether, leave too few offers for that many different sets, or are too tangled to search.
-- Names in a study that differ only in case, spacing or invisible characters are refused. Elsewhere, a name has to be spelled exactly as in the study.
+- Names in a study that differ only in case, spacing or invisible characters are refused, when a draft is saved and when it's opened. Other lookalikes, such as a Latin and a Cyrillic "a", aren't. Elsewhere, a name has to be spelled exactly as in the study.
 - Balance is a goal, which forbidden combinations or very few possible offers can put out of reach. A panelist then gets the most even of several tries.
 - In the first quarter of a panelist's sets, the features that forbidden combinations name are left to chance, and the later sets even them out as far as they can. Strict balance could hide the very offers that tell two features apart.
 - The repeated set comes last, is one from the first half, and has every offer in a new position. Its second answer isn't fitted, or counted in `times_shown`.
 - A set has no "none of these" choice, so predicted shares add up to 1.
-- A second choice for a set gets 409 `already_chosen`, even if it's the same one. After a lost reply, `GET /survey` shows where to go on.
+- A second choice for a set gets 409 `already_chosen`, even if it's the same one. After a lost reply, `GET /survey` shows where to go on. A panelist's routes ignore an idempotency key.
 - A lost token can't be shown again, so the analyst invites that person afresh. Labels needn't be unique, so it's up to the analyst to give each person one token.
 - A level that wasn't shown has a null score. A feature's importance is null if fewer than two of its levels were shown, or if no feature made any difference.
-- Results have no minimum panel size, so with one used response they reflect that person's choices.

@@ -68,7 +68,7 @@ Analysts get a bearer token from `POST /join` or `POST /login`, and leave by `PO
 | `GET /survey` | Shows where they are |
 | `POST /survey/choices` | Seals their choice, and shows the next set. Sets and offers count from 1 |
 
-A study has up to 12 features of 2 to 15 levels, 1,000 forbidden combinations, 2 to 30 sets of 2 to 6 offers, and 5,000 panelists. An analyst can keep 100 studies and 50,000 panelists. The largest study takes about 7 seconds and 200 MB to fit. Results and predictions wait up to 20 seconds for a fit, and then answer 409 `fitting`.
+A study has up to 12 features of 2 to 15 levels, 1,000 forbidden combinations, 2 to 30 sets of 2 to 6 offers, and 5,000 panelists. An analyst can keep 100 studies and 50,000 panelists. A request's body can be up to 1 MiB. The largest study takes about 7 seconds and 200 MB to fit. Results and predictions wait up to 20 seconds for a fit, and then answer 409 `fitting`.
 
 ## Reading the results
 - A response is excluded if it's `incomplete`, if it `failed_attention` by choosing different offers from the repeated set, or if it was `too_fast`, taking less than `min_seconds` from its start to its last choice. Only the first can't be turned off.
@@ -89,9 +89,10 @@ The numbers are those of the rules in NOTES.md. The proofs take the store's word
 - *Proved:* no route or job changes a study once it has opened, exclusion rules included, except to close it or to delete it with all of its rows.
 
 **3. Choices are final and sealed**
-- *Proved:* a choice is only added by its panelist, while the study is open. It's the offer that they sent, and one of those in its set, and there are no more choices than sets. It's never changed, and is only removed along with its study.
+- *Proved:* a choice is only added with its panelist's token, while the study is open. It's the offer that they sent, and one of those in its set, and there are no more choices than sets. It's never changed, and is only removed along with its study.
 - *Proved:* which offers someone chose makes no difference to any reply or refusal of the survey, the list of panelists, the results or the predictions, except by way of saved verdicts and results. The function that hands choices to the fit gives nothing for a study that hasn't closed. The first proof, in src/sealing.stet, is about the function that makes each of those replies, and says nothing of timing.
 - *Checked at run time:* verdicts and results are saved only for a closed study.
+- *Checked by the compiler:* only the fit and the rules on saved data read choices, and only the survey can make a response, so other code can't guess at one by comparing.
 - *Only tested:* that the handlers around those functions and the other routes give nothing away. src/sealing.tests compares their replies in two runs that differ in what one panelist chose, and finds a new route by itself.
 
 **4. Every response is counted once, and only the used ones are fitted**
@@ -110,7 +111,8 @@ The numbers are those of the rules in NOTES.md. The proofs take the store's word
 
 **Also only tested**
 - That levels, pairs of levels and positions are balanced, and that no set but the last is a repeat.
-- That a design is accepted exactly when it can be carried out, against a list of all its offers, and that other valid requests are accepted.
+- That balancing around a few forbidden combinations leaves each score's standard error under three times what random sets would give.
+- That a design of three features is accepted exactly when it can be carried out, against a list of all its offers. That one of twelve is accepted when some of them are limited to a few products, and that other valid requests are accepted.
 - The scores, shares and standard errors, against textbook cases and simulated panels with known tastes.
 - That races, crashes and a failing disk lose no accepted choice.
 
