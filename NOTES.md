@@ -1,11 +1,6 @@
 # Notes
 
 ## Open questions
-- **What does "sealed" cover?** Here a choice can't be changed once it's made, nothing is worked out from the choices until the study closes, and there's no export of raw answers. How far a panelist has got isn't sealed.
-- **Should panelists be protected from their own analyst?** Here they aren't. The analyst hands out the tokens, so they could answer in a panelist's place. And results have no minimum panel size, so with one used response, predictions can give away all of that person's choices. A minimum would prevent accidents, though an analyst could pad the panel with answers of their own.
-- **Will strangers be able to reach the server?** Here anyone who can may sign up. The quotas are for each account, and don't count the replies that are kept for a day for an analyst's idempotency keys, which can take half of the server's memory. The alternative is sign-up by invitation.
-- **Does a level count as shown if only excluded panelists saw it?** Here it doesn't. Their choices aren't in the model, so it knows nothing about that level, and a prediction for it is refused.
-- **May an analyst predict for a forbidden combination?** Here they may, since a competitor might sell it. Its share comes with a standard error, which is large when the choices can't tell its levels apart.
 - **Should a design be refused if one feature's level always settles another's?** Here it's accepted. No choice can tell the two apart, so they share the importance, even if just one matters. Only their scores' large standard errors show that.
 
 ## Rules that must always hold
@@ -17,6 +12,11 @@
 6. No other analyst can see or change my studies.
 
 ## Other rules
+- A sealed choice can't be changed, and nothing is worked out from it until the study closes. No route shows one panelist's choices, even after closing. How far a panelist has got isn't sealed.
+- Analysts are trusted with their panelists' tokens, and a study's results need no minimum panel.
+- Anyone who can reach the server may sign up.
+- A level that only excluded panelists saw counts as not shown.
+- An analyst may predict for a forbidden combination, since a competitor might sell it.
 - Deleting an analyst's account deletes its studies, even open ones.
 - A response begins when the panelist starts. Someone who never starts is counted as invited, and is neither used nor excluded.
 - A response that breaks several rules is counted under the first of `incomplete`, `failed_attention` and `too_fast`.

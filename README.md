@@ -7,6 +7,8 @@ An HTTP service that asks panelists to choose between invented offers, and then 
 
 It listens on http://127.0.0.1:8080 and keeps its data in data/. HOST, PORT and DATA change those.
 
+The server is meant for a trusted team. Anyone who can reach `POST /join` can sign up as an analyst, and an analyst can use up much of the server's memory. So let strangers reach only the panelist's routes, which are `/survey` and those under it.
+
 ## A study from start to finish
 This needs curl and jq.
 
@@ -76,6 +78,7 @@ A study has up to 12 features of 2 to 15 levels, 1,000 forbidden combinations, 2
 - A feature's importance is the range of its scores, as a fraction of all the features' ranges.
 - Each score has a weak prior (normal, with a standard deviation of 5), so a level that always wins still gets a finite one.
 - The model pools the whole panel, and its standard errors treat every choice as independent. They're too small if panelists' tastes differ a lot.
+- **A tiny panel's results can give its choices away.** There's no minimum panel, and with one used response, predictions can show all that the person chose. Analysts are also trusted with their panelists' tokens.
 
 ## What's checked
 The numbers are those of the rules in NOTES.md. The proofs take the store's word for how it keeps rows.
