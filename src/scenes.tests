@@ -76,3 +76,33 @@ pub const two_kettles = `
     {"price": "$40", "delivery": "paid", "warranty": "5 years"}
   ]}
   `
+
+// Each brand has its own prices, so no choice can tell liking a brand from liking its prices.
+pub const brands = `
+  {
+    "title": "Brands",
+    "features": [
+      {"name": "brand", "levels": ["Value", "Luxe"]},
+      {"name": "price", "levels": ["$20", "$30", "$50", "$60"]},
+      {"name": "warranty", "levels": ["1y", "2y", "5y"]}
+    ],
+    "forbidden": [
+      {"brand": "Value", "price": "$50"},
+      {"brand": "Value", "price": "$60"},
+      {"brand": "Luxe", "price": "$30"},
+      {"brand": "Luxe", "price": "$20"}
+    ]
+  }
+  `
+
+// Expects a refusal that names just these features.
+pub fn expect_tied(reply: Reply, tied: [Int]) {
+  expect refusal(reply) == "422 tied_features"
+  expect reply.text_at("field") == "features[{tied[0]}]"
+  message = reply.text_at("message")
+  for feature in 0..12 {
+    expect message.contains("features[{feature}]") == tied.has(feature)
+  }
+
+  expect message.contains("allow more combinations") and message.contains("merge them")
+}

@@ -1,6 +1,8 @@
 import tasks
 import server/scenarios
-import ./scenes { kettles, kettles_with_exclusions, open_study, refusal, sign_up, with_server }
+import ./scenes {
+  brands, expect_tied, kettles, kettles_with_exclusions, open_study, refusal, sign_up, with_server,
+}
 
 test "an analyst lists features and their levels" with scenarios {
   with_server(() => {
@@ -98,5 +100,13 @@ test "the exclusion rules are fixed when the study opens" with scenarios {
 
     // A misspelled rule would otherwise go unnoticed until it was too late to change.
     expect ann.post("/studies", kettles_with_exclusions(`{"min_second": 20}`)).status() == 400
+  })
+}
+
+test "brands that each have their own prices are refused" with scenarios {
+  with_server(() => {
+    ann = sign_up("ann")
+    expect_tied(ann.post("/studies", brands), [0, 1])
+    expect ann.get("/studies").int_at("studies.size") == 0
   })
 }
