@@ -1,5 +1,8 @@
+import json
+import random
 import tasks
 import server/scenarios
+import ./forms { random_tight_form }
 import ./scenes {
   brands, expect_tied, kettles, kettles_with_exclusions, open_study, refusal, sign_up, with_server,
 }
@@ -108,5 +111,31 @@ test "brands that each have their own prices are refused" with scenarios {
     ann = sign_up("ann")
     expect_tied(ann.post("/studies", brands), [0, 1])
     expect ann.get("/studies").int_at("studies.size") == 0
+  })
+}
+
+test "a draft is saved exactly when it has no tied feature, and a refusal names just those" (
+  seed: Int,
+) with scenarios {
+  set_time_limit(120s)
+  with_server(() => {
+    ann = sign_up("ann")
+    var rng = random.new(seed), saved = ann.post("/studies", kettles)
+    draft = "/studies/{saved.text_at("id")}"
+    for _ in 0..5 {
+      form = random_tight_form(edit rng)
+      created = ann.post("/studies", json.encode(form))
+      replaced = ann.put(draft, json.encode(form))
+      tied = form.tied_features()
+      if tied.is_empty() {
+        expect created.status() == 201 and replaced.status() == 200
+        expect ann.post("/studies/{created.text_at("id")}/open", "").status() == 200
+        saved = replaced
+      } else {
+        for reply in [created, replaced] { expect_tied(reply, tied) }
+      }
+
+      expect ann.get(draft).body == saved.body
+    }
   })
 }
