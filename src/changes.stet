@@ -127,8 +127,12 @@ fn adds_verdicts_with_results(before: State, after: State) -> Bool {
 }
 
 fn is_within_study_quota(before: State, after: State, user_id: Str) -> Bool {
-  count = after.studies.count_under(user_id)
-  count <= 100 or count <= before.studies.count_under(user_id)
+  not after.has_too_many_studies(user_id)
+    or after.studies.count_under(user_id) <= before.studies.count_under(user_id)
+}
+
+pub fn State.has_too_many_studies(self, analyst: Str) -> Bool {
+  @studies.count_under(analyst) > 100
 }
 
 fn is_within_panelist_quota(before: State, after: State) -> Bool {

@@ -10,7 +10,8 @@ pub type OffersPerSet = Int where 2 <= it <= 6
 // This doesn't count the set that's repeated.
 pub type SetCount = Int where 2 <= it <= 30
 
-// Only `new` makes one, so every design can be carried out.
+// Only `new` makes one, so every design can be carried out. It may still have tied features, since
+// a study that opened before those were refused has to go on.
 pub type Design {
   pub readonly features: Features,
   pub readonly forbidden: List<Combination>,
@@ -35,14 +36,14 @@ pub fn Design.new(
     check_levels_are_usable(edit search, features)
     find_spare_offers(edit search, features, offers_per_set, set_count)
   } catch OutOfSteps(_) {
-    fail error.new(
-      422,
-      "the forbidden combinations are too tangled to work out",
-      code: "too_tangled",
-    )
+    fail too_tangled()
   }
 
   Design { features, forbidden, offers_per_set, set_count, spare_offers }
+}
+
+pub fn too_tangled() -> error.Error {
+  error.new(422, "the forbidden combinations are too tangled to work out", code: "too_tangled")
 }
 
 fn check_levels_are_usable(edit search: Search, features: Features) {
@@ -87,6 +88,9 @@ fn subsets(offers: [Offer], size: Int) -> List<List<Offer>> {
 
 // Returns `set_count` or more different sets, for when a search finds no better one.
 pub fn Design.spare_sets(self) -> List<List<Offer>> { subsets(@spare_offers, @offers_per_set) }
+
+// Returns an offer that's allowed.
+pub fn Design.example_offer(self) -> Offer { @spare_offers[0] }
 
 // No offer in the set has all the levels of a forbidden combination, and no two are identical.
 pub spec fn Design.is_safe_to_show(self, set: [Offer]) -> Bool {

@@ -27,12 +27,12 @@ fn some_words(count: Int, edit rng: Rng) -> List<Text> {
   copy shuffled[..count]
 }
 
-// Returns a study of 1 to 5 features that can be carried out, though sometimes only just.
+// Returns a study of 1 to 5 features that's accepted, though sometimes only just.
 pub fn random_form(edit rng: Rng) -> Form {
   var form = Form { features: random_features(edit rng) }
   for _ in 0..rng.below(12) {
     form.forbidden.push(random_combination(form.features, edit rng))
-    if not form.can_work() { _ = form.forbidden.pop() }
+    if not form.can_work() or not form.tied_features().is_empty() { _ = form.forbidden.pop() }
   }
 
   larger = Form { ..form, offers_per_set: rng.between(2, 6), sets: rng.between(2, 6) }

@@ -12,6 +12,7 @@ import ./fitting
 import ./offers { Named }
 import ./state { database }
 import ./study { Status, Study }
+import ./ties { Ties }
 
 pub fn add_routes(edit router: http.Router<Text>) {
   router.write("POST /studies", create)
@@ -78,9 +79,13 @@ fn view(id: Str, study: Study) -> StudyView {
 
 fn create(caller: SignedIn<Text>, request: Request, form: StudyForm) -> Response {
   study = request.compute(() => form.to_study())
+  ties = request.compute(() => Ties.of(study.design))
   database.write(request, caller, (state, tx) => {
     id = tx.new_id()
     state.studies.insert(access.analyst_writing(tx).key(id), Private(tx.user_id, study))
+
+    // Every other refusal comes before one for ties, and the quota's is left to `State.rules`.
+    if not state.has_too_many_studies(tx.user_id) { ties.check() }
     Created(view(id, study)).respond()
   })
 }
@@ -107,9 +112,11 @@ fn show(caller: SignedIn<Text>, request: Request, id: Str) -> StudyView {
 
 fn replace_draft(caller: SignedIn<Text>, request: Request, id: Str, form: StudyForm) -> Response {
   edited = request.compute(() => form.to_study())
+  ties = request.compute(() => Ties.of(edited.design))
   database.write(request, caller, (state, tx) => {
     analyst = access.analyst_writing(tx)
     analyst.study(state, id).check_is(:draft)
+    ties.check()
     study = Study { ..edited, status: :draft }
     state.studies.put(analyst.key(id), Private(tx.user_id, study))
     http.json_of(200, view(id, study))
