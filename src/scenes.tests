@@ -95,6 +95,8 @@ pub const brands = `
   }
   `
 
+pub fn brands_sharing_a_price() -> Text { brands.replace(`{"brand": "Luxe", "price": "$30"},`, "") }
+
 // Expects a refusal that names just these features.
 pub fn expect_tied(reply: Reply, tied: [Int]) {
   expect refusal(reply) == "422 tied_features"

@@ -4,7 +4,8 @@ import tasks
 import server/scenarios
 import ./forms { random_tight_form }
 import ./scenes {
-  brands, expect_tied, kettles, kettles_with_exclusions, open_study, refusal, sign_up, with_server,
+  brands, brands_sharing_a_price, expect_tied, kettles, kettles_with_exclusions, open_study,
+  refusal, sign_up, with_server,
 }
 
 test "an analyst lists features and their levels" with scenarios {
@@ -137,5 +138,49 @@ test "a draft is saved exactly when it has no tied feature, and a refusal names 
 
       expect ann.get(draft).body == saved.body
     }
+  })
+}
+
+test "a draft whose brands share a price outlasts a tied replacement, and opens" with scenarios {
+  with_server(() => {
+    ann = sign_up("ann")
+    created = ann.post("/studies", brands_sharing_a_price())
+    expect created.status() == 201
+    draft = "/studies/{created.text_at("id")}"
+    expect_tied(ann.put(draft, brands), [0, 1])
+    expect ann.get(draft).int_at("forbidden.size") == 3
+    expect ann.post("{draft}/open", "").status() == 200
+  })
+}
+
+test "every other refusal comes before one for ties" with scenarios {
+  with_server(() => {
+    ann = sign_up("ann")
+    color = `{"name": "color", "levels": ["red", "blue", "green"]},`
+    tied = `
+      {
+        "title": "Kettles",
+        "features": [
+          {"name": "color", "levels": ["red", "blue", "green"]},
+          {"name": "delivery", "levels": ["free", "paid"]},
+          {"name": "warranty", "levels": ["1y", "5y"]}
+        ],
+        "forbidden": [{"delivery": "free", "warranty": "5y"}, {"delivery": "paid", "warranty": "1y"}]
+      }
+      `
+
+    expect_tied(ann.post("/studies", tied), [1, 2])
+    expect refusal(ann.post("/studies", tied.replace(color, ""))) == "422 too_few_offers"
+    no_red = tied.replace(`"forbidden": [`, `"forbidden": [{"color": "red"}, `)
+    expect refusal(ann.post("/studies", no_red)) == "422 unusable_level"
+    expect ann.put("/studies/missing", tied).status() == 404
+    expect refusal(ann.put(open_study(ann), tied)) == "409 not_draft"
+
+    // Ann's hundredth study is within her quota, and the next isn't.
+    for _ in 2..100 { _ = ann.post("/studies", kettles) }
+    expect_tied(ann.post("/studies", tied), [1, 2])
+    expect ann.post("/studies", kettles).status() == 201
+    expect ann.post("/studies", tied).status() == 409
+    expect ann.get("/studies").int_at("studies.size") == 100
   })
 }
