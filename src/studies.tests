@@ -2,6 +2,7 @@ import json
 import random
 import tasks
 import server/scenarios
+import ./earlier { saved_earlier, with_either_release }
 import ./forms { random_tight_form }
 import ./scenes {
   brands, brands_sharing_a_price, expect_tied, kettles, kettles_with_exclusions, open_study,
@@ -182,5 +183,16 @@ test "every other refusal comes before one for ties" with scenarios {
     expect ann.post("/studies", kettles).status() == 201
     expect ann.post("/studies", tied).status() == 409
     expect ann.get("/studies").int_at("studies.size") == 100
+  })
+}
+
+test "a tied draft from an earlier release opens only once it's mended" with scenarios {
+  with_either_release(() => {
+    ann = sign_up("ann")
+    draft = saved_earlier(ann, brands, :draft)
+    expect_tied(ann.post("{draft}/open", ""), [0, 1])
+    expect ann.get(draft).text_at("status") == "draft"
+    expect ann.put(draft, brands_sharing_a_price()).status() == 200
+    expect ann.post("{draft}/open", "").text_at("status") == "open"
   })
 }

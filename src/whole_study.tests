@@ -4,7 +4,8 @@
 import json
 import random { Rng }
 import server/scenarios { TestClient, wait }
-import ./forms { Form, Named, RulesForm, random_form }
+import ./earlier { saved_earlier, with_either_release }
+import ./forms { Form, Named, RulesForm, random_form, random_tight_form }
 import ./scenes { invite, open_study, pick, refusal, sign_up, with_server }
 
 data Choice { shown: List<Named>, chosen: Named }
@@ -177,5 +178,26 @@ test "results and predictions follow from what the used panelists read and chose
       _ = ann.post("{study}/close", "")
       expect_results(ann, study, form, panel, edit rng)
     }
+  })
+}
+
+test "a study that an earlier release opened with tied features goes on as any other" (seed: Int)
+    with scenarios {
+  set_time_limit(120s)
+  with_either_release(() => {
+    ann = sign_up("ann")
+    var rng = random.new(seed), form = random_tight_form(edit rng)
+    while form.tied_features().is_empty() { form = random_tight_form(edit rng) }
+    study = saved_earlier(ann, json.encode(form), :open)
+    expect refusal(ann.post("{study}/open", "")) == "409 not_draft"
+
+    panel = run_panel(ann, study, form, edit rng)
+    for Choice { shown, .. } in panel.flat_map(diary => diary.choices) {
+      expect Set.of(shown.map(offer => json.encode(offer))).size == form.offers_per_set
+      expect not shown.any(offer => form.forbids(offer))
+    }
+
+    expect ann.post("{study}/close", "").status() == 200
+    expect_results(ann, study, form, panel, edit rng)
   })
 }
