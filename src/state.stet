@@ -10,6 +10,7 @@ import ./exclusions { Counts, Unsealed, Verdict }
 import ./questionnaire { Questionnaire }
 import ./response { Response }
 import ./study { Study }
+import ./ties { Ties }
 
 // The analyst's id, and the study's.
 pub type StudyKey = (Text, Text)
@@ -97,6 +98,9 @@ pub State is saved_state.Stored {
       keeps_opened_studies(before, after),
     )
     proved require kept_opened_studies
+
+    // This one is only proved, since looking for ties would hold up every other change.
+    proved require opens_only_without_ties(before, after)
 
     kept_choices = tx.keeps_rule(
       "a response is only added to, by its panelist, while the study is open",

@@ -19,9 +19,11 @@ pub fn Ties.of(design: Design, steps: Int = search_steps) -> Ties {
   :among(tied_features(design, steps) catch OutOfSteps(_) { return :too_tangled })
 }
 
+pub spec fn Ties.are_absent(self) -> Bool { self is :among(tied) and tied.size == 0 }
+
 // Fails with 422 unless it's certain that no feature is tied.
 pub fn Ties.check(self) {
-  claim succeeds == (self is :among(tied) and tied.is_empty())
+  claim succeeds == @are_absent()
 
   :among(tied) = self else fail design.too_tangled()
   first = tied.first() else return
