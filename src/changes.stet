@@ -21,14 +21,17 @@ fn keeps_opened_studies(before: State, after: State) -> Bool {
 
 // A study that had opened already may have ties.
 spec fn opens_only_without_ties(before: State, after: State) -> Bool {
-  after.studies.all_changes(before.studies, (_, old_row, new_row) => {
-    if new_row is some(now) and has_opened(now) and not (old_row is some(was) and has_opened(was)) {
-      Ties.of(peek(now).design).are_absent()
+  every key: StudyKey {
+    if after.opened_study(key) is some(study) and before.opened_study(key) is none {
+      if Ties.of(study.design) returns found { found.are_absent() }
     }
-  })
+  }
 }
 
-spec fn has_opened(row: Private<Study>) -> Bool { peek(row).status is not :draft }
+spec fn State.opened_study(self, key: StudyKey) -> Study? {
+  study = peek(try @studies.row(key))
+  if study.status is :draft { none } else { study }
+}
 
 fn deletes_studies_whole(before: State, after: State) -> Bool {
   after.studies.all_changes(before.studies, (key, _, row) => {

@@ -12,7 +12,7 @@ import ./fitting
 import ./offers { Named }
 import ./state { database }
 import ./study { Status, Study }
-import ./ties { Ties }
+import ./ties { KnownTies, Ties }
 
 pub fn add_routes(edit router: http.Router<Text>) {
   router.write("POST /studies", create)
@@ -78,10 +78,11 @@ fn view(id: Str, study: Study) -> StudyView {
 }
 
 fn create(caller: SignedIn<Text>, request: Request, form: StudyForm) -> Response {
-  study = request.compute(() => form.to_study())
-  ties = request.compute(() => Ties.of(study.design))
+  sent = request.compute(() => form.to_study())
+  ties = request.compute(() => Ties.of(sent.design))
   database.write(request, caller, (state, tx) => {
     id = tx.new_id()
+    study = Study { ..sent, status: :draft }
     state.studies.insert(access.analyst_writing(tx).key(id), Private(tx.user_id, study))
 
     // Every other refusal comes before one for ties, and the quota's is left to `State.rules`.
@@ -124,13 +125,28 @@ fn replace_draft(caller: SignedIn<Text>, request: Request, id: Str, form: StudyF
 }
 
 fn open(caller: SignedIn<Text>, request: Request, id: Str) -> Response {
+  known = ties_of_draft(caller, request, id)
   database.write(request, caller, (state, tx) => {
     analyst = access.analyst_writing(tx)
     var study = analyst.study(state, id)
-    study.open()
+    study.open(known)
     state.studies.put(analyst.key(id), Private(tx.user_id, study))
     http.json_of(200, view(id, study))
   })
+}
+
+// Returns none if there's no such draft. Refusing is left to the write, which may have a reply to
+// repeat under an idempotency key.
+fn ties_of_draft(caller: SignedIn<Text>, request: Request, id: Str) -> KnownTies? {
+  study = database.read(
+    request,
+    state => access.analyst_reading(caller).study(state, id),
+  ) catch error.Error { status: 404, .. } {
+    return none
+  }
+
+  if study.status is not :draft { return none }
+  request.compute(() => KnownTies(study.design))
 }
 
 fn close(caller: SignedIn<Text>, request: Request, id: Str) -> Response {

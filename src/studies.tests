@@ -5,8 +5,8 @@ import server/scenarios
 import ./earlier { saved_earlier, with_either_release }
 import ./forms { random_tight_form }
 import ./scenes {
-  brands, brands_sharing_a_price, expect_tied, kettles, kettles_with_exclusions, open_study,
-  refusal, sign_up, with_server,
+  answer_all, brands, brands_sharing_a_price, expect_tied, invite, kettles, kettles_with_exclusions,
+  open_study, pick, refusal, sign_up, with_server,
 }
 
 test "an analyst lists features and their levels" with scenarios {
@@ -194,5 +194,59 @@ test "a tied draft from an earlier release opens only once it's mended" with sce
     expect ann.get(draft).text_at("status") == "draft"
     expect ann.put(draft, brands_sharing_a_price()).status() == 200
     expect ann.post("{draft}/open", "").text_at("status") == "open"
+  })
+}
+
+test "opening a tied draft while it's mended opens the mended one, or is refused" with scenarios {
+  with_either_release(() => {
+    ann = sign_up("ann")
+    draft = saved_earlier(ann, brands, :draft)
+    replies = simulate(only: [], () => tasks.map_index(2, i => {
+      if i == 0 { ann.put(draft, brands_sharing_a_price()) } else { ann.post("{draft}/open", "") }
+    }))
+
+    study = ann.get(draft)
+    expect replies[0].status() == 200 and study.int_at("forbidden.size") == 3
+    if study.text_at("status") == "open" {
+      expect replies[1].body == study.body
+    } else {
+      expect_tied(replies[1], [0, 1])
+    }
+  })
+}
+
+test "opening again under the same idempotency key gets the first reply" with scenarios {
+  with_server(() => {
+    ann = sign_up("ann")
+    path = "/studies/{ann.post("/studies", kettles).text_at("id")}"
+    opening = ann.with_header("idempotency-key", "k").new_request("POST", "{path}/open", "")
+    first = opening.send()
+    expect first.status() == 200 and opening.send().body == first.body
+  })
+}
+
+test "a panelist who is halfway through a tied study finishes it, as does a new one"
+    with scenarios {
+  with_either_release(() => {
+    ann = sign_up("ann")
+    form = brands.replace(`"Brands",`, `"Brands", "exclusions": {"failed_attention": false},`)
+    study = saved_earlier(ann, form, :open)
+    pat = invite(ann, study)
+    _ = pat.post("/survey/start", "")
+    for set in 1..=4 { _ = pick(pat, set, 1) }
+    _ = saved_earlier(ann, brands, :draft)
+
+    for set in 5..=9 { expect pick(pat, set, 1).status() == 200 }
+    answer_all(invite(ann, study, "sam"))
+    expect ann.post("{study}/close", "").status() == 200
+    expect ann.get("{study}/results").int_at("used") == 2
+    market = `
+      {"offers": [
+        {"brand": "Value", "price": "$20", "warranty": "1y"},
+        {"brand": "Luxe", "price": "$60", "warranty": "5y"}
+      ]}
+      `
+
+    expect ann.post("{study}/predictions", market).int_at("shares.size") == 2
   })
 }

@@ -3,6 +3,7 @@ import error
 import ./design { Design }
 import ./exclusions { ExclusionRules }
 import ./features { Name }
+import ./ties { KnownTies, Ties }
 
 // A study goes through these in order, and never goes back.
 pub type Status = draft | open | closed
@@ -21,11 +22,12 @@ pub fn Study.check_is(self, status: Status) {
   }
 }
 
-// The names are checked again, since an earlier release may have saved the draft.
-pub fn Study.open(edit self) {
+// The names and ties are checked again, since an earlier release may have saved the draft.
+pub fn Study.open(edit self, known: KnownTies? = none) {
   claim if succeeds { old @status is :draft and @status is :open }
 
   @check_is(:draft)
   features.check_names(@design.features)
+  Ties.recall(@design, known).check()
   @status = :open
 }

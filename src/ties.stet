@@ -40,6 +40,19 @@ pub fn Ties.check(self) {
   fail error.with_field(refusal, "features[{first}]")
 }
 
+// Ties that were worked out ahead of a change to the store, and the design that they're for.
+pub type KnownTies { design: Design, ties: Ties }
+  claim @ties == Ties.of(@design)
+
+pub fn KnownTies.new(design: Design) -> KnownTies { KnownTies { design, ties: Ties.of(design) } }
+
+// Works them out only if `known` is for some other design.
+pub fn Ties.recall(design: Design, known: KnownTies?) -> Ties {
+  claim result == Ties.of(design)
+
+  if known is some(kept) and kept.design == design { kept.ties } else { Ties.of(design) }
+}
+
 // Adding the same amount to all of a feature's scores changes no gap, so only changes that leave
 // one example's levels alone need be tried. Such a change is hidden if it adds 0 to every allowed
 // offer's total, and then each feature that it touches is tied.
