@@ -21,25 +21,25 @@ pub type Search {
   forbidden_with: List<List<List<Combination>>>,
 
   // For each two features, how many combinations name both.
-  ties: List<List<Int>>,
+  links: List<List<Int>>,
 }
 
 pub fn Search.new(features: [Feature], forbidden: [Combination], steps: Int) -> Search {
   level_counts = features.map(feature => feature.levels.size)
   var open = level_counts.map(count => u16((1 << count) - 1))
   var forbidden_with = level_counts.map(count => List.filled(count, List<Combination>()))
-  var ties = List.filled(features.size, List.filled(features.size, 0))
+  var links = List.filled(features.size, List.filled(features.size, 0))
   for combination in forbidden {
     for pick in combination {
       forbidden_with[pick.feature][pick.level].push(combination)
-      for other in combination { ties[pick.feature][other.feature] += 1 }
+      for other in combination { links[pick.feature][other.feature] += 1 }
     }
   }
 
   // Every offer has the empty combination.
   if forbidden.any(combination => combination.is_empty()) { open = List.filled(open.size, 0) }
   narrow(edit open, List.filled(features.size, none), forbidden)
-  Search { steps_left: steps, level_counts, open_at_first: open, forbidden_with, ties }
+  Search { steps_left: steps, level_counts, open_at_first: open, forbidden_with, links }
 }
 
 // Returns an offer that has the picks in `wanted` and that `accepts` agrees to, or none if there
@@ -95,13 +95,13 @@ fn Search.complete<R: Ordered + Copy + Owned>(
 }
 
 // So that a dead end shows up early, the next feature is the one with the fewest levels left for
-// each tie that it has to those already chosen. Returns none if the offer is whole.
+// each link that it has to those already chosen. Returns none if the offer is whole.
 fn Search.next_feature(self, partial: PartialOffer, open: [OpenLevels], order: [Int]) -> Int? {
   order.filter(feature => partial[feature] is none).min_by(feature => {
     left = Int(open[feature].count_ones())
-    ties = order.sum(other => if partial[other] is none { 0 } else { @ties[feature][other] })
-    is_free = ties == 0 and left == @level_counts[feature]
-    if is_free { F64.infinity() } else { F64(left) / F64(ties + 1) }
+    links = order.sum(other => if partial[other] is none { 0 } else { @links[feature][other] })
+    is_free = links == 0 and left == @level_counts[feature]
+    if is_free { F64.infinity() } else { F64(left) / F64(links + 1) }
   })
 }
 
