@@ -1,7 +1,7 @@
 # Notes
 
 ## Open questions
-- **Should a design be refused if one feature's level always settles another's?** Here it's accepted. No choice can tell the two apart, so they share the importance, even if just one matters. Only their scores' large standard errors show that.
+None.
 
 ## Rules that must always hold
 1. I'm never shown a forbidden combination, or the same offer twice in one set.
@@ -10,6 +10,9 @@
 4. Every response to my study is counted exactly once, as used or as excluded, and only the used ones shape the scores.
 5. I'm never given a prediction for a level that nobody was shown.
 6. No other analyst can see or change my studies.
+7. I can never open a study whose forbidden combinations make a feature impossible to measure.
+8. I'm told that a feature is tied only if it really is.
+9. A study that has already opened keeps working, and its results don't change.
 
 ## Other rules
 - A sealed choice can't be changed, and nothing is worked out from it until the study closes. No route shows one panelist's choices, even after closing. How far a panelist has got isn't sealed.
@@ -21,6 +24,8 @@
 - A response begins when the panelist starts. Someone who never starts is counted as invited, and is neither used nor excluded.
 - A response that breaks several rules is counted under the first of `incomplete`, `failed_attention` and `too_fast`.
 - A design is refused if its forbidden combinations rule out a level altogether, leave too few offers for that many different sets, or are too tangled to search.
+- A design with a tied feature, such as one that another feature settles, is refused when a draft is saved and when it's opened. Every other refusal comes first, including a 404, `not_draft` and the quota on studies.
+- If the search for ties runs out of steps, the answer is `too_tangled`, even if it had found some. A list of tied features is always whole.
 - Names in a study that differ only in case, spacing or invisible characters are refused, when a draft is saved and when it's opened. Other lookalikes, such as a Latin and a Cyrillic "a", aren't. Elsewhere, a name has to be spelled exactly as in the study.
 - Balance is a goal, which forbidden combinations or very few possible offers can put out of reach. A panelist then gets the most even of several tries.
 - In the first quarter of a panelist's sets, the features that forbidden combinations name are left to chance, and the later sets even them out as far as they can. Strict balance could hide the very offers that tell two features apart.

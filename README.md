@@ -72,6 +72,23 @@ Analysts get a bearer token from `POST /join` or `POST /login`, and leave by `PO
 
 A study has up to 12 features of 2 to 15 levels, 1,000 forbidden combinations, 2 to 30 sets of 2 to 6 offers, and 5,000 panelists. An analyst can keep 100 studies and 50,000 panelists. A request's body can be up to 1 MiB. The largest study takes about 7 seconds and 200 MB to fit. Results and predictions wait up to 20 seconds for a fit, and then answer 409 `fitting`.
 
+## Tied features
+Say that you sell Value at $20 or $30, and Luxe at $50 or $60, and forbid the other four pairs. A panelist who takes Luxe might like the brand, or might like its prices. Adding a point to Luxe's score, and taking one from both $50 and $60, leaves every allowed offer's total as it was, so no panel of any size can say which scores are right. Creating that draft, or replacing one with it, gets 422 and saves nothing:
+
+```json
+{
+  "error": "tied_features",
+  "message": "features[0]: no panel could measure this feature or features[1], so allow more combinations of them, or merge them into one feature",
+  "field": "features[0]"
+}
+```
+
+Either allow more combinations, such as Luxe at $30, or merge the two into one feature with levels such as "Value at $20".
+
+In general, an offer's total is the sum of its levels' scores. A feature is *tied* if the scores could be changed so that the gap between two of its levels changes, while the gap between the totals of every two allowed offers stays the same. A tie can run through three or more features, as when each offer has exactly one of three extras, or through just some levels, as when the plan "none" always has the length "n/a". The message names every tied feature, and `field` is the first. If the question is too hard to settle, the answer is 422 `too_tangled`.
+
+A draft that an earlier release saved gets the same refusal when it's opened, and can still be edited. A study that had already opened goes on as before. If it has tied features, their scores and importance can't be trusted, and only their large standard errors show it.
+
 ## Reading the results
 - A response is excluded if it's `incomplete`, if it `failed_attention` by choosing different offers from the repeated set, or if it was `too_fast`, taking less than `min_seconds` from its start to its last choice. Only the first can't be turned off.
 - A feature's scores add up to 0. An offer's share is in proportion to e raised to the sum of its levels' scores.
@@ -112,13 +129,21 @@ The numbers are those of the rules in NOTES.md. The proofs take the store's word
 - *Proved:* no route or job changes, closes or deletes a study, or invites to it, for anyone but its analyst. An analyst's way of reading rows gives only their own.
 - *Only tested:* that no reply shows another analyst's data, or that it exists. The access test notes that it couldn't send two `forbidden` or two `offers`. It makes up the names in those lists, which are rightly refused, so a scene in src/main.tests tries them by hand.
 
+**7 and 8. No study opens with a tied feature, and no other feature is called tied**
+- *Proved:* no route or job opens a study unless the search for ties, run on that very design, finishes and finds none.
+- *Only tested:* that the search finds just the tied features, and that the refusal names them. Random designs of up to five features are checked through the routes against a list of all their offers, and designs of twelve against known answers. So is refusing to save such a draft.
+
+**9. A study that has opened keeps working**
+- *Proved:* its design doesn't change, as under 2. *Checked at run time:* nor do its results, as under 4.
+- *Only tested:* that one with tied features still invites, takes choices, closes, and gives results and predictions. src/earlier.tests stands in for the release that saved it.
+
 **Also only tested**
 - That levels, pairs of levels and positions are balanced, and that no set but the last is a repeat.
 - That balancing around a few forbidden combinations leaves each score's standard error under three times what random sets would give.
-- That a design of three features is accepted exactly when it can be carried out, against a list of all its offers. That one of twelve is accepted when some of them are limited to a few products, and that other valid requests are accepted.
+- That, ties apart, a design of three features is accepted exactly when it can be carried out, against a list of all its offers. That one of twelve passes those checks when some of them are limited to a few products, and that other valid requests are accepted.
 - The scores, shares and standard errors, against textbook cases and simulated panels with known tastes.
 - That races, crashes and a failing disk lose no accepted choice.
 
 The quotas on studies and panelists are checked at run time.
 
-test/largest_study.py runs the largest design through the built server, and slow/largest_panel.sh does so with 5,000 panelists.
+test/largest_study.py runs the largest design through the built server, and slow/largest_panel.sh does so with 5,000 panelists. test/largest_ties.py times the search for ties on the largest designs.
