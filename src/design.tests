@@ -1,3 +1,4 @@
+// "Accepted" here means by `Design.new`, which doesn't look for ties. See ties.tests for those.
 import random
 import ./forms { binomial }
 import ./samples { all_but, design_of, pair, random_catalog, Catalog, Sketch }
