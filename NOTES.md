@@ -1,7 +1,8 @@
 # Notes
 
 ## Open questions
-None.
+- What's a response's match with a segment that has no score for a level that the response saw? For now that level counts as 0 there, which is its feature's average.
+- Should two splits of one study be allowed to have segments that differ by fewer than 10 people? Comparing their scores says something about those few. For now they may, and README.md warns of it.
 
 ## Rules that must always hold
 1. I'm never shown a forbidden combination, or the same offer twice in one set.
@@ -13,9 +14,12 @@ None.
 7. I can never open a study whose forbidden combinations make a feature impossible to measure.
 8. I'm told that a feature is tied only if it really is.
 9. A study that has already opened keeps working, and its results don't change.
+10. Every used response is in exactly one segment of a split, no other response is in any, and a segment's scores are fitted to just its members.
+11. I'm never shown a segment of fewer than 10 people, or a prediction from one.
+12. Once I've been given a split, it never changes, and splitting never changes my study's other results.
 
 ## Other rules
-- A sealed choice can't be changed, and nothing is worked out from it until the study closes. No route shows one panelist's choices, even after closing. How far a panelist has got isn't sealed.
+- A sealed choice can't be changed, and nothing is worked out from it until the study closes. No route shows one panelist's choices, even after closing, though their segment shows their tastes. How far a panelist has got isn't sealed.
 - Analysts are trusted with their panelists' tokens, and a study's results need no minimum panel.
 - Anyone who can reach the server may sign up.
 - A level that only excluded panelists saw counts as not shown.
@@ -34,3 +38,9 @@ None.
 - A second choice for a set gets 409 `already_chosen`, even if it's the same one. After a lost reply, `GET /survey` shows where to go on. A panelist's routes ignore an idempotency key.
 - A lost token can't be shown again, so the analyst invites that person afresh. Labels needn't be unique, so it's up to the analyst to give each person one token.
 - A level that wasn't shown has a null score. A feature's importance is null if fewer than two of its levels were shown, or if no feature made any difference.
+- Rounding apart, no response matches another segment better than its own. Nobody is moved to bring a segment up to 10, but a less likely split is given if the likeliest has too small a segment.
+- A count's outcome is final, even if it's `segment_too_small`. Asking for a split ignores an idempotency key, since asking again changes nothing.
+- A split that's asked for before the study's own fit has finished begins after that fit.
+- A count that's still being split, or was refused, is `not_segmented`. That comes after 400, 404 and `not_closed`, and before any 422 for the offers.
+- A null or empty `segments` is the same as none.
+- The first level that a segment lacks goes by the order of the offers, and then of the study's features.
