@@ -54,7 +54,13 @@ fn log_shares(scores: [F64], offers: [Slots]) -> List<F64> {
   utilities.map(utility => utility - highest - log_total)
 }
 
-fn log_likelihood(scores: [F64], observations: [Observation]) -> F64 {
+// Returns the log of the sum of the numbers that have these logs.
+pub fn log_sum(logs: [F64]) -> F64 {
+  highest = logs.max_by(log => log) else panic("there's something to add")
+  highest + logs.sum(log => (log - highest).exp()).ln()
+}
+
+pub fn log_likelihood(scores: [F64], observations: [Observation]) -> F64 {
   observations.sum(observation => log_shares(scores, observation.offers)[observation.chosen])
 }
 

@@ -37,6 +37,12 @@ pub fn Model.of(features: [Feature], used: [Unsealed]) -> Model {
   Model { fit, choice_count: observations.size, times_shown }
 }
 
+// The log of the chance of all of a response's fitted choices. The prior leaves a level that wasn't
+// shown at 0, which is its feature's average.
+pub fn Model.log_chance(self, features: [Feature], response: Unsealed) -> F64 {
+  logit.log_likelihood(@fit.scores, observe_one(features, response))
+}
+
 // The standard error of a weighted sum of the scores.
 fn Model.standard_error(self, weights: [F64]) -> F64 {
   matrix.dot(weights, matrix.times(@fit.covariance, weights)).sqrt()
