@@ -14,7 +14,7 @@ pub data Fit { scores: List<F64>, covariance: Matrix, log_likelihood: F64 }
 // Each score has a normal prior around 0, with a standard deviation of 5. That barely moves a score
 // that the choices have much to say about. But it keeps the score finite for a level that always
 // wins, and makes the best fit unique: the one in which each feature's scores add up to 0.
-const prior_precision = 1.0 / 25.0
+pub const prior_precision = 1.0 / 25.0
 
 // Newton's method ends with a step that's expected to gain less than this. It's far above the
 // rounding error of the largest study's log posterior, so earlier steps can be compared by that.
@@ -104,6 +104,6 @@ fn uphill_length(scores: [F64], step: [F64], observations: [Observation]) -> F64
   panic("no step improves the fit")
 }
 
-fn moved(scores: [F64], step: [F64], length: F64) -> List<F64> {
+pub fn moved(scores: [F64], step: [F64], length: F64) -> List<F64> {
   List.filled_by(scores.size, slot => scores[slot] + length * step[slot])
 }

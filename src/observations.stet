@@ -55,7 +55,7 @@ fn observe(features: [Feature], used: [Unsealed]) -> List<Observation> {
   observations
 }
 
-fn observe_one(features: [Feature], response: Unsealed) -> List<Observation> {
+pub fn observe_one(features: [Feature], response: Unsealed) -> List<Observation> {
   claim result.size == response.questionnaire.sets.size - 1
   claim every set, observation in result { is_choice(features, response, set, observation) }
   claim has_levels_of(features, [response], result) by { slots_are_in_order(features) }
