@@ -44,6 +44,7 @@ fn State.has_rows_under(self, key: StudyKey) -> Bool {
     or @invitations.count_under(key) > 0
     or @responses.count_under(key) > 0
     or @verdicts.count_under(key) > 0
+    or @splits.count_under(key) > 0
 }
 
 fn only_adds_invitations(before: State, after: State, user_id: Str) -> Bool {
@@ -137,6 +138,29 @@ fn adds_verdicts_with_results(before: State, after: State) -> Bool {
     study = (key.0, key.1)
     if not after.studies.has(study) { return now is none }
     after.responses.has(key) and after.results.has(study) and not before.results.has(study)
+  })
+}
+
+fn keeps_split_outcomes(before: State, after: State, user_id: Str) -> Bool {
+  after.splits.all_changes(before.splits, ((analyst, id, _), old_row, new_row) => {
+    study = after.peek_study((analyst, id)) else return new_row is none
+    if new_row?.owner != analyst { return false }
+    was = old_row else return study.status is :closed and user_id == analyst
+    peek(was) is :pending
+  })
+}
+
+fn segments_used_responses(before: State, after: State) -> Bool {
+  after.splits.all_changes(before.splits, ((analyst, id, count), _, now) => {
+    :found(Split { segments, .. }) = peek(now else return true) else return true
+    study = after.peek_study((analyst, id)) else return false
+    used =
+      after.verdicts.all().under((analyst, id)).to_list().filter(((_, row)) => peek(row) is :used)
+    segments.size == count
+      and segments.flat_map(segment => segment.members).sorted() == used.map(((key, _)) => key.2)
+      and segments.all(
+        each => each.model.choice_count == each.members.size * study.design.set_count
+      )
   })
 }
 

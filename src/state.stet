@@ -9,6 +9,7 @@ import ./analysis { Results }
 import ./exclusions { Counts, Unsealed, Verdict }
 import ./questionnaire { Questionnaire }
 import ./response { Response }
+import ./split { Split }
 import ./study { Study }
 import ./ties { Ties }
 
@@ -17,6 +18,12 @@ pub type StudyKey = (Text, Text)
 
 // The same, and then the panelist's id.
 pub type PanelistKey = (Text, Text, Text)
+
+// A study's key, and then a count of segments.
+pub type SplitKey = (Text, Text, Int)
+
+// What has come of asking for a split.
+pub type SplitOutcome = pending | too_small | found(Split)
 
 // `label` is the analyst's own name for the panelist.
 pub data Invitation { label: Text, token_hash: Text, questionnaire: Questionnaire }
@@ -41,6 +48,7 @@ pub type State {
   pub responses: store.Table<PanelistKey, Private<Response>> = store.Table(),
   pub verdicts: store.Table<PanelistKey, Private<Verdict>> = store.Table(),
   pub results: store.Table<StudyKey, Private<Results>> = store.Table(),
+  pub splits: store.Table<SplitKey, Private<SplitOutcome>> = store.Table(),
 }
 
 pub State is store.Tables
@@ -54,12 +62,13 @@ pub fn State.panelist_key(self, caller_id: Str) -> PanelistKey? {
 
 pub fn State.remove_study(edit self, key: StudyKey) {
   // A new table won't compile until it's listed here.
-  State { studies: _, invitations: _, responses: _, verdicts: _, results: _ } = self
+  State { studies: _, invitations: _, responses: _, verdicts: _, results: _, splits: _ } = self
   @studies.remove(key)
   _ = @invitations.remove_range(:under(key))
   _ = @responses.remove_range(:under(key))
   _ = @verdicts.remove_range(:under(key))
   @results.remove(key)
+  _ = @splits.remove_range(:under(key))
 }
 
 // Deletes one of a removed analyst's studies, and returns whether there was one. The library calls
@@ -85,7 +94,7 @@ pub State is saved_state.Stored {
   // saved.
   fn rules(before: State, after: State, edit tx: Tx) {
     // A new table won't compile until it's listed here.
-    State { studies: _, invitations: _, responses: _, verdicts: _, results: _ } = after
+    State { studies: _, invitations: _, responses: _, verdicts: _, results: _, splits: _ } = after
 
     kept_own_studies = tx.keeps_rule(
       "only its analyst can change a study",
@@ -148,6 +157,17 @@ pub State is saved_state.Stored {
     tx.guard_rule(
       "each verdict is the one that its own response earned, and the results add those up",
       judges_each_response(before, after),
+    )
+
+    kept_splits = tx.keeps_rule(
+      "an analyst splits their own closed study, and a count's outcome is final",
+      keeps_split_outcomes(before, after, tx.user_id),
+    )
+    proved require kept_splits
+
+    tx.guard_rule(
+      "a split has each used response in one segment, and no other response in any",
+      segments_used_responses(before, after),
     )
 
     // A request may break these two. They have messages, so it gets 409 and that text.

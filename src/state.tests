@@ -4,6 +4,7 @@ import ./exclusions { ExclusionRules }
 import ./model { Model }
 import ./offers { Offer }
 import ./samples { design_of, pair }
+import ./split { Segment }
 import ./study { Status }
 
 // Returns whether the rules let `user_id` make this edit to `before`, at the time `now`.
@@ -302,6 +303,73 @@ test "a study's rows are deleted with it" {
   before = with_results()
   expect is_allowed(before, "ann", state => state.remove_study(("ann", "s")))
   expect not is_allowed(before, "ann", state => state.studies.remove(("ann", "s")))
+}
+
+fn State.put_outcome(edit self, outcome: SplitOutcome, count: Int = 2, owner: Str = "ann") {
+  @splits.put(("ann", "s", count), Private(owner, outcome))
+}
+
+// Panelists 0 to 20 of Ann's closed study were used, and 21 wasn't.
+fn with_used_panel() -> State {
+  var state = with_study(:closed)
+  for id in 0..=21 {
+    state.put_verdict("{id}", if id == 21 { :too_fast } else { :used })
+  }
+
+  state
+}
+
+// A segment of the panelists from `first` to `last`, who each made two choices.
+fn segment_of(first: Int, last: Int, extra_choices: Int = 0) -> Segment {
+  members = List.filled_by(last - first + 1, at => "{first + at}")
+  model = Model { ..Model.of([], []), choice_count: 2 * members.size + extra_choices }
+  Segment { members, model }
+}
+
+fn found(segments: [Segment]) -> SplitOutcome { :found(Split { segments, log_likelihood: 0.0 }) }
+
+test "an analyst splits their own closed study" {
+  (status, user, owner) = (each(Status.all), each("ann", "bo", ""), each("ann", "bo"))
+  expect is_allowed(with_study(status), user, state => state.put_outcome(:pending, owner: owner))
+    == (status is :closed and user == "ann" and owner == "ann")
+  expect not is_allowed(State {}, "ann", state => state.put_outcome(:pending))
+}
+
+test "a count's outcome is final, and is only deleted with its study" {
+  outcomes: List<SplitOutcome> = [
+    :pending,
+    :too_small,
+    found([segment_of(0, 10), segment_of(11, 20)]),
+    found([segment_of(10, 20), segment_of(0, 9)]),
+  ]
+
+  (was, now) = (each(outcomes), each(outcomes))
+  var before = with_used_panel()
+  before.put_outcome(was)
+  expect is_allowed(before, "", state => state.put_outcome(now)) == (was is :pending or was == now)
+  expect not is_allowed(before, "ann", state => state.splits.remove(("ann", "s", 2)))
+  expect is_allowed(before, "ann", state => state.remove_study(("ann", "s")))
+  expect not is_allowed(before, "ann", state => {
+    state.remove_study(("ann", "s"))
+    state.put_outcome(was)
+  })
+}
+
+test "a split has each used response in one segment, and no other response in any" {
+  (second, count, is_valid) = each(
+    (segment_of(10, 20), 2, true),
+    (segment_of(10, 20), 3, false),
+    (segment_of(11, 20), 2, false),
+    (segment_of(9, 20), 2, false),
+    (segment_of(9, 19), 2, false),
+    (segment_of(10, 21), 2, false),
+    (segment_of(11, 21), 2, false),
+    (segment_of(10, 20, extra_choices: 2), 2, false),
+  )
+
+  expect is_valid == is_allowed(with_used_panel(), "ann", state => {
+    state.put_outcome(found([segment_of(0, 9), second]), count)
+  })
 }
 
 test "a study has at most 5,000 panelists, and an analyst 50,000" {
