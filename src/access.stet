@@ -12,7 +12,8 @@ import ./analysis { Results }
 import ./exclusions { Unsealed }
 import ./questionnaire { Questionnaire }
 import ./response { Response }
-import ./state { PanelistKey, State, StudyKey }
+import ./split { SegmentCount }
+import ./state { PanelistKey, SplitOutcome, State, StudyKey }
 import ./study { Study }
 
 // The field is private, so that handlers can't read a row themselves.
@@ -52,6 +53,12 @@ pub fn Analyst.results(self, state: State, id: Str) -> (Study, Results) {
   stored = state.results.get(@key(id))
     else fail error.conflict("the model is still being fitted, so try again soon", code: "fitting")
   (study, @read(some(stored)))
+}
+
+// Returns none if that count hasn't been asked for. Fails with 409 until the study has closed.
+pub fn Analyst.split_outcome(self, state: State, id: Str, count: SegmentCount) -> SplitOutcome? {
+  @study(state, id).check_is(:closed)
+  state.splits.get((@id(), id, count)).map(row => @read(some(row)))
 }
 
 // The reader is for the study's analyst, so each method below reads just one row by `key`.

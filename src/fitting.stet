@@ -1,5 +1,6 @@
-// The job that analyzes a study once it has closed. It's saved in the change that closes the study,
-// so a crash can't leave a closed study without results.
+// The jobs that analyze a study once it has closed, and split it into segments. Each is saved in
+// the change that calls for it, so a crash can't leave a closed study without results, or a split
+// undone.
 import cores
 import error
 import json { Json }
@@ -9,9 +10,12 @@ import server/jobs
 import server/private_rows { Private }
 import server/saved_state { Tx }
 import server/store
-import ./access
+import ./access { ClosedStudy }
 import ./analysis { Analysis }
-import ./state { database, PanelistKey, State, StudyKey }
+import ./camp_search
+import ./exclusions { Verdict }
+import ./split { Panel, SegmentCount }
+import ./state { database, PanelistKey, SplitOutcome, State, StudyKey }
 
 data Wanted { analyst: Text, study: Text }
 Wanted is Json { is_saved = true }
@@ -35,8 +39,30 @@ const options = jobs.Options {
   limits: tasks.Limits { cpu: :total(5m) },
 }
 
-pub fn add_worker(edit router: http.Router<Text>) {
+// The largest takes about a minute to split, if it has no clear camps.
+const split_options = jobs.Options {
+  ..options,
+  try_timeout: 1h,
+  limits: tasks.Limits { cpu: :total(30m) },
+}
+
+pub fn add_workers(edit router: http.Router<Text>) {
   router.background(() => Fits {}.run(database, :peer_per_owner, fit, save, options))
+  router.background(
+    () => Splits {}.run(database, :peer_per_owner, find_split, save_split, split_options)
+  )
+}
+
+// A job seldom takes a second, so a request waits a while for it, and isn't turned away.
+pub fn wait_while(is_waiting: pure fn(State) -> Bool fails error.Error) {
+  deadline = Clock.monotonic() + 20s
+
+  // A watch can come due early, so this looks again each time.
+  while is_waiting(database.state()) {
+    news = database.watch(state => not is_waiting(state))
+    time_left = deadline - Clock.monotonic()
+    if time_left <= 0s or not news.key.wait_until(time_left, () => news.is_due()) { return }
+  }
 }
 
 // `panelists` is in the order of the analysis's verdicts.
@@ -61,4 +87,56 @@ fn save(edit state: State, edit _tx: Tx, wanted: Wanted, outcome: Fitted?) {
   }
 
   state.results.insert(key, Private(wanted.analyst, fitted.analysis.results))
+}
+
+data WantedSplit { analyst: Text, study: Text, count: SegmentCount }
+WantedSplit is Json { is_saved = true }
+
+// Splits have their own queue, so that a long one holds up no study's results.
+data Splits {}
+
+Splits is jobs.Queue {
+  name = "splits"
+  Value = WantedSplit
+}
+
+pub fn add_split_job(edit tx: Tx, study: StudyKey, count: SegmentCount) {
+  Splits {}.add(edit tx, study.0, WantedSplit { analyst: study.0, study: study.1, count })
+}
+
+// Returns none if the study has been deleted.
+fn find_split(job: jobs.Job<WantedSplit>) -> SplitOutcome? {
+  key = (job.value.analyst, job.value.study)
+  (features, panel) = try store.read_state(database.state(), state => {
+    // Which responses are used is only saved along with the results.
+    if state.studies.has(key) and not state.results.has(key) { fail jobs.again_in(1s) }
+
+    closed = access.unseal(state, key) else return none
+    (closed.study.design.features, used_panel(state, closed))
+  })
+
+  found = cores.compute(() => camp_search.find_split(features, panel, job.value.count))
+    else fail error.unavailable("the split was interrupted")
+  if found is some(settled) { :found(settled) } else { :too_small }
+}
+
+fn used_panel(state: State, closed: ClosedStudy) -> Panel {
+  var panel = Panel()
+  for at, key in closed.panelists {
+    if state.verdicts.get(key) == Private(key.0, Verdict.used) {
+      panel[key.2] = closed.responses[at]
+    }
+  }
+
+  panel
+}
+
+fn save_split(edit state: State, edit _tx: Tx, wanted: WantedSplit, outcome: SplitOutcome?) {
+  key = (wanted.analyst, wanted.study, Int(wanted.count))
+  reached = outcome else return
+  if not state.studies.has((key.0, key.1)) { return }  // It was deleted during the split.
+
+  if state.splits.get(key) == Private(wanted.analyst, SplitOutcome.pending) {
+    state.splits.put(key, Private(wanted.analyst, reached))
+  }
 }

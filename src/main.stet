@@ -19,6 +19,7 @@ import ./panelists
 import ./response
 import ./results
 import ./sealing
+import ./segments
 import ./studies
 import ./survey
 import ./state { database }
@@ -43,7 +44,8 @@ fn add_routes(edit router: http.Router<Text>) {
   panelists.add_routes(edit router)
   survey.add_routes(edit router)
   results.add_routes(edit router)
-  fitting.add_worker(edit router)
+  segments.add_routes(edit router)
+  fitting.add_workers(edit router)
   router.health("/healthz", () => true)
 }
 

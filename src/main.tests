@@ -3,6 +3,7 @@ import server/access_test { Customer }
 import server/request_search
 import server/scenarios { TestClient, anonymous, day, wait }
 import server/two_worlds
+import ./fans { ask_split, short_shop, study_of_fans }
 import ./scenes {
   answer_all, invite, kettles, kettles_with_exclusions, log_in, open_study, pick, refusal, sign_up,
   two_kettles, with_server,
@@ -33,6 +34,7 @@ fn set_up_customer(name: Str) -> Customer {
   _ = pick(panelist, 1, 1)
   finished = finished_study(analyst, form, "neighbor of {name}")
   expect analyst.post("{finished}/predictions", two_kettles).status() == 200
+  expect refusal(ask_split(analyst, finished, 2)) == "422 segment_too_small"
   Customer {
     people: [analyst, panelist],
     refused: [(panelist, "/studies/*")],
@@ -40,12 +42,22 @@ fn set_up_customer(name: Str) -> Customer {
   }
 }
 
+// The search for requests does without this, since so many panelists would crowd out the rest.
+fn set_up_with_segments(name: Str) -> Customer {
+  customer = set_up_customer(name)
+  analyst = customer.people[0]
+  study = study_of_fans(analyst, 10, 10, short_shop().replace("Crest", "Crest of {name}"))
+  _ = analyst.post("{study}/close", "")
+  expect ask_split(analyst, study, 2).status() == 200
+  customer
+}
+
 // This notes that no request worked with two `forbidden` or two `offers`. It fills those lists with
 // names that it makes up, and not with the set-up's, so the server rightly refuses them. The next
 // test tries those lists by hand.
 test "each route keeps analysts apart" with scenarios {
   set_time_limit(5m)
-  access_test.run(with_server, set_up_customer)
+  access_test.run(with_server, set_up_with_segments)
 }
 
 test "a list of combinations or offers is no way into another analyst's study" with scenarios {
@@ -96,6 +108,7 @@ test "nobody else can tell that Ann has a study" with scenarios {
       worlds.secretly(owner: ann, outsiders: [bo, anonymous()], () => ann.post("/studies", kettles))
 
     _ = bo.put("/studies/{created.text_at("id")}", kettles)
+    for client in [bo, anonymous()] { _ = ask_split(client, "/studies/{created.text_at("id")}", 2) }
   })
 }
 

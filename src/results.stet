@@ -4,6 +4,7 @@ import json { Json }
 import server/http { Request, SignedIn }
 import server/verbs { Verbs }
 import ./access { Analyst }
+import ./fitting
 import ./model { FeatureReport, NotShown }
 import ./offers { Named }
 import ./state { database, State }
@@ -13,22 +14,10 @@ pub fn add_routes(edit router: http.Router<Text>) {
   router.read("POST /studies/:id/predictions", predict)
 }
 
-// A study's fit starts when it closes, and seldom takes a second. So a request that comes straight
-// afterward waits for it, and isn't turned away.
 fn wait_for_fit(analyst: Analyst, id: Str) {
-  key = analyst.key(id)
-  deadline = Clock.monotonic() + 20s
-
-  // A watch can come due before the results are there, so this looks again each time.
-  while is_fitting(database.state(), analyst, id) {
-    news = database.watch(state => state.results.has(key) or not state.studies.has(key))
-    time_left = deadline - Clock.monotonic()
-    if time_left <= 0s or not news.key.wait_until(time_left, () => news.is_due()) { return }
-  }
-}
-
-fn is_fitting(state: State, analyst: Analyst, id: Str) -> Bool {
-  analyst.study(state, id).status is :closed and not state.results.has(analyst.key(id))
+  fitting.wait_while(state => {
+    analyst.study(state, id).status is :closed and not state.results.has(analyst.key(id))
+  })
 }
 
 pub data Reasons { incomplete: Int, failed_attention: Int, too_fast: Int }

@@ -7,6 +7,8 @@ import ./access { Analyst, Panelist }
 import ./panelists
 import ./response { Response }
 import ./results { Market }
+import ./segments
+import ./split { SegmentCount }
 import ./state { PanelistKey, State }
 import ./survey { Choice }
 
@@ -138,5 +140,21 @@ pub fn predictions_tell_nothing(
   swapped = swap.applied_to(state)
   one = outcome(() => results.shares(state, analyst, id, market))
   other = outcome(() => results.shares(swapped, analyst, id, market))
+  proof_only(identical(one, other))
+}
+
+pub fn segments_tell_nothing(
+  state: State,
+  swap: Swap,
+  analyst: Analyst,
+  id: Str,
+  count: SegmentCount,
+) -> ProofOnly<Bool> fails nothing {
+  proved require swap.only_changes_choices(state)
+  claim result
+
+  swapped = swap.applied_to(state)
+  one = outcome(() => segments.view(state, analyst, id, count))
+  other = outcome(() => segments.view(swapped, analyst, id, count))
   proof_only(identical(one, other))
 }

@@ -2,6 +2,7 @@
 // had Pat's token, so Pat's own client is among those who mustn't be able to tell.
 import server/scenarios { Reply, TestClient, anonymous }
 import server/two_worlds
+import ./fans { ask_split }
 import ./scenes { answer_all, invite, kettles, open_study, pick, sign_up, two_kettles, with_server }
 
 fn choose_all(panelist: TestClient, offers: [Int]) {
@@ -45,6 +46,9 @@ test "until the study closes, no route tells what a panelist chose" with scenari
     _ = pat.post("/survey/start", "")
     answer_all(sam)
     _ = ann.post("{study}/predictions", two_kettles)
-    for client in [ann, pat, sam, anonymous()] { _ = client.put(study, kettles) }
+    for client in [ann, pat, sam, anonymous()] {
+      _ = client.put(study, kettles)
+      _ = ask_split(client, study, 2)
+    }
   })
 }

@@ -1,0 +1,60 @@
+// Steps that the scenes about segments share.
+import json
+import server/scenarios { Reply, TestClient }
+import ./forms { Named }
+import ./scenes { invite, open_study, pick }
+
+pub const shop = `
+  {
+    "title": "Shop",
+    "features": [
+      {"name": "brand", "levels": ["Acme", "Bolt", "Crest"]},
+      {"name": "delivery", "levels": ["free", "paid"]},
+      {"name": "warranty", "levels": ["1y", "2y", "5y"]},
+      {"name": "price", "levels": ["$30", "$40", "$50", "$60"]}
+    ],
+    "offers_per_set": 3,
+    "sets": 10,
+    "exclusions": {"failed_attention": false}
+  }
+  `
+
+// For scenes that are run many times over.
+pub fn short_shop() -> Text { shop.replace(`"sets": 10`, `"sets": 2`) }
+
+// Answers each set with the position that `choose` gives, and stops if it gives none. Returns
+// whether the panelist finished.
+pub fn answer_by(panelist: TestClient, choose: fn(Int, List<Named>) -> Int?) -> Bool {
+  var reply = panelist.post("/survey/start", "")
+  for set in 1..=reply.int_at("set_count") {
+    position = choose(set, json.decode<List<Named>>(reply.json_at("set.offers"))) else return false
+    reply = pick(panelist, set, position + 1)
+  }
+
+  reply.text_at("progress") == "finished"
+}
+
+pub fn fans_choice(brand: Str, offers: [Named]) -> Int {
+  offers.find_where(offer => offer["brand"] == brand) else 0
+}
+
+// Each one's label is their brand.
+pub fn add_fans(analyst: TestClient, study: Str, brand: Str, count: Int) {
+  for _ in 0..count {
+    expect answer_by(invite(analyst, study, brand), (_, offers) => fans_choice(brand, offers))
+  }
+}
+
+// Returns the path of a study that's still open. The Bolt fans are first in its list.
+pub fn study_of_fans(analyst: TestClient, bolt: Int, acme: Int, form: Str = shop) -> Text {
+  study = open_study(analyst, form)
+  add_fans(analyst, study, "Bolt", bolt)
+  add_fans(analyst, study, "Acme", acme)
+  study
+}
+
+pub fn ask_split(analyst: TestClient, study: Str, count: Int) -> Reply {
+  analyst.post("{study}/segments", json.object().put("count", count).finish())
+}
+
+pub fn number_at(reply: Reply, path: Str) -> F64 { json.decode<F64>(reply.json_at(path)) }

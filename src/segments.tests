@@ -1,0 +1,84 @@
+import server/scenarios { TestClient }
+import ./fans { answer_by, ask_split, number_at, shop, study_of_fans }
+import ./scenes { invite, refusal, sign_up, with_server }
+
+// An open study with 60 Acme fans and 40 Bolt fans, and 13 others who won't be used.
+fn mixed_study(analyst: TestClient) -> Text {
+  study = study_of_fans(analyst, 40, 60, shop.replace("false", "true"))
+  for _ in 0..5 {
+    _ = answer_by(invite(analyst, study, "careless"), (_, _) => 0)
+    _ = answer_by(invite(analyst, study, "quitter"), (set, _) => if set > 5 { none } else { 0 })
+  }
+
+  for _ in 0..3 { _ = invite(analyst, study, "absent") }
+  study
+}
+
+test "the used responses are split into their camps, and no other answer changes" with scenarios {
+  with_server(() => {
+    ann = sign_up("ann")
+    study = mixed_study(ann)
+    _ = ann.post("{study}/close", "")
+    before = plain_answers(ann, study)
+
+    reply = ask_split(ann, study, 2)
+    expect reply.status() == 200
+    expect reply.int_at("used") == 100 and reply.int_at("segments.size") == 2
+    expect (number_at(reply, "bic") - 214.0).abs() < 2.0 and number_at(reply, "pooled_bic") > 1300.0
+    for at, members in [60, 40] {
+      expect reply.int_at("segments.{at}.number") == at + 1
+      expect reply.int_at("segments.{at}.members") == members
+      expect number_at(reply, "segments.{at}.size") == F64(members) / 100.0
+      expect number_at(reply, "segments.{at}.features.0.levels.{at}.score") > 3.0
+    }
+
+    expect plain_answers(ann, study) == before
+  })
+}
+
+fn plain_answers(analyst: TestClient, study: Str) -> List<Text> {
+  [analyst.get("{study}/results").body, analyst.get("{study}/panelists?limit=200").body]
+}
+
+test "a segment needs ten members" with scenarios {
+  (bolt, acme, count) = each((9, 60, 2), (10, 10, 3), (0, 0, 2), (0, 0, 5))
+  with_server(() => {
+    ann = sign_up("ann")
+    study = study_of_fans(ann, bolt, acme)
+    _ = ann.post("{study}/close", "")
+    for _ in 0..2 {
+      reply = ask_split(ann, study, count)
+      expect refusal(reply) == "422 segment_too_small" and reply.text_at("field") == "count"
+    }
+  })
+}
+
+test "of two equal camps, the first is that of the first panelist" with scenarios {
+  with_server(() => {
+    ann = sign_up("ann")
+    study = study_of_fans(ann, 10, 10)
+    _ = ann.post("{study}/close", "")
+    expect ann.get("{study}/panelists").text_at("panelists.0.label") == "Bolt"
+    expect number_at(ask_split(ann, study, 2), "segments.0.features.0.levels.1.score") > 3.0
+  })
+}
+
+// The replies of each route that takes a count.
+fn ask_each_route(analyst: TestClient, study: Str, count: Int) -> List<scenarios.Reply> {
+  [ask_split(analyst, study, count)]
+}
+
+test "segments are for an analyst's own closed study, and number 2 to 5" with scenarios {
+  with_server(() => {
+    (ann, bo) = (sign_up("ann"), sign_up("bo"))
+    study = mixed_study(ann)
+    for reply in ask_each_route(ann, study, 2) { expect refusal(reply) == "409 not_closed" }
+
+    _ = ann.post("{study}/close", "")
+    expect ask_split(ann, study, 2).status() == 200
+    for reply in ask_each_route(bo, study, 2) { expect reply.status() == 404 }
+    for count in [-2, 0, 1, 6] {
+      for reply in ask_each_route(ann, study, count) { expect reply.status() == 400 }
+    }
+  })
+}
