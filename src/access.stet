@@ -12,7 +12,7 @@ import ./analysis { Results }
 import ./exclusions { Unsealed }
 import ./questionnaire { Questionnaire }
 import ./response { Response }
-import ./split { SegmentCount }
+import ./split { SegmentCount, Split }
 import ./state { PanelistKey, SplitOutcome, State, StudyKey }
 import ./study { Study }
 
@@ -59,6 +59,15 @@ pub fn Analyst.results(self, state: State, id: Str) -> (Study, Results) {
 pub fn Analyst.split_outcome(self, state: State, id: Str, count: SegmentCount) -> SplitOutcome? {
   @study(state, id).check_is(:closed)
   state.splits.get((@id(), id, count)).map(row => @read(some(row)))
+}
+
+// Fails with 409 unless the study has closed and been split into that many segments.
+pub fn Analyst.split(self, state: State, id: Str, count: SegmentCount) -> Split {
+  some(:found(found)) = @split_outcome(state, id, count) else fail error.conflict(
+    "the study has no split into that many segments",
+    code: "not_segmented",
+  )
+  found
 }
 
 // The reader is for the study's analyst, so each method below reads just one row by `key`.

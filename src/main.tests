@@ -49,6 +49,7 @@ fn set_up_with_segments(name: Str) -> Customer {
   study = study_of_fans(analyst, 10, 10, short_shop().replace("Crest", "Crest of {name}"))
   _ = analyst.post("{study}/close", "")
   expect ask_split(analyst, study, 2).status() == 200
+  expect analyst.get("{study}/panelists?segments=2").status() == 200
   customer
 }
 

@@ -10,6 +10,7 @@ import ./access { Analyst }
 import ./exclusions { Verdict }
 import ./questionnaire
 import ./response { Progress }
+import ./split { SegmentCount, Split }
 import ./state { database, Invitation, PanelistKey, State }
 
 pub fn add_routes(edit router: http.Router<Text>) {
@@ -26,6 +27,7 @@ pub data PanelistView is Json {
   label: Text,
   progress: Progress,
   verdict: Verdict? = none,
+  segment: Int? = none,
 }
 
 // The reply has the panelist's token, and that's the only time it's shown.
@@ -59,7 +61,12 @@ fn invite(caller: SignedIn<Text>, request: Request, id: Str, form: InvitationFor
 }
 
 pub type PageSize = Int where 1 <= it <= 200
-pub data Wanted is http.Query { from: Text = "", limit: PageSize = 50 }
+
+pub data Wanted is http.Query {
+  from: Text = "",
+  limit: PageSize = 50,
+  segments: SegmentCount? = none,
+}
 
 pub data PanelistPage { panelists: List<PanelistView>, next: Text? }
 PanelistPage is Json { writes_null = true }
@@ -70,15 +77,20 @@ fn list(caller: SignedIn<Text>, request: Request, id: Str, wanted: Wanted) -> Pa
 
 pub fn page_of(state: State, analyst: Analyst, id: Str, wanted: Wanted) -> PanelistPage {
   _ = analyst.study(state, id)
+  found = wanted.segments.map(count => analyst.split(state, id, count))
   rows = state.invitations.all().under(analyst.key(id))
   page = rows.page(wanted.from, wanted.limit, (key, _) => key)
-  PanelistPage { panelists: page.items.map(key => view(state, analyst, key)), next: page.next }
+  PanelistPage {
+    panelists: page.items.map(key => view(state, analyst, key, found)),
+    next: page.next,
+  }
 }
 
-fn view(state: State, analyst: Analyst, key: PanelistKey) -> PanelistView {
+fn view(state: State, analyst: Analyst, key: PanelistKey, found: Split?) -> PanelistView {
   invitation = analyst.read(state.invitations.get(key))
   so_far = state.responses.get(key).map(row => analyst.read(some(row)))
   progress = response.progress(so_far, invitation.questionnaire.sets.size)
   verdict = state.verdicts.get(key).map(row => analyst.read(some(row)))
-  PanelistView { id: key.2, label: invitation.label, progress, verdict }
+  segment = found?.number_of(key.2)
+  PanelistView { id: key.2, label: invitation.label, progress, verdict, segment }
 }

@@ -49,6 +49,7 @@ test "until the study closes, no route tells what a panelist chose" with scenari
     for client in [ann, pat, sam, anonymous()] {
       _ = client.put(study, kettles)
       _ = ask_split(client, study, 2)
+      _ = client.get("{study}/panelists?segments=2")
     }
   })
 }

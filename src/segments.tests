@@ -1,4 +1,5 @@
-import server/scenarios { TestClient }
+import json
+import server/scenarios { Reply, TestClient, wait }
 import ./fans { answer_by, ask_split, number_at, shop, study_of_fans }
 import ./scenes { invite, refusal, sign_up, with_server }
 
@@ -20,6 +21,7 @@ test "the used responses are split into their camps, and no other answer changes
     study = mixed_study(ann)
     _ = ann.post("{study}/close", "")
     before = plain_answers(ann, study)
+    expect not before.any(answer => answer.contains("segment"))
 
     reply = ask_split(ann, study, 2)
     expect reply.status() == 200
@@ -32,8 +34,25 @@ test "the used responses are split into their camps, and no other answer changes
       expect number_at(reply, "segments.{at}.features.0.levels.{at}.score") > 3.0
     }
 
+    expect_fans_listed(ann, study)
     expect plain_answers(ann, study) == before
   })
+}
+
+fn expect_fans_listed(analyst: TestClient, study: Str) {
+  var from: Text = "", listed = 0
+  loop {
+    page = json.parse(analyst.get("{study}/panelists?segments=2&limit=30&from={from}").body)
+    for panelist in page.at("panelists").items() {
+      camp = ["Acme", "Bolt"].find_where(brand => brand == panelist.at("label").text())
+      expect panelist.at("segment").opt_int() == camp.map(at => at + 1)
+      listed += 1
+    }
+
+    from = page.at("next").opt_text() else break
+  }
+
+  expect listed == 113
 }
 
 fn plain_answers(analyst: TestClient, study: Str) -> List<Text> {
@@ -49,6 +68,7 @@ test "a segment needs ten members" with scenarios {
     for _ in 0..2 {
       reply = ask_split(ann, study, count)
       expect refusal(reply) == "422 segment_too_small" and reply.text_at("field") == "count"
+      expect_not_segmented(ann, study, count)
     }
   })
 }
@@ -64,8 +84,8 @@ test "of two equal camps, the first is that of the first panelist" with scenario
 }
 
 // The replies of each route that takes a count.
-fn ask_each_route(analyst: TestClient, study: Str, count: Int) -> List<scenarios.Reply> {
-  [ask_split(analyst, study, count)]
+fn ask_each_route(analyst: TestClient, study: Str, count: Int) -> List<Reply> {
+  [ask_split(analyst, study, count), analyst.get("{study}/panelists?segments={count}")]
 }
 
 test "segments are for an analyst's own closed study, and number 2 to 5" with scenarios {
@@ -80,5 +100,24 @@ test "segments are for an analyst's own closed study, and number 2 to 5" with sc
     for count in [-2, 0, 1, 6] {
       for reply in ask_each_route(ann, study, count) { expect reply.status() == 400 }
     }
+  })
+}
+
+fn expect_not_segmented(analyst: TestClient, study: Str, count: Int) {
+  expect refusal(analyst.get("{study}/panelists?segments={count}")) == "409 not_segmented"
+}
+
+test "using a split doesn't start one" with scenarios {
+  with_server(() => {
+    ann = sign_up("ann")
+    study = study_of_fans(ann, 10, 10)
+    _ = ann.post("{study}/close", "")
+    for _ in 0..2 {
+      expect_not_segmented(ann, study, 2)
+      wait(1m)
+    }
+
+    expect ask_split(ann, study, 2).status() == 200
+    expect_not_segmented(ann, study, 3)
   })
 }

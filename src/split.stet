@@ -77,6 +77,11 @@ fn Segment.log_match(self, features: [Feature], response: Unsealed, used: Int) -
 
 pub fn Split.used(self) -> Int { @segments.sum(segment => segment.members.size) }
 
+// Returns the number of a panelist's segment, or none if they have no used response.
+pub fn Split.number_of(self, panelist: Str) -> Int? {
+  1 + (try @segments.find_where(segment => segment.members.any(id => id == panelist)))
+}
+
 // The Bayesian information criterion, which weighs a better fit against the number of scores and
 // sizes that it took. The lower it is, the better.
 pub fn bic(features: [Feature], count: Int, used: Int, log_likelihood: F64) -> F64 {
