@@ -50,6 +50,16 @@ test "there's no split if a camp has nine, or there aren't ten for each" {
   expect find_split(shop_design().features, people.panel, count) is none
 }
 
+test "two opposed camps give the true shares of a market that one model gets wrong" {
+  features = shop_design().features
+  camps = [(300, shopper(brand: [2.0, -2.0, 0.0])), (300, shopper(brand: [-2.0, 2.0, 0.0]))]
+  panel = crowd(shop_design(), camps, seed: each(0..3)).panel
+  found = find_split(features, panel, 2) else panic("no split was found")
+  for at, prediction in found.predict(features, [[0, 0, 1, 1], [1, 0, 1, 1], [0, 1, 2, 1]]) {
+    expect (prediction.overall.share - [0.29, 0.49, 0.22][at]).abs() < 0.03
+  }
+}
+
 // Infinite if the split is refused. A count of 1 is the pooled model.
 fn bic_for(panel: Panel, count: Int) -> F64 {
   features = shop_design().features

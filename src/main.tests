@@ -3,7 +3,7 @@ import server/access_test { Customer }
 import server/request_search
 import server/scenarios { TestClient, anonymous, day, wait }
 import server/two_worlds
-import ./fans { ask_split, short_shop, study_of_fans }
+import ./fans { ask_shares, ask_split, short_shop, study_of_fans }
 import ./scenes {
   answer_all, invite, kettles, kettles_with_exclusions, log_in, open_study, pick, refusal, sign_up,
   two_kettles, with_server,
@@ -50,6 +50,7 @@ fn set_up_with_segments(name: Str) -> Customer {
   _ = analyst.post("{study}/close", "")
   expect ask_split(analyst, study, 2).status() == 200
   expect analyst.get("{study}/panelists?segments=2").status() == 200
+  expect ask_shares(analyst, study, 2).status() == 200
   customer
 }
 

@@ -2,7 +2,7 @@
 // had Pat's token, so Pat's own client is among those who mustn't be able to tell.
 import server/scenarios { Reply, TestClient, anonymous }
 import server/two_worlds
-import ./fans { ask_split }
+import ./fans { ask_shares, ask_split }
 import ./scenes { answer_all, invite, kettles, open_study, pick, sign_up, two_kettles, with_server }
 
 fn choose_all(panelist: TestClient, offers: [Int]) {
@@ -49,6 +49,7 @@ test "until the study closes, no route tells what a panelist chose" with scenari
     for client in [ann, pat, sam, anonymous()] {
       _ = client.put(study, kettles)
       _ = ask_split(client, study, 2)
+      _ = ask_shares(client, study, 2, two_kettles)
       _ = client.get("{study}/panelists?segments=2")
     }
   })

@@ -1,6 +1,8 @@
 import json
 import server/scenarios { Reply, TestClient, wait }
-import ./fans { answer_by, ask_split, number_at, shop, study_of_fans }
+import ./fans {
+  answer_by, ask_shares, ask_split, fans_choice, market, number_at, shop, study_of_fans,
+}
 import ./scenes { invite, refusal, sign_up, with_server }
 
 // An open study with 60 Acme fans and 40 Bolt fans, and 13 others who won't be used.
@@ -34,6 +36,15 @@ test "the used responses are split into their camps, and no other answer changes
       expect number_at(reply, "segments.{at}.features.0.levels.{at}.score") > 3.0
     }
 
+    shares = ask_shares(ann, study, 2)
+    bolts = [("share", 0.4), ("standard_error", 0.05), ("by_segment.0", 0.0), ("by_segment.1", 1.0)]
+    for (name, value) in bolts {
+      expect (number_at(shares, "shares.1.{name}") - value).abs() < 0.01
+    }
+
+    expect (number_at(ann.post("{study}/predictions", market), "shares.1.share") - 0.25).abs()
+      < 0.04
+
     expect_fans_listed(ann, study)
     expect plain_answers(ann, study) == before
   })
@@ -56,7 +67,11 @@ fn expect_fans_listed(analyst: TestClient, study: Str) {
 }
 
 fn plain_answers(analyst: TestClient, study: Str) -> List<Text> {
-  [analyst.get("{study}/results").body, analyst.get("{study}/panelists?limit=200").body]
+  [
+    analyst.get("{study}/results").body,
+    analyst.post("{study}/predictions", market).body,
+    analyst.get("{study}/panelists?limit=200").body,
+  ]
 }
 
 test "a segment needs ten members" with scenarios {
@@ -85,7 +100,11 @@ test "of two equal camps, the first is that of the first panelist" with scenario
 
 // The replies of each route that takes a count.
 fn ask_each_route(analyst: TestClient, study: Str, count: Int) -> List<Reply> {
-  [ask_split(analyst, study, count), analyst.get("{study}/panelists?segments={count}")]
+  [
+    ask_split(analyst, study, count),
+    ask_shares(analyst, study, count),
+    analyst.get("{study}/panelists?segments={count}"),
+  ]
 }
 
 test "segments are for an analyst's own closed study, and number 2 to 5" with scenarios {
@@ -104,6 +123,7 @@ test "segments are for an analyst's own closed study, and number 2 to 5" with sc
 }
 
 fn expect_not_segmented(analyst: TestClient, study: Str, count: Int) {
+  expect refusal(ask_shares(analyst, study, count)) == "409 not_segmented"
   expect refusal(analyst.get("{study}/panelists?segments={count}")) == "409 not_segmented"
 }
 
@@ -119,5 +139,53 @@ test "using a split doesn't start one" with scenarios {
 
     expect ask_split(ann, study, 2).status() == 200
     expect_not_segmented(ann, study, 3)
+  })
+}
+
+const colors = `
+  {
+    "title": "Colors",
+    "features": [
+      {"name": "brand", "levels": ["Acme", "Bolt"]},
+      {"name": "color", "levels": [
+        "c1", "c2", "c3", "c4", "c5", "c6", "c7", "c8", "c9", "c10", "c11", "c12", "c13", "c14", "c15"
+      ]}
+    ],
+    "offers_per_set": 2,
+    "sets": 6,
+    "exclusions": {"failed_attention": false}
+  }
+  `
+
+test "a split doesn't predict for a level that one of its segments wasn't shown" with scenarios {
+  with_server(() => {
+    ann = sign_up("ann")
+    study = study_of_fans(ann, 40, 0, colors)
+    var acme_fans = 0
+    while acme_fans < 30 {
+      has_finished = answer_by(invite(ann, study), (_, offers) => {
+        if offers.any(offer => offer["color"] == "c15") {
+          none
+        } else {
+          fans_choice("Acme", offers)
+        }
+      })
+
+      if has_finished { acme_fans += 1 }
+    }
+
+    _ = ann.post("{study}/close", "")
+    reply = ask_split(ann, study, 2)
+    expect reply.int_at("segments.0.members") == 40 and reply.int_at("segments.1.members") == 30
+    expect reply.json_at("segments.1.features.1.levels.14")
+      == `{"name":"c15","times_shown":0,"score":null,"standard_error":null}`
+
+    body = `{"offers": [{"brand": "Acme", "color": "c1"}, {"brand": "Bolt", "color": "c15"}]}`
+    refused = ask_shares(ann, study, 2, body)
+    expect refusal(refused) == "422 level_not_shown"
+      and refused.text_at("field") == "offers[1].color"
+    expect refused.text_at("message").contains("segment 2")
+    expect ann.post("{study}/predictions", body).status() == 200
+    expect ask_shares(ann, study, 2, body.replace("c15", "c14")).status() == 200
   })
 }

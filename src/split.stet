@@ -2,7 +2,9 @@
 import ./exclusions { Unsealed }
 import ./features { Feature }
 import ./logit
-import ./model { Model }
+import ./matrix
+import ./model { Model, NotShown, Prediction }
+import ./offers { Offer }
 
 pub type SegmentCount = Int where 2 <= it <= 5
 
@@ -80,6 +82,47 @@ pub fn Split.used(self) -> Int { @segments.sum(segment => segment.members.size) 
 // Returns the number of a panelist's segment, or none if they have no used response.
 pub fn Split.number_of(self, panelist: Str) -> Int? {
   1 + (try @segments.find_where(segment => segment.members.any(id => id == panelist)))
+}
+
+// The positions of an offer and a feature, and the number of a segment that wasn't shown that
+// level.
+pub data NotShownTo { offer: Size, feature: Size, segment: Int }
+
+pub data SplitPrediction { overall: Prediction, by_segment: List<F64> }
+
+// Returns each offer's share of the whole panel, and of each segment. Fails with the first level
+// that any segment has no score for, and the first such segment.
+pub fn Split.predict(self, features: [Feature], competing: [Offer]) -> List<SplitPrediction> {
+  var predicted = List<List<Prediction>>(), gaps = List<NotShownTo>()
+  for at, segment in @segments {
+    predictions = segment.model.predict(features, competing) catch NotShown(first) {
+      gaps.push(NotShownTo { offer: first.offer, feature: first.feature, segment: at + 1 })
+      continue
+    }
+
+    predicted.push(predictions)
+  }
+
+  if gaps.min_by(gap => (gap.offer, gap.feature, gap.segment)) is some(first) { fail first }
+
+  List.filled_by(competing.size, offer => @blend(predicted.map(each => each[offer])))
+}
+
+// Combines one offer's predictions from each segment. The share is uncertain both because the
+// segments' scores are, and because their sizes are.
+fn Split.blend(self, parts: [Prediction]) -> SplitPrediction {
+  used = @used()
+  (sizes, by_segment) = (@segments.map(each => each.size(used)), parts.map(part => part.share))
+  share = matrix.dot(sizes, by_segment)
+  variances = List.filled_by(parts.size, at => {
+    (sizes[at] * parts[at].standard_error).powi(2)
+      + sizes[at] * (parts[at].share - share).powi(2) / F64(used)
+  })
+
+  SplitPrediction {
+    overall: Prediction { share, standard_error: variances.sum().sqrt() },
+    by_segment,
+  }
 }
 
 // The Bayesian information criterion, which weighs a better fit against the number of scores and

@@ -1,4 +1,5 @@
 import ./crowds { crowd, shop_design }
+import ./samples { numbered_features }
 
 test "responses that start in the wrong segment move to their own" {
   design = shop_design()
@@ -35,4 +36,46 @@ test "the criterion charges for each free score and size" {
   features = shop_design().features
   expect (bic(features, 1, 100, -50.0) - (100.0 + 8.0 * 100.0.ln())).abs() < 1e-9
   expect (bic(features, 3, 100, -50.0) - (100.0 + 26.0 * 100.0.ln())).abs() < 1e-9
+}
+
+// A segment of a study with two features of two levels. Only its first score is other than 0, or is
+// uncertain.
+fn made_up(members: Size, score: F64 = 0.0, variance: F64 = 0.0, unshown: [Int] = []) -> Segment {
+  var model = Model.of(numbered_features([2, 2]), [])
+  model.times_shown = List.filled_by(4, slot => if unshown.has(slot) { 0 } else { 1 })
+  model.fit.scores[0] = score
+  model.fit.covariance = matrix.zeros(4)
+  model.fit.covariance[0][0] = variance
+  Segment { members: List.filled_by(members, at => "{at}"), model }
+}
+
+test "a share is the segments' average, and its error is from their scores and their sizes" {
+  segments = [made_up(30, variance: 0.16), made_up(10, score: 9.0.ln(), variance: 4.0)]
+  SplitPrediction { overall, by_segment } =
+    Split { segments, log_likelihood: 0.0 }.predict(numbered_features([2, 2]), [[0, 0], [1, 0]])[0]
+  expect (by_segment[0] - 0.5).abs() < 1e-12 and (by_segment[1] - 0.9).abs() < 1e-12
+  expect (overall.share - 0.6).abs() < 1e-12
+
+  // The segments' own errors are 0.1 and 0.18.
+  variance = 0.075 * 0.075 + 0.045 * 0.045 + (0.75 * 0.01 + 0.25 * 0.09) / 40.0
+  expect (overall.standard_error - variance.sqrt()).abs() < 1e-12
+}
+
+test "a refusal has the first level that any segment lacks, and the first segment that lacks it" (
+  lacks: [[Bool; 4]; 3],
+) {
+  segments = lacks.map(slots => made_up(10, unshown: [0, 1, 2, 3].filter(slot => slots[slot])))
+  found = Split { segments, log_likelihood: 0.0 }
+  competing: List<Offer> = [[1, 0], [0, 1]]
+  for (offer, feature, slot) in [(0, 0, 1), (0, 1, 2), (1, 0, 0), (1, 1, 3)] {
+    segment = 1 + (lacks.find_where(slots => slots[slot]) else continue)
+    _ = found.predict(numbered_features([2, 2]), competing) catch refusal {
+      expect refusal == NotShownTo { offer, feature, segment }
+      return
+    }
+
+    panic("it should have been refused")
+  }
+
+  expect found.predict(numbered_features([2, 2]), competing).size == 2
 }
