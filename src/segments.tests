@@ -1,7 +1,8 @@
 import json
-import server/scenarios { Reply, TestClient, wait }
+import tasks
+import server/scenarios { Reply, TestClient, kill, stored_rows, wait }
 import ./fans {
-  answer_by, ask_shares, ask_split, fans_choice, market, number_at, shop, study_of_fans,
+  answer_by, ask_shares, ask_split, fans_choice, market, number_at, shop, short_shop, study_of_fans,
 }
 import ./scenes { invite, refusal, sign_up, with_server }
 
@@ -187,5 +188,62 @@ test "a split doesn't predict for a level that one of its segments wasn't shown"
     expect refused.text_at("message").contains("segment 2")
     expect ann.post("{study}/predictions", body).status() == 200
     expect ask_shares(ann, study, 2, body.replace("c15", "c14")).status() == 200
+  })
+}
+
+fn closed_study(analyst: TestClient) -> Text {
+  study = study_of_fans(analyst, 10, 10, short_shop())
+  _ = analyst.post("{study}/close", "")
+  study
+}
+
+test "every request for a count gets the same split" with scenarios {
+  with_server(() => {
+    ann = sign_up("ann")
+    study = closed_study(ann)
+    replies = simulate(only: [], () => tasks.map([2, 2, 3], count => ask_split(ann, study, count)))
+    expect replies.map(reply => reply.status()) == [200, 200, 422]
+    expect replies[1].body == replies[0].body
+
+    _ = ask_split(ann, study, 4)
+    kill()
+    scenarios.start([])
+    expect ask_split(ann, study, 2).body == replies[0].body
+    expect ask_split(ann, study, 3).body == replies[2].body
+  })
+}
+
+test "whatever fails, asking again gives a split, and one that was given is kept" with scenarios {
+  set_time_limit(120s)
+  with_server(() => {
+    ann = sign_up("ann")
+    study = study_of_fans(ann, 10, 10, short_shop())
+    first = simulate(() => {
+      _ = ann.post("{study}/close", "")
+      ask_split(ann, study, 2)
+    })
+
+    if ann.get(study).text_at("status") == "open" { _ = ann.post("{study}/close", "") }
+    again = ask_split(ann, study, 2)
+    expect again.status() == 200 and again.int_at("used") == 20
+    if first.end is :status(200) { expect again.body == first.body }
+  })
+}
+
+test "deleting a study or its analyst during a split leaves nothing of it" with scenarios {
+  leaves = each(false, true)
+  with_server(() => {
+    ann = sign_up("ann")
+    study = closed_study(ann)
+    statuses = simulate(only: [], () => tasks.map_index(2, i => {
+      if i == 0 { return ask_split(ann, study, 2).status() }
+      ann.delete(if leaves { "/me" } else { study }).status()
+    }))
+
+    expect statuses[0] is 200 | 404 or (leaves and statuses[0] == 401)
+    expect statuses[1] == 204
+    wait(1h)
+    id = study.trim_prefix("/studies/")
+    expect not stored_rows().any(row => row.key.contains(id) or row.value.contains(id))
   })
 }
