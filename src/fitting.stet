@@ -54,8 +54,8 @@ pub fn add_workers(edit router: http.Router<Text>) {
 }
 
 // A job seldom takes a second, so a request waits a while for it, and isn't turned away.
-pub fn wait_while(is_waiting: pure fn(State) -> Bool fails error.Error) {
-  deadline = Clock.monotonic() + 20s
+pub fn wait_while(is_waiting: pure fn(State) -> Bool fails error.Error, limit: Duration = 20s) {
+  deadline = Clock.monotonic() + limit
 
   // A watch can come due early, so this looks again each time.
   while is_waiting(database.state()) {
@@ -109,14 +109,20 @@ fn find_split(job: jobs.Job<WantedSplit>) -> SplitOutcome? {
   key = (job.value.analyst, job.value.study)
   (features, panel) = try store.read_state(database.state(), state => {
     // Which responses are used is only saved along with the results.
-    if state.studies.has(key) and not state.results.has(key) { fail jobs.again_in(1s) }
+    if state.studies.has(key) and not state.results.has(key) { fail jobs.again_in(250ms) }
 
     closed = access.unseal(state, key) else return none
     (closed.study.design.features, used_panel(state, closed))
   })
 
-  found = cores.compute(() => camp_search.find_split(features, panel, job.value.count))
-    else fail error.unavailable("the split was interrupted")
+  // Deleting the study stops the search, which would otherwise hold up the analyst's next one.
+  (searched, _) = tasks.race(
+    () => cores.compute(() => camp_search.find_split(features, panel, job.value.count)),
+    () => wait_while(state => state.studies.has(key), limit: forever) catch _ {},
+  )
+
+  if not database.state().studies.has(key) { return none }
+  found = searched else fail error.unavailable("the split was interrupted")
   if found is some(settled) { :found(settled) } else { :too_small }
 }
 
