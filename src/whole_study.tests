@@ -3,8 +3,9 @@
 // code.
 import json
 import random { Rng }
-import server/scenarios { TestClient, wait }
+import server/scenarios { Reply, TestClient, wait }
 import ./earlier { saved_earlier, with_either_release }
+import ./fans { ask_shares, ask_split, number_at }
 import ./forms { Form, Named, RulesForm, random_form, random_tight_form }
 import ./scenes { invite, open_study, pick, refusal, sign_up, with_server }
 
@@ -47,9 +48,15 @@ fn Diary.choose_next(edit self, edit rng: Rng) {
 }
 
 // The panelists all start together, and then choose in a random order, a minute apart.
-fn run_panel(analyst: TestClient, study: Str, form: Form, edit rng: Rng) -> List<Diary> {
+fn run_panel(
+  analyst: TestClient,
+  study: Str,
+  form: Form,
+  edit rng: Rng,
+  extra_people: Int = 0,
+) -> List<Diary> {
   var panel = List<Diary>()
-  for number in 0..rng.between(1, 6) {
+  for number in 0..rng.between(1, 6) + extra_people {
     label = "panelist {number}"
     goal: Int? = match rng.below(8) {
       0 => none
@@ -177,6 +184,138 @@ test "results and predictions follow from what the used panelists read and chose
     for (study, form, panel) in studies {
       _ = ann.post("{study}/close", "")
       expect_results(ann, study, form, panel, edit rng)
+    }
+  })
+}
+
+// `members` are positions in the list of panelists.
+data SeenSegment { members: List<Int>, size: F64, scores: Scores }
+
+// Checks that each used response is in one segment, which is fitted to just its members.
+fn read_segments(reply: Reply, listed: Reply, form: Form, panel: [Diary]) -> List<SeenSegment> {
+  list = json.parse(listed.body).at("panelists")
+  numbers = List.filled_by(panel.size, at => list.item(at).at("segment").opt_int())
+  for at, diary in panel {
+    expect (numbers[at] is not none) == (diary.verdict(form) == "used")
+  }
+
+  used = numbers.count(number => number is not none)
+
+  segments = List.filled_by(reply.int_at("segments.size"), at => {
+    shown = json.parse(reply.json_at("segments.{at}"))
+    members = List.filled_by(panel.size, each => each).filter(each => numbers[each] == at + 1)
+    size = F64(members.size) / F64(used)
+    expect shown.at("members").int() == members.size >= 10 and shown.at("size").float() == size
+
+    fitted = members.flat_map(member => copy panel[member].choices[..form.sets])
+    scores = read_scores(shown, form, fitted)
+    expect_best_fit(scores, fitted)
+    SeenSegment { members, size, scores }
+  })
+
+  expect reply.int_at("used") == used and segments.sum(segment => segment.members.size) == used
+  expect segments.map(segment => (-segment.members.size, segment.members[0])).is_sorted()
+  segments
+}
+
+// A level that has no score counts as 0.
+fn SeenSegment.match_with(self, choices: [Choice]) -> F64 {
+  var chance = 1.0
+  for Choice { shown, chosen } in choices {
+    weights = shown.map(offer => {
+      offer.map((feature, level) => @scores.get((feature, level)) else 0.0).sum().exp()
+    })
+
+    chance *= weights[shown.find(chosen) else panic("it was shown")] / weights.sum()
+  }
+
+  @size * chance
+}
+
+// Checks that nobody matches another segment better than their own. Returns the log likelihood.
+fn expect_best_matches(segments: [SeenSegment], form: Form, panel: [Diary]) -> F64 {
+  var log_likelihood = 0.0
+  for at, own in segments {
+    for member in own.members {
+      matches = segments.map(segment => segment.match_with(panel[member].choices[..form.sets]))
+      expect matches.all(other => other <= matches[at] * (1.0 + 1e-6))
+      log_likelihood += matches.sum().ln()
+    }
+  }
+
+  log_likelihood
+}
+
+fn expect_blended_shares(reply: Reply, segments: [SeenSegment], market: List<Named>) {
+  for segment in segments {
+    if market.any(
+      offer => offer.any((feature, level) => not segment.scores.has((feature, level)))
+    ) {
+      expect refusal(reply) == "422 level_not_shown"
+      return
+    }
+  }
+
+  for offer in 0..market.size {
+    var blended = 0.0
+    for at, segment in segments {
+      share = plain_shares(segment.scores, market)[offer]
+      expect (number_at(reply, "shares.{offer}.by_segment.{at}") - share).abs() < 1e-9
+      blended += segment.size * share
+    }
+
+    expect (number_at(reply, "shares.{offer}.share") - blended).abs() < 1e-9
+  }
+}
+
+// Returns whether there was a split to check.
+fn expect_split(analyst: TestClient, study: Str, form: Form, panel: [Diary], count: Int) -> Bool {
+  reply = ask_split(analyst, study, count)
+  if reply.status() != 200 {
+    expect refusal(reply) == "422 segment_too_small"
+    return false
+  }
+
+  listed = analyst.get("{study}/panelists?limit=200&segments={count}")
+  segments = read_segments(reply, listed, form, panel)
+  expect segments.size == count
+
+  log_likelihood = expect_best_matches(segments, form, panel)
+  pooled = number_at(analyst.get("{study}/results"), "log_likelihood")
+  per_segment = form.features.sum(feature => feature.levels.size) - form.features.size + 1
+  log_used = F64(reply.int_at("used")).ln()
+  for (name, expected) in [
+    ("log_likelihood", log_likelihood),
+    ("bic", -2.0 * log_likelihood + F64(count * per_segment - 1) * log_used),
+    ("pooled_bic", -2.0 * pooled + F64(per_segment - 1) * log_used),
+  ] {
+    expect (number_at(reply, name) - expected).abs() < 1e-6
+  }
+
+  market = copy form.all_offers().last_items(count)
+  body = json.object().put("offers", market).finish()
+  expect_blended_shares(ask_shares(analyst, study, count, body), segments, market)
+  true
+}
+
+// These panelists choose at random, so many are close to being in another segment.
+test "segments follow from what their members read and chose" (seed: Int) with scenarios {
+  set_time_limit(120s)
+  with_server(() => {
+    ann = sign_up("ann")
+    var rng = random.new(seed), has_checked = false
+    while not has_checked {
+      form = Form {
+        ..random_form(edit rng),
+        exclusions: RulesForm { failed_attention: true, min_seconds: 0 },
+      }
+
+      study = open_study(ann, json.encode(form))
+      panel = run_panel(ann, study, form, edit rng, extra_people: rng.between(40, 100))
+      _ = ann.post("{study}/close", "")
+      for count in 2..=5 {
+        if expect_split(ann, study, form, panel, count) { has_checked = true }
+      }
     }
   })
 }
