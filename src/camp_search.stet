@@ -3,13 +3,23 @@
 import random { Rng }
 import ./features { Feature }
 import ./logit
-import ./model
+import ./model { Model }
 import ./rough_fit { Choices, RoughFit }
 import ./split { min_members, Panel, SegmentCount, Split }
 
 // Returns none if it finds no split whose segments are all large enough. The same panel always gets
 // the same answer.
 pub fn find_split(features: [Feature], panel: Panel, count: SegmentCount) -> Split? {
+  claim if result is some(found) { found.segments.size == count and found.divides(panel) }
+
+  // Each segment is fitted as a whole study is, to just its members.
+  claim if result is some(found) {
+    every segment in found.segments {
+      segment.members.size >= 10
+        and identical(segment.model, Model.of(features, segment.members.map(id => panel[id])))
+    }
+  }
+
   if panel.size < count * min_members { return none }
 
   choices = Choices(features, panel.map((_, response) => model.observe_one(features, response)))

@@ -1,6 +1,5 @@
 import ./crowds { Crowd, Taste, crowd, shop_design, shopper }
 import ./design { Design }
-import ./model { Model }
 import ./samples { design_of }
 
 fn fans(sizes: [Int]) -> List<(Int, Taste)> {

@@ -21,6 +21,13 @@ pub data Split { segments: List<Segment>, log_likelihood: F64 }
 // The used responses by their panelists' ids, in the order of the list of panelists.
 pub type Panel = Map<Text, Unsealed>
 
+// Each of the panel's responses is in one segment, once, and no other response is in any.
+pub spec fn Split.divides(self, panel: Panel) -> Bool {
+  every id: Text {
+    @segments.sum(segment => segment.members.count_of(id)) == if panel.has(id) { 1 } else { 0 }
+  }
+}
+
 // Logs of matches that are closer than this differ only by rounding.
 const rounding = 1e-9
 
@@ -33,11 +40,19 @@ pub fn Split.settle(
   count: SegmentCount,
   proposed: [Int],
 ) -> Split? {
+  claim if result is some(found) { found.segments.size == count and found.divides(panel) }
+  claim if result is some(found) {
+    every segment in found.segments {
+      segment.members.size >= 10
+        and identical(segment.model, Model.of(features, segment.members.map(id => panel[id])))
+    }
+  }
+
   var homes = Map<Text, Int>()
   for at, id in panel.keys() { homes[id] = proposed[at] }
 
   loop {
-    segments = (try group(homes, count)).map(members => Segment.of(features, panel, members))
+    segments = (try group(panel, homes, count)).map(members => Segment.of(features, panel, members))
     var log_likelihood = 0.0, is_settled = true
     for home, segment in segments {
       for id in segment.members {
@@ -55,19 +70,49 @@ pub fn Split.settle(
 }
 
 // Returns each segment's members, largest first, and then by their earliest member.
-fn group(homes: Map<Text, Int>, count: SegmentCount) -> List<Members>? {
-  require homes.all((_, home) => 0 <= home < count)
+fn group(panel: Panel, homes: Map<Text, Int>, count: SegmentCount) -> List<Members>? {
+  require every id, _ in panel { homes.get(id) is some(home) and 0 <= home < count }
+  claim if result is some(groups) {
+    groups.size == count and every id: Text {
+      groups.sum(members => members.count_of(id)) == if panel.has(id) { 1 } else { 0 }
+    }
+  }
 
   var groups = List<Members>()
   for home in 0..count {
-    groups.push(try Members.of(homes.keys().filter(id => homes[id] == home)))
+    invariant groups.size == home
+    invariant every id: Text {
+      groups.sum(members => members.count_of(id))
+        == if panel.has(id) and homes.get(id) is some(own) and own < home { 1 } else { 0 }
+    }
+
+    groups.push(try Members.of(ids_at(home, panel, homes)))
   }
 
+  spec unordered = groups
+
   // The list of panelists is in the order of their ids.
-  groups.sorted_by(members => (-members.size, members[0][..]))
+  ordered = groups.sorted_by(members => (-members.size, members[0][..]))
+  prove every id: Text {
+    ordered.sum(members => members.count_of(id)) == unordered.sum(members => members.count_of(id))
+  } by {
+    permutation_sum(ordered, unordered, members => members.count_of(id))
+  }
+
+  ordered
+}
+
+fn ids_at(home: Int, panel: Panel, homes: Map<Text, Int>) -> List<Text> {
+  claim every id: Text {
+    result.count_of(id) == if panel.has(id) and homes.get(id) == home { 1 } else { 0 }
+  }
+
+  panel.keys().filter(id => homes.get(id) == home)
 }
 
 fn Segment.of(features: [Feature], panel: Panel, members: Members) -> Segment {
+  claim result.members == members
+
   Segment { members, model: Model.of(features, members.map(id => panel[id])) }
 }
 
@@ -93,6 +138,12 @@ pub data SplitPrediction { overall: Prediction, by_segment: List<F64> }
 // Returns each offer's share of the whole panel, and of each segment. Fails with the first level
 // that any segment has no score for, and the first such segment.
 pub fn Split.predict(self, features: [Feature], competing: [Offer]) -> List<SplitPrediction> {
+  claim succeeds == every segment in @segments {
+    every offer in competing {
+      every feature, level in offer { segment.model.has_shown(features, feature, level) }
+    }
+  }
+
   var predicted = List<List<Prediction>>(), gaps = List<NotShownTo>()
   for at, segment in @segments {
     predictions = segment.model.predict(features, competing) catch NotShown(first) {
