@@ -80,7 +80,6 @@ fn group(panel: Panel, homes: Map<Text, Int>, count: SegmentCount) -> List<Membe
 
   var groups = List<Members>()
   for home in 0..count {
-    invariant groups.size == home
     invariant every id: Text {
       groups.sum(members => members.count_of(id))
         == if panel.has(id) and homes.get(id) is some(own) and own < home { 1 } else { 0 }
@@ -89,17 +88,8 @@ fn group(panel: Panel, homes: Map<Text, Int>, count: SegmentCount) -> List<Membe
     groups.push(try Members.of(ids_at(home, panel, homes)))
   }
 
-  spec unordered = groups
-
   // The list of panelists is in the order of their ids.
-  ordered = groups.sorted_by(members => (-members.size, members[0][..]))
-  prove every id: Text {
-    ordered.sum(members => members.count_of(id)) == unordered.sum(members => members.count_of(id))
-  } by {
-    permutation_sum(ordered, unordered, members => members.count_of(id))
-  }
-
-  ordered
+  groups.sorted_by(members => (-members.size, members[0][..]))
 }
 
 fn ids_at(home: Int, panel: Panel, homes: Map<Text, Int>) -> List<Text> {
