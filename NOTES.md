@@ -40,7 +40,7 @@
 - A level that wasn't shown has a null score. A feature's importance is null if fewer than two of its levels were shown, or if no feature made any difference.
 - Rounding apart, no response matches another segment better than its own. Nobody is moved to bring a segment up to 10, but a less likely split is given if the likeliest has too small a segment.
 - A count's outcome is final, even if it's `segment_too_small`. Asking for a split ignores an idempotency key, since asking again changes nothing.
-- A split that's asked for before the study's own fit has finished begins after that fit.
+- A split that's asked for before the study's own fit has finished begins after that fit. An analyst's splits are worked out one at a time, and the server's two at a time, so one may get `fitting` while it waits its turn.
 - A count that's still being split, or was refused, is `not_segmented`. That comes after 400, 404 and `not_closed`, and before any 422 for the offers.
 - A null or empty `segments` is the same as none.
 - The first level that a segment lacks goes by the order of the offers, and then of the study's features.

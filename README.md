@@ -1,6 +1,6 @@
 # Product Choice Study
 
-An HTTP service that asks panelists to choose between invented offers, and then works out from their sealed choices how much each feature matters. An analyst lists features and their levels. Each panelist gets their own balanced sets of offers, with one set repeated to check attention. When the study closes, the service fits a multinomial logit model, and can then predict the shares of competing offers.
+An HTTP service that asks panelists to choose between invented offers, and then works out from their sealed choices how much each feature matters. An analyst lists features and their levels. Each panelist gets their own balanced sets of offers, with one set repeated to check attention. When the study closes, the service fits a multinomial logit model, and can then predict the shares of competing offers. If shoppers disagree, it can find the segments in the panel, and predict from those.
 
     stet build
     tmp/main
@@ -60,9 +60,10 @@ Analysts get a bearer token from `POST /join` or `POST /login`, and leave by `PO
 | `POST /studies/:id/open`, `POST /studies/:id/close` | Opens a draft, or closes an open study. Neither can be undone |
 | `DELETE /studies/:id` | Deletes a study that isn't open, with all of its responses |
 | `POST /studies/:id/panelists` | Invites a panelist to an open study, and shows their token once |
-| `GET /studies/:id/panelists` | Lists each panelist's `progress`, and after closing their `verdict`. It takes `limit`, and `from` with the last page's `next` |
+| `GET /studies/:id/panelists` | Lists each panelist's `progress`, and after closing their `verdict`. It takes `limit`, and `from` with the last page's `next`. `segments=3` adds each used panelist's `segment` in that split |
 | `GET /studies/:id/results` | Counts the used and excluded responses, and gives each level's score and each feature's importance |
-| `POST /studies/:id/predictions` | Gives the shares of 2 to 100 offers, or 422 `level_not_shown` |
+| `POST /studies/:id/predictions` | Gives the shares of 2 to 100 offers, or 422 `level_not_shown`. With `"segments": 3`, it predicts from that split |
+| `POST /studies/:id/segments` | Splits the used responses into `count` segments, from 2 to 5, or gives 422 `segment_too_small` |
 
 | Panelist | |
 |-|-|
@@ -97,6 +98,36 @@ A draft that an earlier release saved gets the same refusal when it's opened, an
 - The model pools the whole panel, and its standard errors treat every choice as independent. They're too small if panelists' tastes differ a lot.
 - **A tiny panel's results can give its choices away.** There's no minimum panel, and with one used response, predictions can show all that the person chose. Analysts are also trusted with their panelists' tokens.
 
+## Segments
+One model for everyone misleads when shoppers disagree. If half are loyal to Acme and half to Bolt, it gives Bolt about a third of a market that has two Acme offers, when the truth is half. A split finds such camps from the choices, and fits a model to each. Every segment needs 10 members, so these calls need a closed study with a larger panel than the one above.
+
+```sh
+# Split the panel each way, and choose the count with the lowest bic.
+for count in 2 3 4 5; do
+  call $ann $study/segments "{\"count\": $count}" | jq -c '{bic, pooled_bic, error}'
+done
+
+# Read that split's scores, see who is in each segment, and predict from it.
+call $ann $study/segments '{"count": 2}' | jq .segments
+call $ann "$study/panelists?segments=2" | jq
+call $ann $study/predictions '{"segments": 2, "offers": [
+  {"delivery": "free", "warranty": "1 year", "price": "$40"},
+  {"delivery": "paid", "warranty": "5 years", "price": "$40"}
+]}' | jq
+```
+
+**Splitting.** The reply has `used`, `log_likelihood`, `bic`, `pooled_bic` and `segments`. Each segment has its `number`, its count of `members`, its `size` as a fraction of `used`, and `features` as in the results. The largest is first, and of equal ones, the one whose member is first in the list of panelists. A response's *match* with a segment is the segment's size, times the chance of the response's fitted choices under its scores. Each response is in the segment that it matches best, and `log_likelihood` adds up the log of each response's total match.
+
+A request waits up to 20 seconds, and then gets 409 `fitting` while the work goes on, so ask again. 600 panelists take about a second. The largest study takes 20 seconds to a minute, and about 200 MB. A count's outcome, whether a split or `segment_too_small`, is final until the study is deleted.
+
+**Choosing a count.** `bic` is −2 × `log_likelihood` + (count × (L − F + 1) − 1) × ln(`used`), for F features with L levels in all, and lower is better. `pooled_bic` is the same for the study's one model, so if that's the lowest, predict without `segments`.
+
+**Predicting.** Each offer's `by_segment` is its share in each segment, and its `share` is their average, weighted by size. Its `standard_error` covers both the segments' scores and their sizes. If some segment's members were never shown a level, predicting for it gets 422 `level_not_shown`, which names the segment. Neither a prediction nor the list starts a split or waits for one: without a finished split of that count, they get 409 `not_segmented`.
+
+- **A better split may exist.** The search tries 16 to 40 starts, and keeps the likeliest split whose segments are large enough. So `segment_too_small` only means that it found none.
+- **Standard errors take the membership as given.** They leave out the doubt about who belongs where, so they're too small if segments overlap. Even a panel that agrees may be split into segments that look different, so compare `bic` with `pooled_bic` first.
+- **A segment reveals its members' tastes.** No route shows anyone's choices, but the list says who is in each segment, and its scores say what they like. If segments of two splits differ by only a few people, comparing them tells more about those few.
+
 ## What's checked
 The numbers are those of the rules in NOTES.md. The proofs take the store's word for how it keeps rows.
 
@@ -110,9 +141,9 @@ The numbers are those of the rules in NOTES.md. The proofs take the store's word
 
 **3. Choices are final and sealed**
 - *Proved:* a choice is only added with its panelist's token, while the study is open. It's the offer that they sent, and one of those in its set, and there are no more choices than sets. It's never changed, and is only removed along with its study.
-- *Proved:* which offers someone chose makes no difference to any reply or refusal of the survey, the list of panelists, the results or the predictions, except by way of saved verdicts and results. The function that hands choices to the fit gives nothing for a study that hasn't closed. The first proof, in src/sealing.stet, is about the function that makes each of those replies, and says nothing of timing.
-- *Checked at run time:* verdicts and results are saved only for a closed study.
-- *Checked by the compiler:* only the fit and the rules on saved data read choices, and only the survey can make a response, so other code can't guess at one by comparing.
+- *Proved:* which offers someone chose makes no difference to any reply or refusal of the survey, the list of panelists, the results, the segments or the predictions, except by way of saved verdicts, results and splits. The function that hands choices to the fit gives nothing for a study that hasn't closed. The first proof, in src/sealing.stet, is about the function that makes each of those replies, and says nothing of timing.
+- *Checked at run time:* verdicts, results and splits are saved only for a closed study.
+- *Checked by the compiler:* only the jobs that fit and split, and the rules on saved data, read choices, and only the survey can make a response, so other code can't guess at one by comparing.
 - *Only tested:* that the handlers around those functions and the other routes give nothing away. src/sealing.tests compares their replies in two runs that differ in what one panelist chose, and finds a new route by itself.
 
 **4. Every response is counted once, and only the used ones are fitted**
@@ -122,11 +153,11 @@ The numbers are those of the rules in NOTES.md. The proofs take the store's word
 - *Only tested:* the job that passes the responses to the analysis and saves its scores, and the replies that show them. src/whole_study.tests checks those against what each panelist read and chose, on random studies.
 
 **5. No prediction for a level that wasn't shown**
-- *Proved:* an analysis refuses to predict exactly when an offer has a level that no used response was shown, and an offer's names are read as the right levels. That rests on the run-time check under 1.
+- *Proved:* an analysis refuses to predict exactly when an offer has a level that no used response was shown, and an offer's names are read as the right levels. That rests on the run-time check under 1. A split refuses exactly when one of its segments' models lacks one of the levels.
 - *Only tested:* that the route asks the saved model of the right study.
 
 **6. Analysts are kept apart**
-- *Proved:* no route or job changes, closes or deletes a study, or invites to it, for anyone but its analyst. An analyst's way of reading rows gives only their own.
+- *Proved:* no route or job changes, closes or deletes a study, or invites to it or begins a split of it, for anyone but its analyst. An analyst's way of reading rows gives only their own.
 - *Only tested:* that no reply shows another analyst's data, or that it exists. The access test notes that it couldn't send two `forbidden` or two `offers`. It makes up the names in those lists, which are rightly refused, so a scene in src/main.tests tries them by hand.
 
 **7 and 8. No study opens with a tied feature, and no other feature is called tied**
@@ -137,13 +168,27 @@ The numbers are those of the rules in NOTES.md. The proofs take the store's word
 - *Proved:* its design doesn't change, as under 2. *Checked at run time:* nor do its results, as under 4.
 - *Only tested:* that one with tied features still invites, takes choices, closes, and gives results and predictions. src/earlier.tests stands in for the release that saved it.
 
+**10. Every used response is in one segment, which is fitted to just its members**
+- *Proved:* a split that the search returns has the number of segments that was asked for. Each response that the search was given is in exactly one, and no other is in any. Each segment's model is what a study's own fit gives for just its members.
+- *Checked at run time:* when a split is saved, its members have to be just the panelists whose saved verdict is `used`, once each.
+- *Only tested:* that the job gives the search each panelist's own response, and that the replies show what was saved. So are that nobody matches another segment better, the segments' order, `log_likelihood`, `bic` and the blended shares. src/whole_study.tests works those out from what each panelist read and chose, on random studies.
+
+**11. No segment has fewer than 10 people**
+- *Proved:* each segment that the search returns has at least 10 different members. The type that's saved, shown and predicted from can't hold a shorter list.
+
+**12. A split is final, and changes nothing else**
+- *Proved:* no route or job changes a saved split or refusal, or removes one except along with its study.
+- *Checked at run time:* a study's results and verdicts don't change, as under 4.
+- *Only tested:* that the replies stay the same, through races, restarts, crashes and a failing disk.
+
 **Also only tested**
 - That levels, pairs of levels and positions are balanced, and that no set but the last is a repeat.
 - That balancing around a few forbidden combinations leaves each score's standard error under three times what random sets would give.
 - That, ties apart, a design of three features is accepted exactly when it can be carried out, against a list of all its offers. That one of twelve passes those checks when some of them are limited to a few products, and that other valid requests are accepted.
 - The scores, shares and standard errors, against textbook cases and simulated panels with known tastes.
+- That the search finds clear camps, even small and uneven ones, and that `bic` is lowest for their number.
 - That races, crashes and a failing disk lose no accepted choice.
 
 The quotas on studies and panelists are checked at run time.
 
-test/largest_study.py runs the largest design through the built server, and slow/largest_panel.sh does so with 5,000 panelists. test/largest_ties.py times the search for ties on the largest designs.
+test/largest_study.py runs the largest design through the built server, and slow/largest_panel.sh does so with 5,000 panelists. test/largest_ties.py times the search for ties on the largest designs. test/largest_split.py times splits on the built server. slow/largest_split.sh does so with 5,000 panelists, which is long enough to run another study, kill the server and delete the study partway through.
