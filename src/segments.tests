@@ -149,7 +149,8 @@ const colors = `
     "features": [
       {"name": "brand", "levels": ["Acme", "Bolt"]},
       {"name": "color", "levels": [
-        "c1", "c2", "c3", "c4", "c5", "c6", "c7", "c8", "c9", "c10", "c11", "c12", "c13", "c14", "c15"
+        "c1", "c2", "c3", "c4", "c5", "c6", "c7", "c8",
+        "c9", "c10", "c11", "c12", "c13", "c14", "c15"
       ]}
     ],
     "offers_per_set": 2,
@@ -235,6 +236,7 @@ test "deleting a study or its analyst during a split leaves nothing of it" with 
   with_server(() => {
     ann = sign_up("ann")
     study = closed_study(ann)
+    expect has_trace(study)
     statuses = simulate(only: [], () => tasks.map_index(2, i => {
       if i == 0 { return ask_split(ann, study, 2).status() }
       ann.delete(if leaves { "/me" } else { study }).status()
@@ -243,7 +245,31 @@ test "deleting a study or its analyst during a split leaves nothing of it" with 
     expect statuses[0] is 200 | 404 or (leaves and statuses[0] == 401)
     expect statuses[1] == 204
     wait(1h)
-    id = study.trim_prefix("/studies/")
-    expect not stored_rows().any(row => row.key.contains(id) or row.value.contains(id))
+    expect not has_trace(study)
   })
+}
+
+// With no panel, a run is short enough to try many more orders.
+test "requests for a split can race with each other, the fit and a deletion" with scenarios {
+  with_server(() => {
+    ann = sign_up("ann")
+    study = study_of_fans(ann, 0, 0, short_shop())
+    statuses = simulate(only: [], () => {
+      _ = ann.post("{study}/close", "")
+      tasks.map_index(
+        3,
+        i => (if i < 2 { ask_split(ann, study, 2) } else { ann.delete(study) }).status(),
+      )
+    })
+
+    expect statuses is [404 | 422, 404 | 422, 204]
+    wait(1m)
+    expect not has_trace(study)
+  })
+}
+
+// Whether any stored row mentions the study.
+fn has_trace(study: Str) -> Bool {
+  id = study.trim_prefix("/studies/")
+  stored_rows().any(row => row.key.contains(id) or row.value.contains(id))
 }
