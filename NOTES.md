@@ -1,8 +1,7 @@
 # Notes
 
 ## Open questions
-- What's a response's match with a segment that has no score for a level that the response saw? For now that level counts as 0 there, which is its feature's average.
-- Should two splits of one study be allowed to have segments that differ by fewer than 10 people? Comparing their scores says something about those few. For now they may, and README.md warns of it.
+- Is it all right that an open study with `failed_attention` on doesn't get a whole tally? The ticket asks for the counts that it would have if it closed, but those show who passed the attention check, which comes from their sealed choices. Rule 3 forbids that, so for now each count that depends on the check is null until closing. The check is on by default. Giving those counts would take an exception to rule 3.
 
 ## Rules that must always hold
 1. I'm never shown a forbidden combination, or the same offer twice in one set.
@@ -17,9 +16,12 @@
 10. Every used response is in exactly one segment of a split, no other response is in any, and a segment's scores are fitted to just its members.
 11. I'm never shown a segment of fewer than 10 people, or a prediction from one.
 12. Once I've been given a split, it never changes, and splitting never changes my study's other results.
+13. A tally counts each response once.
+14. Once my study has closed, its tally agrees with its results.
+15. Asking for a tally changes nothing.
 
 ## Other rules
-- A sealed choice can't be changed, and nothing is worked out from it until the study closes. No route shows one panelist's choices, even after closing, though their segment shows their tastes. How far a panelist has got isn't sealed.
+- A sealed choice can't be changed, and nothing is worked out from it until the study closes. No route shows one panelist's choices, even after closing, though their segment shows their tastes. How far a panelist has got isn't sealed, and nor is how long they took.
 - Analysts are trusted with their panelists' tokens, and a study's results need no minimum panel.
 - Anyone who can reach the server may sign up.
 - A level that only excluded panelists saw counts as not shown.
@@ -27,6 +29,7 @@
 - Deleting an analyst's account deletes its studies, even open ones.
 - A response begins when the panelist starts. Someone who never starts is counted as invited, and is neither used nor excluded.
 - A response that breaks several rules is counted under the first of `incomplete`, `failed_attention` and `too_fast`.
+- A count in an open study's tally is null just when different choices could make it different. Otherwise it's exact, and never a guess. `too_fast` can be null too, since someone who also failed the attention check is counted under that.
 - A design is refused if its forbidden combinations rule out a level altogether, leave too few offers for that many different sets, or are too tangled to search.
 - A design with a tied feature, such as one that another feature settles, is refused when a draft is saved and when it's opened. Every other refusal comes first, including a 404, `not_draft` and the quota on studies.
 - If the search for ties runs out of steps, the answer is `too_tangled`, even if it had found some. A list of tied features is always whole.
@@ -38,6 +41,8 @@
 - A second choice for a set gets 409 `already_chosen`, even if it's the same one. After a lost reply, `GET /survey` shows where to go on. A panelist's routes ignore an idempotency key.
 - A lost token can't be shown again, so the analyst invites that person afresh. Labels needn't be unique, so it's up to the analyst to give each person one token.
 - A level that wasn't shown has a null score. A feature's importance is null if fewer than two of its levels were shown, or if no feature made any difference.
+- In a match, a level that the segment has no score for counts as 0, which is its feature's average.
+- Segments of two splits of one study may differ by fewer than 10 people, though comparing their scores says something about those few. README.md warns of it.
 - Rounding apart, no response matches another segment better than its own. Nobody is moved to bring a segment up to 10, but a less likely split is given if the likeliest has too small a segment.
 - A count's outcome is final, even if it's `segment_too_small`. Asking for a split ignores an idempotency key, since asking again changes nothing.
 - A split that's asked for before the study's own fit has finished begins after that fit. An analyst's splits are worked out one at a time, and the server's two at a time, so one may get `fitting` while it waits its turn.
