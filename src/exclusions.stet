@@ -15,6 +15,9 @@ pub type Verdict = used | incomplete | failed_attention | too_fast
 // A response whose choices can be read. Each is the position of an offer in its set.
 pub data Unsealed { questionnaire: Questionnaire, choices: List<u8>, time_taken: Duration }
 
+// All that may be known of a response while its study is open.
+pub data Sealed { is_finished: Bool, time_taken: Duration }
+
 // A response is used unless it's unfinished, or breaks a rule that the study has.
 pub spec fn ExclusionRules.accepts(self, response: Unsealed) -> Bool {
   response.choices.size >= response.questionnaire.sets.size
@@ -32,14 +35,19 @@ pub fn ExclusionRules.judge(self, response: Unsealed) -> Verdict {
 
   if response.choices.size < response.questionnaire.sets.size { return :incomplete }
   if @failed_attention and not response.is_consistent() { return :failed_attention }
+  if @is_too_fast(response.time_taken) { :too_fast } else { :used }
+}
 
-  // A time can be negative if the clock was set back, which mustn't exclude anyone when there's no
-  // minimum.
-  if @min_seconds > 0 and response.time_taken < Duration.from_seconds(@min_seconds) {
-    return :too_fast
-  }
+// The verdict that a response will get, unless it turns out to have failed the attention check.
+pub fn ExclusionRules.judge_sealed(self, response: Sealed) -> Verdict {
+  if not response.is_finished { return :incomplete }
+  if @is_too_fast(response.time_taken) { :too_fast } else { :used }
+}
 
-  :used
+// A time can be negative if the clock was set back, which mustn't exclude anyone when there's no
+// minimum.
+fn ExclusionRules.is_too_fast(self, time_taken: Duration) -> Bool {
+  @min_seconds > 0 and time_taken < Duration.from_seconds(@min_seconds)
 }
 
 spec fn Unsealed.chosen_offer(self, set: Int) -> Offer? {
@@ -96,3 +104,25 @@ pub fn Counts.of(verdicts: [Verdict]) -> Counts {
 }
 
 pub fn Counts.excluded(self) -> Int { @incomplete + @failed_attention + @too_fast }
+
+// Counts that may not all be known yet. One is none while it depends on sealed choices.
+pub data KnownCounts { used: Int?, incomplete: Int, failed_attention: Int?, too_fast: Int? }
+
+// The counts that these responses would get, as far as they can be told without their choices.
+pub fn ExclusionRules.count_sealed(self, responses: [Sealed]) -> KnownCounts {
+  counts = Counts.of(responses.map(response => @judge_sealed(response)))
+  if not @failed_attention { return counts.all_known() }
+
+  // Anyone who has finished may have failed the check, which would move them out of their count.
+  KnownCounts {
+    used: if counts.used == 0 { 0 } else { none },
+    incomplete: counts.incomplete,
+    failed_attention: if counts.incomplete == responses.size { 0 } else { none },
+    too_fast: if counts.too_fast == 0 { 0 } else { none },
+  }
+}
+
+pub fn Counts.all_known(self) -> KnownCounts {
+  Counts { used, incomplete, failed_attention, too_fast } = self
+  KnownCounts { used, incomplete, failed_attention, too_fast }
+}
