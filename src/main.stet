@@ -22,6 +22,7 @@ import ./sealing
 import ./segments
 import ./studies
 import ./survey
+import ./tally
 import ./state { database }
 
 // A stored row can only be read by way of these functions, each of which says whom it lets in.
@@ -43,6 +44,7 @@ fn add_routes(edit router: http.Router<Text>) {
   studies.add_routes(edit router)
   panelists.add_routes(edit router)
   survey.add_routes(edit router)
+  tally.add_routes(edit router)
   results.add_routes(edit router)
   segments.add_routes(edit router)
   fitting.add_workers(edit router)

@@ -16,7 +16,7 @@ pub fn add_routes(edit router: http.Router<Text>) {
   router.read("POST /studies/:id/predictions", predict)
 }
 
-fn wait_for_fit(analyst: Analyst, id: Str) {
+pub fn wait_for_fit(analyst: Analyst, id: Str) {
   fitting.wait_while(state => {
     analyst.study(state, id).status is :closed and not state.results.has(analyst.key(id))
   })

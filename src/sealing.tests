@@ -15,27 +15,41 @@ fn mark_world(witness: TestClient, title: Str) -> Reply {
   witness.post("/studies", kettles.replace("Kettles", title))
 }
 
+fn choose_secretly(
+  edit worlds: two_worlds.Worlds,
+  witness: TestClient,
+  pat: TestClient,
+  outsiders: [TestClient],
+  has_finished: Bool,
+) {
+  _ = worlds.secretly_either(
+    owner: witness,
+    outsiders: outsiders,
+    () => {
+      if has_finished { answer_all(pat) } else { choose_all(pat, [1, 2]) }
+      mark_world(witness, "One way")
+    },
+    () => {
+      // Always taking the first offer fails the attention check, which `answer_all` passes.
+      choose_all(pat, if has_finished { [1, 1, 1, 1, 1] } else { [3, 1] })
+      mark_world(witness, "The other")
+    },
+  )
+}
+
 test "until the study closes, no route tells what a panelist chose" with scenarios {
   set_time_limit(5m)
   has_finished = each(false, true)
+
+  // Closing is meant to let the tally count who failed the attention check. The next test covers
+  // the reply to closing.
+  telling: List<Str> = if has_finished { ["POST /studies/:id/close"] } else { [] }
   two_worlds.run(with_server, worlds => {
     (ann, witness) = (sign_up("ann"), sign_up("witness"))
     study = open_study(ann)
     (pat, sam) = (invite(ann, study, "pat"), invite(ann, study, "sam"))
     _ = pat.post("/survey/start", "")
-    _ = worlds.secretly_either(
-      owner: witness,
-      outsiders: [ann, pat, sam, anonymous()],
-      () => {
-        if has_finished { answer_all(pat) } else { choose_all(pat, [1, 2]) }
-        mark_world(witness, "One way")
-      },
-      () => {
-        // Always taking the first offer fails the attention check, which `answer_all` passes.
-        choose_all(pat, if has_finished { [1, 1, 1, 1, 1] } else { [3, 1] })
-        mark_world(witness, "The other")
-      },
-    )
+    choose_secretly(edit worlds, witness, pat, [ann, pat, sam, anonymous()], has_finished)
 
     // Guess at each choice, make one more, and have someone else go through the survey. Someone
     // who hadn't finished still hasn't, when two_worlds tries each route.
@@ -48,9 +62,29 @@ test "until the study closes, no route tells what a panelist chose" with scenari
     _ = ann.post("{study}/predictions", two_kettles)
     for client in [ann, pat, sam, anonymous()] {
       _ = client.put(study, kettles)
+      _ = client.delete(study)
       _ = ask_split(client, study, 2)
       _ = ask_shares(client, study, 2, two_kettles)
       _ = client.get("{study}/panelists?segments=2")
     }
+  }, except: telling)
+}
+
+test "the reply to closing doesn't tell what a panelist chose" with scenarios {
+  two_worlds.run(with_server, worlds => {
+    (ann, witness) = (sign_up("ann"), sign_up("witness"))
+    study = open_study(ann)
+    pat = invite(ann, study)
+    _ = pat.post("/survey/start", "")
+    outsiders = [pat, anonymous(), ann]
+    choose_secretly(edit worlds, witness, pat, outsiders, has_finished: true)
+    for client in outsiders { _ = client.post("{study}/close", "") }
+    for client in outsiders {
+      for path in [study, "/studies", "/survey"] { _ = client.get(path) }
+      _ = client.put(study, kettles)
+    }
+
+    // The reads at the end of the scene would otherwise get its results.
+    expect ann.delete(study).status() == 204
   })
 }

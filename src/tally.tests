@@ -1,0 +1,162 @@
+import json
+import server/scenarios { Reply, TestClient, kill, start, wait }
+import ./scenes { answer_all, invite, open_study, pick, refusal, sign_up, with_server }
+
+fn form(failed_attention: Bool = false, min_seconds: Int = 0) -> Text {
+  rules = json.object().put("failed_attention", failed_attention).put("min_seconds", min_seconds)
+  `
+    {
+      "title": "Kettles",
+      "features": [
+        {"name": "delivery", "levels": ["free", "paid"]},
+        {"name": "warranty", "levels": ["1y", "2y", "5y"]},
+        {"name": "price", "levels": ["$30", "$40", "$50"]}
+      ],
+      "offers_per_set": 3,
+      "sets": 8,
+      "exclusions": RULES
+    }
+    `.replace("RULES", rules.finish())
+}
+
+// The counts in a tally, or in the results.
+data Seen {
+  invited: Int = 0,
+  responses: Int = 0,
+  used: Int? = 0,
+  excluded: Int? = 0,
+  incomplete: Int = 0,
+  failed_attention: Int? = 0,
+  too_fast: Int? = 0,
+}
+
+fn seen_in(reply: Reply) -> Seen {
+  expect reply.status() == 200
+  Seen {
+    invited: reply.int_at("invited"),
+    responses: reply.int_at("responses"),
+    used: json.decode<Int?>(reply.json_at("used")),
+    excluded: json.decode<Int?>(reply.json_at("excluded")),
+    incomplete: reply.int_at("excluded_for.incomplete"),
+    failed_attention: json.decode<Int?>(reply.json_at("excluded_for.failed_attention")),
+    too_fast: json.decode<Int?>(reply.json_at("excluded_for.too_fast")),
+  }
+}
+
+fn tally_of(analyst: TestClient, study: Str) -> Seen { seen_in(analyst.get("{study}/tally")) }
+
+// Starts, and takes the first offer in that many sets. Taking it in all 9 fails the attention
+// check.
+fn begin(panelist: TestClient, sets: Int) {
+  expect panelist.post("/survey/start", "").status() == 200
+  for set in 1..=sets { expect pick(panelist, set, 1).status() == 200 }
+}
+
+test "a tally follows each invitation, start and choice, and ends as the results do"
+    with scenarios {
+  with_server(() => {
+    ann = sign_up("ann")
+    (study, other) = (open_study(ann, form()), open_study(ann, form()))
+    expect ann.get("{study}/tally").body
+      == `{"invited":0,"responses":0,"used":0,"excluded":0,`
+        + `"excluded_for":{"incomplete":0,"failed_attention":0,"too_fast":0}}`
+
+    panel = List.filled_by(10, _ => invite(ann, study))
+    expect tally_of(ann, study) == Seen { invited: 10 }
+    begin(panel[7], sets: 0)
+    expect tally_of(ann, study) == Seen { invited: 10, responses: 1, excluded: 1, incomplete: 1 }
+
+    for at, sets in [9, 9, 9, 9, 9, 3, 3] { begin(panel[at], sets) }
+    so_far = Seen { invited: 10, responses: 8, used: 5, excluded: 3, incomplete: 3 }
+    for _ in 0..2 { expect tally_of(ann, study) == so_far }
+    kill()
+    start([])
+    expect tally_of(ann, study) == so_far and tally_of(ann, other) == Seen {}
+
+    for set in 4..=8 { expect pick(panel[5], set, 1).status() == 200 }
+    expect tally_of(ann, study) == so_far
+    _ = pick(panel[5], 9, 1)
+    at_last = Seen { ..so_far, used: 6, excluded: 2, incomplete: 2 }
+    expect tally_of(ann, study) == at_last
+
+    _ = ann.post("{study}/close", "")
+    expect tally_of(ann, study) == at_last and seen_in(ann.get("{study}/results")) == at_last
+  })
+}
+
+// Makes the last choice exactly this long after starting.
+fn finish_in(panelist: TestClient, time: Duration) {
+  _ = panelist.get("/survey")  // Straight after the invitation, the start would be saved 1 ms late.
+  began_at = Clock.now()
+  begin(panelist, sets: 8)
+  wait(time - (Clock.now() - began_at))
+  expect pick(panelist, 9, 1).status() == 200
+}
+
+test "a response is timed to its last choice, and not to the tally" with scenarios {
+  with_server(() => {
+    ann = sign_up("ann")
+    study = open_study(ann, form(min_seconds: 60))
+    finish_in(invite(ann, study), 60s)
+    finish_in(invite(ann, study), 59s)
+    slow = invite(ann, study)
+    begin(slow, sets: 7)
+    wait(10s)
+    _ = pick(slow, 8, 1)
+
+    so_far = Seen { invited: 3, responses: 3, used: 1, excluded: 2, incomplete: 1, too_fast: 1 }
+    expect tally_of(ann, study) == so_far
+    wait(1h)
+    expect tally_of(ann, study) == so_far
+
+    _ = pick(slow, 9, 1)
+    expect tally_of(ann, study) == Seen { ..so_far, used: 2, excluded: 1, incomplete: 0 }
+  })
+}
+
+test "the attention check is counted once the study closes, and not before" with scenarios {
+  with_server(() => {
+    ann = sign_up("ann")
+    study = open_study(ann, form(failed_attention: true))
+    _ = invite(ann, study)
+    begin(invite(ann, study), sets: 4)
+    expect tally_of(ann, study) == Seen { invited: 2, responses: 1, excluded: 1, incomplete: 1 }
+
+    for _ in 0..4 { answer_all(invite(ann, study)) }
+    for _ in 0..2 { begin(invite(ann, study), sets: 9) }
+    known = Seen { invited: 8, responses: 7, incomplete: 1 }
+    expect tally_of(ann, study)
+      == Seen { ..known, used: none, excluded: none, failed_attention: none }
+
+    _ = ann.post("{study}/close", "")
+    expect tally_of(ann, study) == Seen { ..known, used: 4, excluded: 3, failed_attention: 2 }
+  })
+}
+
+test "the count of hasty panelists doesn't tell whether one of them paid attention" with scenarios {
+  with_server(() => {
+    ann = sign_up("ann")
+    study = open_study(ann, form(failed_attention: true, min_seconds: 60))
+    pat = invite(ann, study)
+    if each(false, true) { answer_all(pat) } else { begin(pat, sets: 9) }
+    expect tally_of(ann, study)
+      == Seen { invited: 1, responses: 1, excluded: 1, failed_attention: none, too_fast: none }
+  })
+}
+
+test "a tally is only for the analyst of a study that has opened" with scenarios {
+  with_server(() => {
+    (ann, bo) = (sign_up("ann"), sign_up("bo"))
+    study = "/studies/{ann.post("/studies", form()).text_at("id")}"
+    path = "{study}/tally"
+    expect refusal(ann.get(path)) == "409 not_open" and bo.get(path).status() == 404
+
+    _ = ann.post("{study}/open", "")
+    pat = invite(ann, study)
+    expect [ann, bo, pat].map(client => client.get(path).status()) == [200, 404, 401]
+    _ = ann.post("{study}/close", "")
+    expect [ann, bo, pat].map(client => client.get(path).status()) == [200, 404, 401]
+
+    expect ann.delete(study).status() == 204 and ann.get(path).status() == 404
+  })
+}
