@@ -1,4 +1,5 @@
 import json
+import tasks
 import server/scenarios { Reply, TestClient, kill, start, wait }
 import ./scenes { answer_all, invite, open_study, pick, refusal, sign_up, with_server }
 
@@ -158,5 +159,32 @@ test "a tally is only for the analyst of a study that has opened" with scenarios
     expect [ann, bo, pat].map(client => client.get(path).status()) == [200, 404, 401]
 
     expect ann.delete(study).status() == 204 and ann.get(path).status() == 404
+  })
+}
+
+test "a tally that races with a last choice and with closing counts the response once"
+    with scenarios {
+  with_server(() => {
+    ann = sign_up("ann")
+    study = open_study(ann, form().replace(`"sets": 8`, `"sets": 2`))
+    pat = invite(ann, study)
+    begin(pat, sets: 2)
+    replies = simulate(only: [], () => tasks.map_index(3, i => match i {
+      0 => pick(pat, 3, 1)
+      1 => ann.post("{study}/close", "")
+      else => ann.get("{study}/tally")
+    }))
+
+    unfinished = Seen { invited: 1, responses: 1, excluded: 1, incomplete: 1 }
+    finished = Seen { invited: 1, responses: 1, used: 1 }
+    at_last = if replies[0].status() == 200 { finished } else { unfinished }
+    expect tally_of(ann, study) == at_last and seen_in(ann.get("{study}/results")) == at_last
+
+    // If the study closes just after the request has looked for a fit, it doesn't wait for one.
+    if replies[2].status() == 409 {
+      expect refusal(replies[2]) == "409 fitting"
+    } else {
+      expect [unfinished, at_last].has(seen_in(replies[2]))
+    }
   })
 }

@@ -136,6 +136,38 @@ fn expect_prediction(analyst: TestClient, study: Str, scores: Scores, market: Li
   }
 }
 
+// `reply` is the results or a tally. Only the counts in `sealed` are null.
+fn expect_counts(reply: json.Doc, form: Form, panel: [Diary], sealed: [Str] = []) {
+  verdicts = panel.filter_map(diary => diary.verdict(form))
+  used = verdicts.count(each => each == "used")
+  for (name, count) in [
+    ("invited", panel.size),
+    ("responses", verdicts.size),
+    ("used", used),
+    ("excluded", verdicts.size - used),
+  ] {
+    expect reply.at(name).opt_int() == if sealed.has(name) { none } else { count }
+  }
+
+  for reason in ["incomplete", "failed_attention", "too_fast"] {
+    expect reply.at("excluded_for").at(reason).opt_int()
+      == if sealed.has(reason) { none } else { verdicts.count(each => each == reason) }
+  }
+}
+
+fn expect_open_tally(analyst: TestClient, study: Str, form: Form, panel: [Diary]) {
+  // Whoever has finished could be counted under either of two verdicts, by what they chose.
+  var sealed = List<Str>()
+  for diary in panel {
+    if not form.exclusions.failed_attention or diary.choices.size <= form.sets { continue }
+    sealed.push("failed_attention")
+    is_hasty = diary.seconds_taken < form.exclusions.min_seconds
+    if is_hasty { sealed.push("too_fast") } else { sealed.extend(["used", "excluded"]) }
+  }
+
+  expect_counts(json.parse(analyst.get("{study}/tally").body), form, panel, sealed)
+}
+
 fn expect_results(analyst: TestClient, study: Str, form: Form, panel: [Diary], edit rng: Rng) {
   results = json.parse(analyst.get("{study}/results").body)
   listed = json.parse(analyst.get("{study}/panelists").body).at("panelists")
@@ -144,14 +176,10 @@ fn expect_results(analyst: TestClient, study: Str, form: Form, panel: [Diary], e
     expect listed.item(at).at("verdict").opt_text() == diary.verdict(form)
   }
 
-  verdicts = panel.filter_map(diary => diary.verdict(form))
-  used = panel.filter(diary => diary.verdict(form) == "used")
-  expect ["invited", "responses", "used", "excluded"].map(name => results.at(name).int())
-    == [panel.size, verdicts.size, used.size, verdicts.size - used.size]
-  for reason in ["incomplete", "failed_attention", "too_fast"] {
-    expect results.at("excluded_for").at(reason).int() == verdicts.count(each => each == reason)
-  }
+  expect_counts(results, form, panel)
+  expect_counts(json.parse(analyst.get("{study}/tally").body), form, panel)
 
+  used = panel.filter(diary => diary.verdict(form) == "used")
   fitted = used.flat_map(diary => copy diary.choices[..form.sets])
   expect results.at("choices_fitted").int() == fitted.size
   scores = read_scores(results, form, fitted)
@@ -182,6 +210,7 @@ test "results and predictions follow from what the used panelists read and chose
     }
 
     for (study, form, panel) in studies {
+      expect_open_tally(ann, study, form, panel)
       _ = ann.post("{study}/close", "")
       expect_results(ann, study, form, panel, edit rng)
     }
@@ -336,6 +365,7 @@ test "a study that an earlier release opened with tied features goes on as any o
       expect not shown.any(offer => form.forbids(offer))
     }
 
+    expect_open_tally(ann, study, form, panel)
     expect ann.post("{study}/close", "").status() == 200
     expect_results(ann, study, form, panel, edit rng)
   })
