@@ -1,5 +1,5 @@
 #!/usr/bin/env python3
-"""Times splits on the built server, and kills it partway through one.
+"""Times tallies and splits on the built server, and kills it partway through a split.
 
 PROGRAM is the server's path and PORT is a free port. Run it in an empty folder. The argument is the
 number of panelists for the largest design, who are in five clear camps.
@@ -76,6 +76,9 @@ def run_study(camps, people, offers_per_set, sets):
     with ThreadPoolExecutor(8) as pool:
         list(pool.map(take_part, range(people)))
     local.connection = None
+    report(f"{people} panelists")
+    assert call("GET", f"{study}/tally", analyst)["used"] == people
+    report("tally", limit=1)
     call("POST", f"{study}/close", analyst)
     return study
 
@@ -87,7 +90,7 @@ def split(study, count, status=200):
 def report(step, limit=math.inf):
     global began
     taken, began = time.monotonic() - began, time.monotonic()
-    print(f"{step}: {taken:.1f} s", flush=True)
+    print(f"{step}: {taken:.2f} s", flush=True)
     assert taken < limit, f"that's over {limit} s"
 
 
@@ -98,7 +101,6 @@ try:
     analyst = call("POST", "/join", None, {"name": "ann", "password": "a long password"})["token"]
     loyal = [{**SHOP, "brand": {"Acme": score, "Bolt": -score, "Crest": 0}} for score in (2, -2)]
     shop = run_study(loyal, 600, 3, 10)
-    report("600 shoppers")
     assert all(abs(segment["size"] - 0.5) < 0.03 for segment in split(shop, 2)["segments"])
     report("split in two", limit=5)
 
@@ -108,7 +110,6 @@ try:
         for _ in range(5)
     ]
     largest = run_study(camps, PANEL, 6, 30)
-    report(f"{PANEL} panelists")
 
     # This request loses its connection, unless the panel is small enough to be split by then.
     ThreadPoolExecutor().submit(split, largest, 5)

@@ -107,6 +107,12 @@ try:
     report(f"{PANEL} panelists")
 
     local.connection = None
+    each_reason = PANEL // 20
+    tally = call("GET", f"{study}/tally", analyst)
+    assert (tally["responses"], tally["used"], tally["excluded"]) == (PANEL, None, None), tally
+    assert tally["excluded_for"] == {"incomplete": each_reason, "failed_attention": None, "too_fast": 0}
+    report("tally")
+
     call("POST", f"{study}/close", analyst)
     server.kill()
     server.wait()
@@ -115,7 +121,7 @@ try:
     results = call("GET", f"{study}/results", analyst)
     report("fit")
 
-    each_reason = PANEL // 20
+    assert call("GET", f"{study}/tally", analyst) == {name: results[name] for name in tally}
     assert (results["responses"], results["used"]) == (PANEL, PANEL - 2 * each_reason), results
     assert results["excluded_for"] == {"incomplete": each_reason, "failed_attention": each_reason, "too_fast": 0}
     for feature in results["features"]:
