@@ -9,7 +9,7 @@ import server/http
 import server/private_rows { Private, Reader }
 import server/saved_state { Tx }
 import ./analysis { Results }
-import ./exclusions { Unsealed }
+import ./exclusions { Sealed, Unsealed }
 import ./questionnaire { Questionnaire }
 import ./response { Response }
 import ./split { SegmentCount, Split }
@@ -53,6 +53,20 @@ pub fn Analyst.results(self, state: State, id: Str) -> (Study, Results) {
   stored = state.results.get(@key(id))
     else fail error.conflict("the model is still being fitted, so try again soon", code: "fitting")
   (study, @read(some(stored)))
+}
+
+// Each of the study's responses, without its choices.
+pub fn Analyst.sealed_responses(self, state: State, id: Str) -> List<Sealed> {
+  claim result == state.panelists_who_started(@key(id)).map(key => saved_sealed(state, key))
+
+  state.panelists_who_started(@key(id)).map(key => {
+    response = state.responses.get(key)?.read(@reader) else panic("its key was just listed")
+    invitation = state.invitations.get(key)?.read(@reader) else panic("a panelist was invited")
+    Sealed {
+      is_finished: response.choice_count() >= invitation.questionnaire.sets.size,
+      time_taken: response.last_active_at - response.started_at,
+    }
+  })
 }
 
 // Returns none if that count hasn't been asked for. Fails with 409 until the study has closed.
@@ -129,7 +143,7 @@ pub fn unseal(state: State, key: StudyKey) -> ClosedStudy? {
   study = try state.studies.get(key)?.read(reader)
   if study.status is not :closed { return none }
 
-  panelists = state.responses.all().under(key).keys()
+  panelists = state.panelists_who_started(key)
   responses = panelists.map(panelist => {
     response = state.responses.get(panelist)?.read(reader) else panic("its key was just listed")
     invitation = state.invitations.get(panelist)?.read(reader) else panic("a panelist was invited")
@@ -152,4 +166,17 @@ spec fn is_saved_as(state: State, panelist: PanelistKey, unsealed: Unsealed) -> 
     and unsealed.choices == response.read_choices()
     and unsealed.time_taken == response.last_active_at - response.started_at
     and saved(state.invitations.row(panelist), panelist.0)?.questionnaire == unsealed.questionnaire
+}
+
+// No response is without its rows, so any value would do for that case.
+pub spec fn saved_sealed(state: State, panelist: PanelistKey) -> Sealed {
+  if saved(state.responses.row(panelist), panelist.0) is some(response)
+      and saved(state.invitations.row(panelist), panelist.0) is some(invitation) {
+    Sealed {
+      is_finished: response.choice_count() >= invitation.questionnaire.sets.size,
+      time_taken: response.last_active_at - response.started_at,
+    }
+  } else {
+    Sealed { is_finished: false, time_taken: 0s }
+  }
 }

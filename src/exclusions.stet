@@ -106,7 +106,13 @@ pub fn Counts.of(verdicts: [Verdict]) -> Counts {
 pub fn Counts.excluded(self) -> Int { @incomplete + @failed_attention + @too_fast }
 
 // Counts that may not all be known yet. One is none while it depends on sealed choices.
-pub data KnownCounts { used: Int?, incomplete: Int, failed_attention: Int?, too_fast: Int? }
+pub data KnownCounts {
+  used: Int?,
+  excluded: Int?,
+  incomplete: Int,
+  failed_attention: Int?,
+  too_fast: Int?,
+}
 
 // The counts that these responses would get, as far as they can be told without their choices.
 pub fn ExclusionRules.count_sealed(self, responses: [Sealed]) -> KnownCounts {
@@ -116,6 +122,7 @@ pub fn ExclusionRules.count_sealed(self, responses: [Sealed]) -> KnownCounts {
   // Anyone who has finished may have failed the check, which would move them out of their count.
   KnownCounts {
     used: if counts.used == 0 { 0 } else { none },
+    excluded: if counts.used == 0 { counts.excluded() } else { none },
     incomplete: counts.incomplete,
     failed_attention: if counts.incomplete == responses.size { 0 } else { none },
     too_fast: if counts.too_fast == 0 { 0 } else { none },
@@ -124,5 +131,44 @@ pub fn ExclusionRules.count_sealed(self, responses: [Sealed]) -> KnownCounts {
 
 pub fn Counts.all_known(self) -> KnownCounts {
   Counts { used, incomplete, failed_attention, too_fast } = self
-  KnownCounts { used, incomplete, failed_attention, too_fast }
+  KnownCounts { used, excluded: @excluded(), incomplete, failed_attention, too_fast }
+}
+
+// Each count that's known is the true one.
+pub spec fn KnownCounts.agree_with(self, counts: Counts) -> Bool {
+  Counts { used, incomplete, failed_attention, too_fast } = counts
+  (@used is none or @used == used)
+    and (@excluded is none or @excluded == incomplete + failed_attention + too_fast)
+    and @incomplete == incomplete
+    and (@failed_attention is none or @failed_attention == failed_attention)
+    and (@too_fast is none or @too_fast == too_fast)
+}
+
+// Whatever was chosen, unsealing the responses changes no count that was known.
+pub proof fn known_counts_hold(rules: ExclusionRules, sealed: [Sealed], verdicts: [Verdict]) {
+  require verdicts.size == sealed.size
+  require every at, response in sealed {
+    verdicts[at] == rules.judge_sealed(response)
+      or (verdicts[at] is :failed_attention and rules.failed_attention and response.is_finished)
+  }
+
+  claim if rules.count_sealed(sealed) returns known { known.agree_with(Counts.of(verdicts)) }
+
+  so_far = sealed.map(response => rules.judge_sealed(response))
+  prove verdicts.count_of(:incomplete) == so_far.count_of(:incomplete)
+  prove verdicts.count_of(:used) <= so_far.count_of(:used)
+  prove verdicts.count_of(:too_fast) <= so_far.count_of(:too_fast)
+  prove if not rules.failed_attention { verdicts == so_far }
+}
+
+// The order of the responses makes no difference.
+pub proof fn order_is_ignored(rules: ExclusionRules, one: [Sealed], other: [Sealed]) {
+  require is_permutation(one, other)
+  claim rules.count_sealed(one) == rules.count_sealed(other)
+
+  permutation_map(one, other, response => rules.judge_sealed(response))
+  prove every verdict: Verdict {
+    one.map(response => rules.judge_sealed(response)).count_of(verdict)
+      == other.map(response => rules.judge_sealed(response)).count_of(verdict)
+  }
 }

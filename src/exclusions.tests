@@ -58,6 +58,7 @@ test "a count of sealed responses is given just when no choices could change it"
 
   known = rules.count_sealed(panel)
   expect known.used == settled(outcomes, counts => counts.used)
+  expect known.excluded == settled(outcomes, counts => counts.excluded())
   expect known.incomplete == settled(outcomes, counts => counts.incomplete)
   expect known.failed_attention == settled(outcomes, counts => counts.failed_attention)
   expect known.too_fast == settled(outcomes, counts => counts.too_fast)

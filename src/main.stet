@@ -14,6 +14,7 @@ import server/private_rows
 import server/saved_state
 import ./access
 import ./accounts
+import ./agreement
 import ./fitting
 import ./panelists
 import ./response

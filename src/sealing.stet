@@ -4,6 +4,7 @@
 import error
 import server/private_rows { Private }
 import ./access { Analyst, Panelist }
+import ./exclusions { ExclusionRules }
 import ./panelists
 import ./response { Response }
 import ./results { Market }
@@ -11,6 +12,7 @@ import ./segments
 import ./split { SegmentCount }
 import ./state { PanelistKey, State }
 import ./survey { Choice }
+import ./tally
 
 // A response to save in place of the one at `key`.
 pub data Swap { key: PanelistKey, other: Private<Response> }
@@ -113,6 +115,47 @@ pub fn listing_tells_nothing(
   swapped = swap.applied_to(state)
   one = outcome(() => panelists.page_of(state, analyst, id, wanted))
   other = outcome(() => panelists.page_of(swapped, analyst, id, wanted))
+  proof_only(identical(one, other))
+}
+
+pub fn tally_tells_nothing(state: State, swap: Swap, analyst: Analyst, id: Str) -> ProofOnly<Bool>
+    fails nothing {
+  proved require swap.only_changes_choices(state)
+  claim result
+
+  swapped = swap.applied_to(state)
+  keys = state.panelists_who_started(analyst.key(id))
+  other_keys = swapped.panelists_who_started(analyst.key(id))
+  prove every key: PanelistKey { keys.has(key) == other_keys.has(key) }
+  prove keys.all_distinct(key => key) and other_keys.all_distinct(key => key)
+  prove keys.size == state.responses.count_in(:under(analyst.key(id)))
+  prove other_keys.size == swapped.responses.count_in(:under(analyst.key(id)))
+  prove keys.size == other_keys.size
+  prove is_permutation(keys, other_keys)
+  prove every key: PanelistKey {
+    access.saved_sealed(state, key) == access.saved_sealed(swapped, key)
+  }
+
+  prove other_keys.map(key => access.saved_sealed(state, key))
+    == other_keys.map(key => access.saved_sealed(swapped, key))
+  proof permutation_map(keys, other_keys, key => access.saved_sealed(state, key))
+  prove is_permutation(
+    keys.map(key => access.saved_sealed(state, key)),
+    other_keys.map(key => access.saved_sealed(swapped, key)),
+  )
+  prove every rules: ExclusionRules {
+    rules.count_sealed(keys.map(key => access.saved_sealed(state, key)))
+      == rules.count_sealed(other_keys.map(key => access.saved_sealed(swapped, key)))
+  } by {
+    exclusions.order_is_ignored(
+      rules,
+      keys.map(key => access.saved_sealed(state, key)),
+      other_keys.map(key => access.saved_sealed(swapped, key)),
+    )
+  }
+
+  one = outcome(() => tally.view(state, analyst, id))
+  other = outcome(() => tally.view(swapped, analyst, id))
   proof_only(identical(one, other))
 }
 

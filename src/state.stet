@@ -60,6 +60,10 @@ pub fn State.panelist_key(self, caller_id: Str) -> PanelistKey? {
   key
 }
 
+pub fn State.panelists_who_started(self, study: StudyKey) -> List<PanelistKey> {
+  @responses.all().under(study).keys()
+}
+
 pub fn State.remove_study(edit self, key: StudyKey) {
   // A new table won't compile until it's listed here.
   State { studies: _, invitations: _, responses: _, verdicts: _, results: _, splits: _ } = self

@@ -3,10 +3,9 @@ import json { Json }
 import server/http { Request, SignedIn }
 import server/verbs { Verbs }
 import ./access { Analyst }
-import ./exclusions { KnownCounts, Sealed }
+import ./exclusions { KnownCounts }
 import ./results
-import ./state { database, PanelistKey, State }
-import ./response
+import ./state { database, State }
 
 pub fn add_routes(edit router: http.Router<Text>) { router.read("GET /studies/:id/tally", show) }
 
@@ -30,13 +29,13 @@ fn show(caller: SignedIn<Text>, request: Request, id: Str) -> TallyView {
 }
 
 pub fn view(state: State, analyst: Analyst, id: Str) -> TallyView {
-  KnownCounts { used, incomplete, failed_attention, too_fast } = counts(state, analyst, id)
-  responses = state.responses.count_under(analyst.key(id))
+  KnownCounts { used, excluded, incomplete, failed_attention, too_fast } =
+    counts(state, analyst, id)
   TallyView {
     invited: state.invitations.count_under(analyst.key(id)),
-    responses,
+    responses: state.responses.count_under(analyst.key(id)),
     used,
-    excluded: used.map(count => responses - count),
+    excluded,
     excluded_for: Reasons { incomplete, failed_attention, too_fast },
   }
 }
@@ -49,15 +48,5 @@ fn counts(state: State, analyst: Analyst, id: Str) -> KnownCounts {
   }
 
   study.check_is(:open)
-  panelists = state.responses.all().under(analyst.key(id)).keys()
-  study.exclusions.count_sealed(panelists.map(key => sealed_response(state, analyst, key)))
-}
-
-fn sealed_response(state: State, analyst: Analyst, key: PanelistKey) -> Sealed {
-  set_count = analyst.read(state.invitations.get(key)).questionnaire.sets.size
-  so_far = analyst.read(state.responses.get(key))
-  Sealed {
-    is_finished: response.progress(so_far, set_count) is :finished,
-    time_taken: so_far.last_active_at - so_far.started_at,
-  }
+  study.exclusions.count_sealed(analyst.sealed_responses(state, id))
 }

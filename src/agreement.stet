@@ -1,0 +1,82 @@
+// Proves that a study's tally agrees with its results. Nothing calls this code.
+import ./access { Analyst, ClosedStudy }
+import ./analysis
+import ./exclusions { Counts, KnownCounts }
+import ./results
+import ./state { State }
+import ./study { Study }
+import ./tally { Reasons, TallyView }
+
+// Each count that the tally gives is the true one, and the true ones add up to its `responses`.
+spec fn agrees(shown: TallyView, counts: Counts) -> Bool {
+  Reasons { incomplete, failed_attention, too_fast } = shown.excluded_for
+  known = KnownCounts {
+    used: shown.used,
+    excluded: shown.excluded,
+    incomplete,
+    failed_attention,
+    too_fast,
+  }
+
+  known.agree_with(counts)
+    and shown.responses
+      == counts.used + counts.incomplete + counts.failed_attention + counts.too_fast
+}
+
+spec fn has_no_nulls(shown: TallyView) -> Bool {
+  Reasons { failed_attention, too_fast, .. } = shown.excluded_for
+  shown.used is not none
+    and shown.excluded is not none
+    and failed_attention is not none
+    and too_fast is not none
+}
+
+// `closed` is the state as it would be if the study closed now, and `fitted` is what the fit would
+// then be given.
+pub fn open_tally_foretells_the_results(
+  state: State,
+  closed: State,
+  fitted: ClosedStudy,
+  analyst: Analyst,
+  id: Str,
+) -> ProofOnly<Bool> {
+  proved require identical(closed, State { ..state, studies: closed.studies })
+  proved require identical(access.unseal(closed, analyst.key(id)), some(fitted))
+  claim if succeeds { result }
+
+  study = analyst.study(state, id)
+  study.check_is(:open)
+  shown = tally.view(state, analyst, id) catch _ { return proof_only(false) }
+  rules = study.exclusions
+  analyzed = analysis.analyze(Study { ..study, status: :closed }, fitted.responses)
+
+  sealed = analyst.sealed_responses(state, id)
+  prove fitted.panelists == state.panelists_who_started(analyst.key(id))
+  prove sealed.size == fitted.responses.size
+  prove sealed.size == shown.responses
+  prove every at, response in fitted.responses {
+    sealed[at].is_finished == (response.choices.size >= response.questionnaire.sets.size)
+      and sealed[at].time_taken == response.time_taken
+  }
+
+  proof exclusions.known_counts_hold(rules, sealed, analyzed.verdicts)
+  prove analyzed.results.counts == Counts.of(analyzed.verdicts)
+  proof_only(
+    agrees(shown, analyzed.results.counts)
+      and shown.invited == closed.invitations.count_in(:under(analyst.key(id)))
+      and (rules.failed_attention or has_no_nulls(shown))
+  )
+}
+
+pub proof fn closed_tally_is_from_the_results(state: State, analyst: Analyst, id: Str) {
+  claim if results.view(state, analyst, id) returns full {
+    tally.view(state, analyst, id) returns shown
+      and shown.invited == full.invited
+      and shown.responses == full.responses
+      and shown.used == full.used
+      and shown.excluded == full.excluded
+      and shown.excluded_for.incomplete == full.excluded_for.incomplete
+      and shown.excluded_for.failed_attention == full.excluded_for.failed_attention
+      and shown.excluded_for.too_fast == full.excluded_for.too_fast
+  }
+}
