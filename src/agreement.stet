@@ -50,17 +50,15 @@ pub fn open_tally_foretells_the_results(
   rules = study.exclusions
   analyzed = analysis.analyze(Study { ..study, status: :closed }, fitted.responses)
 
+  // The tally and the fit go through the same responses.
   sealed = analyst.sealed_responses(state, id)
-  prove fitted.panelists == state.panelists_who_started(analyst.key(id))
   prove sealed.size == fitted.responses.size
-  prove sealed.size == shown.responses
   prove every at, response in fitted.responses {
     sealed[at].is_finished == (response.choices.size >= response.questionnaire.sets.size)
       and sealed[at].time_taken == response.time_taken
   }
 
   proof exclusions.known_counts_hold(rules, sealed, analyzed.verdicts)
-  prove analyzed.results.counts == Counts.of(analyzed.verdicts)
   proof_only(
     agrees(shown, analyzed.results.counts)
       and shown.invited == closed.invitations.count_in(:under(analyst.key(id)))

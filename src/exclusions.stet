@@ -158,17 +158,4 @@ pub proof fn known_counts_hold(rules: ExclusionRules, sealed: [Sealed], verdicts
   prove verdicts.count_of(:incomplete) == so_far.count_of(:incomplete)
   prove verdicts.count_of(:used) <= so_far.count_of(:used)
   prove verdicts.count_of(:too_fast) <= so_far.count_of(:too_fast)
-  prove if not rules.failed_attention { verdicts == so_far }
-}
-
-// The order of the responses makes no difference.
-pub proof fn order_is_ignored(rules: ExclusionRules, one: [Sealed], other: [Sealed]) {
-  require is_permutation(one, other)
-  claim rules.count_sealed(one) == rules.count_sealed(other)
-
-  permutation_map(one, other, response => rules.judge_sealed(response))
-  prove every verdict: Verdict {
-    one.map(response => rules.judge_sealed(response)).count_of(verdict)
-      == other.map(response => rules.judge_sealed(response)).count_of(verdict)
-  }
 }

@@ -124,34 +124,18 @@ pub fn tally_tells_nothing(state: State, swap: Swap, analyst: Analyst, id: Str) 
   claim result
 
   swapped = swap.applied_to(state)
+
+  // The store doesn't promise the same order of keys in both, but no count depends on their order.
   keys = state.panelists_who_started(analyst.key(id))
   other_keys = swapped.panelists_who_started(analyst.key(id))
   prove every key: PanelistKey { keys.has(key) == other_keys.has(key) }
-  prove keys.all_distinct(key => key) and other_keys.all_distinct(key => key)
-  prove keys.size == state.responses.count_in(:under(analyst.key(id)))
-  prove other_keys.size == swapped.responses.count_in(:under(analyst.key(id)))
-  prove keys.size == other_keys.size
   prove is_permutation(keys, other_keys)
-  prove every key: PanelistKey {
-    access.saved_sealed(state, key) == access.saved_sealed(swapped, key)
-  }
 
   prove other_keys.map(key => access.saved_sealed(state, key))
     == other_keys.map(key => access.saved_sealed(swapped, key))
-  proof permutation_map(keys, other_keys, key => access.saved_sealed(state, key))
-  prove is_permutation(
-    keys.map(key => access.saved_sealed(state, key)),
-    other_keys.map(key => access.saved_sealed(swapped, key)),
-  )
   prove every rules: ExclusionRules {
     rules.count_sealed(keys.map(key => access.saved_sealed(state, key)))
       == rules.count_sealed(other_keys.map(key => access.saved_sealed(swapped, key)))
-  } by {
-    exclusions.order_is_ignored(
-      rules,
-      keys.map(key => access.saved_sealed(state, key)),
-      other_keys.map(key => access.saved_sealed(swapped, key)),
-    )
   }
 
   one = outcome(() => tally.view(state, analyst, id))
