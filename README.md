@@ -41,6 +41,7 @@ for set in 1 2 3 4 5 6 7 8 9; do
   survey=$(call $pat /survey/choices "{\"set\": $set, \"offer\": $offer}")
 done
 
+call $ann $study/tally | jq
 call $ann $study/close '{}'
 call $ann $study/results | jq
 call $ann $study/predictions '{"offers": [
@@ -61,6 +62,7 @@ Analysts get a bearer token from `POST /join` or `POST /login`, and leave by `PO
 | `DELETE /studies/:id` | Deletes a study that isn't open, with all of its responses |
 | `POST /studies/:id/panelists` | Invites a panelist to an open study, and shows their token once |
 | `GET /studies/:id/panelists` | Lists each panelist's `progress`, and after closing their `verdict`. It takes `limit`, and `from` with the last page's `next`. `segments=3` adds each used panelist's `segment` in that split |
+| `GET /studies/:id/tally` | Gives the counts that an open study would have if it closed now, apart from any that are sealed, or those in a closed study's results. A draft gets 409 `not_open` |
 | `GET /studies/:id/results` | Counts the used and excluded responses, and gives each level's score and each feature's importance |
 | `POST /studies/:id/predictions` | Gives the shares of 2 to 100 offers, or 422 `level_not_shown`. With `"segments": 3`, it predicts from that split |
 | `POST /studies/:id/segments` | Splits the used responses into `count` segments, from 2 to 5, or gives 422 `segment_too_small` |
@@ -71,7 +73,39 @@ Analysts get a bearer token from `POST /join` or `POST /login`, and leave by `PO
 | `GET /survey` | Shows where they are |
 | `POST /survey/choices` | Seals their choice, and shows the next set. Sets and offers count from 1 |
 
-A study has up to 12 features of 2 to 15 levels, 1,000 forbidden combinations, 2 to 30 sets of 2 to 6 offers, and 5,000 panelists. An analyst can keep 100 studies and 50,000 panelists. A request's body can be up to 1 MiB. The largest study takes about 7 seconds and 200 MB to fit. Results and predictions wait up to 20 seconds for a fit, and then answer 409 `fitting`.
+A study has up to 12 features of 2 to 15 levels, 1,000 forbidden combinations, 2 to 30 sets of 2 to 6 offers, and 5,000 panelists. An analyst can keep 100 studies and 50,000 panelists. A request's body can be up to 1 MiB. The largest study takes about 7 seconds and 200 MB to fit. Results, predictions and a closed study's tally wait up to 20 seconds for a fit, and then answer 409 `fitting`.
+
+## Deciding when to close
+Closing can't be undone, so look at the tally first. It has the counts from the results, as they'd be if you closed now, and no scores. Someone who is partway through is `incomplete` for now, and someone who hasn't started is only `invited`. Asking changes nothing, and takes under a tenth of a second for the largest study.
+
+```json
+{
+  "invited": 460, "responses": 431, "used": 392, "excluded": 39,
+  "excluded_for": {"incomplete": 27, "failed_attention": 0, "too_fast": 12}
+}
+```
+
+If you need 400 usable responses, that study is 8 short. You could wait for the 27 who are partway and the 29 who haven't started, or invite more. `used` never goes down, so it's safe to close once that's high enough:
+
+```sh
+call $ann $study/tally | jq -e '.used >= 400' && call $ann $study/close '{}'
+```
+
+**With the attention check on, as it is by default, `used` isn't known until you close.** Whether someone passed comes from their choices, which are sealed, and a tally from before and after their last choice would give it away. So each count that the check could change is null while the study is open, and the line above never closes it:
+
+| Count | It's null once |
+|-|-|
+| `failed_attention` | anyone has finished |
+| `used` and `excluded` | anyone has finished without being too fast |
+| `too_fast` | anyone has finished too fast, since they may be counted under `failed_attention` instead |
+
+The others are always exact. `responses` less `incomplete` is how many have finished, which is the most that could be used, so leave a margin for those who'll be excluded. If you expect to lose one in ten, wait for 445:
+
+```sh
+call $ann $study/tally | jq '.responses - .excluded_for.incomplete'
+```
+
+If you need the exact number more than the check, set `failed_attention` to false before you open the study.
 
 ## Tied features
 Say that you sell Value at $20 or $30, and Luxe at $50 or $60, and forbid the other four pairs. A panelist who takes Luxe might like the brand, or might like its prices. Adding a point to Luxe's score, and taking one from both $50 and $60, leaves every allowed offer's total as it was, so no panel of any size can say which scores are right. Creating that draft, or replacing one with it, gets 422 and saves nothing:
@@ -141,7 +175,7 @@ The numbers are those of the rules in NOTES.md. The proofs take the store's word
 
 **3. Choices are final and sealed**
 - *Proved:* a choice is only added with its panelist's token, while the study is open. It's the offer that they sent, and one of those in its set, and there are no more choices than sets. It's never changed, and is only removed along with its study.
-- *Proved:* which offers someone chose makes no difference to any reply or refusal of the survey, the list of panelists, the results, the segments or the predictions, except by way of saved verdicts, results and splits. The function that hands choices to the fit gives nothing for a study that hasn't closed. The first proof, in src/sealing.stet, is about the function that makes each of those replies, and says nothing of timing.
+- *Proved:* which offers someone chose makes no difference to any reply or refusal of the survey, the list of panelists, the tally, the results, the segments or the predictions, except by way of saved verdicts, results and splits. The function that hands choices to the fit gives nothing for a study that hasn't closed. The first proof, in src/sealing.stet, is about the function that makes each of those replies, and says nothing of timing.
 - *Checked at run time:* verdicts, results and splits are saved only for a closed study.
 - *Checked by the compiler:* only the jobs that fit and split, and the rules on saved data, read choices, and only the survey can make a response, so other code can't guess at one by comparing.
 - *Only tested:* that the handlers around those functions and the other routes give nothing away. src/sealing.tests compares their replies in two runs that differ in what one panelist chose, and finds a new route by itself.
@@ -181,6 +215,17 @@ The numbers are those of the rules in NOTES.md. The proofs take the store's word
 - *Checked at run time:* a study's results and verdicts don't change, as under 4.
 - *Only tested:* that the replies stay the same, through races, restarts, crashes and a failing disk.
 
+**13. A tally counts each response once**
+- *Proved:* each count that an open study's tally gives is the one that the analysis would give if the study closed then, whatever was chosen. As under 4, those count each saved response once, and they add up to the tally's `responses`. With the attention check off, no count is null.
+- *Only tested:* that with the check on, a count is null only if choices could change it, and that the handler asks about the latest state.
+
+**14. A closed study's tally agrees with its results**
+- *Proved:* whenever the function that makes the results' reply gives one, the tally's function gives the same counts, and none is null.
+- *Only tested:* the handlers around the two, on random studies and in a race with closing.
+
+**15. Asking for a tally changes nothing**
+- *Checked by the compiler:* its route is a read, which can't save anything.
+
 **Also only tested**
 - That levels, pairs of levels and positions are balanced, and that no set but the last is a repeat.
 - That balancing around a few forbidden combinations leaves each score's standard error under three times what random sets would give.
@@ -191,4 +236,4 @@ The numbers are those of the rules in NOTES.md. The proofs take the store's word
 
 The quotas on studies and panelists are checked at run time.
 
-test/largest_study.py runs the largest design through the built server, and slow/largest_panel.sh does so with 5,000 panelists. test/largest_ties.py times the search for ties on the largest designs. test/largest_split.py times splits on the built server. slow/largest_split.sh does so with 5,000 panelists, which is long enough to run another study, kill the server and delete the study partway through.
+test/largest_study.py runs the largest design through the built server, and slow/largest_panel.sh does so with 5,000 panelists. test/largest_ties.py times the search for ties on the largest designs. test/largest_split.py times tallies and splits on the built server. slow/largest_split.sh does so with 5,000 panelists, which is long enough to run another study, kill the server and delete the study partway through.
