@@ -163,40 +163,44 @@ A request waits up to 20 seconds, and then gets 409 `fitting` while the work goe
 - **A segment reveals its members' tastes.** No route shows anyone's choices, but the list says who is in each segment, and its scores say what they like. If segments of two splits differ by only a few people, comparing them tells more about those few.
 
 ## What's checked
-The numbers are those of the rules in NOTES.md. The proofs take the store's word for how it keeps rows.
+The numbers are those of the rules in NOTES.md. Every proof here has these limits:
+- It assumes that the store keeps rows as it says.
+- It starts from a known caller. Matching a token to the right analyst or panelist is only tested.
+- A proof about "no route or job" covers the whole server. The others cover the functions that do the work. That the routes and jobs give those the right data, and save or show their answers unchanged, is only tested.
 
 **1. No forbidden combination, and no offer twice in a set**
 - *Checked at run time:* every questionnaire, when it's built and again when it's saved. The second check also wants the right number of sets, with a repeat last.
-- *Proved:* a set that passes has none of the combinations that the analyst named, and no two offers with the same names, as the panelist is shown it. No route replaces a saved questionnaire.
-- *Only tested:* that the handlers pass the right study and questionnaire between those steps, on random studies through the routes. So is refusing names that only look alike.
+- *Proved:* a set that passes has none of the combinations that the analyst forbade, and no two offers that are spelled the same. No route or job replaces a saved questionnaire.
+- *Only tested:* refusing names that differ only in case, spacing or invisible characters. Other lookalikes aren't refused.
 
 **2. An opened study is fixed**
 - *Proved:* no route or job changes a study once it has opened, exclusion rules included, except to close it or to delete it with all of its rows.
 
 **3. Choices are final and sealed**
-- *Proved:* a choice is only added with its panelist's token, while the study is open. It's the offer that they sent, and one of those in its set, and there are no more choices than sets. It's never changed, and is only removed along with its study.
-- *Proved:* which offers someone chose makes no difference to any reply or refusal of the survey, the list of panelists, the tally, the results, the segments or the predictions, except by way of saved verdicts, results and splits. The function that hands choices to the fit gives nothing for a study that hasn't closed. The first proof, in src/sealing.stet, is about the function that makes each of those replies, and says nothing of timing.
+- *Proved:* a choice is only added by its own panelist, while the study is open. It's the offer that they sent, and one of those in its set, and there are no more choices than sets. It's never changed, and is only removed along with its study.
+- *Proved:* what someone chose can affect a reply only through saved verdicts, results and splits. That covers the survey, the list of panelists, the tally, the results, the segments and the predictions, including their refusals, but not how long they take. The fit can't get the choices until the study has closed.
 - *Checked at run time:* verdicts, results and splits are saved only for a closed study.
 - *Checked by the compiler:* only the jobs that fit and split, and the rules on saved data, read choices, and only the survey can make a response, so other code can't guess at one by comparing.
-- *Only tested:* that the handlers around those functions and the other routes give nothing away. src/sealing.tests compares their replies in two runs that differ in what one panelist chose, and finds a new route by itself.
+- *Only tested:* that the other routes give nothing away. src/sealing.tests compares the routes' replies in two runs that differ in what one panelist chose, and finds a new route by itself.
 
 **4. Every response is counted once, and only the used ones are fitted**
 - *Proved:* a response is timed from its start to its last choice. It's used exactly when it's finished and breaks none of the study's rules, and nobody is excluded for a reason that isn't true of them.
-- *Proved:* collecting a closed study's responses gives each saved one once. The analysis counts each under its verdict. The fit gets each used choice once, with the set that it was made from, and gets no repeat and no excluded choice.
+- *Proved:* each of a closed study's responses is counted once, under its verdict. The fit gets each used choice once, with the set that it was made from, and gets no repeat and no excluded choice.
 - *Checked at run time:* results are saved only once. Each response is judged again then, and its verdict, the counts and the number of choices fitted have to agree.
-- *Only tested:* the job that passes the responses to the analysis and saves its scores, and the replies that show them. src/whole_study.tests checks those against what each panelist read and chose, on random studies.
+- *Only tested:* that the scores are right, and which reason a response gets if it breaks several rules. src/whole_study.tests checks the results against what each panelist read and chose, on random studies.
 
 **5. No prediction for a level that wasn't shown**
-- *Proved:* an analysis refuses to predict exactly when an offer has a level that no used response was shown, and an offer's names are read as the right levels. That rests on the run-time check under 1. A split refuses exactly when one of its segments' models lacks one of the levels.
-- *Only tested:* that the route asks the saved model of the right study.
+- *Proved:* an offer's names are read as the right levels, and it's refused exactly when one of those wasn't shown to any panelist whose response is used. With a split, each segment has to have been shown each level. Both rely on the check of questionnaires under 1.
+- One showing is enough, so a prediction can rest on very little. Look at its `standard_error`.
 
 **6. Analysts are kept apart**
-- *Proved:* no route or job changes, closes or deletes a study, or invites to it or begins a split of it, for anyone but its analyst. An analyst's way of reading rows gives only their own.
+- *Proved:* no route or job changes, closes or deletes a study, or invites to it or begins a split of it, for anyone but its analyst. The function that reads a saved row for an analyst refuses anyone else's.
 - *Only tested:* that no reply shows another analyst's data, or that it exists. The access test notes that it couldn't send two `forbidden` or two `offers`. It makes up the names in those lists, which are rightly refused, so a scene in src/main.tests tries them by hand.
 
 **7 and 8. No study opens with a tied feature, and no other feature is called tied**
 - *Proved:* no route or job opens a study unless the search for ties, run on that very design, finishes and finds none.
 - *Only tested:* that the search finds just the tied features, and that the refusal names them. Random designs of up to five features are checked through the routes against a list of all their offers, and designs of twelve against known answers. So is refusing to save such a draft.
+- **Having no tie doesn't ensure that a feature gets measured.** Ties are about the offers that are allowed, and panelists may hardly ever see some of those. If an offer can have at most one of many extras, the offer with none is seldom shown, and the extras' scores can be far off. Only their large standard errors show it. REVIEWS.md has this bug.
 
 **9. A study that has opened keeps working**
 - *Proved:* its design doesn't change, as under 2. *Checked at run time:* nor do its results, as under 4.
@@ -205,7 +209,7 @@ The numbers are those of the rules in NOTES.md. The proofs take the store's word
 **10. Every used response is in one segment, which is fitted to just its members**
 - *Proved:* a split that the search returns has the number of segments that was asked for. Each response that the search was given is in exactly one, and no other is in any. Each segment's model is what a study's own fit gives for just its members.
 - *Checked at run time:* when a split is saved, its members have to be just the panelists whose saved verdict is `used`, once each.
-- *Only tested:* that the job gives the search each panelist's own response, and that the replies show what was saved. So are that nobody matches another segment better, the segments' order, `log_likelihood`, `bic` and the blended shares. src/whole_study.tests works those out from what each panelist read and chose, on random studies.
+- *Only tested:* that the search finds a split at all, and that nobody matches another segment better. So are the segments' order, `log_likelihood`, `bic` and the blended shares. src/whole_study.tests works those out from what each panelist read and chose, on random studies.
 
 **11. No segment has fewer than 10 people**
 - *Proved:* each segment that the search returns has at least 10 different members. The type that's saved, shown and predicted from can't hold a shorter list.
@@ -216,22 +220,22 @@ The numbers are those of the rules in NOTES.md. The proofs take the store's word
 - *Only tested:* that the replies stay the same, through races, restarts, crashes and a failing disk.
 
 **13. A tally counts each response once**
-- *Proved:* each count that an open study's tally gives is the one that the analysis would give if the study closed then, whatever was chosen. As under 4, those count each saved response once, and they add up to the tally's `responses`. With the attention check off, no count is null.
-- *Only tested:* that with the check on, a count is null only if choices could change it, and that the handler asks about the latest state.
+- *Proved:* each count in an open study's tally, unless it's null, is what the results would have if the study closed then. Those count each response once, and add up to the tally's `responses`. With the attention check off, no count is null.
+- *Only tested:* that with the check on, a count is null only if choices could change it, and that a tally is up to date.
 
 **14. A closed study's tally agrees with its results**
-- *Proved:* whenever the function that makes the results' reply gives one, the tally's function gives the same counts, and none is null.
-- *Only tested:* the handlers around the two, on random studies and in a race with closing.
+- *Proved:* once a study has results, its tally has the same counts, and none is null.
+- *Only tested:* a tally that's asked for just as the study closes.
 
 **15. Asking for a tally changes nothing**
 - *Checked by the compiler:* its route is a read, which can't save anything.
 
 **Also only tested**
 - That levels, pairs of levels and positions are balanced, and that no set but the last is a repeat.
-- That balancing around a few forbidden combinations leaves each score's standard error under three times what random sets would give.
+- That, with up to three forbidden combinations among three features, each score's standard error is under three times what random sets would give. With more, it can be far worse, as under 7 and 8.
 - That, ties apart, a design of three features is accepted exactly when it can be carried out, against a list of all its offers. That one of twelve passes those checks when some of them are limited to a few products, and that other valid requests are accepted.
 - The scores, shares and standard errors, against textbook cases and simulated panels with known tastes.
-- That the search finds clear camps, even small and uneven ones, and that `bic` is lowest for their number.
+- That the search finds clear camps, even small and uneven ones, and that `bic` is lowest for their number. It can still miss camps of about 10 in a large panel, and answer `segment_too_small`.
 - That races, crashes and a failing disk lose no accepted choice.
 
 The quotas on studies and panelists are checked at run time.
