@@ -39,3 +39,38 @@ README.md or NOTES.md names each of these gaps, so they aren't counted as bugs.
 - Six stops and kills during one split, which then gave the same `bic`. A kill just after closing, and an account deleted during a split. A second server on the same data, and a journal cut short, both of which refuse to start.
 - Another analyst on each of a study's routes, tokens of the wrong kind, twelve racing choices, and an invitation repeated under an idempotency key.
 - Misspelled, repeated and null fields, numbers out of range, odd names, and a study with no used response.
+
+## 2027-01-08, a second review, at df08603
+No new bug was found. The code hasn't changed since the review above, so its bug is still open. Everything here was seen on the built server.
+
+### For the owner to decide
+The first two aren't in README.md or NOTES.md. The rest are gaps that README.md names.
+
+**The attention check, which is on by default, makes tastes look stronger than they are.** The features were brand (3 levels), delivery (2), warranty (3) and price (4), in sets of 3. Every panelist chose by the logit model, afresh at the repeat too. The scores were 0 for each brand, ±0.4 for delivery, −0.5, 0 and 0.5 for warranty, and 0.9, 0.3, −0.3 and −0.9 for price. So an offer at the highest price should take 14.2% against the same one at the lowest.
+
+| Sets | Check | Panelists | Runs | Lowest price's score | Predicted share | Its standard error |
+|-|-|-|-|-|-|-|
+| 8 | on | 5,000 | 3 | 0.96 to 0.99 | 12.4% to 12.9% | 0.3 points |
+| 4 | on | 3,000 | 3 | 1.03 to 1.06 | 11.1% to 11.6% | 0.5 to 0.6 |
+| 2 | on | 3,000 | 3 | 1.24 to 1.31 | 7.1% to 8.2% | 0.6 |
+| 8, 4 or 2 | off | 3,000 | 6 | 0.86 to 0.93 | 13.6% to 14.3% | 0.3 to 0.6 |
+
+The check also excluded half of these panelists, though none was careless. Fitting the same used responses separately, without either answer to the repeated set, gave 13.2% to 14.9%. It isn't counted as a bug, since the fit takes just the choices that README.md says it does, and people who remember their first answer would be affected less. But nothing warns of it, and a larger panel doesn't cure it.
+
+**The largest study takes minutes to split if it has no clear camps,** where README.md says "20 seconds to a minute". With 5,000 panelists who share their tastes, `count` 5 took 156 s, and `count` 2 took 71 s. With 980 forbidden pairs that keep one feature within a level of another, `count` 5 took 204 to 267 s. Other servers were running, but the fits took 7 to 8 s, about what README.md says. It isn't counted as a bug, since the ticket allowed five minutes, and every split finished.
+
+**A tiny panel's prediction can be far off and have a small standard error,** which is what README.md says to look at. Five panelists chose at random among features of 15, 3 and 4 levels, so every share of two offers should be 50%. One was 0.3%, with a standard error of 0.6 points. Of 168 predictions, 26 were off by over four standard errors. With 20 panelists, 3 were.
+
+**Overlapping camps get exaggerated scores and wrong sizes,** while README.md warns only that their standard errors are too small. With the features above and 10 sets, 1,000 people scored two brands 0.5 and −0.5, and 500 the reverse. The smaller segment had 354 members in one run and 242 in another, and its −0.5 came out as −0.84 and −1.11, each with a standard error of about 0.05. The predicted share was still within a point.
+
+**Segments that differ by one person are common.** In 12 of 20 panels of 90 people in three camps, asking for counts 2 to 5 gave two segments that differed by exactly one member. The list shows who that is.
+
+### Also tried, with no bug found
+- An upgrade from the first release, ab63910, after a kill just after closing. Its results, list and half-finished survey were unchanged, its studies could be tallied and split, and its tied draft was refused. The old release then refused to start, since it would have lost the splits.
+- 1,015 random designs of up to five features and three forbidden combinations, with 2 to 30 sets of 2 to 6. No score's standard error was over 2.5 times what random sets give.
+- 25 designs with heavier rules, such as price bands, tiers, extras that need one another, and a catalog of 24 products. Each showed every level, and its slowest invitation took 1.3 s.
+- 45 panels of brand fans, on designs of 2 to 12 features. The camps were found in all of them, and exactly in 42.
+- Another study run from start to results while two analysts split large ones, on four cores, two and one. It took 0.2 s at most.
+- Racing invitations at the quotas of 5,000 and 50,000, then a kill and paging through a full study. 100 studies, half of them with a body of nearly 1 MiB.
+- Writes that begin to fail partway through a survey. Choices got 507, and after a restart just the accepted ones were there.
+- Idempotency keys on creating, opening and inviting, odd ids and query strings, and signing up again under a deleted account's name.
