@@ -1,8 +1,5 @@
 # Notes
 
-## Open questions
-- Is it all right that an open study with `failed_attention` on doesn't get a whole tally? The ticket asks for the counts that it would have if it closed, but those show who passed the attention check, which comes from their sealed choices. Rule 3 forbids that, so for now each count that depends on the check is null until closing. The check is on by default. Giving those counts would take an exception to rule 3.
-
 ## Rules that must always hold
 1. I'm never shown a forbidden combination, or the same offer twice in one set.
 2. Once my study opens, nobody can change its features or its exclusion rules.
