@@ -3,7 +3,7 @@ import random
 import tasks
 import server/scenarios
 import ./earlier { saved_earlier, with_either_release }
-import ./forms { random_tight_form }
+import ./forms { FeatureForm, Form, random_tight_form }
 import ./scenes {
   answer_all, brands, brands_sharing_a_price, expect_tied, invite, kettles, kettles_with_exclusions,
   open_study, pick, refusal, sign_up, with_server,
@@ -248,5 +248,49 @@ test "a panelist who is halfway through a tied study finishes it, as does a new 
       `
 
     expect ann.post("{study}/predictions", market).int_at("shares.size") == 2
+  })
+}
+
+fn named_study(title: Str = "Kettles", feature: Str = "size", level: Str = "b") -> Text {
+  features = [FeatureForm { name: feature, levels: ["a", level, "c"] }]
+  json.encode(Form { title, features })
+}
+
+test "a name that a panelist couldn't see is refused as blank" with scenarios {
+  with_server(() => {
+    ann = sign_up("ann")
+    heart = ann.post("/studies", named_study(level: "\u{2764}\u{fe0f}"))
+    expect heart.status() == 201
+    draft = "/studies/{heart.text_at("id")}"
+    for name in [" ", "\u{200b}", "\u{2800}", "\u{3164}", "\u{ad} \u{200b}"] {
+      for (form, field) in [
+        (named_study(level: name), "features[0].levels[1]"),
+        (named_study(feature: name), "features[0].name"),
+        (named_study(title: name), "title"),
+      ] {
+        for reply in [ann.post("/studies", form), ann.put(draft, form)] {
+          expect reply.status() == 400
+          expect reply.text_at("error") == "bad_request" and reply.text_at("field") == field
+          expect reply.text_at("message") == "{field}: can't be blank"
+        }
+      }
+    }
+
+    expect ann.get(draft).body == heart.body
+  })
+}
+
+test "a study or a draft that an earlier release saved with invisible names still works"
+    with scenarios {
+  status = each(Status.draft, Status.open)
+  with_either_release(() => {
+    ann = sign_up("ann")
+    form = kettles.replace("paid", "\u{200b}").replace("delivery", "\u{2800}")
+    study = saved_earlier(ann, form.replace("Kettles", "\u{3164}"), status)
+    if status is :draft { expect ann.post("{study}/open", "").status() == 200 }
+    answer_all(invite(ann, study))
+    expect ann.post("{study}/close", "").status() == 200
+    results = ann.get("{study}/results")
+    expect results.int_at("used") == 1 and results.text_at("features.0.levels.1.name") == "\u{200b}"
   })
 }
