@@ -1,6 +1,7 @@
 import json
 import random
 import tasks
+import unicode
 import server/scenarios
 import ./earlier { saved_earlier, with_either_release }
 import ./forms { FeatureForm, Form, random_tight_form }
@@ -256,6 +257,15 @@ fn named_study(title: Str = "Kettles", feature: Str = "size", level: Str = "b") 
   json.encode(Form { title, features })
 }
 
+// A study for each kind of place that a name can go, and the field that has it.
+fn named_studies(name: Str) -> List<(Text, Text)> {
+  [
+    (named_study(level: name), "features[0].levels[1]"),
+    (named_study(feature: name), "features[0].name"),
+    (named_study(title: name), "title"),
+  ]
+}
+
 test "a name that a panelist couldn't see is refused as blank" with scenarios {
   with_server(() => {
     ann = sign_up("ann")
@@ -263,11 +273,7 @@ test "a name that a panelist couldn't see is refused as blank" with scenarios {
     expect heart.status() == 201
     draft = "/studies/{heart.text_at("id")}"
     for name in [" ", "\u{200b}", "\u{2800}", "\u{3164}", "\u{ad} \u{200b}"] {
-      for (form, field) in [
-        (named_study(level: name), "features[0].levels[1]"),
-        (named_study(feature: name), "features[0].name"),
-        (named_study(title: name), "title"),
-      ] {
+      for (form, field) in named_studies(name) {
         for reply in [ann.post("/studies", form), ann.put(draft, form)] {
           expect reply.status() == 400
           expect reply.text_at("error") == "bad_request" and reply.text_at("field") == field
@@ -293,4 +299,33 @@ test "a study or a draft that an earlier release saved with invisible names stil
     results = ann.get("{study}/results")
     expect results.int_at("used") == 1 and results.text_at("features.0.levels.1.name") == "\u{200b}"
   })
+}
+
+// Unicode's spaces, controls and characters that aren't drawn, and the Braille cell with no dots.
+fn unseen_chars() -> List<Char> {
+  List.filled_by(0x11_0000, code => u32(code)).filter_map(code => Char.of(code)).filter(char => {
+    unicode.category(char).label is "Cc" | "Cf" | "Zs" | "Zl" | "Zp"
+      or unicode.is_default_ignorable(char)
+      or char == '\u{2800}'
+  })
+}
+
+// Why the body of a request to save a draft is refused, if it is.
+fn problem_with(form: Str) -> Text? {
+  _ = json.decode<StudyForm>(form) catch e { return "{e.path}: {e.reason}" }
+  none
+}
+
+test "any name in a draft is blank exactly when none of its characters can be seen" {
+  var rng = random.new(1)
+  unseen = unseen_chars()
+  for char in unseen {
+    others = rng.sample(unseen, rng.below(4)).map(other => "{other}").join("")
+    seen = ["x", "0", "-", "é", "中", "\u{2764}", "\u{2801}"][rng.below(7)]
+    for (name, is_blank) in [("{char}{others}", true), ("{char}{seen}{others}", false)] {
+      for (form, field) in named_studies(name) {
+        expect problem_with(form) == if is_blank { "{field}: can't be blank" } else { none }
+      }
+    }
+  }
 }
