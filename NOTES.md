@@ -31,6 +31,7 @@
 - A design with a tied feature, such as one that another feature settles, is refused when a draft is saved and when it's opened. Every other refusal comes first, including a 404, `not_draft` and the quota on studies.
 - If the search for ties runs out of steps, the answer is `too_tangled`, even if it had found some. A list of tied features is always whole.
 - Names in a study that differ only in case, spacing or invisible characters are refused, when a draft is saved and when it's opened. Other lookalikes, such as a Latin and a Cyrillic "a", aren't. Elsewhere, a name has to be spelled exactly as in the study.
+- A title, feature name or level that has only spaces and invisible characters is refused as blank, when a draft is created or replaced. A study or a draft that was already saved with one still opens and works.
 - Balance is a goal, which forbidden combinations or very few possible offers can put out of reach. A panelist then gets the most even of several tries.
 - In the first quarter of a panelist's sets, the features that forbidden combinations name are left to chance, and the later sets even them out as far as they can. Strict balance could hide the very offers that tell two features apart.
 - The repeated set comes last, is one from the first half, and has every offer in a new position. Its second answer isn't fitted, or counted in `times_shown`.

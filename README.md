@@ -171,7 +171,7 @@ The numbers are those of the rules in NOTES.md. Every proof here has these limit
 **1. No forbidden combination, and no offer twice in a set**
 - *Checked at run time:* every questionnaire, when it's built and again when it's saved. The second check also wants the right number of sets, with a repeat last.
 - *Proved:* a set that passes has none of the combinations that the analyst forbade, and no two offers that are spelled the same. No route or job replaces a saved questionnaire.
-- *Only tested:* refusing names that differ only in case, spacing or invisible characters. Other lookalikes aren't refused.
+- *Only tested:* refusing names that differ only in case, spacing or invisible characters, and a name or title that has nothing visible. Other lookalikes aren't refused.
 
 **2. An opened study is fixed**
 - *Proved:* no route or job changes a study once it has opened, exclusion rules included, except to close it or to delete it with all of its rows.

@@ -3,6 +3,7 @@ import error
 import json { Json }
 import unicode
 
+// An earlier release may have saved one that's invisible, so only a `VisibleName` refuses those.
 pub type Name = Text
   where not unicode.trim(it).is_empty(), "can't be blank",
     it.char_count() <= 200, "can have at most 200 characters"
@@ -10,6 +11,24 @@ pub type Name = Text
 pub type Levels = List<Name> where 2 <= it.size <= 15
 pub data Feature is Json { name: Name, levels: Levels }
 pub type Features = List<Feature> where 1 <= it.size <= 12
+
+// The same types, as an analyst has to send them in a draft.
+pub type VisibleName = Text
+  where it.chars.any(char => not is_invisible(char)), "can't be blank",
+    it.char_count() <= 200, "can have at most 200 characters"
+
+pub type NewLevels = List<VisibleName> where 2 <= it.size <= 15
+pub data NewFeature is Json { name: VisibleName, levels: NewLevels }
+pub type NewFeatures = List<NewFeature> where 1 <= it.size <= 12
+
+pub fn to_saved(sent: NewFeatures) -> Features {
+  claim result.size == sent.size
+  claim every at, feature in result {
+    feature.name == sent[at].name and feature.levels == sent[at].levels
+  }
+
+  sent.map(feature => Feature { name: feature.name, levels: feature.levels.map(level => level) })
+}
 
 // Numbering all of the features' levels in a row gives each a slot. Returns the slot of each
 // feature's first level.

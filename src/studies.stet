@@ -7,7 +7,7 @@ import server/verbs { Verbs }
 import ./access
 import ./design { Design, OffersPerSet, SetCount }
 import ./exclusions { ExclusionRules }
-import ./features { Features, Name }
+import ./features { Features, NewFeatures, VisibleName }
 import ./fitting
 import ./offers { Named }
 import ./state { database }
@@ -27,8 +27,8 @@ pub fn add_routes(edit router: http.Router<Text>) {
 type ForbiddenList = List<Named> where it.size <= 1_000
 
 data StudyForm is Json {
-  title: Name,
-  features: Features,
+  title: VisibleName,
+  features: NewFeatures,
   forbidden: ForbiddenList = [],
   offers_per_set: OffersPerSet = 3,
   sets: SetCount = 8,
@@ -37,18 +37,19 @@ data StudyForm is Json {
 
 fn StudyForm.to_study(self) -> Study {
   claim if succeeds {
-    result.design.features == @features
+    result.design.features == features.to_saved(@features)
       and result.exclusions == @exclusions
-      and features.have_distinct_names(@features)
+      and features.have_distinct_names(result.design.features)
       and result.design.encodes(@forbidden)
   }
 
-  features.check_names(@features)
+  listed = features.to_saved(@features)
+  features.check_names(listed)
   forbidden = List.filled_by(@forbidden.size, at => {
-    offers.parse_combination(@features, @forbidden[at], "forbidden[{at}]")
+    offers.parse_combination(listed, @forbidden[at], "forbidden[{at}]")
   })
 
-  design = Design(@features, forbidden, @offers_per_set, @sets)
+  design = Design(listed, forbidden, @offers_per_set, @sets)
   Study { title: @title, design, exclusions: @exclusions }
 }
 
