@@ -1,0 +1,128 @@
+// The attention check keeps those who chose the same offer twice, which is usually a set's best. So
+// their answers to that set overstate their tastes, and these tests see that neither is fitted.
+import json
+import server/scenarios { Reply, TestClient, kill }
+import ./analysis
+import ./crowds { crowd, shopper }
+import ./earlier { saved_earlier, with_either_release }
+import ./exclusions { ExclusionRules }
+import ./fans { add_fans, answer_by, ask_split, fans_choice, shop, study_of_fans }
+import ./forms { FeatureForm, Form, Named }
+import ./samples { design_of }
+import ./scenes { invite, open_study, refusal, sign_up, with_server }
+import ./study { Study }
+
+test "the attention check doesn't exaggerate the tastes of those who pass it" {
+  set_time_limit(120s)
+  design = design_of([3, 2, 3, 4], 3, each(2, 8))
+  var study = Study { title: "Shop", design, exclusions: ExclusionRules {} }
+  study.open()
+  results = analysis.analyze(study, crowd(design, [(5_000, shopper())]).panel.values()).results
+  expect 2_000 < results.counts.used < 3_000
+  dearest = results.model.predict(design.features, [[0, 0, 1, 3], [0, 0, 1, 0]])[0]
+  expect (dearest.share - 0.142).abs() < 4.0 * dearest.standard_error < 0.06
+}
+
+fn shop_of_eight(has_check: Bool = true) -> Text {
+  shop.replace(`"sets": 10`, `"sets": 8`).replace("false", "{has_check}")
+}
+
+fn close(analyst: TestClient, study: Str) -> Reply {
+  expect analyst.post("{study}/close", "").status() == 200
+  analyst.get("{study}/results")
+}
+
+// Every feature's `times_shown` add up to `total`, in the results or in a segment.
+fn expect_showings(report: Str, total: Int) {
+  for feature in json.parse(report).at("features").items() {
+    var shown = 0
+    for level in feature.at("levels").items() { shown += level.at("times_shown").int() }
+    expect shown == total
+  }
+}
+
+fn expect_two_camps(split: Reply, showings: Int) {
+  for at in 0..2 {
+    expect split.int_at("segments.{at}.members") == 20
+    expect_showings(split.json_at("segments.{at}"), showings)
+  }
+}
+
+test "with the check on, neither answer to the repeated set is counted" with scenarios {
+  with_server(() => {
+    ann = sign_up("ann")
+    study = study_of_fans(ann, 0, 10, shop_of_eight())
+    for _ in 0..2 { expect answer_by(invite(ann, study), (_, _) => 0) }
+    results = close(ann, study)
+    expect results.int_at("used") == 10 and results.int_at("excluded_for.failed_attention") == 2
+    expect results.int_at("choices_fitted") == 70
+    expect_showings(results.body, 210)
+
+    camps = study_of_fans(ann, 20, 20, shop_of_eight())
+    _ = close(ann, camps)
+    expect_two_camps(ask_split(ann, camps, 2), 420)
+  })
+}
+
+test "with the check off, the first answer to the repeated set is counted" with scenarios {
+  with_server(() => {
+    ann = sign_up("ann")
+    results = close(ann, study_of_fans(ann, 0, 10, shop_of_eight(has_check: false)))
+    expect results.int_at("choices_fitted") == 80
+    expect_showings(results.body, 240)
+  })
+}
+
+test "a level that was only in the repeated set counts as not shown" with scenarios {
+  with_server(() => {
+    ann = sign_up("ann")
+    colors = FeatureForm { name: "color", levels: List.filled_by(15, at => "c{at + 1}") }
+    brands = FeatureForm { name: "brand", levels: ["Acme", "Bolt"] }
+    study = open_study(ann, json.encode(Form { features: [brands, colors] }))
+    var sets = List<List<Named>>()
+    expect answer_by(invite(ann, study), (_, offers) => {
+      sets.push(offers)
+      fans_choice("Acme", offers)
+    })
+
+    results = close(ann, study)
+    expect results.int_at("choices_fitted") == 1
+    predict = "{study}/predictions"
+    expect ann.post(predict, json.object().put("offers", sets[1]).finish()).status() == 200
+    for offer in sets[2] {
+      color = offer["color"]
+      at = colors.levels.find(color) else panic("it's one of the colors")
+      expect results.json_at("features.1.levels.{at}")
+        == "\{\"name\":\"{color}\",\"times_shown\":0,\"score\":null,\"standard_error\":null}"
+      reply = ann.post(predict, json.object().put("offers", [sets[1][0], offer]).finish())
+      expect refusal(reply) == "422 level_not_shown" and reply.text_at("field") == "offers[1].color"
+    }
+  })
+}
+
+test "a study that an earlier release opened is fitted and split as it was, and its draft isn't"
+    with scenarios {
+  with_either_release(() => {
+    ann = sign_up("ann")
+    form = shop_of_eight().replace(`"sets"`, `"forbidden": [], "sets"`)
+    (camps, halfway) = (saved_earlier(ann, form, :open), saved_earlier(ann, form, :open))
+    for brand in ["Acme", "Bolt"] { add_fans(ann, camps, brand, 20) }
+    before = close(ann, camps)
+    add_fans(ann, halfway, "Acme", 5)
+    draft = saved_earlier(ann, form, :draft)
+
+    add_fans(ann, halfway, "Acme", 5)
+    expect ann.post("{draft}/open", "").status() == 200
+    add_fans(ann, draft, "Acme", 10)
+    for study in [halfway, draft] { _ = close(ann, study) }
+    for _ in 0..2 {
+      expect ann.get("{camps}/results").body == before.body
+      expect [camps, halfway, draft].map(
+        study => ann.get("{study}/results").int_at("choices_fitted")
+      ) == [320, 80, 70]
+      expect_two_camps(ask_split(ann, camps, 2), 480)
+      kill()
+      scenarios.start(["RELEASE=current"])
+    }
+  })
+}
