@@ -57,3 +57,31 @@ pub fn predicts_just_for_shown_levels(
   _ = model.predict(study.design.features, competing) catch _ { return proof_only(not were_shown) }
   proof_only(were_shown)
 }
+
+// They differ in nothing but their two answers to the repeated set.
+spec fn differ_only_in_check(one: Unsealed, other: Unsealed) -> Bool {
+  one.questionnaire == other.questionnaire and every set in 0..one.questionnaire.sets.size - 1 {
+    set == one.questionnaire.repeated or one.choices.get(set) == other.choices.get(set)
+  }
+}
+
+// Nothing calls this. It proves that in a study that's opened with the attention check on, the
+// answers that decide the check do nothing to the model but decide who is used.
+pub fn attention_check_shapes_no_score(
+  draft: Study,
+  responses: [Unsealed],
+  others: [Unsealed],
+) -> ProofOnly<Bool> {
+  proved require draft.exclusions.failed_attention and others.size == responses.size
+  proved require every at, response in responses {
+    differ_only_in_check(response, others[at])
+      and draft.exclusions.accepts(response) == draft.exclusions.accepts(others[at])
+  }
+
+  claim if succeeds { result }
+
+  var study = copy draft
+  study.open()
+  (one, other) = (analyze(study, responses), analyze(study, others))
+  proof_only(identical(one.results.model, other.results.model))
+}

@@ -38,6 +38,14 @@ fn first_time(choices: [Choice], offers: [Named]) -> Choice? {
   choices.first_where(choice => offers.all(offer => choice.shown.has(offer)))
 }
 
+// The choices that may shape a score, which none does that decided the attention check. A study
+// that an earlier release opened still fits the first of those two.
+fn Diary.fitted(self, form: Form, was_opened_earlier: Bool = false) -> List<Choice> {
+  if was_opened_earlier or not form.exclusions.failed_attention { return @choices[..form.sets] }
+  repeat = @choices[form.sets].shown
+  @choices.filter(choice => not repeat.all(offer => choice.shown.has(offer)))
+}
+
 fn Diary.choose_next(edit self, edit rng: Rng) {
   shown = json.decode<List<Named>>(@client.get("/survey").json_at("set.offers"))
   earlier = if @is_attentive { first_time(@choices, shown) } else { none }
@@ -168,7 +176,14 @@ fn expect_open_tally(analyst: TestClient, study: Str, form: Form, panel: [Diary]
   expect_counts(json.parse(analyst.get("{study}/tally").body), form, panel, sealed)
 }
 
-fn expect_results(analyst: TestClient, study: Str, form: Form, panel: [Diary], edit rng: Rng) {
+fn expect_results(
+  analyst: TestClient,
+  study: Str,
+  form: Form,
+  panel: [Diary],
+  edit rng: Rng,
+  was_opened_earlier: Bool = false,
+) {
   results = json.parse(analyst.get("{study}/results").body)
   listed = json.parse(analyst.get("{study}/panelists").body).at("panelists")
   for at, diary in panel {
@@ -180,7 +195,7 @@ fn expect_results(analyst: TestClient, study: Str, form: Form, panel: [Diary], e
   expect_counts(json.parse(analyst.get("{study}/tally").body), form, panel)
 
   used = panel.filter(diary => diary.verdict(form) == "used")
-  fitted = used.flat_map(diary => copy diary.choices[..form.sets])
+  fitted = used.flat_map(diary => diary.fitted(form, was_opened_earlier))
   expect results.at("choices_fitted").int() == fitted.size
   scores = read_scores(results, form, fitted)
   expect_best_fit(scores, fitted)
@@ -236,7 +251,7 @@ fn read_segments(reply: Reply, listed: Reply, form: Form, panel: [Diary]) -> Lis
     size = F64(members.size) / F64(used)
     expect shown.at("members").int() == members.size >= 10 and shown.at("size").float() == size
 
-    fitted = members.flat_map(member => copy panel[member].choices[..form.sets])
+    fitted = members.flat_map(member => panel[member].fitted(form))
     scores = read_scores(shown, form, fitted)
     expect_best_fit(scores, fitted)
     SeenSegment { members, size, scores }
@@ -266,7 +281,7 @@ fn expect_best_matches(segments: [SeenSegment], form: Form, panel: [Diary]) -> F
   var log_likelihood = 0.0
   for at, own in segments {
     for member in own.members {
-      matches = segments.map(segment => segment.match_with(panel[member].choices[..form.sets]))
+      matches = segments.map(segment => segment.match_with(panel[member].fitted(form)))
       expect matches.all(other => other <= matches[at] * (1.0 + 1e-6))
       log_likelihood += matches.sum().ln()
     }
@@ -367,6 +382,6 @@ test "a study that an earlier release opened with tied features goes on as any o
 
     expect_open_tally(ann, study, form, panel)
     expect ann.post("{study}/close", "").status() == 200
-    expect_results(ann, study, form, panel, edit rng)
+    expect_results(ann, study, form, panel, edit rng, was_opened_earlier: true)
   })
 }
