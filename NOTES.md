@@ -9,19 +9,20 @@
 6. No other analyst can see or change my studies.
 7. I can never open a study whose forbidden combinations make a feature impossible to measure.
 8. I'm told that a feature is tied only if it really is.
-9. A study that has already opened keeps working, and its results don't change.
+9. A study that has already opened keeps working, and its results and splits don't change.
 10. Every used response is in exactly one segment of a split, no other response is in any, and a segment's scores are fitted to just its members.
 11. I'm never shown a segment of fewer than 10 people, or a prediction from one.
 12. Once I've been given a split, it never changes, and splitting never changes my study's other results.
 13. A tally counts each response once.
 14. Once my study has closed, its tally agrees with its results.
 15. Asking for a tally changes nothing.
+16. In a study that I open from now on, no choice that decides the attention check shapes a score.
 
 ## Other rules
 - A sealed choice can't be changed, and nothing is worked out from it until the study closes. No route shows one panelist's choices, even after closing, though their segment shows their tastes. How far a panelist has got isn't sealed, and nor is how long they took.
 - Analysts are trusted with their panelists' tokens, and a study's results need no minimum panel.
 - Anyone who can reach the server may sign up.
-- A level that only excluded panelists saw counts as not shown.
+- A level that only excluded panelists saw counts as not shown. So does one that was only in a repeated set whose answers aren't fitted.
 - An analyst may predict for a forbidden combination, since a competitor might sell it.
 - Deleting an analyst's account deletes its studies, even open ones.
 - A response begins when the panelist starts. Someone who never starts is counted as invited, and is neither used nor excluded.
@@ -34,7 +35,7 @@
 - A title, feature name or level that has only spaces and invisible characters is refused as blank, when a draft is created or replaced. A study or a draft that was already saved with one still opens and works.
 - Balance is a goal, which forbidden combinations or very few possible offers can put out of reach. A panelist then gets the most even of several tries.
 - In the first quarter of a panelist's sets, the features that forbidden combinations name are left to chance, and the later sets even them out as far as they can. Strict balance could hide the very offers that tell two features apart.
-- The repeated set comes last, is one from the first half, and has every offer in a new position. Its second answer isn't fitted, or counted in `times_shown`.
+- The repeated set comes last, is one from the first half, and has every offer in a new position. Its second answer is never fitted, or counted in `times_shown`. Whether its first is gets settled when the study opens, so a draft that an earlier release saved gets today's rule.
 - A set has no "none of these" choice, so predicted shares add up to 1.
 - A second choice for a set gets 409 `already_chosen`, even if it's the same one. After a lost reply, `GET /survey` shows where to go on. A panelist's routes ignore an idempotency key.
 - A lost token can't be shown again, so the analyst invites that person afresh. Labels needn't be unique, so it's up to the analyst to give each person one token.

@@ -126,6 +126,8 @@ A draft that an earlier release saved gets the same refusal when it's opened, an
 
 ## Reading the results
 - A response is excluded if it's `incomplete`, if it `failed_attention` by choosing different offers from the repeated set, or if it was `too_fast`, taking less than `min_seconds` from its start to its last choice. Only the first can't be turned off.
+- With `failed_attention` on, neither answer to the repeated set is fitted, since people who chose the same offer twice have mostly chosen the set's best, which would exaggerate their tastes. So a used response to 8 sets adds 7 to `choices_fitted`, and the repeated set isn't in `times_shown` or in anything about a split. With the check off, the first answer is fitted.
+- A study that opened before that rule still fits the first answer, so with the check on its tastes are exaggerated. A true share of 14.2% came out as 12.9% with 8 sets, and 8.3% with 2.
 - A feature's scores add up to 0. An offer's share is in proportion to e raised to the sum of its levels' scores.
 - A feature's importance is the range of its scores, as a fraction of all the features' ranges.
 - Each score has a weak prior (normal, with a standard deviation of 5), so a level that always wins still gets a finite one.
@@ -185,12 +187,12 @@ The numbers are those of the rules in NOTES.md. Every proof here has these limit
 
 **4. Every response is counted once, and only the used ones are fitted**
 - *Proved:* a response is timed from its start to its last choice. It's used exactly when it's finished and breaks none of the study's rules, and nobody is excluded for a reason that isn't true of them.
-- *Proved:* each of a closed study's responses is counted once, under its verdict. The fit gets each used choice once, with the set that it was made from, and gets no repeat and no excluded choice.
+- *Proved:* each of a closed study's responses is counted once, under its verdict. The fit gets each used choice once, with the set that it was made from, apart from those that 16 leaves out. It gets no repeat and no excluded choice.
 - *Checked at run time:* results are saved only once. Each response is judged again then, and its verdict, the counts and the number of choices fitted have to agree.
 - *Only tested:* that the scores are right, and which reason a response gets if it breaks several rules. src/whole_study.tests checks the results against what each panelist read and chose, on random studies.
 
 **5. No prediction for a level that wasn't shown**
-- *Proved:* an offer's names are read as the right levels, and it's refused exactly when one of those wasn't shown to any panelist whose response is used. With a split, each segment has to have been shown each level. Both rely on the check of questionnaires under 1.
+- *Proved:* an offer's names are read as the right levels, and it's refused exactly when one of those wasn't in any fitted set of a used response. With a split, each segment has to have been shown each level. Both rely on the check of questionnaires under 1.
 - One showing is enough, so a prediction can rest on very little. Look at its `standard_error`.
 
 **6. Analysts are kept apart**
@@ -203,8 +205,8 @@ The numbers are those of the rules in NOTES.md. Every proof here has these limit
 - **Having no tie doesn't ensure that a feature gets measured.** Ties are about the offers that are allowed, and panelists may hardly ever see some of those. If an offer can have at most one of many extras, the offer with none is seldom shown, and the extras' scores can be far off. Only their large standard errors show it. REVIEWS.md has this bug.
 
 **9. A study that has opened keeps working**
-- *Proved:* its design doesn't change, as under 2. *Checked at run time:* nor do its results, as under 4.
-- *Only tested:* that one with tied features still invites, takes choices, closes, and gives results and predictions. src/earlier.tests stands in for the release that saved it.
+- *Proved:* its design doesn't change, as under 2, and nor does whether its repeated set is fitted. *Checked at run time:* nor do its results, as under 4.
+- *Only tested:* that one with tied features still invites, takes choices, closes, and gives results and predictions. So are one with invisible names, and that one which fitted its repeated set is still fitted and split that way. src/earlier.tests stands in for the releases that saved them.
 
 **10. Every used response is in one segment, which is fitted to just its members**
 - *Proved:* a split that the search returns has the number of segments that was asked for. Each response that the search was given is in exactly one, and no other is in any. Each segment's model is what a study's own fit gives for just its members.
@@ -229,6 +231,11 @@ The numbers are those of the rules in NOTES.md. Every proof here has these limit
 
 **15. Asking for a tally changes nothing**
 - *Checked by the compiler:* its route is a read, which can't save anything.
+
+**16. No choice that decides the attention check shapes a score**
+- *Proved:* whenever a route or job opens a study, it's set to leave out the repeated set exactly when `failed_attention` is on. In such a study, changing both answers to that set changes nothing in the study's model, unless it changes who is used.
+- *Checked by the compiler:* the fit and the split only take choices that one function has picked out of a response. *Checked at run time:* the results and each segment have as many fitted choices as the study's rule gives.
+- *Only tested:* that a split is given the same choices as the study's own fit, and that the shares then come out right for people who choose afresh at the repeat.
 
 **Also only tested**
 - That levels, pairs of levels and positions are balanced, and that no set but the last is a repeat.

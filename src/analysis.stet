@@ -1,5 +1,6 @@
 // Turns a closed study's responses into its results.
 import ./exclusions { Counts, Unsealed, Verdict }
+import ./fitted_choices { FittedChoices }
 import ./model { Model }
 import ./offers { Offer }
 import ./study { Study }
@@ -20,22 +21,29 @@ pub fn analyze(study: Study, responses: [Unsealed]) -> Analysis {
 
   claim result.results.counts.used + result.results.counts.excluded() == responses.size
 
-  // The model is made from the used responses, and no others.
+  // The model is made from the used responses' fitted choices, and no others.
   claim before Model.of(features, fitted) {
     features == study.design.features
-      and fitted == responses.filter(response => study.exclusions.judge(response) is :used)
+      and fitted == responses
+        .filter(response => study.exclusions.judge(response) is :used)
+        .map(response => study.fitted_choices(response))
   }
 
   claim any Model.of(_, _) returned model { identical(result.results.model, model) }
 
   verdicts = responses.map(response => study.exclusions.judge(response))
-  used = responses.filter(response => study.exclusions.judge(response) is :used)
+  used = responses.filter_map(response => choices_to_fit(study, response))
   results = Results { counts: Counts.of(verdicts), model: Model.of(study.design.features, used) }
   Analysis { verdicts, results }
 }
 
+// Returns none if the response is excluded.
+fn choices_to_fit(study: Study, response: Unsealed) -> FittedChoices? {
+  if study.exclusions.judge(response) is :used { study.fitted_choices(response) } else { none }
+}
+
 // Nothing calls this. It proves that offers get a prediction exactly when each of their levels was
-// shown to a panelist whose response is used.
+// in a set that's fitted, of a response that's used.
 pub fn predicts_just_for_shown_levels(
   study: Study,
   responses: [Unsealed],
@@ -48,7 +56,19 @@ pub fn predicts_just_for_shown_levels(
   spec were_shown = every offer in competing {
     every feature, level in offer {
       any response in responses {
-        study.exclusions.accepts(response) and response.was_shown(feature, level)
+        study.exclusions.accepts(response)
+          and study.repeated_set.fits_level(response.questionnaire, feature, level)
+      }
+    }
+  }
+
+  used = responses.filter_map(response => choices_to_fit(study, response))
+  prove every fitted in used { fitted.has_whole_offers(study.design.features) }
+  prove every feature: Int {
+    every level: u8 {
+      (any fitted in used { fitted.was_shown(feature, level) }) == any response in responses {
+        study.exclusions.accepts(response)
+          and study.repeated_set.fits_level(response.questionnaire, feature, level)
       }
     }
   }
@@ -82,6 +102,17 @@ pub fn attention_check_shapes_no_score(
 
   var study = copy draft
   study.open()
+  own = responses.map(response => choices_to_fit(study, response))
+  theirs = others.map(response => choices_to_fit(study, response))
+  prove every at, choices in own { choices == theirs[at] }
+  prove identical(own, theirs)
+  fitted = responses.filter_map(response => choices_to_fit(study, response))
+  other_fitted = others.filter_map(response => choices_to_fit(study, response))
+  prove identical(fitted, own.filter_map(choices => choices))
+  prove identical(other_fitted, theirs.filter_map(choices => choices))
+  prove identical(fitted, other_fitted)
   (one, other) = (analyze(study, responses), analyze(study, others))
+  prove identical(one.results.model, Model.of(study.design.features, fitted))
+  prove identical(other.results.model, Model.of(study.design.features, other_fitted))
   proof_only(identical(one.results.model, other.results.model))
 }

@@ -1,6 +1,7 @@
 import random { Rng }
 import ./design { Design, OffersPerSet }
 import ./exclusions { ExclusionRules }
+import ./fitted_choices { FittedChoices }
 import ./offers { Combination, Pick }
 import ./questionnaire { Questionnaire }
 import ./samples { design_of, pair }
@@ -75,7 +76,8 @@ fn drawn_blindly(design: Design, edit rng: Rng) -> Questionnaire {
 // Every level's, from a panel who always take the first offer.
 fn standard_errors(design: Design, asked: [Questionnaire]) -> List<F64> {
   used = asked.map(questionnaire => {
-    Unsealed { questionnaire, choices: List.filled(questionnaire.sets.size, 0), time_taken: 1m }
+    choices = List<u8>.filled(questionnaire.sets.size, 0)
+    FittedChoices.of(Unsealed { questionnaire, choices, time_taken: 1m }, :fitted_once)
   })
 
   Model.of(design.features, used).report(design.features).flat_map(feature => {

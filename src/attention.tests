@@ -1,13 +1,15 @@
 // The attention check keeps those who chose the same offer twice, which is usually a set's best. So
 // their answers to that set overstate their tastes, and these tests see that neither is fitted.
 import json
+import random
 import server/scenarios { Reply, TestClient, kill }
 import ./analysis
-import ./crowds { crowd, shopper }
+import ./crowds { shopper }
 import ./earlier { saved_earlier, with_either_release }
 import ./exclusions { ExclusionRules }
 import ./fans { add_fans, answer_by, ask_split, fans_choice, shop, study_of_fans }
 import ./forms { FeatureForm, Form, Named }
+import ./questionnaire
 import ./samples { design_of }
 import ./scenes { invite, open_study, refusal, sign_up, with_server }
 import ./study { Study }
@@ -17,7 +19,13 @@ test "the attention check doesn't exaggerate the tastes of those who pass it" {
   design = design_of([3, 2, 3, 4], 3, each(2, 8))
   var study = Study { title: "Shop", design, exclusions: ExclusionRules {} }
   study.open()
-  results = analysis.analyze(study, crowd(design, [(5_000, shopper())]).panel.values()).results
+  var rng = random.new(1)
+  panel = List.filled_by(5_000, _ => {
+    asked = questionnaire.build(design, edit rng)
+    shopper().respond(asked, edit rng)
+  })
+
+  results = analysis.analyze(study, panel).results
   expect 2_000 < results.counts.used < 3_000
   dearest = results.model.predict(design.features, [[0, 0, 1, 3], [0, 0, 1, 0]])[0]
   expect (dearest.share - 0.142).abs() < 4.0 * dearest.standard_error < 0.06

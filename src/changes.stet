@@ -28,6 +28,15 @@ spec fn opens_only_without_ties(before: State, after: State) -> Bool {
   }
 }
 
+// A study that had opened already may fit the first of the two answers that decide its check.
+spec fn opens_without_fitting_the_check(before: State, after: State) -> Bool {
+  every key: StudyKey {
+    if after.opened_study(key) is some(study) and before.opened_study(key) is none {
+      (study.repeated_set is :left_out) == study.exclusions.failed_attention
+    }
+  }
+}
+
 spec fn State.opened_study(self, key: StudyKey) -> Study? {
   study = peek(try @studies.row(key))
   if study.status is :draft { none } else { study }
@@ -129,7 +138,7 @@ fn judges_each_response(before: State, after: State) -> Bool {
     Results { counts, model } = peek(row)
     row.owner == key.0
       and counts == Counts.of(verdicts)
-      and model.choice_count == counts.used * study.design.set_count
+      and model.choice_count == counts.used * study.fitted_set_count()
   })
 }
 
@@ -159,7 +168,7 @@ fn segments_used_responses(before: State, after: State) -> Bool {
     segments.size == count
       and segments.flat_map(segment => segment.members).sorted() == used.map(((key, _)) => key.2)
       and segments.all(
-        each => each.model.choice_count == each.members.size * study.design.set_count
+        each => each.model.choice_count == each.members.size * study.fitted_set_count()
       )
   })
 }

@@ -2,8 +2,9 @@
 import random { Rng }
 import ./design { Design }
 import ./exclusions { Unsealed }
+import ./fitted_choices { FittedChoices }
 import ./offers { Offer }
-import ./questionnaire
+import ./questionnaire { Questionnaire }
 import ./samples { design_of }
 import ./split { Panel }
 
@@ -33,7 +34,13 @@ pub fn shopper(
   :scores([brand, [0.4, -0.4], [-0.5, 0.0, 0.5], price])
 }
 
-// `camps` has the position of each response's camp.
+// A finished response, in which the repeated set was answered afresh.
+pub fn Taste.respond(self, take asked: Questionnaire, edit rng: Rng) -> Unsealed {
+  choices = asked.sets.map(set => u8(@choose(set, edit rng)))
+  Unsealed { questionnaire: asked, choices, time_taken: 1m }
+}
+
+// The panel of a study with no attention check. `camps` has the position of each response's camp.
 pub data Crowd { panel: Panel, camps: List<Int> }
 
 // Each camp has a number of people and their taste. They're listed one camp after another.
@@ -42,9 +49,8 @@ pub fn crowd(design: Design, camps: [(Int, Taste)], seed: Int = 1) -> Crowd {
   for camp, (people, taste) in camps {
     for _ in 0..people {
       asked = questionnaire.build(design, edit rng)
-      choices = asked.sets.map(set => u8(taste.choose(set, edit rng)))
       id = made.camps.size.zero_pad(4)
-      made.panel[id] = Unsealed { questionnaire: asked, choices, time_taken: 1m }
+      made.panel[id] = FittedChoices.of(taste.respond(asked, edit rng), :fitted_once)
       made.camps.push(camp)
     }
   }

@@ -1,5 +1,5 @@
-// Stands in for the release that didn't look for ties, so that a scene can have the studies that it
-// saved.
+// Stands in for the releases that didn't look for ties, took invisible names and fitted the
+// repeated set whatever the rules, so that a scene can have the studies that they saved.
 import error
 import json { Json }
 import server/auth

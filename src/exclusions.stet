@@ -54,13 +54,6 @@ spec fn Unsealed.chosen_offer(self, set: Int) -> Offer? {
   (try @questionnaire.sets.get(set)).get(try @choices.get(set))
 }
 
-// Whether an offer in one of the panelist's sets had this level. The repeat has no new ones.
-pub spec fn Unsealed.was_shown(self, feature: Int, level: u8) -> Bool {
-  any set in 0..@questionnaire.sets.size - 1 {
-    any offer in @questionnaire.sets[set] { offer.get(feature) == level }
-  }
-}
-
 // The rule on saved questionnaires sees to this.
 pub spec fn Unsealed.has_whole_offers(self, features: [Feature]) -> Bool {
   every set in @questionnaire.sets {

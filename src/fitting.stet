@@ -130,7 +130,7 @@ fn used_panel(state: State, closed: ClosedStudy) -> Panel {
   var panel = Panel()
   for at, key in closed.panelists {
     if state.verdicts.get(key) == Private(key.0, Verdict.used) {
-      panel[key.2] = closed.responses[at]
+      panel[key.2] = closed.study.fitted_choices(closed.responses[at])
     }
   }
 

@@ -2,8 +2,8 @@
 part observations
 
 import json { Json }
-import ./exclusions { Unsealed }
 import ./features { Feature, first_slots_of }
+import ./fitted_choices { Choice, FittedChoices }
 import ./logit { Fit, Observation, Slots }
 import ./matrix
 import ./offers { Offer }
@@ -11,15 +11,14 @@ import ./offers { Offer }
 // `times_shown` goes by slot, and counts the offers behind the fit that had each level.
 pub data Model { fit: Fit, choice_count: Int, times_shown: List<Size> }
 
-// The responses have to be complete.
-pub fn Model.of(features: [Feature], used: [Unsealed]) -> Model {
+pub fn Model.of(features: [Feature], used: [FittedChoices]) -> Model {
   // There's one fit, and it gets each choice once.
   claim logit.fit.calls.size == 1
   claim before logit.fit(_, observations) { are_choices_of(features, used, observations) }
   claim any logit.fit(_, _) returned fit { identical(result.fit, fit) }
   claim result.choice_count == fitted_count(used)
 
-  // The model knows just the levels that these panelists were shown.
+  // The model knows just the levels that were in these choices' sets.
   claim if every response in used { response.has_whole_offers(features) } {
     every feature in 0..features.size {
       every level: u8 {
@@ -39,7 +38,7 @@ pub fn Model.of(features: [Feature], used: [Unsealed]) -> Model {
 
 // The log of the chance of all of a response's fitted choices. The prior leaves a level that wasn't
 // shown at 0, which is its feature's average.
-pub fn Model.log_chance(self, features: [Feature], response: Unsealed) -> F64 {
+pub fn Model.log_chance(self, features: [Feature], response: FittedChoices) -> F64 {
   logit.log_likelihood(@fit.scores, observe_one(features, response))
 }
 

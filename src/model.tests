@@ -1,10 +1,12 @@
+import ./exclusions { Unsealed }
 import ./questionnaire { Questionnaire }
 import ./samples { numbered_features }
 
 // A response that chose the first offer from each of these sets, and from the repeat of the first.
-fn preferring(sets: List<List<Offer>>) -> Unsealed {
+fn preferring(sets: List<List<Offer>>) -> FittedChoices {
   questionnaire = Questionnaire { sets: sets + [sets[0].reversed()], repeated: 0 }
-  Unsealed { questionnaire, choices: List.filled(sets.size, u8(0)) + [1], time_taken: 1m }
+  choices = List.filled(sets.size, u8(0)) + [1]
+  FittedChoices.of(Unsealed { questionnaire, choices, time_taken: 1m }, :fitted_once)
 }
 
 test "a level that wasn't shown has no score, and the repeat isn't counted" {
@@ -17,7 +19,7 @@ test "a level that wasn't shown has no score, and the repeat isn't counted" {
 
 test "if no level makes a difference, no feature has an importance" {
   features = numbered_features([2])
-  used = each<List<Unsealed>>([], [preferring([[[0], [1]]]), preferring([[[1], [0]]])])
+  used = each<List<FittedChoices>>([], [preferring([[[0], [1]]]), preferring([[[1], [0]]])])
   expect Model.of(features, used).report(features)[0].importance is none
 }
 

@@ -1,36 +1,30 @@
-// Turns the used responses into what the fit takes, and says what it means to do that faithfully.
+// Turns the fitted choices into what the fit takes, and says what it means to do that faithfully.
 part of model
 
 spec fn slot_of(features: [Feature], feature: Int, level: u8) -> Int {
   features[..feature].sum(each => each.levels.size) + level
 }
 
-// How many choices these responses made, apart from their repeats.
-spec fn fitted_count(used: [Unsealed]) -> Int {
-  used.sum(response => response.questionnaire.sets.size - 1)
-}
+spec fn fitted_count(used: [FittedChoices]) -> Int { used.sum(response => response.choices.size) }
 
-// The observations are the responses' choices in order, each with the set that it was made from,
-// and without the repeats.
-spec fn are_choices_of(features: [Feature], used: [Unsealed], observations: [Observation]) -> Bool {
+// The observations are the responses' choices in order, each with the set that it was made from.
+spec fn are_choices_of(
+  features: [Feature],
+  used: [FittedChoices],
+  observations: [Observation],
+) -> Bool {
   observations.size == fitted_count(used) and every index, response in used {
-    every set in 0..response.questionnaire.sets.size - 1 {
+    every set, choice in response.choices {
       observations.get(fitted_count(used[..index]) + set) is some(observation)
-        and is_choice(features, response, set, observation)
+        and is_choice(features, choice, observation)
     }
   }
 }
 
-spec fn is_choice(
-  features: [Feature],
-  response: Unsealed,
-  set: Int,
-  observation: Observation,
-) -> Bool {
-  response.choices.get(set) == observation.chosen
-    and response.questionnaire.sets.get(set) is some(shown)
-    and shown.size == observation.offers.size
-    and every at, offer in shown { are_slots_of(features, offer, observation.offers[at]) }
+spec fn is_choice(features: [Feature], choice: Choice, observation: Observation) -> Bool {
+  choice.chosen == observation.chosen
+    and choice.shown.size == observation.offers.size
+    and every at, offer in choice.shown { are_slots_of(features, offer, observation.offers[at]) }
 }
 
 spec fn are_slots_of(features: [Feature], offer: [u8], slots: [u8]) -> Bool {
@@ -38,8 +32,7 @@ spec fn are_slots_of(features: [Feature], offer: [u8], slots: [u8]) -> Bool {
     and every feature, level in offer { slots[feature] == slot_of(features, feature, level) }
 }
 
-// The repeated set only checks attention, so it's left out here, or it would count twice.
-fn observe(features: [Feature], used: [Unsealed]) -> List<Observation> {
+fn observe(features: [Feature], used: [FittedChoices]) -> List<Observation> {
   claim are_choices_of(features, used, result)
   claim has_levels_of(features, used, result)
 
@@ -55,16 +48,15 @@ fn observe(features: [Feature], used: [Unsealed]) -> List<Observation> {
   observations
 }
 
-pub fn observe_one(features: [Feature], response: Unsealed) -> List<Observation> {
-  claim result.size == response.questionnaire.sets.size - 1
-  claim every set, observation in result { is_choice(features, response, set, observation) }
+pub fn observe_one(features: [Feature], response: FittedChoices) -> List<Observation> {
+  claim result.size == response.choices.size
+  claim every set, observation in result { is_choice(features, response.choices[set], observation) }
   claim has_levels_of(features, [response], result) by { slots_are_in_order(features) }
 
   first_slots = first_slots_of(features)
-  sets = response.questionnaire.sets
-  List.filled_by(sets.size - 1, at => Observation {
-    offers: sets[at].map(offer => slots_of(first_slots, offer)),
-    chosen: response.choices[at],
+  response.choices.map(choice => Observation {
+    offers: choice.shown.map(offer => slots_of(first_slots, offer)),
+    chosen: choice.chosen,
   })
 }
 
@@ -83,8 +75,12 @@ spec fn has_slot(observations: [Observation], slot: Int) -> Bool {
   }
 }
 
-// The observations have a level's slot exactly when one of these panelists was shown that level.
-spec fn has_levels_of(features: [Feature], used: [Unsealed], observations: [Observation]) -> Bool {
+// The observations have a level's slot exactly when one of these choices' sets had that level.
+spec fn has_levels_of(
+  features: [Feature],
+  used: [FittedChoices],
+  observations: [Observation],
+) -> Bool {
   if every response in used { response.has_whole_offers(features) } {
     every feature in 0..features.size {
       every level: u8 {

@@ -35,7 +35,7 @@ test "every response is counted as used or excluded, once the study closes" with
     results = ann.get("{study}/results")
     expect ["invited", "responses", "used", "excluded", "choices_fitted"].map(
       name => results.int_at(name)
-    ) == [6, 5, 2, 3, 8]
+    ) == [6, 5, 2, 3, 6]
     expect results.json_at("excluded_for") == `{"incomplete":1,"failed_attention":1,"too_fast":1}`
 
     for panelist in json.parse(ann.get("{study}/panelists").body).at("panelists").items() {

@@ -29,7 +29,7 @@ test "the used responses are split into their camps, and no other answer changes
     reply = ask_split(ann, study, 2)
     expect reply.status() == 200
     expect reply.int_at("used") == 100 and reply.int_at("segments.size") == 2
-    expect (number_at(reply, "bic") - 214.0).abs() < 2.0 and number_at(reply, "pooled_bic") > 1300.0
+    expect (number_at(reply, "bic") - 214.0).abs() < 2.0 and number_at(reply, "pooled_bic") > 1170.0
     for at, members in [60, 40] {
       expect reply.int_at("segments.{at}.number") == at + 1
       expect reply.int_at("segments.{at}.members") == members

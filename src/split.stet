@@ -1,6 +1,6 @@
 // A study's used responses, divided into segments that each have their own model.
-import ./exclusions { Unsealed }
 import ./features { Feature }
+import ./fitted_choices { FittedChoices }
 import ./logit
 import ./matrix
 import ./model { Model, NotShown, Prediction }
@@ -19,7 +19,7 @@ pub data Segment { members: Members, model: Model }
 pub data Split { segments: List<Segment>, log_likelihood: F64 }
 
 // The used responses by their panelists' ids, in the order of the list of panelists.
-pub type Panel = Map<Text, Unsealed>
+pub type Panel = Map<Text, FittedChoices>
 
 // Each of the panel's responses is in one segment, once, and no other response is in any.
 pub spec fn Split.divides(self, panel: Panel) -> Bool {
@@ -108,7 +108,7 @@ fn Segment.of(features: [Feature], panel: Panel, members: Members) -> Segment {
 
 pub fn Segment.size(self, used: Int) -> F64 { F64(@members.size) / F64(used) }
 
-fn Segment.log_match(self, features: [Feature], response: Unsealed, used: Int) -> F64 {
+fn Segment.log_match(self, features: [Feature], response: FittedChoices, used: Int) -> F64 {
   @size(used).ln() + @model.log_chance(features, response)
 }
 

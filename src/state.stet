@@ -115,6 +115,9 @@ pub State is saved_state.Stored {
     // This one is only proved, since looking for ties would hold up every other change.
     proved require opens_only_without_ties(before, after)
 
+    // This is only proved too, so that a test can save a study as an earlier release opened it.
+    proved require opens_without_fitting_the_check(before, after)
+
     kept_choices = tx.keeps_rule(
       "a response is only added to, by its panelist, while the study is open",
       only_adds_choices(before, after, tx.user_id),

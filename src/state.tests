@@ -106,6 +106,7 @@ test "only a draft can be edited" {
   edited = each(
     Study { ..sample_study(status), design: design_of([2, 3], 2, 2) },
     Study { ..sample_study(status), exclusions: ExclusionRules { min_seconds: 5 } },
+    Study { ..sample_study(status), repeated_set: :left_out },
   )
 
   expect is_allowed(with_study(status), "ann", state => state.put_study("s", edited))
@@ -281,6 +282,17 @@ test "the results count each verdict under its own name" {
 test "the results are fitted to as many choices as the used responses made, without the repeat" {
   choice_count = each(0..9)
   expect (choice_count == 2) == is_allowed(with_each_verdict(), "", state => {
+    state.put_results(Verdict.all, choice_count)
+    state.put_earned_verdicts()
+  })
+}
+
+test "a study that leaves out the repeated set has one choice fewer fitted for each response" {
+  var before = with_each_verdict()
+  study = before.peek_study(("ann", "s")) else panic("it was saved")
+  before.put_study("s", Study { ..study, repeated_set: :left_out })
+  choice_count = each(0..4)
+  expect (choice_count == 1) == is_allowed(before, "", state => {
     state.put_results(Verdict.all, choice_count)
     state.put_earned_verdicts()
   })

@@ -1,14 +1,23 @@
 // A study, as it's stored.
 import error
 import ./design { Design }
-import ./exclusions { ExclusionRules }
+import ./exclusions { ExclusionRules, Unsealed }
 import ./features { Name }
+import ./fitted_choices { FittedChoices, RepeatedSet }
 import ./ties { KnownTies, Ties }
 
 // A study goes through these in order, and never goes back.
 pub type Status = draft | open | closed
 
-pub data Study { title: Name, design: Design, exclusions: ExclusionRules, status: Status = :draft }
+pub data Study {
+  title: Name,
+  design: Design,
+  exclusions: ExclusionRules,
+  status: Status = :draft,
+
+  // Opening sets this. A study that opened before it was saved has the default, and has to keep it.
+  repeated_set: RepeatedSet = :fitted_once,
+}
 
 // Fails with 409 unless the study has this status.
 pub fn Study.check_is(self, status: Status) {
@@ -29,5 +38,15 @@ pub fn Study.open(edit self, known: KnownTies? = none) {
   @check_is(:draft)
   features.check_names(@design.features)
   Ties.recall(@design, known).check()
+  @repeated_set = if @exclusions.failed_attention { :left_out } else { :fitted_once }
   @status = :open
+}
+
+pub fn Study.fitted_choices(self, response: Unsealed) -> FittedChoices {
+  FittedChoices.of(response, @repeated_set)
+}
+
+// How many of a used response's choices are fitted.
+pub fn Study.fitted_set_count(self) -> Int {
+  if @repeated_set is :left_out { @design.set_count - 1 } else { @design.set_count }
 }
