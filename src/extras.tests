@@ -1,10 +1,11 @@
 // Where an offer may have only one or two of several extras, the most even sets never show one with
 // fewer, and those offers are all that measures the extras.
+import error
 import random { Rng }
 import ./analysis
 import ./crowds { Taste }
 import ./design { Design, OffersPerSet, SetCount }
-import ./exclusions { ExclusionRules }
+import ./exclusions { ExclusionRules, Unsealed }
 import ./model { Model }
 import ./offers { Combination, Offer, Pick }
 import ./questionnaire { Questionnaire }
@@ -57,4 +58,69 @@ test "extras are measured, though an offer has at most one or two" {
   plain: Offer = List.filled(count, u8(0)) + [1]
   with_extra = model.predict(design.features, [[u8(1)] + plain[1..], plain])[0]
   expect (with_extra.share - 0.731).abs() < 4.0 * with_extra.standard_error
+}
+
+// Up to eleven extras that have up to three kinds each, and often a price, which is last.
+fn random_extras(most: Int, edit rng: Rng) -> (List<Int>, List<Combination>) {
+  loop {
+    kinds = [1, 1, 3][rng.below(3)]
+    extras = List.filled_by(rng.between(most + 1, 11), _ => 1 + rng.between(1, kinds))
+    forbidden = ways_to_have(most + 1, extras)
+    prices: List<Int> = if rng.below(4) == 0 { [] } else { [rng.between(2, 5)] }
+    if forbidden.size <= 1_000 { return (extras + prices, forbidden) }
+  }
+}
+
+// This lists them, and uses none of the program's searches.
+fn allowed_offers(design: Design) -> List<Offer> {
+  var found: List<Offer> = [[]]
+  for feature in design.features {
+    found = found
+      .flat_map(offer => List.filled_by(feature.levels.size, level => offer + [u8(level)]))
+      .filter(offer => not design.forbidden.any(picks => offers.has_combination(offer, picks)))
+  }
+
+  found
+}
+
+fn drawn_at_random(design: Design, allowed: [Offer], edit rng: Rng) -> Questionnaire {
+  sets = List.filled_by(design.set_count, _ => rng.sample(allowed, design.offers_per_set))
+  Questionnaire { sets: sets + [sets[0].reversed()], repeated: 0 }
+}
+
+// Every level's, from a panel who always take the first offer.
+fn standard_errors(study: Study, asked: [Questionnaire]) -> List<F64> {
+  used = asked.map(questionnaire => {
+    choices = List<u8>.filled(questionnaire.sets.size, 0)
+    study.fitted_choices(Unsealed { questionnaire, choices, time_taken: 1m })
+  })
+
+  Model.of(study.design.features, used).report(study.design.features).flat_map(feature => {
+    feature.levels.map(level => level.standard_error else F64.infinity())
+  })
+}
+
+test "with at most one or two extras, no standard error is twice what random sets give" (
+  seed: Int,
+  offers_per_set: OffersPerSet,
+  has_check: Bool,
+) {
+  set_time_limit(120s)
+  var rng = random.new(seed)
+  (level_counts, forbidden) = random_extras(rng.between(1, 2), edit rng)
+
+  // The fewer sets there are, the more it matters which one the attention check leaves out.
+  set_count = if rng.chance(0.5) { rng.between(2, 4) } else { rng.between(5, 30) }
+  design = design_of(
+    level_counts, offers_per_set, set_count, forbidden,
+  ) catch error.Error { status: 422, .. } {
+    return
+  }
+
+  (study, allowed) = (opened(design, has_check), allowed_offers(design))
+  people = 3_000 / (study.fitted_set_count() * offers_per_set)
+  built = List.filled_by(people, _ => questionnaire.build(design, edit rng))
+  drawn = List.filled_by(people, _ => drawn_at_random(design, allowed, edit rng))
+  at_random = standard_errors(study, drawn)
+  for slot, error in standard_errors(study, built) { expect error <= 2.0 * at_random[slot] }
 }
