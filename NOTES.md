@@ -17,6 +17,7 @@
 14. Once my study has closed, its tally agrees with its results.
 15. Asking for a tally changes nothing.
 16. In a study that I open from now on, no choice that decides the attention check shapes a score.
+17. If my offers may have at most one or two of several extras, no score's standard error is over twice what random sets give.
 
 ## Other rules
 - A sealed choice can't be changed, and nothing is worked out from it until the study closes. No route shows one panelist's choices, even after closing, though their segment shows their tastes. How far a panelist has got isn't sealed, and nor is how long they took.
@@ -34,7 +35,7 @@
 - Names in a study that differ only in case, spacing or invisible characters are refused, when a draft is saved and when it's opened. Other lookalikes, such as a Latin and a Cyrillic "a", aren't. Elsewhere, a name has to be spelled exactly as in the study.
 - A title, feature name or level that has only spaces and invisible characters is refused as blank, when a draft is created or replaced. A study or a draft that was already saved with one still opens and works.
 - Balance is a goal, which forbidden combinations or very few possible offers can put out of reach. A panelist then gets the most even of several tries.
-- In the first quarter of a panelist's sets, the features that forbidden combinations name are left to chance, and the later sets even them out as far as they can. Strict balance could hide the very offers that tell two features apart.
+- Measuring comes before balance, which could hide the very offers that tell two features apart. In the last third of a panelist's sets, the features that forbidden combinations name are left to chance, and the other sets even them out as far as they can. If a feature's levels would still be over two showings apart, the last half are left to chance. The repeated set is never one of those.
 - The repeated set comes last, is one from the first half, and has every offer in a new position. Its second answer is never fitted, or counted in `times_shown`. Whether its first is gets settled when the study opens, so a draft that an earlier release saved gets today's rule.
 - A set has no "none of these" choice, so predicted shares add up to 1.
 - A second choice for a set gets 409 `already_chosen`, even if it's the same one. After a lost reply, `GET /survey` shows where to go on. A panelist's routes ignore an idempotency key.

@@ -124,6 +124,13 @@ In general, an offer's total is the sum of its levels' scores. A feature is *tie
 
 A draft that an earlier release saved gets the same refusal when it's opened, and can still be edited. A study that had already opened goes on as before. If it has tied features, their scores and importance can't be trusted, and only their large standard errors show it.
 
+## Forbidden combinations and balance
+With nothing forbidden, each panelist sees a feature's levels equally often, to within one. With forbidden combinations, balance can hide the offers that you most need. If an offer has at most one of several extras, the most even sets never show the plain offer, which is all that measures the extras. So a third to a half of each panelist's sets are drawn at random from the allowed offers, and the others even out the levels as far as they can.
+
+With at most one or two extras, no score's standard error is over twice what wholly random sets would give. It's usually 1.1 to 1.4 times. The worst was 1.7, both in 440 such designs and in 818 with up to 30 combinations forbidden at random.
+
+**An offer can still go unmeasured if no small change leads to it.** The draw moves among the allowed offers by changing one feature at a time, so it seldom reaches an offer that's two or more changes from all the rest. If an offer has either no extras or exactly two, the extras' standard errors were 1.4 times those of random sets with 5 extras, about 2.6 times with 8, and 4 to 12 times with 11. Nothing refuses such a design, and only the standard errors show it, after closing. Allow the offers in between, such as those with one extra.
+
 ## Reading the results
 - A response is excluded if it's `incomplete`, if it `failed_attention` by choosing different offers from the repeated set, or if it was `too_fast`, taking less than `min_seconds` from its start to its last choice. Only the first can't be turned off.
 - With `failed_attention` on, neither answer to the repeated set is fitted, since people who chose the same offer twice have mostly chosen the set's best, which would exaggerate their tastes. So a used response to 8 sets adds 7 to `choices_fitted`, and the repeated set isn't in `times_shown` or in anything about a split. With the check off, the first answer is fitted.
@@ -202,7 +209,7 @@ The numbers are those of the rules in NOTES.md. Every proof here has these limit
 **7 and 8. No study opens with a tied feature, and no other feature is called tied**
 - *Proved:* no route or job opens a study unless the search for ties, run on that very design, finishes and finds none.
 - *Only tested:* that the search finds just the tied features, and that the refusal names them. Random designs of up to five features are checked through the routes against a list of all their offers, and designs of twelve against known answers. So is refusing to save such a draft.
-- **Having no tie doesn't ensure that a feature gets measured.** Ties are about the offers that are allowed, and panelists may hardly ever see some of those. If an offer can have at most one of many extras, the offer with none is seldom shown, and the extras' scores can be far off. Only their large standard errors show it. REVIEWS.md has this bug.
+- Having no tie doesn't ensure that a feature is measured well, since ties are about the offers that are allowed, and not those that are shown. See 17.
 
 **9. A study that has opened keeps working**
 - *Proved:* its design doesn't change, as under 2, and nor does whether its repeated set is fitted. *Checked at run time:* nor do its results, as under 4.
@@ -237,9 +244,12 @@ The numbers are those of the rules in NOTES.md. Every proof here has these limit
 - *Checked by the compiler:* the fit and the split only take choices that one function has picked out of a response. *Checked at run time:* the results and each segment have as many fitted choices as the study's rule gives.
 - *Only tested:* that a split is given the same choices as the study's own fit, and that the shares then come out right for people who choose afresh at the repeat.
 
+**17. Extras are measured**
+- *Only tested:* random designs with at most one or two of up to 11 extras, with the attention check on and off, against sets drawn from a list of all their offers. The rule is about a panel of some size, since a handful of people may not be shown the plain offer at all.
+
 **Also only tested**
 - That levels, pairs of levels and positions are balanced, and that no set but the last is a repeat.
-- That, with up to three forbidden combinations among three features, each score's standard error is under three times what random sets would give. With more, it can be far worse, as under 7 and 8.
+- That, with up to three forbidden combinations among three features, each score's standard error is under three times what random sets would give.
 - That, ties apart, a design of three features is accepted exactly when it can be carried out, against a list of all its offers. That one of twelve passes those checks when some of them are limited to a few products, and that other valid requests are accepted.
 - The scores, shares and standard errors, against textbook cases and simulated panels with known tastes.
 - That the search finds clear camps, even small and uneven ones, and that `bic` is lowest for their number. It can still miss camps of about 10 in a large panel, and answer `segment_too_small`.

@@ -1,5 +1,6 @@
 // Finds an offer that has no forbidden combination, by backtracking. That can take exponential time
 // if the combinations are tangled enough, so a search has a limited number of steps.
+import random { Rng }
 import ./features { Feature }
 import ./offers { Combination, Offer, Pick }
 
@@ -103,6 +104,34 @@ fn Search.next_feature(self, partial: PartialOffer, open: [OpenLevels], order: [
     is_free = links == 0 and left == @level_counts[feature]
     if is_free { F64.infinity() } else { F64(left) / F64(links + 1) }
   })
+}
+
+// With "at most two of eleven extras", a few of these are enough to forget how many there were.
+const changes_per_feature = 10
+
+// Changes these features of an allowed offer at random, one at a time, skipping each change that's
+// forbidden or that `may_take` refuses. Any change is as likely as the one that undoes it, so the
+// offers that it can reach end up about equally likely. `find` is far from that, however its levels
+// are ranked: it only finds the offer with no extras if it turns down every one in a row.
+pub fn Search.wander(
+  self,
+  take offer: Offer,
+  features: [Size],
+  may_take: fn(Pick) -> Bool,
+  edit rng: Rng,
+) -> Offer {
+  for _ in 0..changes_per_feature * features.size {
+    feature = features[rng.below(features.size)]
+    level = u8(rng.below(@level_counts[feature]))
+    if level == offer[feature] or not may_take(Pick { feature, level }) { continue }
+
+    before = replace(edit offer[feature], level)
+    if @forbidden_with[feature][level].any(picks => offers.has_combination(offer, picks)) {
+      offer[feature] = before
+    }
+  }
+
+  offer
 }
 
 // Closes each level that's all that `partial` lacks of one of these combinations.

@@ -33,7 +33,7 @@ pub fn build(design: Design, edit rng: Rng) -> Questionnaire {
     result.sets[result.repeated].has(offer) and result.sets[result.repeated][at] != offer
   }
 
-  var sets = balanced_sets(design, edit rng)
+  var sets = choose_sets(design, edit rng)
 
   // It comes from the first half, so that it isn't fresh in the panelist's mind.
   repeated = rng.below(design.set_count / 2)
@@ -55,35 +55,73 @@ const steps_per_offer = 1_000
 // No more drafts are begun after this many steps. Eight of the largest usually take 60,000.
 const steps_for_drafts = 100_000
 
-// A draft can end up uneven, if all of the sets that would even it out are forbidden or used. So
-// this returns the first draft that's even, or else the best of several.
-fn balanced_sets(design: Design, edit rng: Rng) -> List<List<Offer>> {
+// Strict balance can squeeze out offers that are allowed. If free delivery never comes with the
+// long warranty, the only way to show each half the time is never to show an offer that has
+// neither, and then no choice can tell the two features apart. So a third of the sets are left to
+// chance, which alone gives standard errors about 1.7 times those of random sets. If the rest can't
+// nearly even those out, balance is at odds with measuring, and half are, which gives 1.4.
+fn choose_sets(design: Design, edit rng: Rng) -> List<List<Offer>> {
   claim result.size == design.set_count
 
   var search = Search(design.features, design.forbidden, steps_per_offer)
-  opening = opening_sets(design, edit search, edit rng)
-  var best = draft(design, opening, edit search, edit rng)
-  for _ in 1..max_drafts {
-    if best.unevenness == 0 or search.steps_taken >= steps_for_drafts { break }
-    other = draft(design, opening, edit search, edit rng)
-    if other.unevenness < best.unevenness { best = other }
-  }
-
-  best.sets
+  half = chance_sets(design, edit search, edit rng)
+  third = half.first_items(design.set_count.ceil_div(3))
+  best = best_draft(design, third, edit search, edit rng)
+  if is_nearly_even(design, best.sets) or third.size == half.size { return best.sets }
+  best_draft(design, half, edit search, edit rng).sets
 }
 
-// Strict balance can squeeze out offers that are allowed. If free delivery never comes with the
-// long warranty, the only way to show each half the time is never to show an offer that has
-// neither, and then no choice can tell the two features apart. So in a quarter of the sets, the
-// features that forbidden combinations name are left to chance. Every draft begins with these.
-fn opening_sets(design: Design, edit search: Search, edit rng: Rng) -> List<List<Offer>> {
+// Whether each feature's levels are shown equally often, to within two.
+fn is_nearly_even(design: Design, sets: [List<Offer>]) -> Bool {
+  every feature in 0..design.features.size {
+    counts = times_shown(design, sets, feature).sorted()
+    counts[counts.size - 1] - counts[0] <= 2
+  }
+}
+
+fn times_shown(design: Design, sets: [List<Offer>], feature: Int) -> List<Int> {
+  List.filled_by(design.features[feature].levels.size, level => {
+    sets.sum(set => set.count(offer => offer[feature] == level))
+  })
+}
+
+// Returns half of the sets, with the features that forbidden combinations name left to chance.
+fn chance_sets(design: Design, edit search: Search, edit rng: Rng) -> List<List<Offer>> {
   claim result.size <= design.set_count
 
   if design.forbidden.is_empty() { return [] }
 
-  left_to_chance = Set.of(design.forbidden.flat_map(picks => picks.map(pick => pick.feature)))
+  balanced = propose_sets(design, design.set_count, Quotas(), edit search, edit rng)
+  quotas = quotas_of(design, balanced)
+  propose_sets(design, design.set_count.ceil_div(2), quotas, edit search, edit rng)
+}
+
+// For each feature that's left to chance, how many times a questionnaire has room for each level.
+type Quotas = Map<Size, List<Int>>
+
+// A level's quota is its even share, or more if even `balanced` sets have it more often, as they
+// do the "no" of an extra. Holding that to its even share would squeeze out the plain offer again.
+fn quotas_of(design: Design, balanced: [List<Offer>]) -> Quotas {
+  named = Set.of(design.forbidden.flat_map(picks => picks.map(pick => pick.feature)))
+  Map.of(named.keys(), feature => {
+    level_count = design.features[feature].levels.size
+    even_share = max(1, design.set_count * design.offers_per_set / level_count)
+    (feature, times_shown(design, balanced, feature).map(count => max(count, even_share)))
+  })
+}
+
+// Takes the first proposal for each set, and stops short if there's none.
+fn propose_sets(
+  design: Design,
+  count: Size,
+  left_to_chance: Quotas,
+  edit search: Search,
+  edit rng: Rng,
+) -> List<List<Offer>> {
+  claim result.size <= count
+
   var sets = List<List<Offer>>(), tally = Tally(design)
-  while sets.size < design.set_count.ceil_div(4) {
+  while sets.size < count {
     var set = propose_set(design, sets, tally, edit search, edit rng, left_to_chance) else break
     rng.shuffle(edit set)
     tally.add(set)
@@ -93,21 +131,45 @@ fn opening_sets(design: Design, edit search: Search, edit rng: Rng) -> List<List
   sets
 }
 
-data Draft { sets: List<List<Offer>>, unevenness: Int }
-
-fn draft(design: Design, opening: [List<Offer>], edit search: Search, edit rng: Rng) -> Draft {
-  require opening.size <= design.set_count
+// A draft can end up uneven, if all of the sets that would even it out are forbidden or used. So
+// this returns the first draft that's even, or else the best of several.
+fn best_draft(
+  design: Design,
+  by_chance: [List<Offer>],
+  edit search: Search,
+  edit rng: Rng,
+) -> Draft {
+  require by_chance.size <= design.set_count
   claim result.sets.size == design.set_count
 
-  var sets = copy opening, tally = Tally(design)
-  for set in opening { tally.add(set) }
+  last_step = search.steps_taken + steps_for_drafts
+  var best = draft(design, by_chance, edit search, edit rng)
+  for _ in 1..max_drafts {
+    if best.unevenness == 0 or search.steps_taken >= last_step { break }
+    other = draft(design, by_chance, edit search, edit rng)
+    if other.unevenness < best.unevenness { best = other }
+  }
+
+  best
+}
+
+data Draft { sets: List<List<Offer>>, unevenness: Int }
+
+fn draft(design: Design, by_chance: [List<Offer>], edit search: Search, edit rng: Rng) -> Draft {
+  require by_chance.size <= design.set_count
+  claim result.sets.size == design.set_count
+
+  var sets = copy by_chance, tally = Tally(design)
+  for set in by_chance { tally.add(set) }
   while sets.size < design.set_count {
     set = next_set(design, sets, tally, edit search, edit rng)
     tally.add(set)
     sets.push(set)
   }
 
-  Draft { sets, unevenness: tally.unevenness(design) }
+  // The sets that were left to chance go last, so that the repeated set is never one of them. With
+  // the attention check on, that set isn't fitted.
+  Draft { sets: sets[by_chance.size..] + by_chance, unevenness: tally.unevenness(design) }
 }
 
 // Returns a set that differs from the earlier ones, and evens out the levels as well as it can.
@@ -140,15 +202,15 @@ fn is_new(set: [Offer], earlier: [List<Offer>]) -> Bool {
 
 // Gives each feature the level that the panelist has seen least. Among those, it prefers one that
 // doesn't have its share of this set yet, and then one that's been seen least with the offer's
-// other levels. A feature that's left to chance gets any level that hasn't had its share of the
-// whole questionnaire. Returns none at a dead end, or if the search takes too long.
+// other levels. A feature that's left to chance gets any level that hasn't had its quota. Returns
+// none at a dead end, or if the search takes too long.
 fn propose_set(
   design: Design,
   earlier: [List<Offer>],
   tally: Tally,
   edit search: Search,
   edit rng: Rng,
-  left_to_chance: Set<Size> = Set(),
+  left_to_chance: Quotas = Quotas(),
 ) -> List<Offer>? {
   var set = List<Offer>()
   while set.size < design.offers_per_set {
@@ -163,23 +225,37 @@ fn propose_set(
         seen = tally.seen(pick) + in_set
         level_count = design.features[pick.feature].levels.size
         tie_breaker = tie_breakers[pick.feature][pick.level]
-        if left_to_chance.has(pick.feature) {
-          whole_share = max(1, design.set_count * design.offers_per_set / level_count)
-          return (seen / whole_share, false, 0, tie_breaker)
+        if left_to_chance.get(pick.feature) is some(quotas) {
+          return (seen / quotas[pick.level], false, 0, tie_breaker)
         }
 
         share = design.offers_per_set.ceil_div(level_count)
         (seen, in_set >= share, tally.seen_with(pick, partial), tie_breaker)
       },
-      offer => not set.has(offer) and is_new(set + [offer], earlier),
+      offer => can_join(offer, set, earlier),
     ) catch OutOfSteps(_) {
       none
     }
 
-    set.push(try found)
+    offer = try found
+    if left_to_chance.is_empty() {
+      set.push(offer)
+      continue
+    }
+
+    wandered = search.wander(offer, left_to_chance.keys(), pick => {
+      seen = tally.seen(pick) + set.count(other => other[pick.feature] == pick.level)
+      seen < left_to_chance[pick.feature][pick.level]
+    }, edit rng)
+
+    set.push(if can_join(wandered, set, earlier) { wandered } else { offer })
   }
 
   set
+}
+
+fn can_join(offer: Offer, set: [Offer], earlier: [List<Offer>]) -> Bool {
+  not set.has(offer) and is_new(set + [offer], earlier)
 }
 
 fn shuffled_range(size: Size, edit rng: Rng) -> List<Int> {
