@@ -168,6 +168,8 @@ A request waits up to 20 seconds, and then gets 409 `fitting` while the work goe
 **Predicting.** Each offer's `by_segment` is its share in each segment, and its `share` is their average, weighted by size. Its `standard_error` covers both the segments' scores and their sizes. If some segment's members were never shown a level, predicting for it gets 422 `level_not_shown`, which names the segment. Neither a prediction nor the list starts a split or waits for one: without a finished split of that count, they get 409 `not_segmented`.
 
 - **A better split may exist.** The search tries 16 to 40 starts, and keeps the likeliest split whose segments are large enough. So `segment_too_small` only means that it found none.
+- **Camps that overlap get wrong sizes and exaggerated scores,** and nothing in the reply warns of it. Each person goes wholly to the segment that they match best, so a small segment keeps just its keenest members. In eight simulated panels with 10 sets of 3, 1,000 people scored two brands 0.5 and −0.5, and 500 the reverse. The smaller segment had 192 to 364 members, and its −0.5 came out as −0.75 to −1.11, give or take about 0.04, though `bic` clearly favored the split. With scores of 1 and −1, the sizes and scores were right.
+- **Their shares in `by_segment` suffer too, but the overall `share` hardly does.** In those panels, a brand that should take 73% of the smaller camp was given 82% to 89%, and other offers were off by up to 30 points. The errors in size and score mostly cancel, so over 4,000 markets the overall share was off by 0.6 points on average, and 3.4 at worst, which was about four standard errors. So where camps may overlap, rely on `share`, and read `size`, the scores and `by_segment` only as a rough sketch.
 - **Standard errors take the membership as given.** They leave out the doubt about who belongs where, so they're too small if segments overlap. Even a panel that agrees may be split into segments that look different, so compare `bic` with `pooled_bic` first.
 - **A segment reveals its members' tastes.** No route shows anyone's choices, but the list says who is in each segment, and its scores say what they like. If segments of two splits differ by only a few people, comparing them tells more about those few.
 

@@ -1,6 +1,7 @@
 import ./crowds { Crowd, Taste, crowd, shop_design, shopper }
 import ./design { Design }
 import ./samples { design_of }
+import ./split { SplitPrediction }
 
 fn fans(sizes: [Int]) -> List<(Int, Taste)> {
   List.filled_by(sizes.size, brand => (sizes[brand], Taste.fan(u8(brand))))
@@ -90,4 +91,20 @@ test "three camps that overlap are found, and three is the count with the lowest
 test "a panel that agrees is best left whole" {
   panel = crowd(shop_design(), [(600, shopper())], seed: each(0..3)).panel
   expect bic_for(panel, 1) < bic_for(panel, 2)
+}
+
+// README.md gives these limits.
+test "camps that overlap a lot get wrong sizes and scores, but about the right overall shares" {
+  set_time_limit(120s)
+  features = shop_design().features
+  camps = [(1_000, shopper(brand: [0.5, -0.5, 0.0])), (500, shopper(brand: [-0.5, 0.5, 0.0]))]
+  panel = crowd(shop_design(), camps, seed: each(0..2)).panel
+  found = find_split(features, panel, 2) else panic("no split was found")
+  smaller = found.segments[1]
+  expect 190 < smaller.members.size < 370
+  expect smaller.model.report(features)[0].levels[0].score is some(score) and -1.15 < score < -0.7
+
+  // The second brand should take 73% of the smaller camp against the first, and 42% of everyone.
+  SplitPrediction { overall, by_segment } = found.predict(features, [[1, 0, 1, 1], [0, 0, 1, 1]])[0]
+  expect 0.8 < by_segment[1] < 0.9 and (overall.share - 0.423).abs() < 0.02
 }
