@@ -141,6 +141,21 @@ With at most one or two extras, no score's standard error is over twice what who
 - The model pools the whole panel, and its standard errors treat every choice as independent. They're too small if panelists' tastes differ a lot.
 - **A tiny panel's results can give its choices away.** There's no minimum panel, and with one used response, predictions can show all that the person chose. Analysts are also trusted with their panelists' tokens.
 
+## When to trust a standard error
+**Trust a standard error only if `choices_fitted` is at least 50 times the number of levels,** counting those of every feature. Features of 15, 3 and 4 levels need 1,100 choices, which is 158 used responses to 8 sets with the attention check on. Each segment of a split needs that many from its own members. Nothing enforces this, and a smaller panel's prediction can be far off and still look precise: five people who chose at random gave a share of 0.2%, give or take 0.4 points, when the truth was 50%.
+
+The rule was measured on nine designs of 4 to 180 levels, with simulated panels whose tastes ran from none to strong. This is how often a predicted share of two offers missed the truth:
+
+| Fitted choices for each level | By over two standard errors | By over four |
+|-|-|-|
+| 2 | 14% to 65% | 3% to 60% |
+| 10 | 4% to 35% | up to 20% |
+| 20 | 4% to 22% | up to 8% |
+| 50 | 4% to 12% | up to 2% |
+| If standard errors were exact | 5% | almost never |
+
+The highest figures are for the largest design with strong tastes. With 50, the other designs missed by over four standard errors less than 1% of the time.
+
 ## Segments
 One model for everyone misleads when shoppers disagree. If half are loyal to Acme and half to Bolt, it gives Bolt about a third of a market that has two Acme offers, when the truth is half. A split finds such camps from the choices, and fits a model to each. Every segment needs 10 members, so these calls need a closed study with a larger panel than the one above.
 
@@ -202,7 +217,7 @@ The numbers are those of the rules in NOTES.md. Every proof here has these limit
 
 **5. No prediction for a level that wasn't shown**
 - *Proved:* an offer's names are read as the right levels, and it's refused exactly when one of those wasn't in any fitted set of a used response. With a split, each segment has to have been shown each level. Both rely on the check of questionnaires under 1.
-- One showing is enough, so a prediction can rest on very little. Look at its `standard_error`.
+- One showing is enough, so a prediction can rest on very little. Its `standard_error` only shows that if the study has 50 fitted choices for each level. See [When to trust a standard error](#when-to-trust-a-standard-error).
 
 **6. Analysts are kept apart**
 - *Proved:* no route or job changes, closes or deletes a study, or invites to it or begins a split of it, for anyone but its analyst. The function that reads a saved row for an analyst refuses anyone else's.
@@ -255,6 +270,7 @@ The numbers are those of the rules in NOTES.md. Every proof here has these limit
 - That, ties apart, a design of three features is accepted exactly when it can be carried out, against a list of all its offers. That one of twelve passes those checks when some of them are limited to a few products, and that other valid requests are accepted.
 - The scores, shares and standard errors, against textbook cases and simulated panels with known tastes.
 - That the search finds clear camps, even small and uneven ones, and that `bic` is lowest for their number. It can still miss camps of about 10 in a large panel, and answer `segment_too_small`.
+- The limits that this page gives for overlapping camps and small panels, each on one of the designs that were measured.
 - That races, crashes and a failing disk lose no accepted choice.
 
 The quotas on studies and panelists are checked at run time.

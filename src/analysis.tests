@@ -1,7 +1,9 @@
 import random { Rng }
+import ./crowds { crowd, weights_of }
 import ./design { Design, OffersPerSet }
 import ./exclusions { ExclusionRules }
 import ./fitted_choices { FittedChoices }
+import ./model { NotShown }
 import ./offers { Combination, Pick }
 import ./questionnaire { Questionnaire }
 import ./samples { design_of, pair }
@@ -132,4 +134,42 @@ test "every response is counted, and the excluded ones leave the model alone" (p
   expect results.counts.used == careful.size
   expect results.counts.excluded() == panel.size - careful.size
   expect results.model == analyze(study, careful).results.model
+}
+
+// How many standard errors each of many predictions is from the truth. They're from 30 panels of
+// this size, each with its own tastes, whose scores have a standard deviation of `strength`.
+fn misses(design: Design, people: Int, strength: F64) -> List<F64> {
+  var rng = random.new(1), found = List<F64>()
+  for seed in 0..30 {
+    scores = design.features.map(feature => feature.levels.map(_ => strength * rng.normal()))
+    panel = crowd(design, [(people, :scores(scores))], seed).panel
+    model = Model.of(design.features, panel.values())
+    for _ in 0..40 {
+      market: List<Offer> = List.filled_by(2, _ => {
+        design.features.map(feature => u8(rng.below(feature.levels.size)))
+      })
+
+      if market[0] == market[1] { continue }
+      predicted = model.predict(design.features, market) catch NotShown(_) { continue }
+      weights = weights_of(scores, market)
+      found.push(
+        (predicted[0].share - weights[0] / weights.sum()).abs() / predicted[0].standard_error
+      )
+    }
+  }
+
+  found
+}
+
+fn percent_over(limit: F64, values: [F64]) -> Int {
+  100 * values.count(value => value > limit) / values.size
+}
+
+// README.md gives this rule.
+test "a standard error can be trusted with 50 fitted choices for each level, and not with 2" {
+  set_time_limit(120s)
+  (design, strength) = (design_of([15, 3, 4], 3, 8), each(0.0, 1.0))
+  enough = misses(design, (50 * 22).ceil_div(8), strength)
+  expect percent_over(2.0, enough) < 9 and percent_over(4.0, enough) < 1
+  expect percent_over(4.0, misses(design, 5, strength)) >= 5
 }
