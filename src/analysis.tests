@@ -1,8 +1,7 @@
 import random { Rng }
-import ./crowds { crowd, weights_of }
+import ./crowds { crowd, standard_errors, weights_of }
 import ./design { Design, OffersPerSet }
 import ./exclusions { ExclusionRules }
-import ./fitted_choices { FittedChoices }
 import ./model { NotShown }
 import ./offers { Combination, Pick }
 import ./questionnaire { Questionnaire }
@@ -75,18 +74,6 @@ fn drawn_blindly(design: Design, edit rng: Rng) -> Questionnaire {
   Questionnaire { sets, repeated: 0 }
 }
 
-// Every level's, from a panel who always take the first offer.
-fn standard_errors(design: Design, asked: [Questionnaire]) -> List<F64> {
-  used = asked.map(questionnaire => {
-    choices = List<u8>.filled(questionnaire.sets.size, 0)
-    FittedChoices.of(Unsealed { questionnaire, choices, time_taken: 1m }, :fitted_once)
-  })
-
-  Model.of(design.features, used).report(design.features).flat_map(feature => {
-    feature.levels.map(level => level.standard_error else F64.infinity())
-  })
-}
-
 test "whatever is forbidden, balance leaves no score much less certain than a blind draw would" (
   seed: Int,
   offers_per_set: OffersPerSet,
@@ -101,9 +88,10 @@ test "whatever is forbidden, balance leaves no score much less certain than a bl
   }
 
   design = design_of(level_counts, offers_per_set, rng.between(2, 10), forbidden) catch _ { return }
+  study = Study { ..sample_study(), design }
   balanced = List.filled_by(80, _ => questionnaire.build(design, edit rng))
-  blind = standard_errors(design, List.filled_by(80, _ => drawn_blindly(design, edit rng)))
-  for slot, error in standard_errors(design, balanced) { expect error < 3.0 * blind[slot] }
+  blind = standard_errors(study, List.filled_by(80, _ => drawn_blindly(design, edit rng)))
+  for slot, error in standard_errors(study, balanced) { expect error < 3.0 * blind[slot] }
 }
 
 type Conduct = careful | quits | hurries | always_picks_the_first

@@ -3,10 +3,12 @@ import random { Rng }
 import ./design { Design }
 import ./exclusions { Unsealed }
 import ./fitted_choices { FittedChoices }
+import ./model { Model }
 import ./offers { Offer }
 import ./questionnaire { Questionnaire }
 import ./samples { design_of }
 import ./split { Panel }
+import ./study { Study }
 
 // A fan takes the first offer that has their level of the first feature, or else the first offer.
 // Anyone else chooses by the logit model, with a score for each level of each feature.
@@ -22,6 +24,18 @@ fn Taste.choose(self, set: [Offer], edit rng: Rng) -> Int {
 // An offer's chance is in proportion to its weight.
 pub fn weights_of(scores: [List<F64>], set: [Offer]) -> List<F64> {
   set.map(offer => List.filled_by(offer.size, at => scores[at][offer[at]]).sum().exp())
+}
+
+// Every level's, from a panel who always take the first offer.
+pub fn standard_errors(study: Study, asked: [Questionnaire]) -> List<F64> {
+  used = asked.map(questionnaire => {
+    choices = List<u8>.filled(questionnaire.sets.size, 0)
+    study.fitted_choices(Unsealed { questionnaire, choices, time_taken: 1m })
+  })
+
+  Model.of(study.design.features, used).report(study.design.features).flat_map(feature => {
+    feature.levels.map(level => level.standard_error else F64.infinity())
+  })
 }
 
 // Brand, delivery, warranty and price, in 10 sets of 3.

@@ -3,9 +3,9 @@
 import error
 import random { Rng }
 import ./analysis
-import ./crowds { Taste }
+import ./crowds { Taste, standard_errors }
 import ./design { Design, OffersPerSet, SetCount }
-import ./exclusions { ExclusionRules, Unsealed }
+import ./exclusions { ExclusionRules }
 import ./model { Model }
 import ./offers { Combination, Offer, Pick }
 import ./questionnaire { Questionnaire }
@@ -86,18 +86,6 @@ fn allowed_offers(design: Design) -> List<Offer> {
 fn drawn_at_random(design: Design, allowed: [Offer], edit rng: Rng) -> Questionnaire {
   sets = List.filled_by(design.set_count, _ => rng.sample(allowed, design.offers_per_set))
   Questionnaire { sets: sets + [sets[0].reversed()], repeated: 0 }
-}
-
-// Every level's, from a panel who always take the first offer.
-fn standard_errors(study: Study, asked: [Questionnaire]) -> List<F64> {
-  used = asked.map(questionnaire => {
-    choices = List<u8>.filled(questionnaire.sets.size, 0)
-    study.fitted_choices(Unsealed { questionnaire, choices, time_taken: 1m })
-  })
-
-  Model.of(study.design.features, used).report(study.design.features).flat_map(feature => {
-    feature.levels.map(level => level.standard_error else F64.infinity())
-  })
 }
 
 test "with at most one or two extras, no standard error is twice what random sets give" (
