@@ -62,6 +62,7 @@ pub fn predicts_just_for_shown_levels(
     }
   }
 
+  // What `Model.of` claims of the fitted choices carries over to the responses.
   used = responses.filter_map(response => choices_to_fit(study, response))
   prove every fitted in used { fitted.has_whole_offers(study.design.features) }
   prove every feature: Int {
@@ -102,17 +103,16 @@ pub fn attention_check_shapes_no_score(
 
   var study = copy draft
   study.open()
+
+  // Each response gives the fit the same choices in both, so the two fits get the same list.
   own = responses.map(response => choices_to_fit(study, response))
   theirs = others.map(response => choices_to_fit(study, response))
-  prove every at, choices in own { choices == theirs[at] }
   prove identical(own, theirs)
   fitted = responses.filter_map(response => choices_to_fit(study, response))
   other_fitted = others.filter_map(response => choices_to_fit(study, response))
   prove identical(fitted, own.filter_map(choices => choices))
   prove identical(other_fitted, theirs.filter_map(choices => choices))
-  prove identical(fitted, other_fitted)
+
   (one, other) = (analyze(study, responses), analyze(study, others))
-  prove identical(one.results.model, Model.of(study.design.features, fitted))
-  prove identical(other.results.model, Model.of(study.design.features, other_fitted))
   proof_only(identical(one.results.model, other.results.model))
 }

@@ -99,8 +99,6 @@ fn count_showings(slot_count: Size, observations: [Observation]) -> List<Size> {
 
   var counts = List<Size>.filled(slot_count, 0)
   for index, observation in observations {
-    invariant counts.size == slot_count
-
     // The prover can find this itself, but saying it keeps the proof quick and steady.
     invariant every slot, count in counts { (count > 0) == has_slot(observations[..index], slot) }
 
