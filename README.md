@@ -125,7 +125,7 @@ In general, an offer's total is the sum of its levels' scores. A feature is *tie
 A draft that an earlier release saved gets the same refusal when it's opened, and can still be edited. A study that had already opened goes on as before. If it has tied features, their scores and importance can't be trusted, and only their large standard errors show it.
 
 ## Forbidden combinations and balance
-With nothing forbidden, each panelist sees a feature's levels equally often, to within one. With forbidden combinations, balance can hide the offers that you most need. If an offer has at most one of several extras, the most even sets never show the plain offer, which is all that measures the extras. So a third to a half of each panelist's sets are drawn at random from the allowed offers, and the others even out the levels as far as they can.
+With nothing forbidden, each panelist sees a feature's levels equally often, to within one, unless there are very few possible offers. With forbidden combinations, balance can hide the offers that you most need. If an offer has at most one of several extras, the most even sets never show the plain offer, which is all that measures the extras. So a third to a half of each panelist's sets are drawn at random from the allowed offers, and the others even out the levels as far as they can.
 
 With at most one or two extras, no score's standard error is over twice what wholly random sets would give. It's usually 1.1 to 1.4 times. The worst was 1.7, both in 440 such designs and in 818 with up to 30 combinations forbidden at random.
 
