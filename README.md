@@ -73,7 +73,7 @@ Analysts get a bearer token from `POST /join` or `POST /login`, and leave by `PO
 | `GET /survey` | Shows where they are |
 | `POST /survey/choices` | Seals their choice, and shows the next set. Sets and offers count from 1 |
 
-A study has up to 12 features of 2 to 15 levels, 1,000 forbidden combinations, 2 to 30 sets of 2 to 6 offers, and 5,000 panelists. An analyst can keep 100 studies and 50,000 panelists. A request's body can be up to 1 MiB. The largest study takes about 7 seconds and 200 MB to fit. Results, predictions and a closed study's tally wait up to 20 seconds for a fit, and then answer 409 `fitting`.
+A study has up to 12 features of 2 to 15 levels, 1,000 forbidden combinations, 2 to 30 sets of 2 to 6 offers, and 5,000 panelists. An analyst can keep 100 studies and 50,000 panelists. A request's body can be up to 1 MiB. Names that differ only in case, spacing or invisible characters are refused, but other lookalikes, such as a Latin and a Cyrillic "a", aren't. The largest study takes about 7 seconds and 200 MB to fit. Results, predictions and a closed study's tally wait up to 20 seconds for a fit, and then answer 409 `fitting`.
 
 ## Deciding when to close
 Closing can't be undone, so look at the tally first. It has the counts from the results, as they'd be if you closed now, and no scores. Someone who is partway through is `incomplete` for now, and someone who hasn't started is only `invited`. Asking changes nothing, and takes under a tenth of a second for the largest study.
@@ -132,7 +132,7 @@ With at most one or two extras, no score's standard error is over twice what who
 **An offer can still go unmeasured if no small change leads to it.** The draw moves among the allowed offers by changing one feature at a time, so it seldom reaches an offer that's two or more changes from all the rest. If an offer has either no extras or exactly two, the extras' standard errors were 1.4 times those of random sets with 5 extras, about 2.6 times with 8, and 4 to 12 times with 11. Nothing refuses such a design, and only the standard errors show it, after closing. Allow the offers in between, such as those with one extra.
 
 ## Reading the results
-- A response is excluded if it's `incomplete`, if it `failed_attention` by choosing different offers from the repeated set, or if it was `too_fast`, taking less than `min_seconds` from its start to its last choice. Only the first can't be turned off.
+- A response is excluded if it's `incomplete`, if it `failed_attention` by choosing different offers from the repeated set, or if it was `too_fast`, taking less than `min_seconds` from its start to its last choice. It's counted under the first of those that applies. Only `incomplete` can't be turned off.
 - With `failed_attention` on, neither answer to the repeated set is fitted, since people who chose the same offer twice have mostly chosen the set's best, which would exaggerate their tastes. So a used response to 8 sets adds 7 to `choices_fitted`, and the repeated set isn't in `times_shown` or in anything about a split. With the check off, the first answer is fitted.
 - A study that opened before that rule still fits the first answer, so with the check on its tastes are exaggerated. A true share of 14.2% came out as 12.9% with 8 sets, and 8.3% with 2.
 - A feature's scores add up to 0. An offer's share is in proportion to e raised to the sum of its levels' scores.
@@ -142,7 +142,7 @@ With at most one or two extras, no score's standard error is over twice what who
 - **A tiny panel's results can give its choices away.** There's no minimum panel, and with one used response, predictions can show all that the person chose. Analysts are also trusted with their panelists' tokens.
 
 ## When to trust a standard error
-**Trust a standard error only if `choices_fitted` is at least 50 times the number of levels,** counting those of every feature. Features of 15, 3 and 4 levels need 1,100 choices, which is 158 used responses to 8 sets with the attention check on. Each segment of a split needs that many from its own members. Nothing enforces this, and a smaller panel's prediction can be far off and still look precise: five people who chose at random gave a share of 0.2%, give or take 0.4 points, when the truth was 50%.
+**Trust a standard error only if `choices_fitted` is at least 50 times the number of levels,** counting those of every feature. Features of 15, 3 and 4 levels need 1,100 choices, which is 158 used responses to 8 sets with the attention check on. Each segment of a split needs that many from its own members. Nothing enforces this, and one showing of a level is enough to get a prediction. So a smaller panel's prediction can be far off and still look precise: five people who chose at random gave a share of 0.2%, give or take 0.4 points, when the truth was 50%.
 
 The rule was measured on nine designs of 4 to 180 levels, with simulated panels whose tastes ran from none to strong. This is how often a predicted share of two offers missed the truth:
 
@@ -182,97 +182,27 @@ A request waits up to 20 seconds, and then gets 409 `fitting` while the work goe
 
 **Predicting.** Each offer's `by_segment` is its share in each segment, and its `share` is their average, weighted by size. Its `standard_error` covers both the segments' scores and their sizes. If some segment's members were never shown a level, predicting for it gets 422 `level_not_shown`, which names the segment. Neither a prediction nor the list starts a split or waits for one: without a finished split of that count, they get 409 `not_segmented`.
 
-- **A better split may exist.** The search tries 16 to 40 starts, and keeps the likeliest split whose segments are large enough. So `segment_too_small` only means that it found none.
+- **A better split may exist.** The search tries 16 to 40 starts, and keeps the likeliest split whose segments are large enough. So `segment_too_small` only means that it found none. It can miss camps of about 10 in a large panel.
 - **Camps that overlap get wrong sizes and exaggerated scores,** and nothing in the reply warns of it. Each person goes wholly to the segment that they match best, so a small segment keeps just its keenest members. In eight simulated panels with 10 sets of 3, 1,000 people scored two brands 0.5 and −0.5, and 500 the reverse. The smaller segment had 192 to 364 members, and its −0.5 came out as −0.75 to −1.11, give or take about 0.04, though `bic` clearly favored the split. With scores of 1 and −1, the sizes and scores were right.
 - **Their shares in `by_segment` suffer too, but the overall `share` hardly does.** In those panels, a brand that should take 73% of the smaller camp was given 82% to 89%, and other offers were off by up to 30 points. The errors in size and score mostly cancel, so over 4,000 markets the overall share was off by 0.6 points on average, and 3.4 at worst, which was about four standard errors. So where camps may overlap, rely on `share`, and read `size`, the scores and `by_segment` only as a rough sketch.
 - **Standard errors take the membership as given.** They leave out the doubt about who belongs where, so they're too small if segments overlap. Even a panel that agrees may be split into segments that look different, so compare `bic` with `pooled_bic` first.
 - **A segment reveals its members' tastes.** No route shows anyone's choices, but the list says who is in each segment, and its scores say what they like. If segments of two splits differ by only a few people, comparing them tells more about those few.
 
-## What's checked
-The numbers are those of the rules in NOTES.md. Every proof here has these limits:
-- It assumes that the store keeps rows as it says.
-- It starts from a known caller. Matching a token to the right analyst or panelist is only tested.
-- A proof about "no route or job" covers the whole server. The others cover the functions that do the work. That the routes and jobs give those the right data, and save or show their answers unchanged, is only tested.
+## What is proved, and what is only tested
+The numbers are those of the rules in NOTES.md. Every proof assumes that the store keeps its rows, and starts from a known caller, so matching a token to its owner is only tested. A proof about "no route or job" covers the whole server. The others cover the functions that do the work, and it's only tested that the routes and jobs give those the right data and pass their answers on.
 
-**1. No forbidden combination, and no offer twice in a set**
-- *Checked at run time:* every questionnaire, when it's built and again when it's saved. The second check also wants the right number of sets, with a repeat last.
-- *Proved:* a set that passes has none of the combinations that the analyst forbade, and no two offers that are spelled the same. No route or job replaces a saved questionnaire.
-- *Only tested:* refusing names that differ only in case, spacing or invisible characters, and a name or title that has nothing visible. Other lookalikes aren't refused.
+1. **No set has a forbidden combination, or an offer twice.** Every questionnaire is checked at run time, when it's built and when it's saved. It's proved that a set which passes keeps the rule, and that no route or job replaces a questionnaire. Refusing blank and lookalike names is only tested.
+2. **An opened study is fixed.** It's proved that no route or job changes one, except to close it or to delete it whole.
+3. **Choices are final and sealed.** It's proved that a choice is saved as its own panelist sent it, from their own set, while the study is open, and never changes. It's also proved that choices reach the survey, the list of panelists, the tally, the results, the segments and the predictions only through saved verdicts, results and splits, and that the fit can't read them before closing. That covers refusals, but not how long a reply takes. The compiler checks that only the jobs and the rules on saved data read choices. That the other routes give nothing away is only tested.
+4. **Every response is counted once.** It's proved that a response is used exactly when it's finished and breaks none of the study's rules, that it's counted once under a reason that's true of it, and that only used responses are fitted. So is that each count in a tally, unless it's null, is what the results would have. The verdicts and counts are checked again when they're saved. It's only tested which of several reasons a response gets, that a tally is up to date, and that with the attention check on it has no needless null.
+5. **There's no prediction for a level that wasn't shown.** It's proved, given the check under 1, that a prediction is refused exactly when one of its levels wasn't in a fitted set of a used response, or in one of each segment's.
+6. **Analysts are kept apart.** It's proved that no route or job changes, closes or deletes a study, invites to it or begins a split of it for anyone but its analyst, and that the function which reads a row refuses anyone else's. It's only tested that no reply shows another analyst's data, or that it exists.
+7. **No study opens with a tied feature.** It's proved that no route or job opens one unless the search for ties finishes and finds none. It's only tested that the search finds just the tied features, that the refusal names them, and that such a draft isn't saved.
+8. **Segments divide the used responses.** It's proved that the search puts each response that it's given in exactly one segment of at least 10, which is fitted to just its members. That those are the used responses is checked when the split is saved. It's only tested that the search finds clear camps, and puts everyone in their best match.
+9. **Results and splits are final.** It's proved that no route or job changes a saved split or its refusal. That results and verdicts don't change is checked at run time, and the compiler checks that a tally saves nothing. That an earlier release's studies keep working is only tested.
+10. **The attention check shapes no score.** It's proved that a study which opens with the check on leaves out the repeated set, and that the answers to that set then do nothing to its model but decide who is used. For a split, that's only tested, apart from a check of how many choices were fitted.
+11. **Extras are measured.** This is only tested, on random designs with up to 11 extras.
 
-**2. An opened study is fixed**
-- *Proved:* no route or job changes a study once it has opened, exclusion rules included, except to close it or to delete it with all of its rows.
-
-**3. Choices are final and sealed**
-- *Proved:* a choice is only added by its own panelist, while the study is open. It's the offer that they sent, and one of those in its set, and there are no more choices than sets. It's never changed, and is only removed along with its study.
-- *Proved:* what someone chose can affect a reply only through saved verdicts, results and splits. That covers the survey, the list of panelists, the tally, the results, the segments and the predictions, including their refusals, but not how long they take. The fit can't get the choices until the study has closed.
-- *Checked at run time:* verdicts, results and splits are saved only for a closed study.
-- *Checked by the compiler:* only the jobs that fit and split, and the rules on saved data, read choices, and only the survey can make a response, so other code can't guess at one by comparing.
-- *Only tested:* that the other routes give nothing away. src/sealing.tests compares the routes' replies in two runs that differ in what one panelist chose, and finds a new route by itself.
-
-**4. Every response is counted once, and only the used ones are fitted**
-- *Proved:* a response is timed from its start to its last choice. It's used exactly when it's finished and breaks none of the study's rules, and nobody is excluded for a reason that isn't true of them.
-- *Proved:* each of a closed study's responses is counted once, under its verdict. The fit gets each used choice once, with the set that it was made from, apart from those that 16 leaves out. It gets no repeat and no excluded choice.
-- *Checked at run time:* results are saved only once. Each response is judged again then, and its verdict, the counts and the number of choices fitted have to agree.
-- *Only tested:* that the scores are right, and which reason a response gets if it breaks several rules. src/whole_study.tests checks the results against what each panelist read and chose, on random studies.
-
-**5. No prediction for a level that wasn't shown**
-- *Proved:* an offer's names are read as the right levels, and it's refused exactly when one of those wasn't in any fitted set of a used response. With a split, each segment has to have been shown each level. Both rely on the check of questionnaires under 1.
-- One showing is enough, so a prediction can rest on very little. Its `standard_error` only shows that if the study has 50 fitted choices for each level. See [When to trust a standard error](#when-to-trust-a-standard-error).
-
-**6. Analysts are kept apart**
-- *Proved:* no route or job changes, closes or deletes a study, or invites to it or begins a split of it, for anyone but its analyst. The function that reads a saved row for an analyst refuses anyone else's.
-- *Only tested:* that no reply shows another analyst's data, or that it exists. The access test notes that it couldn't send two `forbidden` or two `offers`. It makes up the names in those lists, which are rightly refused, so a scene in src/main.tests tries them by hand.
-
-**7 and 8. No study opens with a tied feature, and no other feature is called tied**
-- *Proved:* no route or job opens a study unless the search for ties, run on that very design, finishes and finds none.
-- *Only tested:* that the search finds just the tied features, and that the refusal names them. Random designs of up to five features are checked through the routes against a list of all their offers, and designs of twelve against known answers. So is refusing to save such a draft.
-- Having no tie doesn't ensure that a feature is measured well, since ties are about the offers that are allowed, and not those that are shown. See 17.
-
-**9. A study that has opened keeps working**
-- *Proved:* its design doesn't change, as under 2, and nor does whether its repeated set is fitted. *Checked at run time:* nor do its results, as under 4.
-- *Only tested:* that one with tied features still invites, takes choices, closes, and gives results and predictions. So are one with invisible names, and that one which fitted its repeated set is still fitted and split that way. src/earlier.tests stands in for the releases that saved them.
-
-**10. Every used response is in one segment, which is fitted to just its members**
-- *Proved:* a split that the search returns has the number of segments that was asked for. Each response that the search was given is in exactly one, and no other is in any. Each segment's model is what a study's own fit gives for just its members.
-- *Checked at run time:* when a split is saved, its members have to be just the panelists whose saved verdict is `used`, once each.
-- *Only tested:* that the search finds a split at all, and that nobody matches another segment better. So are the segments' order, `log_likelihood`, `bic` and the blended shares. src/whole_study.tests works those out from what each panelist read and chose, on random studies.
-
-**11. No segment has fewer than 10 people**
-- *Proved:* each segment that the search returns has at least 10 different members. The type that's saved, shown and predicted from can't hold a shorter list.
-
-**12. A split is final, and changes nothing else**
-- *Proved:* no route or job changes a saved split or refusal, or removes one except along with its study.
-- *Checked at run time:* a study's results and verdicts don't change, as under 4.
-- *Only tested:* that the replies stay the same, through races, restarts, crashes and a failing disk.
-
-**13. A tally counts each response once**
-- *Proved:* each count in an open study's tally, unless it's null, is what the results would have if the study closed then. Those count each response once, and add up to the tally's `responses`. With the attention check off, no count is null.
-- *Only tested:* that with the check on, a count is null only if choices could change it, and that a tally is up to date.
-
-**14. A closed study's tally agrees with its results**
-- *Proved:* once a study has results, its tally has the same counts, and none is null.
-- *Only tested:* a tally that's asked for just as the study closes.
-
-**15. Asking for a tally changes nothing**
-- *Checked by the compiler:* its route is a read, which can't save anything.
-
-**16. No choice that decides the attention check shapes a score**
-- *Proved:* whenever a route or job opens a study, it's set to leave out the repeated set exactly when `failed_attention` is on. In such a study, changing both answers to that set changes nothing in the study's model, unless it changes who is used.
-- *Checked by the compiler:* the fit and the split only take choices that one function has picked out of a response. *Checked at run time:* the results and each segment have as many fitted choices as the study's rule gives.
-- *Only tested:* that a split is given the same choices as the study's own fit, and that the shares then come out right for people who choose afresh at the repeat.
-
-**17. Extras are measured**
-- *Only tested:* random designs with at most one or two of up to 11 extras, with the attention check on and off, against sets drawn from a list of all their offers. The rule is about a panel of some size, since a handful of people may not be shown the plain offer at all.
-
-**Also only tested**
-- That levels, pairs of levels and positions are balanced, and that no set but the last is a repeat.
-- That, with up to three forbidden combinations among three features, each score's standard error is under three times what random sets would give.
-- That, ties apart, a design of three features is accepted exactly when it can be carried out, against a list of all its offers. That one of twelve passes those checks when some of them are limited to a few products, and that other valid requests are accepted.
-- The scores, shares and standard errors, against textbook cases and simulated panels with known tastes.
-- That the search finds clear camps, even small and uneven ones, and that `bic` is lowest for their number. It can still miss camps of about 10 in a large panel, and answer `segment_too_small`.
-- The limits that this page gives for overlapping camps and small panels, each on one of the designs that were measured.
-- That races, crashes and a failing disk lose no accepted choice.
-
-The quotas on studies and panelists are checked at run time.
+The quotas are checked at run time. Everything else is only tested, including the scores, shares, standard errors and `bic`, the balance of the sets, that valid requests are accepted, and that races, crashes and a failing disk lose no accepted choice and change no answer.
 
 test/largest_study.py runs the largest design through the built server, and slow/largest_panel.sh does so with 5,000 panelists. test/largest_ties.py times the search for ties on the largest designs. test/largest_split.py times tallies and splits on the built server. slow/largest_split.sh does so with 5,000 panelists, which is long enough to run another study, kill the server and delete the study partway through.
