@@ -108,3 +108,18 @@ test "camps that overlap a lot get wrong sizes and scores, but about the right o
   SplitPrediction { overall, by_segment } = found.predict(features, [[1, 0, 1, 1], [0, 0, 1, 1]])[0]
   expect 0.8 < by_segment[1] < 0.9 and (overall.share - 0.423).abs() < 0.02
 }
+
+// Only a change that's meant to find different splits should have to update these.
+test "a panel gets the splits that it always has" {
+  camps = [(180, shopper(brand: [2.0, -2.0, 0.0])), (120, shopper(brand: [-2.0, 2.0, 0.0]))]
+  panel = crowd(shop_design(), camps).panel
+  expect summary_of_split(panel, 2) == "[180, 120] -1620.004297"
+  expect summary_of_split(panel, 3) == "[180, 70, 50] -1617.628469"
+  expect summary_of_split(panel, 4) is none
+  expect summary_of_split(panel, 5) == "[123, 67, 53, 33, 24] -1615.871761"
+}
+
+fn summary_of_split(panel: Panel, count: SegmentCount) -> Text? {
+  found = try find_split(shop_design().features, panel, count)
+  "{found.segments.map(segment => segment.members.size)} {found.log_likelihood.to_fixed(6)}"
+}

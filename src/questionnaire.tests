@@ -1,3 +1,5 @@
+import codec
+import sha256
 import ./design { OffersPerSet }
 import ./offers { Combination }
 import ./samples { all_but, design_of, pair, random_catalog, Catalog, Sketch }
@@ -106,4 +108,21 @@ test "any catalog of products is balanced to within two" (seed: Int, offers_per_
   Catalog { level_counts, forbidden } = random_catalog(edit rng)
   design = design_of(level_counts, offers_per_set, 6, forbidden)
   expect worst_spread(design, built(design, seed).offers()) <= 2
+}
+
+fn fingerprint(design: Design) -> Text {
+  questionnaires = List.filled_by(20, seed => built(design, seed))
+  text = questionnaires.map(each => "{each.sets} {each.repeated}").join("\n")
+  codec.hex(sha256.sha256(text))[..12]
+}
+
+// Only a change that's meant to give different sets should have to update these.
+test "a seed gives the questionnaire that it always has" {
+  one_extra = [pair(2, 1, 0, 1), pair(0, 1, 1, 1), pair(1, 1, 2, 1)]
+  catalog = all_but([[0, 0, 0], [1, 1, 1], [2, 2, 2]], [3, 0, 2], 3)
+  expect fingerprint(design_of([3, 2, 3, 4], 3, 8)) == "ca802e73c303"
+  expect fingerprint(design_of([2, 2, 2], 2, 28)) == "b54b3055a351"
+  expect fingerprint(design_of([3, 2, 3, 4], 3, 8, [pair(2, 2, 3, 0)])) == "05359220604e"
+  expect fingerprint(design_of([2, 2, 2, 3], 3, 8, one_extra)) == "acefb4f6fb10"
+  expect fingerprint(design_of([3, 5, 3, 3], 4, 6, catalog)) == "61859c11dd70"
 }
