@@ -13,7 +13,7 @@ pub type PartialOffer = List<u8?>
 type OpenLevels = u16
 
 pub type Search {
-  pub steps_left: Int,
+  steps_left: Int,
   pub readonly steps_taken: Int = 0,
   level_counts: List<Int>,
   open_at_first: List<OpenLevels>,
@@ -25,7 +25,15 @@ pub type Search {
   links: List<List<Int>>,
 }
 
-pub fn Search.new(features: [Feature], forbidden: [Combination], steps: Int) -> Search {
+// Enough to get past a thousand forbidden ways of setting the same features.
+const steps_per_offer = 1_000
+
+// All of its calls to `find` share `steps`.
+pub fn Search.new(
+  features: [Feature],
+  forbidden: [Combination],
+  steps: Int = steps_per_offer,
+) -> Search {
   level_counts = features.map(feature => feature.levels.size)
   var open = level_counts.map(count => u16((1 << count) - 1))
   var forbidden_with = level_counts.map(count => List.filled(count, List<Combination>()))
@@ -56,6 +64,33 @@ pub fn Search.find<R: Ordered + Copy + Owned>(
   var partial = List<u8?>.filled(order.size, none), open = copy @open_at_first
   for pick in wanted { open[pick.feature] &= bit(pick.level) }
   @complete(edit partial, open, order, rank, accepts)
+}
+
+// Like `find`, but the order of the features and any ties in `rank` are left to chance. Each call
+// has its own steps, and returns none if they run out.
+pub fn Search.find_shuffled<R: Ordered + Copy + Owned>(
+  edit self,
+  edit rng: Rng,
+  rank: fn(PartialOffer, Pick) -> R,
+  accepts: fn(Offer) -> Bool,
+) -> Offer? {
+  @steps_left = steps_per_offer
+  order = shuffled_range(@level_counts.size, edit rng)
+  tie_breakers = @level_counts.map(count => shuffled_range(count, edit rng))
+  @find(
+    [],
+    order,
+    (partial, pick) => (rank(partial, pick), tie_breakers[pick.feature][pick.level]),
+    accepts,
+  ) catch OutOfSteps(_) {
+    none
+  }
+}
+
+fn shuffled_range(size: Size, edit rng: Rng) -> List<Int> {
+  var numbers = List.filled_by(size, number => number)
+  rng.shuffle(edit numbers)
+  numbers
 }
 
 // allow(may-not-terminate): each call fills in one more of at most twelve features.

@@ -1,4 +1,5 @@
 // The sets that a panelist has been dealt so far, and how evenly those show the levels.
+import random { Rng }
 import ./features { Feature, first_slots_of }
 import ./offer_search { PartialOffer }
 import ./offers { Offer, Pick }
@@ -33,6 +34,12 @@ pub fn Showings.add(edit self, take set: List<Offer>) {
   }
 
   @sets.push(set)
+}
+
+// Adds a set with its offers in a random order, so that no level favors a position.
+pub fn Showings.add_shuffled(edit self, take set: List<Offer>, edit rng: Rng) {
+  rng.shuffle(edit set)
+  @add(set)
 }
 
 // Whether a set with just these offers has been dealt, in any order.
