@@ -7,11 +7,11 @@ import ./analysis
 import ./crowds { shopper }
 import ./earlier { saved_earlier, with_either_release }
 import ./exclusions { ExclusionRules }
-import ./fans { add_fans, answer_by, ask_split, fans_choice, shop, study_of_fans }
+import ./fans { add_fans, ask_split, fans_choice, shop, study_of_fans }
 import ./forms { FeatureForm, Form, Named }
 import ./questionnaire
 import ./samples { design_of }
-import ./scenes { invite, open_study, refusal, sign_up, with_server }
+import ./scenes { answer, first_offer, invite, open_study, refusal, sign_up, with_server }
 import ./study { Study }
 
 test "the attention check doesn't exaggerate the tastes of those who pass it" {
@@ -60,7 +60,7 @@ test "with the check on, neither answer to the repeated set is counted" with sce
   with_server(() => {
     ann = sign_up("ann")
     study = study_of_fans(ann, 0, 10, shop_of_eight())
-    for _ in 0..2 { expect answer_by(invite(ann, study), (_, _) => 0) }
+    for _ in 0..2 { answer(invite(ann, study), first_offer) }
     results = close(ann, study)
     expect results.int_at("used") == 10 and results.int_at("excluded_for.failed_attention") == 2
     expect results.int_at("choices_fitted") == 70
@@ -88,9 +88,9 @@ test "a level that was only in the repeated set counts as not shown" with scenar
     brands = FeatureForm { name: "brand", levels: ["Acme", "Bolt"] }
     study = open_study(ann, json.encode(Form { features: [brands, colors] }))
     var sets = List<List<Named>>()
-    expect answer_by(invite(ann, study), (_, offers) => {
-      sets.push(offers)
-      fans_choice("Acme", offers)
+    answer(invite(ann, study), set => {
+      sets.push(set.offers)
+      fans_choice("Acme", set)
     })
 
     results = close(ann, study)

@@ -1,8 +1,7 @@
 // Steps that the scenes about segments share.
 import json
 import server/scenarios { Reply, TestClient }
-import ./forms { Named }
-import ./scenes { invite, open_study, pick }
+import ./scenes { answer, invite, open_study, ShownSet }
 
 pub const shop = `
   {
@@ -22,26 +21,15 @@ pub const shop = `
 // For scenes that are run many times over.
 pub fn short_shop() -> Text { shop.replace(`"sets": 10`, `"sets": 2`) }
 
-// Answers each set with the position that `choose` gives, and stops if it gives none. Returns
-// whether the panelist finished.
-pub fn answer_by(panelist: TestClient, choose: fn(Int, List<Named>) -> Int?) -> Bool {
-  var reply = panelist.post("/survey/start", "")
-  for set in 1..=reply.int_at("set_count") {
-    position = choose(set, json.decode<List<Named>>(reply.json_at("set.offers"))) else return false
-    reply = pick(panelist, set, position + 1)
-  }
-
-  reply.text_at("progress") == "finished"
-}
-
-pub fn fans_choice(brand: Str, offers: [Named]) -> Int {
-  offers.find_where(offer => offer["brand"] == brand) else 0
+// The first offer that has the brand, or else the first offer.
+pub fn fans_choice(brand: Str, set: ShownSet) -> Int {
+  set.offers.find_where(offer => offer["brand"] == brand) else 0
 }
 
 // Each one's label is their brand.
 pub fn add_fans(analyst: TestClient, study: Str, brand: Str, count: Int) {
   for _ in 0..count {
-    expect answer_by(invite(analyst, study, brand), (_, offers) => fans_choice(brand, offers))
+    answer(invite(analyst, study, brand), set => fans_choice(brand, set))
   }
 }
 

@@ -5,8 +5,8 @@ import server/scenarios { TestClient, anonymous, day, wait }
 import server/two_worlds
 import ./fans { ask_shares, ask_split, short_shop, study_of_fans }
 import ./scenes {
-  answer_all, invite, kettles, kettles_with_exclusions, log_in, open_study, pick, refusal, sign_up,
-  two_kettles, with_server,
+  answer, first_offer, invite, kettles, kettles_with_exclusions, log_in, longest_warranty,
+  open_study, refusal, sign_up, two_kettles, with_server,
 }
 
 fn with_two_forbidden(form: Str) -> Text {
@@ -16,7 +16,7 @@ fn with_two_forbidden(form: Str) -> Text {
 // Returns the path of a closed study, which one panelist answered.
 fn finished_study(analyst: TestClient, form: Str, label: Str = "pat") -> Text {
   study = open_study(analyst, form)
-  answer_all(invite(analyst, study, label))
+  answer(invite(analyst, study, label), longest_warranty)
   _ = analyst.post("{study}/close", "")
   study
 }
@@ -30,8 +30,7 @@ fn set_up_customer(name: Str) -> Customer {
   _ = analyst.put("/studies/{analyst.post("/studies", form).text_at("id")}", form)
   study = open_study(analyst, form)
   panelist = invite(analyst, study, "friend of {name}")
-  _ = panelist.post("/survey/start", "")
-  _ = pick(panelist, 1, 1)
+  answer(panelist, first_offer, through: 1)
   finished = finished_study(analyst, form, "neighbor of {name}")
   expect analyst.post("{finished}/predictions", two_kettles).status() == 200
   expect refusal(ask_split(analyst, finished, 2)) == "422 segment_too_small"

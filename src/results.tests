@@ -2,31 +2,29 @@ import json
 import tasks
 import server/scenarios { wait }
 import ./scenes {
-  answer_all, invite, kettles, kettles_with_exclusions, open_study, pick, refusal, sign_up,
-  two_kettles, with_server,
+  answer, first_offer, invite, kettles, kettles_with_exclusions, longest_warranty, open_study, pick,
+  refusal, sign_up, two_kettles, with_server,
 }
 
 test "every response is counted as used or excluded, once the study closes" with scenarios {
   with_server(() => {
     ann = sign_up("ann")
     study = open_study(ann, kettles_with_exclusions(`{"min_seconds": 20}`))
-    answer_all(invite(ann, study, "used"), pause: 5s)
-    answer_all(invite(ann, study, "used"), pause: 5s)
+    answer(invite(ann, study, "used"), longest_warranty, pause: 5s)
+    answer(invite(ann, study, "used"), longest_warranty, pause: 5s)
     _ = invite(ann, study, "absent")
     _ = invite(ann, study, "incomplete").post("/survey/start", "")
 
     // The time runs from the start, and not from the invitation.
     hasty = invite(ann, study, "too_fast")
     wait(1h)
-    answer_all(hasty, pause: 3s)
+    answer(hasty, longest_warranty, pause: 3s)
 
     // It ends at the last choice, whatever the panelist sends afterward.
     wait(1h)
     expect hasty.post("/survey/start", "").status() == 200 and pick(hasty, 5, 1).status() == 409
 
-    careless = invite(ann, study, "failed_attention")
-    _ = careless.post("/survey/start", "")
-    for set in 1..=5 { _ = pick(careless, set, 1) }
+    answer(invite(ann, study, "failed_attention"), first_offer)
 
     expect refusal(ann.get("{study}/results")) == "409 not_closed"
     expect not ann.get("{study}/panelists").contains("verdict")
@@ -50,7 +48,7 @@ test "the feature that decides every choice matters most" with scenarios {
 
     // With nothing forbidden, a set has each warranty once, so there's never a tie to break.
     study = open_study(ann, kettles.replace(`{"warranty": "5 years", "price": "$30"}`, ""))
-    for _ in 0..10 { answer_all(invite(ann, study)) }
+    for _ in 0..10 { answer(invite(ann, study), longest_warranty) }
     _ = ann.post("{study}/close", "")
 
     warranty = json.parse(ann.get("{study}/results").json_at("features.1"))
@@ -66,7 +64,7 @@ test "features that only break ties matter less" with scenarios {
   with_server(() => {
     ann = sign_up("ann")
     study = open_study(ann)
-    for _ in 0..10 { answer_all(invite(ann, study)) }
+    for _ in 0..10 { answer(invite(ann, study), longest_warranty) }
     _ = ann.post("{study}/close", "")
 
     features = json.parse(ann.get("{study}/results").body).at("features")
@@ -93,8 +91,7 @@ test "a last choice that races with closing is used exactly if it was accepted" 
     ann = sign_up("ann")
     study = open_study(ann, kettles_with_exclusions(`{"failed_attention": false}`))
     pat = invite(ann, study)
-    _ = pat.post("/survey/start", "")
-    for set in 1..=4 { _ = pick(pat, set, 1) }
+    answer(pat, first_offer, through: 4)
     replies = simulate(only: [], () => tasks.map_index(2, i => {
       if i == 0 { pick(pat, 5, 1) } else { ann.post("{study}/close", "") }
     }))
@@ -109,7 +106,7 @@ test "a request for results waits for the fit, whatever else is being saved" wit
   with_server(() => {
     ann = sign_up("ann")
     (study, other) = (open_study(ann), open_study(ann))
-    answer_all(invite(ann, study))
+    answer(invite(ann, study), longest_warranty)
     statuses = simulate(only: [], () => tasks.map_index(3, i => match i {
       0 => {
         _ = ann.post("{study}/close", "")
@@ -131,8 +128,7 @@ test "whatever fails, an accepted choice is kept and a closed study gets results
     ann = sign_up("ann")
     study = open_study(ann, kettles_with_exclusions(`{"failed_attention": false}`))
     pat = invite(ann, study)
-    _ = pat.post("/survey/start", "")
-    for set in 1..=4 { _ = pick(pat, set, 1) }
+    answer(pat, first_offer, through: 4)
     last_choice = simulate(() => {
       reply = pick(pat, 5, 1)
       _ = ann.post("{study}/close", "")
@@ -151,7 +147,7 @@ test "a study can be deleted while it's being fitted" with scenarios {
   with_server(() => {
     ann = sign_up("ann")
     (study, next) = (open_study(ann), open_study(ann))
-    answer_all(invite(ann, study))
+    answer(invite(ann, study), longest_warranty)
     simulate(only: [], () => {
       _ = ann.post("{study}/close", "")
       expect ann.delete(study).status() == 204
@@ -167,7 +163,7 @@ test "competing offers get shares once the study has closed" with scenarios {
   with_server(() => {
     ann = sign_up("ann")
     study = open_study(ann)
-    for _ in 0..5 { answer_all(invite(ann, study)) }
+    for _ in 0..5 { answer(invite(ann, study), longest_warranty) }
     path = "{study}/predictions"
     expect refusal(ann.post(path, two_kettles)) == "409 not_closed"
 
@@ -201,19 +197,14 @@ test "a prediction is refused for each level that no used response was shown" wi
       }
       `)
 
-    pat = invite(ann, study)
-    var reply = pat.post("/survey/start", ""), seen = List<Text>()
-    for set in 1..=3 {
-      for at in 0..2 { seen.push(reply.text_at("set.offers.{at}.size")) }
-      reply = pick(pat, set, 1)
-    }
+    var seen = List<Text>()
+    answer(invite(ann, study), set => {
+      for offer in set.offers { seen.push(offer["size"]) }
+      first_offer(set)
+    })
 
     // These see other levels, but are excluded.
-    for _ in 0..5 {
-      quitter = invite(ann, study)
-      _ = quitter.post("/survey/start", "")
-      _ = pick(quitter, 1, 1)
-    }
+    for _ in 0..5 { answer(invite(ann, study), first_offer, through: 1) }
 
     _ = ann.post("{study}/close", "")
     for size in 0..9 {

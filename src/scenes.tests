@@ -1,7 +1,8 @@
 // Steps that the tests of the routes share. They run the real server on a simulated network, disk
 // and clock.
-import json
+import json { Json }
 import server/scenarios { Reply, TestClient, anonymous, as_user, wait }
+import ./forms { Named }
 import ./main
 
 pub fn with_server(scene: fn()) { scenarios.run(main.main, scene) }
@@ -49,24 +50,42 @@ pub fn pick(panelist: TestClient, set: Int, offer: Int) -> Reply {
   panelist.post("/survey/choices", json.object().put("set", set).put("offer", offer).finish())
 }
 
-pub fn kettles_with_exclusions(rules: Str) -> Text {
-  kettles.replace(`"sets": 4`, `"sets": 4, "exclusions": ` + rules)
-}
+// A set as the panelist reads it.
+pub data ShownSet is Json { number: Int, offers: List<Named> }
 
-// Answers a kettles survey, pausing before each choice. The panelist takes the longest warranty,
-// and breaks a tie the same way each time.
-pub fn answer_all(panelist: TestClient, pause: Duration = 0s) {
+// Starts or resumes a survey, and takes the offer at the position that `choose` gives in each set.
+// It stops early after the set `through`, or if `choose` gives none. Returns whether they finished.
+pub fn answer(
+  panelist: TestClient,
+  choose: fn(ShownSet) -> Int?,
+  through: Int? = none,
+  pause: Duration = 0s,
+) -> ignorable Bool {
   var reply = panelist.post("/survey/start", "")
-  for set in 1..=reply.int_at("set_count") {
-    best = [0, 1, 2].find_max_by(at => {
-      (reply.text_at("set.offers.{at}.warranty"), reply.json_at("set.offers.{at}"))
-    })
-
-    wait(pause)
-    reply = pick(panelist, set, 1 + (best else panic("a set has offers")))
+  set_count = reply.int_at("set_count")
+  last = through else set_count
+  for number in reply.int_at("set.number")..=last {
+    set = json.try_decode<ShownSet>(reply.json_at("set")) else panic("the reply shows a set")
+    position = choose(set) else return false
+    if pause > 0s { wait(pause) }
+    reply = pick(panelist, number, position + 1)
+    expect reply.status() == 200
   }
 
-  expect reply.text_at("progress") == "finished"
+  expect reply.text_at("progress") == if last == set_count { "finished" } else { "started" }
+  last == set_count
+}
+
+// Taking this in every set fails the attention check.
+pub fn first_offer(_set: ShownSet) -> Int? { 0 }
+
+// This breaks a tie the same way each time, so it passes the attention check.
+pub fn longest_warranty(set: ShownSet) -> Int? {
+  set.offers.find_max_by(offer => (copy offer["warranty"], json.encode(offer)))
+}
+
+pub fn kettles_with_exclusions(rules: Str) -> Text {
+  kettles.replace(`"sets": 4`, `"sets": 4, "exclusions": ` + rules)
 }
 
 // Would shoppers give up free delivery for a longer warranty?

@@ -3,10 +3,9 @@
 import server/scenarios { Reply, TestClient, anonymous }
 import server/two_worlds
 import ./fans { ask_shares, ask_split }
-import ./scenes { answer_all, invite, kettles, open_study, pick, sign_up, two_kettles, with_server }
-
-fn choose_all(panelist: TestClient, offers: [Int]) {
-  for at, offer in offers { expect pick(panelist, at + 1, offer).status() == 200 }
+import ./scenes {
+  answer, first_offer, invite, kettles, longest_warranty, open_study, pick, sign_up, two_kettles,
+  with_server,
 }
 
 // two_worlds needs someone who can tell the worlds apart, and nobody may by a sealed choice. So
@@ -26,12 +25,22 @@ fn choose_secretly(
     owner: witness,
     outsiders: outsiders,
     () => {
-      if has_finished { answer_all(pat) } else { choose_all(pat, [1, 2]) }
+      if has_finished {
+        answer(pat, longest_warranty)
+      } else {
+        answer(pat, set => [0, 1][set.number - 1], through: 2)
+      }
+
       mark_world(witness, "One way")
     },
     () => {
-      // Always taking the first offer fails the attention check, which `answer_all` passes.
-      choose_all(pat, if has_finished { [1, 1, 1, 1, 1] } else { [3, 1] })
+      // Always taking the first offer fails the attention check, which the other world passes.
+      if has_finished {
+        answer(pat, first_offer)
+      } else {
+        answer(pat, set => [2, 0][set.number - 1], through: 2)
+      }
+
       mark_world(witness, "The other")
     },
   )
@@ -58,7 +67,7 @@ test "until the study closes, no route tells what a panelist chose" with scenari
     }
 
     _ = pat.post("/survey/start", "")
-    answer_all(sam)
+    answer(sam, longest_warranty)
     _ = ann.post("{study}/predictions", two_kettles)
     for client in [ann, pat, sam, anonymous()] {
       _ = client.put(study, kettles)

@@ -2,16 +2,16 @@ import json
 import tasks
 import server/scenarios { Reply, TestClient, kill, stored_rows, wait }
 import ./fans {
-  answer_by, ask_shares, ask_split, fans_choice, market, number_at, shop, short_shop, study_of_fans,
+  ask_shares, ask_split, fans_choice, market, number_at, shop, short_shop, study_of_fans,
 }
-import ./scenes { invite, refusal, sign_up, with_server }
+import ./scenes { answer, first_offer, invite, refusal, sign_up, with_server }
 
 // An open study with 60 Acme fans and 40 Bolt fans, and 13 others who won't be used.
 fn mixed_study(analyst: TestClient) -> Text {
   study = study_of_fans(analyst, 40, 60, shop.replace("false", "true"))
   for _ in 0..5 {
-    _ = answer_by(invite(analyst, study, "careless"), (_, _) => 0)
-    _ = answer_by(invite(analyst, study, "quitter"), (set, _) => if set > 5 { none } else { 0 })
+    answer(invite(analyst, study, "careless"), first_offer)
+    answer(invite(analyst, study, "quitter"), first_offer, through: 5)
   }
 
   for _ in 0..3 { _ = invite(analyst, study, "absent") }
@@ -165,11 +165,11 @@ test "a split doesn't predict for a level that one of its segments wasn't shown"
     study = study_of_fans(ann, 40, 0, colors)
     var acme_fans = 0
     while acme_fans < 30 {
-      has_finished = answer_by(invite(ann, study), (_, offers) => {
-        if offers.any(offer => offer["color"] == "c15") {
+      has_finished = answer(invite(ann, study), set => {
+        if set.offers.any(offer => offer["color"] == "c15") {
           none
         } else {
-          fans_choice("Acme", offers)
+          fans_choice("Acme", set)
         }
       })
 

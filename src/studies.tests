@@ -6,8 +6,8 @@ import server/scenarios
 import ./earlier { saved_earlier, with_either_release }
 import ./forms { FeatureForm, Form, random_tight_form }
 import ./scenes {
-  answer_all, brands, brands_sharing_a_price, expect_tied, invite, kettles, kettles_with_exclusions,
-  open_study, pick, refusal, sign_up, with_server,
+  answer, brands, brands_sharing_a_price, expect_tied, first_offer, invite, kettles,
+  kettles_with_exclusions, longest_warranty, open_study, pick, refusal, sign_up, with_server,
 }
 
 test "an analyst lists features and their levels" with scenarios {
@@ -233,12 +233,12 @@ test "a panelist who is halfway through a tied study finishes it, as does a new 
     form = brands.replace(`"Brands",`, `"Brands", "exclusions": {"failed_attention": false},`)
     study = saved_earlier(ann, form, :open)
     pat = invite(ann, study)
-    _ = pat.post("/survey/start", "")
-    for set in 1..=4 { _ = pick(pat, set, 1) }
+    answer(pat, first_offer, through: 4)
     _ = saved_earlier(ann, brands, :draft)
 
-    for set in 5..=9 { expect pick(pat, set, 1).status() == 200 }
-    answer_all(invite(ann, study, "sam"))
+    expect pick(pat, 5, 1).status() == 200
+    answer(pat, first_offer)
+    answer(invite(ann, study, "sam"), longest_warranty)
     expect ann.post("{study}/close", "").status() == 200
     expect ann.get("{study}/results").int_at("used") == 2
     market = `
@@ -294,7 +294,7 @@ test "a study or a draft that an earlier release saved with invisible names stil
     form = kettles.replace("paid", "\u{200b}").replace("delivery", "\u{2800}")
     study = saved_earlier(ann, form.replace("Kettles", "\u{3164}"), status)
     if status is :draft { expect ann.post("{study}/open", "").status() == 200 }
-    answer_all(invite(ann, study))
+    answer(invite(ann, study), longest_warranty)
     expect ann.post("{study}/close", "").status() == 200
     results = ann.get("{study}/results")
     expect results.int_at("used") == 1 and results.text_at("features.0.levels.1.name") == "\u{200b}"

@@ -3,7 +3,7 @@ import random
 import tasks
 import server/scenarios { anonymous, kill }
 import ./forms { random_form }
-import ./scenes { pick, invite, open_study, refusal, sign_up, with_server }
+import ./scenes { invite, open_study, pick, refusal, sign_up, with_server }
 
 test "a panelist sees each set in turn, and never the forbidden combination" with scenarios {
   with_server(() => {

@@ -1,7 +1,9 @@
 import json
 import tasks
 import server/scenarios { Reply, TestClient, kill, start, wait }
-import ./scenes { answer_all, invite, open_study, pick, refusal, sign_up, with_server }
+import ./scenes {
+  answer, first_offer, invite, longest_warranty, open_study, pick, refusal, sign_up, with_server,
+}
 
 fn form(failed_attention: Bool = false, min_seconds: Int = 0) -> Text {
   rules = json.object().put("failed_attention", failed_attention).put("min_seconds", min_seconds)
@@ -46,13 +48,6 @@ fn seen_in(reply: Reply) -> Seen {
 
 fn tally_of(analyst: TestClient, study: Str) -> Seen { seen_in(analyst.get("{study}/tally")) }
 
-// Starts, and takes the first offer in that many sets. Taking it in all 9 fails the attention
-// check.
-fn begin(panelist: TestClient, sets: Int) {
-  expect panelist.post("/survey/start", "").status() == 200
-  for set in 1..=sets { expect pick(panelist, set, 1).status() == 200 }
-}
-
 test "a tally follows each invitation, start and choice, and ends as the results do"
     with scenarios {
   with_server(() => {
@@ -64,17 +59,17 @@ test "a tally follows each invitation, start and choice, and ends as the results
 
     panel = List.filled_by(10, _ => invite(ann, study))
     expect tally_of(ann, study) == Seen { invited: 10 }
-    begin(panel[7], sets: 0)
+    answer(panel[7], first_offer, through: 0)
     expect tally_of(ann, study) == Seen { invited: 10, responses: 1, excluded: 1, incomplete: 1 }
 
-    for at, sets in [9, 9, 9, 9, 9, 3, 3] { begin(panel[at], sets) }
+    for at, sets in [9, 9, 9, 9, 9, 3, 3] { answer(panel[at], first_offer, through: sets) }
     so_far = Seen { invited: 10, responses: 8, used: 5, excluded: 3, incomplete: 3 }
     for _ in 0..2 { expect tally_of(ann, study) == so_far }
     kill()
     start([])
     expect tally_of(ann, study) == so_far and tally_of(ann, other) == Seen {}
 
-    for set in 4..=8 { expect pick(panel[5], set, 1).status() == 200 }
+    answer(panel[5], first_offer, through: 8)
     expect tally_of(ann, study) == so_far
     _ = pick(panel[5], 9, 1)
     at_last = Seen { ..so_far, used: 6, excluded: 2, incomplete: 2 }
@@ -89,7 +84,7 @@ test "a tally follows each invitation, start and choice, and ends as the results
 fn finish_in(panelist: TestClient, time: Duration) {
   _ = panelist.get("/survey")  // Straight after the invitation, the start would be saved 1 ms late.
   began_at = Clock.now()
-  begin(panelist, sets: 8)
+  answer(panelist, first_offer, through: 8)
   wait(time - (Clock.now() - began_at))
   expect pick(panelist, 9, 1).status() == 200
 }
@@ -101,7 +96,7 @@ test "a response is timed to its last choice, and not to the tally" with scenari
     finish_in(invite(ann, study), 60s)
     finish_in(invite(ann, study), 59s)
     slow = invite(ann, study)
-    begin(slow, sets: 7)
+    answer(slow, first_offer, through: 7)
     wait(10s)
     _ = pick(slow, 8, 1)
 
@@ -120,11 +115,11 @@ test "the attention check is counted once the study closes, and not before" with
     ann = sign_up("ann")
     study = open_study(ann, form(failed_attention: true))
     _ = invite(ann, study)
-    begin(invite(ann, study), sets: 4)
+    answer(invite(ann, study), first_offer, through: 4)
     expect tally_of(ann, study) == Seen { invited: 2, responses: 1, excluded: 1, incomplete: 1 }
 
-    for _ in 0..4 { answer_all(invite(ann, study)) }
-    for _ in 0..2 { begin(invite(ann, study), sets: 9) }
+    for _ in 0..4 { answer(invite(ann, study), longest_warranty) }
+    for _ in 0..2 { answer(invite(ann, study), first_offer) }
     known = Seen { invited: 8, responses: 7, incomplete: 1 }
     expect tally_of(ann, study)
       == Seen { ..known, used: none, excluded: none, failed_attention: none }
@@ -139,7 +134,7 @@ test "the count of hasty panelists doesn't tell whether one of them paid attenti
     ann = sign_up("ann")
     study = open_study(ann, form(failed_attention: true, min_seconds: 60))
     pat = invite(ann, study)
-    if each(false, true) { answer_all(pat) } else { begin(pat, sets: 9) }
+    if each(false, true) { answer(pat, longest_warranty) } else { answer(pat, first_offer) }
     expect tally_of(ann, study)
       == Seen { invited: 1, responses: 1, excluded: 1, failed_attention: none, too_fast: none }
   })
@@ -168,7 +163,7 @@ test "a tally that races with a last choice and with closing counts the response
     ann = sign_up("ann")
     study = open_study(ann, form().replace(`"sets": 8`, `"sets": 2`))
     pat = invite(ann, study)
-    begin(pat, sets: 2)
+    answer(pat, first_offer, through: 2)
     replies = simulate(only: [], () => tasks.map_index(3, i => match i {
       0 => pick(pat, 3, 1)
       1 => ann.post("{study}/close", "")
