@@ -7,11 +7,14 @@ import ./analysis
 import ./crowds { shopper }
 import ./earlier { saved_earlier, with_either_release }
 import ./exclusions { ExclusionRules }
-import ./fans { add_fans, ask_split, fans_choice, shop, study_of_fans }
+import ./fans { add_fans, fans_choice, shop, study_of_fans }
 import ./forms { FeatureForm, Form, Named }
 import ./questionnaire
 import ./samples { design_of }
-import ./scenes { answer, first_offer, invite, open_study, refusal, sign_up, with_server }
+import ./scenes {
+  answer, ask_open, ask_split, close_study, first_offer, invite, open_study, refusal, sign_up,
+  with_server,
+}
 import ./study { Study }
 
 test "the attention check doesn't exaggerate the tastes of those who pass it" {
@@ -35,11 +38,6 @@ fn shop_of_eight(has_check: Bool = true) -> Text {
   shop.replace(`"sets": 10`, `"sets": 8`).replace("false", "{has_check}")
 }
 
-fn close(analyst: TestClient, study: Str) -> Reply {
-  expect analyst.post("{study}/close", "").status() == 200
-  analyst.get("{study}/results")
-}
-
 // Every feature's `times_shown` add up to `total`, in the results or in a segment.
 fn expect_showings(report: Str, total: Int) {
   for feature in json.parse(report).at("features").items() {
@@ -61,13 +59,14 @@ test "with the check on, neither answer to the repeated set is counted" with sce
     ann = sign_up("ann")
     study = study_of_fans(ann, 0, 10, shop_of_eight())
     for _ in 0..2 { answer(invite(ann, study), first_offer) }
-    results = close(ann, study)
+    close_study(ann, study)
+    results = ann.get("{study}/results")
     expect results.int_at("used") == 10 and results.int_at("excluded_for.failed_attention") == 2
     expect results.int_at("choices_fitted") == 70
     expect_showings(results.body, 210)
 
     camps = study_of_fans(ann, 20, 20, shop_of_eight())
-    _ = close(ann, camps)
+    close_study(ann, camps)
     expect_two_camps(ask_split(ann, camps, 2), 420)
   })
 }
@@ -75,7 +74,9 @@ test "with the check on, neither answer to the repeated set is counted" with sce
 test "with the check off, the first answer to the repeated set is counted" with scenarios {
   with_server(() => {
     ann = sign_up("ann")
-    results = close(ann, study_of_fans(ann, 0, 10, shop_of_eight(has_check: false)))
+    study = study_of_fans(ann, 0, 10, shop_of_eight(has_check: false))
+    close_study(ann, study)
+    results = ann.get("{study}/results")
     expect results.int_at("choices_fitted") == 80
     expect_showings(results.body, 240)
   })
@@ -93,7 +94,8 @@ test "a level that was only in the repeated set counts as not shown" with scenar
       fans_choice("Acme", set)
     })
 
-    results = close(ann, study)
+    close_study(ann, study)
+    results = ann.get("{study}/results")
     expect results.int_at("choices_fitted") == 1
     predict = "{study}/predictions"
     expect ann.post(predict, json.object().put("offers", sets[1]).finish()).status() == 200
@@ -115,14 +117,15 @@ test "a study that an earlier release opened is fitted and split as it was, and 
     form = shop_of_eight().replace(`"sets"`, `"forbidden": [], "sets"`)
     (camps, halfway) = (saved_earlier(ann, form, :open), saved_earlier(ann, form, :open))
     for brand in ["Acme", "Bolt"] { add_fans(ann, camps, brand, 20) }
-    before = close(ann, camps)
+    close_study(ann, camps)
+    before = ann.get("{camps}/results")
     add_fans(ann, halfway, "Acme", 5)
     draft = saved_earlier(ann, form, :draft)
 
     add_fans(ann, halfway, "Acme", 5)
-    expect ann.post("{draft}/open", "").status() == 200
+    expect ask_open(ann, draft).status() == 200
     add_fans(ann, draft, "Acme", 10)
-    for study in [halfway, draft] { _ = close(ann, study) }
+    for study in [halfway, draft] { close_study(ann, study) }
     for _ in 0..2 {
       expect ann.get("{camps}/results").body == before.body
       expect [camps, halfway, draft].map(

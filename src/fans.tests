@@ -1,6 +1,5 @@
-// Steps that the scenes about segments share.
-import json
-import server/scenarios { Reply, TestClient }
+// Panels of brand fans, for the scenes that need clear camps.
+import server/scenarios { TestClient }
 import ./scenes { answer, invite, open_study, ShownSet }
 
 pub const shop = `
@@ -40,21 +39,3 @@ pub fn study_of_fans(analyst: TestClient, bolt: Int, acme: Int, form: Str = shop
   add_fans(analyst, study, "Acme", acme)
   study
 }
-
-pub fn ask_split(analyst: TestClient, study: Str, count: Int) -> Reply {
-  analyst.post("{study}/segments", json.object().put("count", count).finish())
-}
-
-pub const market = `
-  {"offers": [
-    {"brand": "Acme", "delivery": "free", "warranty": "2y", "price": "$40"},
-    {"brand": "Bolt", "delivery": "free", "warranty": "2y", "price": "$40"},
-    {"brand": "Acme", "delivery": "paid", "warranty": "5y", "price": "$40"}
-  ]}
-  `
-
-pub fn ask_shares(analyst: TestClient, study: Str, count: Int, body: Str = market) -> Reply {
-  analyst.post("{study}/predictions", body.replace(`"offers"`, "\"segments\": {count}, \"offers\""))
-}
-
-pub fn number_at(reply: Reply, path: Str) -> F64 { json.decode<F64>(reply.json_at(path)) }

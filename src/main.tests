@@ -3,22 +3,15 @@ import server/access_test { Customer }
 import server/request_search
 import server/scenarios { TestClient, anonymous, day, wait }
 import server/two_worlds
-import ./fans { ask_shares, ask_split, short_shop, study_of_fans }
+import ./fans { short_shop, study_of_fans }
 import ./scenes {
-  answer, first_offer, invite, kettles, kettles_with_exclusions, log_in, longest_warranty,
-  open_study, refusal, sign_up, two_kettles, with_server,
+  answer, ask_shares, ask_split, close_study, create_draft, first_offer, invite, kettles,
+  kettles_with_exclusions, log_in, longest_warranty, open_study, path_of, refusal, sign_up,
+  two_kettles, with_server,
 }
 
 fn with_two_forbidden(form: Str) -> Text {
   form.replace(`"forbidden": [`, `"forbidden": [{"delivery": "free", "price": "$30"}, `)
-}
-
-// Returns the path of a closed study, which one panelist answered.
-fn finished_study(analyst: TestClient, form: Str, label: Str = "pat") -> Text {
-  study = open_study(analyst, form)
-  answer(invite(analyst, study, label), longest_warranty)
-  _ = analyst.post("{study}/close", "")
-  study
 }
 
 // Creates one customer, which is an analyst and their panelist. If a test below can't make a route
@@ -27,11 +20,14 @@ fn set_up_customer(name: Str) -> Customer {
   (analyst, spare) = (sign_up(name), log_in(name))
   form = with_two_forbidden(kettles_with_exclusions(`{"failed_attention": true, "min_seconds": 0}`))
     .replace("Kettles", "Kettles for {name}")
-  _ = analyst.put("/studies/{analyst.post("/studies", form).text_at("id")}", form)
+  _ = analyst.put(create_draft(analyst, form), form)
   study = open_study(analyst, form)
   panelist = invite(analyst, study, "friend of {name}")
   answer(panelist, first_offer, through: 1)
-  finished = finished_study(analyst, form, "neighbor of {name}")
+
+  finished = open_study(analyst, form)
+  answer(invite(analyst, finished, "neighbor of {name}"), longest_warranty)
+  close_study(analyst, finished)
   expect analyst.post("{finished}/predictions", two_kettles).status() == 200
   expect refusal(ask_split(analyst, finished, 2)) == "422 segment_too_small"
   Customer {
@@ -46,7 +42,7 @@ fn set_up_with_segments(name: Str) -> Customer {
   customer = set_up_customer(name)
   analyst = customer.people[0]
   study = study_of_fans(analyst, 10, 10, short_shop().replace("Crest", "Crest of {name}"))
-  _ = analyst.post("{study}/close", "")
+  close_study(analyst, study)
   expect ask_split(analyst, study, 2).status() == 200
   expect analyst.get("{study}/panelists?segments=2").status() == 200
   expect ask_shares(analyst, study, 2).status() == 200
@@ -65,8 +61,10 @@ test "a list of combinations or offers is no way into another analyst's study" w
   with_server(() => {
     (ann, bo) = (sign_up("ann"), sign_up("bo"))
     anns_form = with_two_forbidden(kettles)
-    anns_draft = "/studies/{ann.post("/studies", anns_form).text_at("id")}"
-    anns_closed = finished_study(ann, anns_form)
+    anns_draft = create_draft(ann, anns_form)
+    anns_closed = open_study(ann, anns_form)
+    answer(invite(ann, anns_closed), longest_warranty)
+    close_study(ann, anns_closed)
     (draft, shares) = (ann.get(anns_draft), ann.post("{anns_closed}/predictions", two_kettles))
     expect draft.int_at("forbidden.size") == 2 and shares.int_at("shares.size") == 2
 
@@ -78,7 +76,7 @@ test "a list of combinations or offers is no way into another analyst's study" w
 
     // In Bo's own study, a second item can't name a level that only Ann has.
     bos_form = anns_form.replace("5 years", "9 years")
-    bos_draft = "/studies/{bo.post("/studies", bos_form).text_at("id")}"
+    bos_draft = create_draft(bo, bos_form)
     expect bo.put(bos_draft, bos_form).int_at("forbidden.size") == 2
     borrowing = bos_form.replace(`"warranty": "9 years"`, `"warranty": "5 years"`)
     for reply in [bo.post("/studies", borrowing), bo.put(bos_draft, borrowing)] {
@@ -86,7 +84,10 @@ test "a list of combinations or offers is no way into another analyst's study" w
       expect reply.text_at("field") == "forbidden[1].warranty"
     }
 
-    predicted = bo.post("{finished_study(bo, bos_form)}/predictions", two_kettles)
+    bos_closed = open_study(bo, bos_form)
+    answer(invite(bo, bos_closed), longest_warranty)
+    close_study(bo, bos_closed)
+    predicted = bo.post("{bos_closed}/predictions", two_kettles)
     expect refusal(predicted) == "422 unknown_name"
     expect predicted.text_at("field") == "offers[1].warranty"
 
@@ -108,8 +109,8 @@ test "nobody else can tell that Ann has a study" with scenarios {
     created =
       worlds.secretly(owner: ann, outsiders: [bo, anonymous()], () => ann.post("/studies", kettles))
 
-    _ = bo.put("/studies/{created.text_at("id")}", kettles)
-    for client in [bo, anonymous()] { _ = ask_split(client, "/studies/{created.text_at("id")}", 2) }
+    _ = bo.put(path_of(created), kettles)
+    for client in [bo, anonymous()] { _ = ask_split(client, path_of(created), 2) }
   })
 }
 

@@ -1,21 +1,24 @@
 import tasks
 import server/scenarios
-import ./scenes { kettles, open_study, refusal, sign_up, with_server }
+import ./scenes {
+  ask_close, ask_open, close_study, create_draft, kettles, open_study, refusal, sign_up,
+  with_server,
+}
 
 test "panelists are invited only while the study is open" with scenarios {
   with_server(() => {
     ann = sign_up("ann")
-    path = "/studies/{ann.post("/studies", kettles).text_at("id")}"
+    path = create_draft(ann, kettles)
     expect refusal(ann.post("{path}/panelists", `{}`)) == "409 not_open"
 
-    _ = ann.post("{path}/open", "")
+    _ = ask_open(ann, path)
     invited = ann.post("{path}/panelists", `{"label":"pat"}`)
     expect invited.status() == 201
     listed = ann.get("{path}/panelists")
     expect listed.text_at("panelists.0.label") == "pat"
     expect not listed.contains(invited.text_at("token"))
 
-    _ = ann.post("{path}/close", "")
+    close_study(ann, path)
     expect refusal(ann.post("{path}/panelists", `{}`)) == "409 not_open"
   })
 }
@@ -38,7 +41,7 @@ test "an invitation that races with closing is either listed or refused" with sc
     ann = sign_up("ann")
     study = open_study(ann)
     statuses = simulate(only: [], () => tasks.map_index(2, i => {
-      ann.post(if i == 0 { "{study}/panelists" } else { "{study}/close" }, `{}`).status()
+      (if i == 0 { ann.post("{study}/panelists", `{}`) } else { ask_close(ann, study) }).status()
     }))
 
     expect statuses[1] == 200

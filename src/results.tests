@@ -2,8 +2,8 @@ import json
 import tasks
 import server/scenarios { wait }
 import ./scenes {
-  answer, first_offer, invite, kettles, kettles_with_exclusions, longest_warranty, open_study, pick,
-  refusal, sign_up, two_kettles, with_server,
+  answer, ask_close, close_study, first_offer, invite, kettles, kettles_with_exclusions,
+  longest_warranty, open_study, pick, refusal, sign_up, two_kettles, with_server,
 }
 
 test "every response is counted as used or excluded, once the study closes" with scenarios {
@@ -29,7 +29,7 @@ test "every response is counted as used or excluded, once the study closes" with
     expect refusal(ann.get("{study}/results")) == "409 not_closed"
     expect not ann.get("{study}/panelists").contains("verdict")
 
-    _ = ann.post("{study}/close", "")
+    close_study(ann, study)
     results = ann.get("{study}/results")
     expect ["invited", "responses", "used", "excluded", "choices_fitted"].map(
       name => results.int_at(name)
@@ -49,7 +49,7 @@ test "the feature that decides every choice matters most" with scenarios {
     // With nothing forbidden, a set has each warranty once, so there's never a tie to break.
     study = open_study(ann, kettles.replace(`{"warranty": "5 years", "price": "$30"}`, ""))
     for _ in 0..10 { answer(invite(ann, study), longest_warranty) }
-    _ = ann.post("{study}/close", "")
+    close_study(ann, study)
 
     warranty = json.parse(ann.get("{study}/results").json_at("features.1"))
     expect warranty.at("importance").float() > 0.7
@@ -65,7 +65,7 @@ test "features that only break ties matter less" with scenarios {
     ann = sign_up("ann")
     study = open_study(ann)
     for _ in 0..10 { answer(invite(ann, study), longest_warranty) }
-    _ = ann.post("{study}/close", "")
+    close_study(ann, study)
 
     features = json.parse(ann.get("{study}/results").body).at("features")
     expect [0, 1, 2].find_max_by(at => features.item(at).at("importance").float()) == 1
@@ -78,7 +78,7 @@ test "a study with no responses has results, but no scores" with scenarios {
   with_server(() => {
     ann = sign_up("ann")
     study = open_study(ann)
-    _ = ann.post("{study}/close", "")
+    close_study(ann, study)
     results = ann.get("{study}/results")
     expect results.int_at("responses") == 0 and results.json_at("features.0.importance") == "null"
     expect results.json_at("features.0.levels.0")
@@ -93,7 +93,7 @@ test "a last choice that races with closing is used exactly if it was accepted" 
     pat = invite(ann, study)
     answer(pat, first_offer, through: 4)
     replies = simulate(only: [], () => tasks.map_index(2, i => {
-      if i == 0 { pick(pat, 5, 1) } else { ann.post("{study}/close", "") }
+      if i == 0 { pick(pat, 5, 1) } else { ask_close(ann, study) }
     }))
 
     results = ann.get("{study}/results")
@@ -109,10 +109,10 @@ test "a request for results waits for the fit, whatever else is being saved" wit
     answer(invite(ann, study), longest_warranty)
     statuses = simulate(only: [], () => tasks.map_index(3, i => match i {
       0 => {
-        _ = ann.post("{study}/close", "")
+        close_study(ann, study)
         ann.get("{study}/results").status()
       }
-      1 => ann.post("{other}/close", "").status()
+      1 => ask_close(ann, other).status()
       else => {
         for _ in 0..3 { _ = ann.post("/studies", kettles) }
         200
@@ -131,12 +131,12 @@ test "whatever fails, an accepted choice is kept and a closed study gets results
     answer(pat, first_offer, through: 4)
     last_choice = simulate(() => {
       reply = pick(pat, 5, 1)
-      _ = ann.post("{study}/close", "")
+      _ = ask_close(ann, study)
       wait(1s)
       reply
     })
 
-    if ann.get(study).text_at("status") == "open" { _ = ann.post("{study}/close", "") }
+    if ann.get(study).text_at("status") == "open" { close_study(ann, study) }
     results = ann.get("{study}/results")
     expect results.int_at("used") + results.int_at("excluded") == 1
     if last_choice.end is :status(200) { expect results.int_at("used") == 1 }
@@ -149,12 +149,12 @@ test "a study can be deleted while it's being fitted" with scenarios {
     (study, next) = (open_study(ann), open_study(ann))
     answer(invite(ann, study), longest_warranty)
     simulate(only: [], () => {
-      _ = ann.post("{study}/close", "")
+      close_study(ann, study)
       expect ann.delete(study).status() == 204
     })
 
     expect ann.get("{study}/results").status() == 404
-    _ = ann.post("{next}/close", "")
+    close_study(ann, next)
     expect ann.get("{next}/results").status() == 200
   })
 }
@@ -167,7 +167,7 @@ test "competing offers get shares once the study has closed" with scenarios {
     path = "{study}/predictions"
     expect refusal(ann.post(path, two_kettles)) == "409 not_closed"
 
-    _ = ann.post("{study}/close", "")
+    close_study(ann, study)
     longer = json.parse(ann.post(path, two_kettles).json_at("shares.1"))
     expect longer.at("offer").at("warranty").text() == "5 years"
       and longer.at("share").float() > 0.9
@@ -206,7 +206,7 @@ test "a prediction is refused for each level that no used response was shown" wi
     // These see other levels, but are excluded.
     for _ in 0..5 { answer(invite(ann, study), first_offer, through: 1) }
 
-    _ = ann.post("{study}/close", "")
+    close_study(ann, study)
     for size in 0..9 {
       market = [seen[0], "{size}"].map(level => Map.of_pairs([("size", level)]))
       reply = ann.post("{study}/predictions", json.object().put("offers", market).finish())

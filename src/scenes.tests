@@ -1,5 +1,5 @@
 // Steps that the tests of the routes share. They run the real server on a simulated network, disk
-// and clock.
+// and clock. A step named `ask_…` returns the reply, whatever it is. The others expect to succeed.
 import json { Json }
 import server/scenarios { Reply, TestClient, anonymous, as_user, wait }
 import ./forms { Named }
@@ -33,11 +33,43 @@ pub const kettles = `
 // A refusal's status and code, as in "409 not_open".
 pub fn refusal(reply: Reply) -> Text { "{reply.status()} {reply.text_at("error")}" }
 
-// Creates a study and opens it. Returns its path.
+pub fn number_at(reply: Reply, path: Str) -> F64 { json.decode<F64>(reply.json_at(path)) }
+
+// The steps below know a study by its path.
+pub fn path_of(created: Reply) -> Text { "/studies/{created.text_at("id")}" }
+
+pub fn ask_open(analyst: TestClient, study: Str) -> Reply { analyst.post("{study}/open", "") }
+
+pub fn ask_close(analyst: TestClient, study: Str) -> Reply { analyst.post("{study}/close", "") }
+
+pub fn ask_split(analyst: TestClient, study: Str, count: Int) -> Reply {
+  analyst.post("{study}/segments", json.object().put("count", count).finish())
+}
+
+pub const market = `
+  {"offers": [
+    {"brand": "Acme", "delivery": "free", "warranty": "2y", "price": "$40"},
+    {"brand": "Bolt", "delivery": "free", "warranty": "2y", "price": "$40"},
+    {"brand": "Acme", "delivery": "paid", "warranty": "5y", "price": "$40"}
+  ]}
+  `
+
+pub fn ask_shares(analyst: TestClient, study: Str, count: Int, body: Str = market) -> Reply {
+  analyst.post("{study}/predictions", body.replace(`"offers"`, "\"segments\": {count}, \"offers\""))
+}
+
+pub fn create_draft(analyst: TestClient, form: Str) -> Text {
+  path_of(analyst.post("/studies", form))
+}
+
 pub fn open_study(analyst: TestClient, form: Str = kettles) -> Text {
-  path = "/studies/{analyst.post("/studies", form).text_at("id")}"
-  expect analyst.post("{path}/open", "").status() == 200
-  path
+  study = create_draft(analyst, form)
+  expect ask_open(analyst, study).status() == 200
+  study
+}
+
+pub fn close_study(analyst: TestClient, study: Str) {
+  expect ask_close(analyst, study).status() == 200
 }
 
 // Returns a client who has the new panelist's token.

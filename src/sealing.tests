@@ -2,10 +2,9 @@
 // had Pat's token, so Pat's own client is among those who mustn't be able to tell.
 import server/scenarios { Reply, TestClient, anonymous }
 import server/two_worlds
-import ./fans { ask_shares, ask_split }
 import ./scenes {
-  answer, first_offer, invite, kettles, longest_warranty, open_study, pick, sign_up, two_kettles,
-  with_server,
+  answer, ask_close, ask_shares, ask_split, first_offer, invite, kettles, longest_warranty,
+  open_study, pick, sign_up, two_kettles, with_server,
 }
 
 // two_worlds needs someone who can tell the worlds apart, and nobody may by a sealed choice. So
@@ -87,7 +86,7 @@ test "the reply to closing doesn't tell what a panelist chose" with scenarios {
     _ = pat.post("/survey/start", "")
     outsiders = [pat, anonymous(), ann]
     choose_secretly(edit worlds, witness, pat, outsiders, has_finished: true)
-    for client in outsiders { _ = client.post("{study}/close", "") }
+    for client in outsiders { _ = ask_close(client, study) }
     for client in outsiders {
       for path in [study, "/studies", "/survey"] { _ = client.get(path) }
       _ = client.put(study, kettles)

@@ -1,10 +1,11 @@
 import json
 import tasks
 import server/scenarios { Reply, TestClient, kill, stored_rows, wait }
-import ./fans {
-  ask_shares, ask_split, fans_choice, market, number_at, shop, short_shop, study_of_fans,
+import ./fans { fans_choice, shop, short_shop, study_of_fans }
+import ./scenes {
+  answer, ask_close, ask_shares, ask_split, close_study, first_offer, invite, market, number_at,
+  refusal, sign_up, with_server,
 }
-import ./scenes { answer, first_offer, invite, refusal, sign_up, with_server }
 
 // An open study with 60 Acme fans and 40 Bolt fans, and 13 others who won't be used.
 fn mixed_study(analyst: TestClient) -> Text {
@@ -22,7 +23,7 @@ test "the used responses are split into their camps, and no other answer changes
   with_server(() => {
     ann = sign_up("ann")
     study = mixed_study(ann)
-    _ = ann.post("{study}/close", "")
+    close_study(ann, study)
     before = plain_answers(ann, study)
     expect not before.any(answer => answer.contains("segment"))
 
@@ -80,7 +81,7 @@ test "a segment needs ten members" with scenarios {
   with_server(() => {
     ann = sign_up("ann")
     study = study_of_fans(ann, bolt, acme)
-    _ = ann.post("{study}/close", "")
+    close_study(ann, study)
     for _ in 0..2 {
       reply = ask_split(ann, study, count)
       expect refusal(reply) == "422 segment_too_small" and reply.text_at("field") == "count"
@@ -93,7 +94,7 @@ test "of two equal camps, the first is that of the first panelist" with scenario
   with_server(() => {
     ann = sign_up("ann")
     study = study_of_fans(ann, 10, 10)
-    _ = ann.post("{study}/close", "")
+    close_study(ann, study)
     expect ann.get("{study}/panelists").text_at("panelists.0.label") == "Bolt"
     expect number_at(ask_split(ann, study, 2), "segments.0.features.0.levels.1.score") > 3.0
   })
@@ -114,7 +115,7 @@ test "segments are for an analyst's own closed study, and number 2 to 5" with sc
     study = mixed_study(ann)
     for reply in ask_each_route(ann, study, 2) { expect refusal(reply) == "409 not_closed" }
 
-    _ = ann.post("{study}/close", "")
+    close_study(ann, study)
     expect ask_split(ann, study, 2).status() == 200
     for reply in ask_each_route(bo, study, 2) { expect reply.status() == 404 }
     for count in [-2, 0, 1, 6] {
@@ -132,7 +133,7 @@ test "using a split doesn't start one" with scenarios {
   with_server(() => {
     ann = sign_up("ann")
     study = study_of_fans(ann, 10, 10)
-    _ = ann.post("{study}/close", "")
+    close_study(ann, study)
     for _ in 0..2 {
       expect_not_segmented(ann, study, 2)
       wait(1m)
@@ -176,7 +177,7 @@ test "a split doesn't predict for a level that one of its segments wasn't shown"
       if has_finished { acme_fans += 1 }
     }
 
-    _ = ann.post("{study}/close", "")
+    close_study(ann, study)
     reply = ask_split(ann, study, 2)
     expect reply.int_at("segments.0.members") == 40 and reply.int_at("segments.1.members") == 30
     expect reply.json_at("segments.1.features.1.levels.14")
@@ -192,16 +193,11 @@ test "a split doesn't predict for a level that one of its segments wasn't shown"
   })
 }
 
-fn closed_study(analyst: TestClient) -> Text {
-  study = study_of_fans(analyst, 10, 10, short_shop())
-  _ = analyst.post("{study}/close", "")
-  study
-}
-
 test "every request for a count gets the same split" with scenarios {
   with_server(() => {
     ann = sign_up("ann")
-    study = closed_study(ann)
+    study = study_of_fans(ann, 10, 10, short_shop())
+    close_study(ann, study)
     replies = simulate(only: [], () => tasks.map([2, 2, 3], count => ask_split(ann, study, count)))
     expect replies.map(reply => reply.status()) == [200, 200, 422]
     expect replies[1].body == replies[0].body
@@ -220,11 +216,11 @@ test "whatever fails, asking again gives a split, and one that was given is kept
     ann = sign_up("ann")
     study = study_of_fans(ann, 10, 10, short_shop())
     first = simulate(() => {
-      _ = ann.post("{study}/close", "")
+      _ = ask_close(ann, study)
       ask_split(ann, study, 2)
     })
 
-    if ann.get(study).text_at("status") == "open" { _ = ann.post("{study}/close", "") }
+    if ann.get(study).text_at("status") == "open" { close_study(ann, study) }
     again = ask_split(ann, study, 2)
     expect again.status() == 200 and again.int_at("used") == 20
     if first.end is :status(200) { expect again.body == first.body }
@@ -235,7 +231,8 @@ test "deleting a study or its analyst during a split leaves nothing of it" with 
   leaves = each(false, true)
   with_server(() => {
     ann = sign_up("ann")
-    study = closed_study(ann)
+    study = study_of_fans(ann, 10, 10, short_shop())
+    close_study(ann, study)
     expect has_trace(study)
     statuses = simulate(only: [], () => tasks.map_index(2, i => {
       if i == 0 { return ask_split(ann, study, 2).status() }
@@ -255,7 +252,7 @@ test "requests for a split can race with each other, the fit and a deletion" wit
     ann = sign_up("ann")
     study = study_of_fans(ann, 0, 0, short_shop())
     statuses = simulate(only: [], () => {
-      _ = ann.post("{study}/close", "")
+      close_study(ann, study)
       tasks.map_index(
         3,
         i => (if i < 2 { ask_split(ann, study, 2) } else { ann.delete(study) }).status(),

@@ -6,8 +6,9 @@ import server/scenarios
 import ./earlier { saved_earlier, with_either_release }
 import ./forms { FeatureForm, Form, random_tight_form }
 import ./scenes {
-  answer, brands, brands_sharing_a_price, expect_tied, first_offer, invite, kettles,
-  kettles_with_exclusions, longest_warranty, open_study, pick, refusal, sign_up, with_server,
+  answer, ask_close, ask_open, brands, brands_sharing_a_price, close_study, create_draft,
+  expect_tied, first_offer, invite, kettles, kettles_with_exclusions, longest_warranty, open_study,
+  path_of, pick, refusal, sign_up, with_server,
 }
 
 test "an analyst lists features and their levels" with scenarios {
@@ -16,7 +17,7 @@ test "an analyst lists features and their levels" with scenarios {
     created = ann.post("/studies", kettles)
     expect created.status() == 201
     expect created.text_at("features.1.levels.2") == "5 years"
-    expect ann.get("/studies/{created.text_at("id")}").body == created.body
+    expect ann.get(path_of(created)).body == created.body
   })
 }
 
@@ -61,16 +62,16 @@ test "a study's forbidden combinations have to name its levels and leave each on
 test "a study is edited, opened, closed and deleted, in that order" with scenarios {
   with_server(() => {
     ann = sign_up("ann")
-    path = "/studies/{ann.post("/studies", kettles).text_at("id")}"
-    expect refusal(ann.post("{path}/close", "")) == "409 not_open"
+    path = create_draft(ann, kettles)
+    expect refusal(ask_close(ann, path)) == "409 not_open"
     expect ann.put(path, kettles.replace("Kettles", "Toasters")).text_at("status") == "draft"
 
-    expect ann.post("{path}/open", "").text_at("status") == "open"
+    expect ask_open(ann, path).text_at("status") == "open"
     expect refusal(ann.put(path, kettles)) == "409 not_draft"
     expect refusal(ann.delete(path)) == "409 still_open"
 
-    expect ann.post("{path}/close", "").text_at("status") == "closed"
-    expect refusal(ann.post("{path}/open", "")) == "409 not_draft"
+    expect ask_close(ann, path).text_at("status") == "closed"
+    expect refusal(ask_open(ann, path)) == "409 not_draft"
     expect refusal(ann.put(path, kettles)) == "409 not_draft"
     expect ann.get("/studies").text_at("studies.0.title") == "Toasters"
 
@@ -83,12 +84,12 @@ test "a study is edited, opened, closed and deleted, in that order" with scenari
 test "an edit that races with opening either comes first or is refused" with scenarios {
   with_server(() => {
     ann = sign_up("ann")
-    path = "/studies/{ann.post("/studies", kettles).text_at("id")}"
+    path = create_draft(ann, kettles)
     replies = simulate(only: [], () => tasks.map_index(2, i => {
       if i == 0 {
         ann.put(path, kettles.replace("Kettles", "Toasters"))
       } else {
-        ann.post("{path}/open", "")
+        ask_open(ann, path)
       }
     }))
 
@@ -124,7 +125,7 @@ test "a draft is saved exactly when it has no tied feature, and a refusal names 
   with_server(() => {
     ann = sign_up("ann")
     var rng = random.new(seed), saved = ann.post("/studies", kettles)
-    draft = "/studies/{saved.text_at("id")}"
+    draft = path_of(saved)
     for _ in 0..5 {
       form = random_tight_form(edit rng)
       created = ann.post("/studies", json.encode(form))
@@ -132,7 +133,7 @@ test "a draft is saved exactly when it has no tied feature, and a refusal names 
       tied = form.tied_features()
       if tied.is_empty() {
         expect created.status() == 201 and replaced.status() == 200
-        expect ann.post("/studies/{created.text_at("id")}/open", "").status() == 200
+        expect ask_open(ann, path_of(created)).status() == 200
         saved = replaced
       } else {
         for reply in [created, replaced] { expect_tied(reply, tied) }
@@ -148,10 +149,10 @@ test "a draft whose brands share a price outlasts a tied replacement, and opens"
     ann = sign_up("ann")
     created = ann.post("/studies", brands_sharing_a_price())
     expect created.status() == 201
-    draft = "/studies/{created.text_at("id")}"
+    draft = path_of(created)
     expect_tied(ann.put(draft, brands), [0, 1])
     expect ann.get(draft).int_at("forbidden.size") == 3
-    expect ann.post("{draft}/open", "").status() == 200
+    expect ask_open(ann, draft).status() == 200
   })
 }
 
@@ -191,10 +192,10 @@ test "a tied draft from an earlier release opens only once it's mended" with sce
   with_either_release(() => {
     ann = sign_up("ann")
     draft = saved_earlier(ann, brands, :draft)
-    expect_tied(ann.post("{draft}/open", ""), [0, 1])
+    expect_tied(ask_open(ann, draft), [0, 1])
     expect ann.get(draft).text_at("status") == "draft"
     expect ann.put(draft, brands_sharing_a_price()).status() == 200
-    expect ann.post("{draft}/open", "").text_at("status") == "open"
+    expect ask_open(ann, draft).text_at("status") == "open"
   })
 }
 
@@ -203,7 +204,7 @@ test "opening a tied draft while it's mended opens the mended one, or is refused
     ann = sign_up("ann")
     draft = saved_earlier(ann, brands, :draft)
     replies = simulate(only: [], () => tasks.map_index(2, i => {
-      if i == 0 { ann.put(draft, brands_sharing_a_price()) } else { ann.post("{draft}/open", "") }
+      if i == 0 { ann.put(draft, brands_sharing_a_price()) } else { ask_open(ann, draft) }
     }))
 
     study = ann.get(draft)
@@ -219,7 +220,7 @@ test "opening a tied draft while it's mended opens the mended one, or is refused
 test "opening again under the same idempotency key gets the first reply" with scenarios {
   with_server(() => {
     ann = sign_up("ann")
-    path = "/studies/{ann.post("/studies", kettles).text_at("id")}"
+    path = create_draft(ann, kettles)
     opening = ann.with_header("idempotency-key", "k").new_request("POST", "{path}/open", "")
     first = opening.send()
     expect first.status() == 200 and opening.send().body == first.body
@@ -239,7 +240,7 @@ test "a panelist who is halfway through a tied study finishes it, as does a new 
     expect pick(pat, 5, 1).status() == 200
     answer(pat, first_offer)
     answer(invite(ann, study, "sam"), longest_warranty)
-    expect ann.post("{study}/close", "").status() == 200
+    close_study(ann, study)
     expect ann.get("{study}/results").int_at("used") == 2
     market = `
       {"offers": [
@@ -271,7 +272,7 @@ test "a name that a panelist couldn't see is refused as blank" with scenarios {
     ann = sign_up("ann")
     heart = ann.post("/studies", named_study(level: "\u{2764}\u{fe0f}"))
     expect heart.status() == 201
-    draft = "/studies/{heart.text_at("id")}"
+    draft = path_of(heart)
     for name in [" ", "\u{200b}", "\u{2800}", "\u{3164}", "\u{ad} \u{200b}"] {
       for (form, field) in named_studies(name) {
         for reply in [ann.post("/studies", form), ann.put(draft, form)] {
@@ -293,9 +294,9 @@ test "a study or a draft that an earlier release saved with invisible names stil
     ann = sign_up("ann")
     form = kettles.replace("paid", "\u{200b}").replace("delivery", "\u{2800}")
     study = saved_earlier(ann, form.replace("Kettles", "\u{3164}"), status)
-    if status is :draft { expect ann.post("{study}/open", "").status() == 200 }
+    if status is :draft { expect ask_open(ann, study).status() == 200 }
     answer(invite(ann, study), longest_warranty)
-    expect ann.post("{study}/close", "").status() == 200
+    close_study(ann, study)
     results = ann.get("{study}/results")
     expect results.int_at("used") == 1 and results.text_at("features.0.levels.1.name") == "\u{200b}"
   })

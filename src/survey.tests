@@ -3,7 +3,9 @@ import random
 import tasks
 import server/scenarios { anonymous, kill }
 import ./forms { random_form }
-import ./scenes { invite, open_study, pick, refusal, sign_up, with_server }
+import ./scenes {
+  ask_open, close_study, create_draft, invite, open_study, pick, refusal, sign_up, with_server,
+}
 
 test "a panelist sees each set in turn, and never the forbidden combination" with scenarios {
   with_server(() => {
@@ -38,9 +40,9 @@ test "in any study, a panelist reads no forbidden combination, and no offer twic
     for _ in 0..5 {
       // The draft is replaced, so what's forbidden has to come from the last form.
       (first_form, form) = (random_form(edit rng), random_form(edit rng))
-      study = "/studies/{ann.post("/studies", json.encode(first_form)).text_at("id")}"
+      study = create_draft(ann, json.encode(first_form))
       expect ann.put(study, json.encode(form)).status() == 200
-      opened = ann.post("{study}/open", "")
+      opened = ask_open(ann, study)
       expect json.decode<List<Named>>(opened.json_at("forbidden")) == form.forbidden
 
       allowed = form.all_offers().filter(offer => not form.forbids(offer))
@@ -75,7 +77,7 @@ test "a choice is made once, in order, while the study is open" with scenarios {
     expect refusal(pick(pat, 1, 3)) == "409 already_chosen"
     expect pick(pat, 1, 2).body == pick(pat, 1, 3).body
 
-    _ = ann.post("{study}/close", "")
+    close_study(ann, study)
     expect refusal(pick(pat, 2, 1)) == "409 not_open"
     expect refusal(pat.get("/survey")) == "409 not_open"
 

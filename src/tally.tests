@@ -2,7 +2,8 @@ import json
 import tasks
 import server/scenarios { Reply, TestClient, kill, start, wait }
 import ./scenes {
-  answer, first_offer, invite, longest_warranty, open_study, pick, refusal, sign_up, with_server,
+  answer, ask_close, ask_open, close_study, create_draft, first_offer, invite, longest_warranty,
+  open_study, pick, refusal, sign_up, with_server,
 }
 
 fn form(failed_attention: Bool = false, min_seconds: Int = 0) -> Text {
@@ -75,7 +76,7 @@ test "a tally follows each invitation, start and choice, and ends as the results
     at_last = Seen { ..so_far, used: 6, excluded: 2, incomplete: 2 }
     expect tally_of(ann, study) == at_last
 
-    _ = ann.post("{study}/close", "")
+    close_study(ann, study)
     expect tally_of(ann, study) == at_last and seen_in(ann.get("{study}/results")) == at_last
   })
 }
@@ -124,7 +125,7 @@ test "the attention check is counted once the study closes, and not before" with
     expect tally_of(ann, study)
       == Seen { ..known, used: none, excluded: none, failed_attention: none }
 
-    _ = ann.post("{study}/close", "")
+    close_study(ann, study)
     expect tally_of(ann, study) == Seen { ..known, used: 4, excluded: 3, failed_attention: 2 }
   })
 }
@@ -143,14 +144,14 @@ test "the count of hasty panelists doesn't tell whether one of them paid attenti
 test "a tally is only for the analyst of a study that has opened" with scenarios {
   with_server(() => {
     (ann, bo) = (sign_up("ann"), sign_up("bo"))
-    study = "/studies/{ann.post("/studies", form()).text_at("id")}"
+    study = create_draft(ann, form())
     path = "{study}/tally"
     expect refusal(ann.get(path)) == "409 not_open" and bo.get(path).status() == 404
 
-    _ = ann.post("{study}/open", "")
+    _ = ask_open(ann, study)
     pat = invite(ann, study)
     expect [ann, bo, pat].map(client => client.get(path).status()) == [200, 404, 401]
-    _ = ann.post("{study}/close", "")
+    close_study(ann, study)
     expect [ann, bo, pat].map(client => client.get(path).status()) == [200, 404, 401]
 
     expect ann.delete(study).status() == 204 and ann.get(path).status() == 404
@@ -166,7 +167,7 @@ test "a tally that races with a last choice and with closing counts the response
     answer(pat, first_offer, through: 2)
     replies = simulate(only: [], () => tasks.map_index(3, i => match i {
       0 => pick(pat, 3, 1)
-      1 => ann.post("{study}/close", "")
+      1 => ask_close(ann, study)
       else => ann.get("{study}/tally")
     }))
 

@@ -5,9 +5,11 @@ import json
 import random { Rng }
 import server/scenarios { Reply, TestClient, wait }
 import ./earlier { saved_earlier, with_either_release }
-import ./fans { ask_shares, ask_split, number_at }
 import ./forms { Form, Named, RulesForm, random_form, random_tight_form }
-import ./scenes { invite, open_study, pick, refusal, sign_up, with_server }
+import ./scenes {
+  ask_open, ask_shares, ask_split, close_study, invite, number_at, open_study, pick, refusal,
+  sign_up, with_server,
+}
 
 data Choice { shown: List<Named>, chosen: Named }
 
@@ -226,7 +228,7 @@ test "results and predictions follow from what the used panelists read and chose
 
     for (study, form, panel) in studies {
       expect_open_tally(ann, study, form, panel)
-      _ = ann.post("{study}/close", "")
+      close_study(ann, study)
       expect_results(ann, study, form, panel, edit rng)
     }
   })
@@ -356,7 +358,7 @@ test "segments follow from what their members read and chose" (seed: Int) with s
 
       study = open_study(ann, json.encode(form))
       panel = run_panel(ann, study, form, edit rng, extra_people: rng.between(40, 100))
-      _ = ann.post("{study}/close", "")
+      close_study(ann, study)
       for count in 2..=5 {
         if expect_split(ann, study, form, panel, count) { has_checked = true }
       }
@@ -372,7 +374,7 @@ test "a study that an earlier release opened with tied features goes on as any o
     var rng = random.new(seed), form = random_tight_form(edit rng)
     while form.tied_features().is_empty() { form = random_tight_form(edit rng) }
     study = saved_earlier(ann, json.encode(form), :open)
-    expect refusal(ann.post("{study}/open", "")) == "409 not_draft"
+    expect refusal(ask_open(ann, study)) == "409 not_draft"
 
     panel = run_panel(ann, study, form, edit rng)
     for Choice { shown, .. } in panel.flat_map(diary => diary.choices) {
@@ -381,7 +383,7 @@ test "a study that an earlier release opened with tied features goes on as any o
     }
 
     expect_open_tally(ann, study, form, panel)
-    expect ann.post("{study}/close", "").status() == 200
+    close_study(ann, study)
     expect_results(ann, study, form, panel, edit rng, was_opened_earlier: true)
   })
 }
