@@ -7,9 +7,10 @@ import ./analysis
 import ./crowds { shopper }
 import ./earlier { saved_earlier, with_either_release }
 import ./exclusions { ExclusionRules }
-import ./fans { add_fans, fans_choice, shop, study_of_fans }
-import ./forms { FeatureForm, Form, Named }
+import ./fans { add_fans, fans_choice, study_of_fans }
+import ./forms { Form, Named }
 import ./questionnaire
+import ./sample_forms { colors, shop, with_check, without_check }
 import ./samples { design_of }
 import ./scenes {
   answer, ask_open, ask_split, close_study, first_offer, invite, open_study, refusal, sign_up,
@@ -34,9 +35,7 @@ test "the attention check doesn't exaggerate the tastes of those who pass it" {
   expect (dearest.share - 0.142).abs() < 4.0 * dearest.standard_error < 0.06
 }
 
-fn shop_of_eight(has_check: Bool = true) -> Text {
-  shop.replace(`"sets": 10`, `"sets": 8`).replace("false", "{has_check}")
-}
+const checked_shop = Form { ..shop, sets: 8, exclusions: with_check }
 
 // Every feature's `times_shown` add up to `total`, in the results or in a segment.
 fn expect_showings(report: Str, total: Int) {
@@ -57,7 +56,7 @@ fn expect_two_camps(split: Reply, showings: Int) {
 test "with the check on, neither answer to the repeated set is counted" with scenarios {
   with_server(() => {
     ann = sign_up("ann")
-    study = study_of_fans(ann, 0, 10, shop_of_eight())
+    study = study_of_fans(ann, 0, 10, checked_shop)
     for _ in 0..2 { answer(invite(ann, study), first_offer) }
     close_study(ann, study)
     results = ann.get("{study}/results")
@@ -65,7 +64,7 @@ test "with the check on, neither answer to the repeated set is counted" with sce
     expect results.int_at("choices_fitted") == 70
     expect_showings(results.body, 210)
 
-    camps = study_of_fans(ann, 20, 20, shop_of_eight())
+    camps = study_of_fans(ann, 20, 20, checked_shop)
     close_study(ann, camps)
     expect_two_camps(ask_split(ann, camps, 2), 420)
   })
@@ -74,7 +73,7 @@ test "with the check on, neither answer to the repeated set is counted" with sce
 test "with the check off, the first answer to the repeated set is counted" with scenarios {
   with_server(() => {
     ann = sign_up("ann")
-    study = study_of_fans(ann, 0, 10, shop_of_eight(has_check: false))
+    study = study_of_fans(ann, 0, 10, Form { ..checked_shop, exclusions: without_check })
     close_study(ann, study)
     results = ann.get("{study}/results")
     expect results.int_at("choices_fitted") == 80
@@ -85,9 +84,7 @@ test "with the check off, the first answer to the repeated set is counted" with 
 test "a level that was only in the repeated set counts as not shown" with scenarios {
   with_server(() => {
     ann = sign_up("ann")
-    colors = FeatureForm { name: "color", levels: List.filled_by(15, at => "c{at + 1}") }
-    brands = FeatureForm { name: "brand", levels: ["Acme", "Bolt"] }
-    study = open_study(ann, json.encode(Form { features: [brands, colors] }))
+    study = open_study(ann, Form { ..colors, sets: 2, exclusions: with_check })
     var sets = List<List<Named>>()
     answer(invite(ann, study), set => {
       sets.push(set.offers)
@@ -101,7 +98,7 @@ test "a level that was only in the repeated set counts as not shown" with scenar
     expect ann.post(predict, json.object().put("offers", sets[1]).finish()).status() == 200
     for offer in sets[2] {
       color = offer["color"]
-      at = colors.levels.find(color) else panic("it's one of the colors")
+      at = colors.features[1].levels.find(color) else panic("it's one of the colors")
       expect results.json_at("features.1.levels.{at}")
         == "\{\"name\":\"{color}\",\"times_shown\":0,\"score\":null,\"standard_error\":null}"
       reply = ann.post(predict, json.object().put("offers", [sets[1][0], offer]).finish())
@@ -114,13 +111,13 @@ test "a study that an earlier release opened is fitted and split as it was, and 
     with scenarios {
   with_either_release(() => {
     ann = sign_up("ann")
-    form = shop_of_eight().replace(`"sets"`, `"forbidden": [], "sets"`)
-    (camps, halfway) = (saved_earlier(ann, form, :open), saved_earlier(ann, form, :open))
+    camps = saved_earlier(ann, checked_shop, :open)
+    halfway = saved_earlier(ann, checked_shop, :open)
     for brand in ["Acme", "Bolt"] { add_fans(ann, camps, brand, 20) }
     close_study(ann, camps)
     before = ann.get("{camps}/results")
     add_fans(ann, halfway, "Acme", 5)
-    draft = saved_earlier(ann, form, :draft)
+    draft = saved_earlier(ann, checked_shop, :draft)
 
     add_fans(ann, halfway, "Acme", 5)
     expect ask_open(ann, draft).status() == 200

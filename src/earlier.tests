@@ -12,6 +12,7 @@ import server/verbs { Verbs }
 import ./design { Design, OffersPerSet, SetCount }
 import ./exclusions { ExclusionRules }
 import ./features { Features, Name }
+import ./forms { Form }
 import ./main as current
 import ./offers { Named }
 import ./state { database }
@@ -20,10 +21,10 @@ import ./study { Status, Study }
 pub fn with_either_release(scene: fn()) { scenarios.run(main, scene) }
 
 // Has the earlier release save this study, and then goes back to the current one. Returns its path.
-pub fn saved_earlier(analyst: TestClient, form: Str, status: Status) -> Text {
+pub fn saved_earlier(analyst: TestClient, form: Form, status: Status) -> Text {
   kill()
   start(["RELEASE=earlier"])
-  id = analyst.post("/{status.name}", form).body
+  id = analyst.post("/{status.name}", json.encode(form)).body
   kill()
   start(["RELEASE=current"])
   "/studies/{id}"
@@ -52,7 +53,7 @@ fn sign_in(request: http.SignInRequest) -> auth.SignIn<Text> {
 
 fn add_routes(edit router: http.Router<Text>) { router.write("POST /:status", save) }
 
-data Form is Json {
+data EarlierForm is Json {
   title: Name,
   features: Features,
   forbidden: List<Named>,
@@ -61,7 +62,7 @@ data Form is Json {
   exclusions: ExclusionRules = ExclusionRules {},
 }
 
-fn save(caller: SignedIn<Text>, request: Request, status: Str, form: Form) -> Response {
+fn save(caller: SignedIn<Text>, request: Request, status: Str, form: EarlierForm) -> Response {
   forbidden = form.forbidden.map(named => offers.parse_combination(form.features, named, ""))
   study = Study {
     title: form.title,

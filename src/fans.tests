@@ -1,24 +1,8 @@
 // Panels of brand fans, for the scenes that need clear camps.
 import server/scenarios { TestClient }
+import ./forms { Form }
+import ./sample_forms { shop }
 import ./scenes { answer, invite, open_study, ShownSet }
-
-pub const shop = `
-  {
-    "title": "Shop",
-    "features": [
-      {"name": "brand", "levels": ["Acme", "Bolt", "Crest"]},
-      {"name": "delivery", "levels": ["free", "paid"]},
-      {"name": "warranty", "levels": ["1y", "2y", "5y"]},
-      {"name": "price", "levels": ["$30", "$40", "$50", "$60"]}
-    ],
-    "offers_per_set": 3,
-    "sets": 10,
-    "exclusions": {"failed_attention": false}
-  }
-  `
-
-// For scenes that are run many times over.
-pub fn short_shop() -> Text { shop.replace(`"sets": 10`, `"sets": 2`) }
 
 // The first offer that has the brand, or else the first offer.
 pub fn fans_choice(brand: Str, set: ShownSet) -> Int {
@@ -33,7 +17,7 @@ pub fn add_fans(analyst: TestClient, study: Str, brand: Str, count: Int) {
 }
 
 // Returns the path of a study that's still open. The Bolt fans are first in its list.
-pub fn study_of_fans(analyst: TestClient, bolt: Int, acme: Int, form: Str = shop) -> Text {
+pub fn study_of_fans(analyst: TestClient, bolt: Int, acme: Int, form: Form = shop) -> Text {
   study = open_study(analyst, form)
   add_fans(analyst, study, "Bolt", bolt)
   add_fans(analyst, study, "Acme", acme)

@@ -1,11 +1,14 @@
-// Random studies, as an analyst would send them. Everything here goes by names, and uses none of
-// the program's code, so that tests can check its positions against them.
+// Studies as an analyst would send them, and random ones. Everything here goes by names, and uses
+// none of the program's code, so that tests can check its positions against them.
 import json { Json }
 import random { Rng }
 
 pub type Named = Map<Text, Text>
 
-pub data FeatureForm { name: Text, levels: List<Text> }
+// An offer or a combination, from pairs of a feature and its level.
+pub fn named(picks: [(Text, Text)]) -> Named { Map.of_pairs(picks) }
+
+pub data FeatureForm is Json { name: Text, levels: List<Text> }
 pub data RulesForm { failed_attention: Bool = true, min_seconds: Int = 0 }
 
 pub data Form is Json {
@@ -15,6 +18,17 @@ pub data Form is Json {
   offers_per_set: Int = 2,
   sets: Int = 2,
   exclusions: RulesForm = RulesForm {},
+}
+
+pub fn Form.forbidding(self, picks: [(Text, Text)]) -> Form {
+  Form { ..self, forbidden: @forbidden + [named(picks)] }
+}
+
+// This leaves the forbidden combinations as they are.
+pub fn Form.with_feature(self, at: Int, name: Str, levels: List<Text>) -> Form {
+  var form = copy self
+  form.features[at] = FeatureForm { name, levels }
+  form
 }
 
 // Features and levels all take their names from these, each in its own order. So a name that's

@@ -3,24 +3,22 @@ import server/access_test { Customer }
 import server/request_search
 import server/scenarios { TestClient, anonymous, day, wait }
 import server/two_worlds
-import ./fans { short_shop, study_of_fans }
+import ./fans { study_of_fans }
+import ./forms { Form }
+import ./sample_forms { kettles, short_shop }
 import ./scenes {
-  answer, ask_shares, ask_split, close_study, create_draft, first_offer, invite, kettles,
-  kettles_with_exclusions, log_in, longest_warranty, open_study, path_of, refusal, sign_up,
-  two_kettles, with_server,
+  answer, ask_create, ask_replace, ask_shares, ask_split, close_study, create_draft, first_offer,
+  invite, log_in, longest_warranty, open_study, path_of, refusal, sign_up, two_kettles, with_server,
 }
 
-fn with_two_forbidden(form: Str) -> Text {
-  form.replace(`"forbidden": [`, `"forbidden": [{"delivery": "free", "price": "$30"}, `)
-}
+const two_forbidden = kettles.forbidding([("delivery", "free"), ("price", "$30")])
 
 // Creates one customer, which is an analyst and their panelist. If a test below can't make a route
 // work, send that route a request here.
 fn set_up_customer(name: Str) -> Customer {
   (analyst, spare) = (sign_up(name), log_in(name))
-  form = with_two_forbidden(kettles_with_exclusions(`{"failed_attention": true, "min_seconds": 0}`))
-    .replace("Kettles", "Kettles for {name}")
-  _ = analyst.put(create_draft(analyst, form), form)
+  form = Form { ..two_forbidden, title: "Kettles for {name}" }
+  _ = ask_replace(analyst, create_draft(analyst, form), form)
   study = open_study(analyst, form)
   panelist = invite(analyst, study, "friend of {name}")
   answer(panelist, first_offer, through: 1)
@@ -41,7 +39,8 @@ fn set_up_customer(name: Str) -> Customer {
 fn set_up_with_segments(name: Str) -> Customer {
   customer = set_up_customer(name)
   analyst = customer.people[0]
-  study = study_of_fans(analyst, 10, 10, short_shop().replace("Crest", "Crest of {name}"))
+  form = short_shop.with_feature(0, "brand", ["Acme", "Bolt", "Crest of {name}"])
+  study = study_of_fans(analyst, 10, 10, form)
   close_study(analyst, study)
   expect ask_split(analyst, study, 2).status() == 200
   expect analyst.get("{study}/panelists?segments=2").status() == 200
@@ -60,26 +59,28 @@ test "each route keeps analysts apart" with scenarios {
 test "a list of combinations or offers is no way into another analyst's study" with scenarios {
   with_server(() => {
     (ann, bo) = (sign_up("ann"), sign_up("bo"))
-    anns_form = with_two_forbidden(kettles)
-    anns_draft = create_draft(ann, anns_form)
-    anns_closed = open_study(ann, anns_form)
+    anns_draft = create_draft(ann, two_forbidden)
+    anns_closed = open_study(ann, two_forbidden)
     answer(invite(ann, anns_closed), longest_warranty)
     close_study(ann, anns_closed)
     (draft, shares) = (ann.get(anns_draft), ann.post("{anns_closed}/predictions", two_kettles))
     expect draft.int_at("forbidden.size") == 2 and shares.int_at("shares.size") == 2
 
     // Requests that work for Ann get what they would if her studies didn't exist.
-    missing = bo.put("/studies/missing", anns_form)
+    missing = ask_replace(bo, "/studies/missing", two_forbidden)
     expect missing.status() == 404
-    expect bo.put(anns_draft, anns_form.replace("Kettles", "Bo's")).body == missing.body
+    expect ask_replace(bo, anns_draft, Form { ..two_forbidden, title: "Bo's" }).body == missing.body
     expect bo.post("{anns_closed}/predictions", two_kettles).body == missing.body
 
     // In Bo's own study, a second item can't name a level that only Ann has.
-    bos_form = anns_form.replace("5 years", "9 years")
+    bos_kettles = Form { ..kettles, forbidden: [] }.with_feature(1, "warranty", [
+      "1 year", "2 years", "9 years",
+    ]).forbidding([("delivery", "free"), ("price", "$30")])
+    bos_form = bos_kettles.forbidding([("warranty", "9 years"), ("price", "$30")])
     bos_draft = create_draft(bo, bos_form)
-    expect bo.put(bos_draft, bos_form).int_at("forbidden.size") == 2
-    borrowing = bos_form.replace(`"warranty": "9 years"`, `"warranty": "5 years"`)
-    for reply in [bo.post("/studies", borrowing), bo.put(bos_draft, borrowing)] {
+    expect ask_replace(bo, bos_draft, bos_form).int_at("forbidden.size") == 2
+    borrowing = bos_kettles.forbidding([("warranty", "5 years"), ("price", "$30")])
+    for reply in [ask_create(bo, borrowing), ask_replace(bo, bos_draft, borrowing)] {
       expect refusal(reply) == "422 unknown_name"
       expect reply.text_at("field") == "forbidden[1].warranty"
     }
@@ -107,9 +108,9 @@ test "nobody else can tell that Ann has a study" with scenarios {
   two_worlds.run(with_server, worlds => {
     (ann, bo) = (sign_up("ann"), sign_up("bo"))
     created =
-      worlds.secretly(owner: ann, outsiders: [bo, anonymous()], () => ann.post("/studies", kettles))
+      worlds.secretly(owner: ann, outsiders: [bo, anonymous()], () => ask_create(ann, kettles))
 
-    _ = bo.put(path_of(created), kettles)
+    _ = ask_replace(bo, path_of(created), kettles)
     for client in [bo, anonymous()] { _ = ask_split(client, path_of(created), 2) }
   })
 }

@@ -1,8 +1,8 @@
 import tasks
 import server/scenarios
+import ./sample_forms { kettles }
 import ./scenes {
-  ask_close, ask_open, close_study, create_draft, kettles, open_study, refusal, sign_up,
-  with_server,
+  ask_close, ask_open, close_study, create_draft, open_study, refusal, sign_up, with_server,
 }
 
 test "panelists are invited only while the study is open" with scenarios {

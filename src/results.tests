@@ -1,15 +1,17 @@
 import json
 import tasks
 import server/scenarios { wait }
+import ./forms { FeatureForm, Form, RulesForm }
+import ./sample_forms { kettles, without_check }
 import ./scenes {
-  answer, ask_close, close_study, first_offer, invite, kettles, kettles_with_exclusions,
-  longest_warranty, open_study, pick, refusal, sign_up, two_kettles, with_server,
+  answer, ask_close, ask_create, close_study, first_offer, invite, longest_warranty, open_study,
+  pick, refusal, sign_up, two_kettles, with_server,
 }
 
 test "every response is counted as used or excluded, once the study closes" with scenarios {
   with_server(() => {
     ann = sign_up("ann")
-    study = open_study(ann, kettles_with_exclusions(`{"min_seconds": 20}`))
+    study = open_study(ann, Form { ..kettles, exclusions: RulesForm { min_seconds: 20 } })
     answer(invite(ann, study, "used"), longest_warranty, pause: 5s)
     answer(invite(ann, study, "used"), longest_warranty, pause: 5s)
     _ = invite(ann, study, "absent")
@@ -47,7 +49,7 @@ test "the feature that decides every choice matters most" with scenarios {
     ann = sign_up("ann")
 
     // With nothing forbidden, a set has each warranty once, so there's never a tie to break.
-    study = open_study(ann, kettles.replace(`{"warranty": "5 years", "price": "$30"}`, ""))
+    study = open_study(ann, Form { ..kettles, forbidden: [] })
     for _ in 0..10 { answer(invite(ann, study), longest_warranty) }
     close_study(ann, study)
 
@@ -89,7 +91,7 @@ test "a study with no responses has results, but no scores" with scenarios {
 test "a last choice that races with closing is used exactly if it was accepted" with scenarios {
   with_server(() => {
     ann = sign_up("ann")
-    study = open_study(ann, kettles_with_exclusions(`{"failed_attention": false}`))
+    study = open_study(ann, Form { ..kettles, exclusions: without_check })
     pat = invite(ann, study)
     answer(pat, first_offer, through: 4)
     replies = simulate(only: [], () => tasks.map_index(2, i => {
@@ -114,7 +116,7 @@ test "a request for results waits for the fit, whatever else is being saved" wit
       }
       1 => ask_close(ann, other).status()
       else => {
-        for _ in 0..3 { _ = ann.post("/studies", kettles) }
+        for _ in 0..3 { _ = ask_create(ann, kettles) }
         200
       }
     }))
@@ -126,7 +128,7 @@ test "a request for results waits for the fit, whatever else is being saved" wit
 test "whatever fails, an accepted choice is kept and a closed study gets results" with scenarios {
   with_server(() => {
     ann = sign_up("ann")
-    study = open_study(ann, kettles_with_exclusions(`{"failed_attention": false}`))
+    study = open_study(ann, Form { ..kettles, exclusions: without_check })
     pat = invite(ann, study)
     answer(pat, first_offer, through: 4)
     last_choice = simulate(() => {
@@ -187,16 +189,9 @@ test "a prediction is refused for each level that no used response was shown" wi
   with_server(() => {
     // Two sets of two can only show four of these levels.
     ann = sign_up("ann")
-    study = open_study(ann, `
-      {
-        "title": "Sizes",
-        "features": [{"name": "size", "levels": ["0", "1", "2", "3", "4", "5", "6", "7", "8"]}],
-        "offers_per_set": 2,
-        "sets": 2,
-        "exclusions": {"failed_attention": false}
-      }
-      `)
-
+    features = [FeatureForm { name: "size", levels: List.filled_by(9, size => "{size}") }]
+    study =
+      open_study(ann, Form { features, offers_per_set: 2, sets: 2, exclusions: without_check })
     var seen = List<Text>()
     answer(invite(ann, study), set => {
       for offer in set.offers { seen.push(offer["size"]) }

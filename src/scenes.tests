@@ -2,8 +2,9 @@
 // and clock. A step named `ask_…` returns the reply, whatever it is. The others expect to succeed.
 import json { Json }
 import server/scenarios { Reply, TestClient, anonymous, as_user, wait }
-import ./forms { Named }
+import ./forms { Form, Named }
 import ./main
+import ./sample_forms { kettles }
 
 pub fn with_server(scene: fn()) { scenarios.run(main.main, scene) }
 
@@ -16,20 +17,6 @@ pub fn log_in(name: Str) -> TestClient {
     .with_login(anonymous().post("/login", "name={name}&password={name}+password", :form))
 }
 
-pub const kettles = `
-  {
-    "title": "Kettles",
-    "features": [
-      {"name": "delivery", "levels": ["free", "paid"]},
-      {"name": "warranty", "levels": ["1 year", "2 years", "5 years"]},
-      {"name": "price", "levels": ["$30", "$40", "$50"]}
-    ],
-    "forbidden": [{"warranty": "5 years", "price": "$30"}],
-    "offers_per_set": 3,
-    "sets": 4
-  }
-  `
-
 // A refusal's status and code, as in "409 not_open".
 pub fn refusal(reply: Reply) -> Text { "{reply.status()} {reply.text_at("error")}" }
 
@@ -37,6 +24,14 @@ pub fn number_at(reply: Reply, path: Str) -> F64 { json.decode<F64>(reply.json_a
 
 // The steps below know a study by its path.
 pub fn path_of(created: Reply) -> Text { "/studies/{created.text_at("id")}" }
+
+pub fn ask_create(analyst: TestClient, form: Form) -> Reply {
+  analyst.post("/studies", json.encode(form))
+}
+
+pub fn ask_replace(analyst: TestClient, study: Str, form: Form) -> Reply {
+  analyst.put(study, json.encode(form))
+}
 
 pub fn ask_open(analyst: TestClient, study: Str) -> Reply { analyst.post("{study}/open", "") }
 
@@ -58,11 +53,9 @@ pub fn ask_shares(analyst: TestClient, study: Str, count: Int, body: Str = marke
   analyst.post("{study}/predictions", body.replace(`"offers"`, "\"segments\": {count}, \"offers\""))
 }
 
-pub fn create_draft(analyst: TestClient, form: Str) -> Text {
-  path_of(analyst.post("/studies", form))
-}
+pub fn create_draft(analyst: TestClient, form: Form) -> Text { path_of(ask_create(analyst, form)) }
 
-pub fn open_study(analyst: TestClient, form: Str = kettles) -> Text {
+pub fn open_study(analyst: TestClient, form: Form = kettles) -> Text {
   study = create_draft(analyst, form)
   expect ask_open(analyst, study).status() == 200
   study
@@ -116,10 +109,6 @@ pub fn longest_warranty(set: ShownSet) -> Int? {
   set.offers.find_max_by(offer => (copy offer["warranty"], json.encode(offer)))
 }
 
-pub fn kettles_with_exclusions(rules: Str) -> Text {
-  kettles.replace(`"sets": 4`, `"sets": 4, "exclusions": ` + rules)
-}
-
 // Would shoppers give up free delivery for a longer warranty?
 pub const two_kettles = `
   {"offers": [
@@ -127,35 +116,3 @@ pub const two_kettles = `
     {"price": "$40", "delivery": "paid", "warranty": "5 years"}
   ]}
   `
-
-// Each brand has its own prices, so no choice can tell liking a brand from liking its prices.
-pub const brands = `
-  {
-    "title": "Brands",
-    "features": [
-      {"name": "brand", "levels": ["Value", "Luxe"]},
-      {"name": "price", "levels": ["$20", "$30", "$50", "$60"]},
-      {"name": "warranty", "levels": ["1y", "2y", "5y"]}
-    ],
-    "forbidden": [
-      {"brand": "Value", "price": "$50"},
-      {"brand": "Value", "price": "$60"},
-      {"brand": "Luxe", "price": "$30"},
-      {"brand": "Luxe", "price": "$20"}
-    ]
-  }
-  `
-
-pub fn brands_sharing_a_price() -> Text { brands.replace(`{"brand": "Luxe", "price": "$30"},`, "") }
-
-// Expects a refusal that names just these features.
-pub fn expect_tied(reply: Reply, tied: [Int]) {
-  expect refusal(reply) == "422 tied_features"
-  expect reply.text_at("field") == "features[{tied[0]}]"
-  message = reply.text_at("message")
-  for feature in 0..12 {
-    expect message.contains("features[{feature}]") == tied.has(feature)
-  }
-
-  expect message.contains("allow more combinations") and message.contains("merge them")
-}

@@ -2,15 +2,17 @@
 // had Pat's token, so Pat's own client is among those who mustn't be able to tell.
 import server/scenarios { Reply, TestClient, anonymous }
 import server/two_worlds
+import ./forms { Form }
+import ./sample_forms { kettles }
 import ./scenes {
-  answer, ask_close, ask_shares, ask_split, first_offer, invite, kettles, longest_warranty,
-  open_study, pick, sign_up, two_kettles, with_server,
+  answer, ask_close, ask_create, ask_replace, ask_shares, ask_split, first_offer, invite,
+  longest_warranty, open_study, pick, sign_up, two_kettles, with_server,
 }
 
 // two_worlds needs someone who can tell the worlds apart, and nobody may by a sealed choice. So
 // another analyst saves a different title in each.
 fn mark_world(witness: TestClient, title: Str) -> Reply {
-  witness.post("/studies", kettles.replace("Kettles", title))
+  ask_create(witness, Form { ..kettles, title })
 }
 
 fn choose_secretly(
@@ -69,7 +71,7 @@ test "until the study closes, no route tells what a panelist chose" with scenari
     answer(sam, longest_warranty)
     _ = ann.post("{study}/predictions", two_kettles)
     for client in [ann, pat, sam, anonymous()] {
-      _ = client.put(study, kettles)
+      _ = ask_replace(client, study, kettles)
       _ = client.delete(study)
       _ = ask_split(client, study, 2)
       _ = ask_shares(client, study, 2, two_kettles)
@@ -89,7 +91,7 @@ test "the reply to closing doesn't tell what a panelist chose" with scenarios {
     for client in outsiders { _ = ask_close(client, study) }
     for client in outsiders {
       for path in [study, "/studies", "/survey"] { _ = client.get(path) }
-      _ = client.put(study, kettles)
+      _ = ask_replace(client, study, kettles)
     }
 
     // The reads at the end of the scene would otherwise get its results.

@@ -1,7 +1,9 @@
 import json
 import tasks
 import server/scenarios { Reply, TestClient, kill, stored_rows, wait }
-import ./fans { fans_choice, shop, short_shop, study_of_fans }
+import ./fans { fans_choice, study_of_fans }
+import ./forms { Form }
+import ./sample_forms { colors, shop, short_shop, with_check }
 import ./scenes {
   answer, ask_close, ask_shares, ask_split, close_study, first_offer, invite, market, number_at,
   refusal, sign_up, with_server,
@@ -9,7 +11,7 @@ import ./scenes {
 
 // An open study with 60 Acme fans and 40 Bolt fans, and 13 others who won't be used.
 fn mixed_study(analyst: TestClient) -> Text {
-  study = study_of_fans(analyst, 40, 60, shop.replace("false", "true"))
+  study = study_of_fans(analyst, 40, 60, Form { ..shop, exclusions: with_check })
   for _ in 0..5 {
     answer(invite(analyst, study, "careless"), first_offer)
     answer(invite(analyst, study, "quitter"), first_offer, through: 5)
@@ -144,22 +146,6 @@ test "using a split doesn't start one" with scenarios {
   })
 }
 
-const colors = `
-  {
-    "title": "Colors",
-    "features": [
-      {"name": "brand", "levels": ["Acme", "Bolt"]},
-      {"name": "color", "levels": [
-        "c1", "c2", "c3", "c4", "c5", "c6", "c7", "c8",
-        "c9", "c10", "c11", "c12", "c13", "c14", "c15"
-      ]}
-    ],
-    "offers_per_set": 2,
-    "sets": 6,
-    "exclusions": {"failed_attention": false}
-  }
-  `
-
 test "a split doesn't predict for a level that one of its segments wasn't shown" with scenarios {
   with_server(() => {
     ann = sign_up("ann")
@@ -196,7 +182,7 @@ test "a split doesn't predict for a level that one of its segments wasn't shown"
 test "every request for a count gets the same split" with scenarios {
   with_server(() => {
     ann = sign_up("ann")
-    study = study_of_fans(ann, 10, 10, short_shop())
+    study = study_of_fans(ann, 10, 10, short_shop)
     close_study(ann, study)
     replies = simulate(only: [], () => tasks.map([2, 2, 3], count => ask_split(ann, study, count)))
     expect replies.map(reply => reply.status()) == [200, 200, 422]
@@ -214,7 +200,7 @@ test "whatever fails, asking again gives a split, and one that was given is kept
   set_time_limit(120s)
   with_server(() => {
     ann = sign_up("ann")
-    study = study_of_fans(ann, 10, 10, short_shop())
+    study = study_of_fans(ann, 10, 10, short_shop)
     first = simulate(() => {
       _ = ask_close(ann, study)
       ask_split(ann, study, 2)
@@ -231,7 +217,7 @@ test "deleting a study or its analyst during a split leaves nothing of it" with 
   leaves = each(false, true)
   with_server(() => {
     ann = sign_up("ann")
-    study = study_of_fans(ann, 10, 10, short_shop())
+    study = study_of_fans(ann, 10, 10, short_shop)
     close_study(ann, study)
     expect has_trace(study)
     statuses = simulate(only: [], () => tasks.map_index(2, i => {
@@ -250,7 +236,7 @@ test "deleting a study or its analyst during a split leaves nothing of it" with 
 test "requests for a split can race with each other, the fit and a deletion" with scenarios {
   with_server(() => {
     ann = sign_up("ann")
-    study = study_of_fans(ann, 0, 0, short_shop())
+    study = study_of_fans(ann, 0, 0, short_shop)
     statuses = simulate(only: [], () => {
       close_study(ann, study)
       tasks.map_index(

@@ -2,37 +2,61 @@ import json
 import random
 import tasks
 import unicode
-import server/scenarios
+import server/scenarios { TestClient }
 import ./earlier { saved_earlier, with_either_release }
-import ./forms { FeatureForm, Form, random_tight_form }
+import ./forms { FeatureForm, Form, random_tight_form, RulesForm }
+import ./sample_forms { brands_sharing_a_price, kettles, tied_brands, without_check }
 import ./scenes {
-  answer, ask_close, ask_open, brands, brands_sharing_a_price, close_study, create_draft,
-  expect_tied, first_offer, invite, kettles, kettles_with_exclusions, longest_warranty, open_study,
-  path_of, pick, refusal, sign_up, with_server,
+  answer, ask_close, ask_create, ask_open, ask_replace, close_study, create_draft, first_offer,
+  invite, longest_warranty, open_study, path_of, pick, refusal, sign_up, with_server,
+}
+
+// Sends the required fields and one more, for a body that a `Form` can't express.
+fn create_with_json(analyst: TestClient, field: Str, value: Str) -> scenarios.Reply {
+  features = json.encode(kettles.features)
+  analyst.post(
+    "/studies",
+    "\{\"title\": \"Kettles\", \"features\": {features}, \"{field}\": {value}}",
+  )
 }
 
 test "an analyst lists features and their levels" with scenarios {
   with_server(() => {
     ann = sign_up("ann")
-    created = ann.post("/studies", kettles)
+    created = ask_create(ann, kettles)
     expect created.status() == 201
     expect created.text_at("features.1.levels.2") == "5 years"
     expect ann.get(path_of(created)).body == created.body
   })
 }
 
+test "a field that's left out of a draft gets its default" with scenarios {
+  with_server(() => {
+    ann = sign_up("ann")
+    timed = create_with_json(ann, "exclusions", `{"min_seconds": 20}`)
+    expect ["forbidden", "offers_per_set", "sets"].map(name => timed.json_at(name))
+      == ["[]", "3", "8"]
+    expect timed.json_at("exclusions") == `{"failed_attention":true,"min_seconds":20}`
+    unchecked = create_with_json(ann, "exclusions", `{"failed_attention": false}`)
+    expect unchecked.json_at("exclusions") == `{"failed_attention":false,"min_seconds":0}`
+    short = create_with_json(ann, "sets", "4")
+    expect short.json_at("exclusions") == `{"failed_attention":true,"min_seconds":0}`
+  })
+}
+
 test "names that are blank or look alike are refused" with scenarios {
   with_server(() => {
     ann = sign_up("ann")
-    same_level = ann.post("/studies", kettles.replace("5 years", "1 YEAR "))
+    same_level =
+      ask_create(ann, kettles.with_feature(1, "warranty", ["1 year", "2 years", "1 YEAR "]))
     expect refusal(same_level) == "422 duplicate_name"
     expect same_level.text_at("field") == "features[1].levels[2]"
-    no_break_space = ann.post("/studies", kettles.replace("2 years", "1\u{a0}year"))
-    expect refusal(no_break_space) == "422 duplicate_name"
-    expect ann.post("/studies", kettles.replace("price", "Delivery")).text_at("field")
-      == "features[2].name"
-    expect ann.post("/studies", kettles.replace("paid", " ")).status() == 400
-    expect ann.post("/studies", kettles.replace(`, "paid"`, "")).status() == 400
+    no_break_space = kettles.with_feature(1, "warranty", ["1 year", "1\u{a0}year", "5 years"])
+    expect refusal(ask_create(ann, no_break_space)) == "422 duplicate_name"
+    same_feature = kettles.with_feature(2, "Delivery", ["$30", "$40", "$50"])
+    expect ask_create(ann, same_feature).text_at("field") == "features[2].name"
+    expect ask_create(ann, kettles.with_feature(0, "delivery", ["free", " "])).status() == 400
+    expect ask_create(ann, kettles.with_feature(0, "delivery", ["free"])).status() == 400
   })
 }
 
@@ -40,20 +64,23 @@ test "a study's forbidden combinations have to name its levels and leave each on
     with scenarios {
   with_server(() => {
     ann = sign_up("ann")
-    expect ann.post("/studies", kettles).json_at("forbidden")
-      == `[{"warranty":"5 years","price":"$30"}]`
+    expect ask_create(ann, kettles).json_at("forbidden") == `[{"warranty":"5 years","price":"$30"}]`
 
-    misspelled = ann.post("/studies", kettles.replace(`"price": "$30"`, `"price": "$35"`))
+    unrestricted = Form { ..kettles, forbidden: [] }
+    misspelled =
+      ask_create(ann, unrestricted.forbidding([("warranty", "5 years"), ("price", "$35")]))
     expect refusal(misspelled) == "422 unknown_name"
     expect misspelled.text_at("field") == "forbidden[0].price"
-    expect refusal(ann.post("/studies", kettles.replace(`"price": "$30"`, `"cost": "$30"`)))
-      == "422 unknown_name"
+    no_such_feature = unrestricted.forbidding([("warranty", "5 years"), ("cost", "$30")])
+    expect refusal(ask_create(ann, no_such_feature)) == "422 unknown_name"
 
     // Keeping just one of these would forbid something that the analyst didn't mean.
-    twice = kettles.replace(`"price": "$30"`, `"price": "$30", "price": "$40"`)
-    expect ann.post("/studies", twice).status() == 400
+    expect create_with_json(ann, "forbidden", `[{"warranty": "5 years", "price": "$30"}]`).status()
+      == 201
+    twice = `[{"warranty": "5 years", "price": "$30", "price": "$40"}]`
+    expect create_with_json(ann, "forbidden", twice).status() == 400
 
-    ruled_out = ann.post("/studies", kettles.replace(`, "price": "$30"`, ""))
+    ruled_out = ask_create(ann, unrestricted.forbidding([("warranty", "5 years")]))
     expect refusal(ruled_out) == "422 unusable_level"
     expect ruled_out.text_at("field") == "features[1].levels[2]"
   })
@@ -64,15 +91,16 @@ test "a study is edited, opened, closed and deleted, in that order" with scenari
     ann = sign_up("ann")
     path = create_draft(ann, kettles)
     expect refusal(ask_close(ann, path)) == "409 not_open"
-    expect ann.put(path, kettles.replace("Kettles", "Toasters")).text_at("status") == "draft"
+    expect ask_replace(ann, path, Form { ..kettles, title: "Toasters" }).text_at("status")
+      == "draft"
 
     expect ask_open(ann, path).text_at("status") == "open"
-    expect refusal(ann.put(path, kettles)) == "409 not_draft"
+    expect refusal(ask_replace(ann, path, kettles)) == "409 not_draft"
     expect refusal(ann.delete(path)) == "409 still_open"
 
     expect ask_close(ann, path).text_at("status") == "closed"
     expect refusal(ask_open(ann, path)) == "409 not_draft"
-    expect refusal(ann.put(path, kettles)) == "409 not_draft"
+    expect refusal(ask_replace(ann, path, kettles)) == "409 not_draft"
     expect ann.get("/studies").text_at("studies.0.title") == "Toasters"
 
     expect ann.delete(path).status() == 204
@@ -87,7 +115,7 @@ test "an edit that races with opening either comes first or is refused" with sce
     path = create_draft(ann, kettles)
     replies = simulate(only: [], () => tasks.map_index(2, i => {
       if i == 0 {
-        ann.put(path, kettles.replace("Kettles", "Toasters"))
+        ask_replace(ann, path, Form { ..kettles, title: "Toasters" })
       } else {
         ask_open(ann, path)
       }
@@ -101,19 +129,31 @@ test "an edit that races with opening either comes first or is refused" with sce
 test "the exclusion rules are fixed when the study opens" with scenarios {
   with_server(() => {
     ann = sign_up("ann")
-    path = open_study(ann, kettles_with_exclusions(`{"min_seconds": 20}`))
-    expect refusal(ann.put(path, kettles)) == "409 not_draft"
+    path = open_study(ann, Form { ..kettles, exclusions: RulesForm { min_seconds: 20 } })
+    expect refusal(ask_replace(ann, path, kettles)) == "409 not_draft"
     expect ann.get(path).json_at("exclusions") == `{"failed_attention":true,"min_seconds":20}`
 
     // A misspelled rule would otherwise go unnoticed until it was too late to change.
-    expect ann.post("/studies", kettles_with_exclusions(`{"min_second": 20}`)).status() == 400
+    expect create_with_json(ann, "exclusions", `{"min_second": 20}`).status() == 400
   })
+}
+
+// Expects a refusal that names just these features.
+fn expect_tied(reply: scenarios.Reply, tied: [Int]) {
+  expect refusal(reply) == "422 tied_features"
+  expect reply.text_at("field") == "features[{tied[0]}]"
+  message = reply.text_at("message")
+  for feature in 0..12 {
+    expect message.contains("features[{feature}]") == tied.has(feature)
+  }
+
+  expect message.contains("allow more combinations") and message.contains("merge them")
 }
 
 test "brands that each have their own prices are refused" with scenarios {
   with_server(() => {
     ann = sign_up("ann")
-    expect_tied(ann.post("/studies", brands), [0, 1])
+    expect_tied(ask_create(ann, tied_brands), [0, 1])
     expect ann.get("/studies").int_at("studies.size") == 0
   })
 }
@@ -124,12 +164,12 @@ test "a draft is saved exactly when it has no tied feature, and a refusal names 
   set_time_limit(120s)
   with_server(() => {
     ann = sign_up("ann")
-    var rng = random.new(seed), saved = ann.post("/studies", kettles)
+    var rng = random.new(seed), saved = ask_create(ann, kettles)
     draft = path_of(saved)
     for _ in 0..5 {
       form = random_tight_form(edit rng)
-      created = ann.post("/studies", json.encode(form))
-      replaced = ann.put(draft, json.encode(form))
+      created = ask_create(ann, form)
+      replaced = ask_replace(ann, draft, form)
       tied = form.tied_features()
       if tied.is_empty() {
         expect created.status() == 201 and replaced.status() == 200
@@ -147,10 +187,10 @@ test "a draft is saved exactly when it has no tied feature, and a refusal names 
 test "a draft whose brands share a price outlasts a tied replacement, and opens" with scenarios {
   with_server(() => {
     ann = sign_up("ann")
-    created = ann.post("/studies", brands_sharing_a_price())
+    created = ask_create(ann, brands_sharing_a_price)
     expect created.status() == 201
     draft = path_of(created)
-    expect_tied(ann.put(draft, brands), [0, 1])
+    expect_tied(ask_replace(ann, draft, tied_brands), [0, 1])
     expect ann.get(draft).int_at("forbidden.size") == 3
     expect ask_open(ann, draft).status() == 200
   })
@@ -159,31 +199,28 @@ test "a draft whose brands share a price outlasts a tied replacement, and opens"
 test "every other refusal comes before one for ties" with scenarios {
   with_server(() => {
     ann = sign_up("ann")
-    color = `{"name": "color", "levels": ["red", "blue", "green"]},`
-    tied = `
-      {
-        "title": "Kettles",
-        "features": [
-          {"name": "color", "levels": ["red", "blue", "green"]},
-          {"name": "delivery", "levels": ["free", "paid"]},
-          {"name": "warranty", "levels": ["1y", "5y"]}
-        ],
-        "forbidden": [{"delivery": "free", "warranty": "5y"}, {"delivery": "paid", "warranty": "1y"}]
-      }
-      `
+    features = [
+      FeatureForm { name: "color", levels: ["red", "blue", "green"] },
+      FeatureForm { name: "delivery", levels: ["free", "paid"] },
+      FeatureForm { name: "warranty", levels: ["1y", "5y"] },
+    ]
 
-    expect_tied(ann.post("/studies", tied), [1, 2])
-    expect refusal(ann.post("/studies", tied.replace(color, ""))) == "422 too_few_offers"
-    no_red = tied.replace(`"forbidden": [`, `"forbidden": [{"color": "red"}, `)
-    expect refusal(ann.post("/studies", no_red)) == "422 unusable_level"
-    expect ann.put("/studies/missing", tied).status() == 404
-    expect refusal(ann.put(open_study(ann), tied)) == "409 not_draft"
+    tied = Form { features, offers_per_set: 3, sets: 8 }
+      .forbidding([("delivery", "free"), ("warranty", "5y")])
+      .forbidding([("delivery", "paid"), ("warranty", "1y")])
+    expect_tied(ask_create(ann, tied), [1, 2])
+    no_color = Form { ..tied, features: tied.features[1..] }
+    expect refusal(ask_create(ann, no_color)) == "422 too_few_offers"
+    no_red = tied.forbidding([("color", "red")])
+    expect refusal(ask_create(ann, no_red)) == "422 unusable_level"
+    expect ask_replace(ann, "/studies/missing", tied).status() == 404
+    expect refusal(ask_replace(ann, open_study(ann), tied)) == "409 not_draft"
 
     // Ann's hundredth study is within her quota, and the next isn't.
-    for _ in 2..100 { _ = ann.post("/studies", kettles) }
-    expect_tied(ann.post("/studies", tied), [1, 2])
-    expect ann.post("/studies", kettles).status() == 201
-    expect ann.post("/studies", tied).status() == 409
+    for _ in 2..100 { _ = ask_create(ann, kettles) }
+    expect_tied(ask_create(ann, tied), [1, 2])
+    expect ask_create(ann, kettles).status() == 201
+    expect ask_create(ann, tied).status() == 409
     expect ann.get("/studies").int_at("studies.size") == 100
   })
 }
@@ -191,10 +228,10 @@ test "every other refusal comes before one for ties" with scenarios {
 test "a tied draft from an earlier release opens only once it's mended" with scenarios {
   with_either_release(() => {
     ann = sign_up("ann")
-    draft = saved_earlier(ann, brands, :draft)
+    draft = saved_earlier(ann, tied_brands, :draft)
     expect_tied(ask_open(ann, draft), [0, 1])
     expect ann.get(draft).text_at("status") == "draft"
-    expect ann.put(draft, brands_sharing_a_price()).status() == 200
+    expect ask_replace(ann, draft, brands_sharing_a_price).status() == 200
     expect ask_open(ann, draft).text_at("status") == "open"
   })
 }
@@ -202,9 +239,9 @@ test "a tied draft from an earlier release opens only once it's mended" with sce
 test "opening a tied draft while it's mended opens the mended one, or is refused" with scenarios {
   with_either_release(() => {
     ann = sign_up("ann")
-    draft = saved_earlier(ann, brands, :draft)
+    draft = saved_earlier(ann, tied_brands, :draft)
     replies = simulate(only: [], () => tasks.map_index(2, i => {
-      if i == 0 { ann.put(draft, brands_sharing_a_price()) } else { ask_open(ann, draft) }
+      if i == 0 { ask_replace(ann, draft, brands_sharing_a_price) } else { ask_open(ann, draft) }
     }))
 
     study = ann.get(draft)
@@ -231,11 +268,11 @@ test "a panelist who is halfway through a tied study finishes it, as does a new 
     with scenarios {
   with_either_release(() => {
     ann = sign_up("ann")
-    form = brands.replace(`"Brands",`, `"Brands", "exclusions": {"failed_attention": false},`)
+    form = Form { ..tied_brands, exclusions: without_check }
     study = saved_earlier(ann, form, :open)
     pat = invite(ann, study)
     answer(pat, first_offer, through: 4)
-    _ = saved_earlier(ann, brands, :draft)
+    _ = saved_earlier(ann, tied_brands, :draft)
 
     expect pick(pat, 5, 1).status() == 200
     answer(pat, first_offer)
@@ -253,13 +290,13 @@ test "a panelist who is halfway through a tied study finishes it, as does a new 
   })
 }
 
-fn named_study(title: Str = "Kettles", feature: Str = "size", level: Str = "b") -> Text {
+fn named_study(title: Str = "Kettles", feature: Str = "size", level: Str = "b") -> Form {
   features = [FeatureForm { name: feature, levels: ["a", level, "c"] }]
-  json.encode(Form { title, features })
+  Form { title, features }
 }
 
 // A study for each kind of place that a name can go, and the field that has it.
-fn named_studies(name: Str) -> List<(Text, Text)> {
+fn named_studies(name: Str) -> List<(Form, Text)> {
   [
     (named_study(level: name), "features[0].levels[1]"),
     (named_study(feature: name), "features[0].name"),
@@ -270,12 +307,12 @@ fn named_studies(name: Str) -> List<(Text, Text)> {
 test "a name that a panelist couldn't see is refused as blank" with scenarios {
   with_server(() => {
     ann = sign_up("ann")
-    heart = ann.post("/studies", named_study(level: "\u{2764}\u{fe0f}"))
+    heart = ask_create(ann, named_study(level: "\u{2764}\u{fe0f}"))
     expect heart.status() == 201
     draft = path_of(heart)
     for name in [" ", "\u{200b}", "\u{2800}", "\u{3164}", "\u{ad} \u{200b}"] {
       for (form, field) in named_studies(name) {
-        for reply in [ann.post("/studies", form), ann.put(draft, form)] {
+        for reply in [ask_create(ann, form), ask_replace(ann, draft, form)] {
           expect reply.status() == 400
           expect reply.text_at("error") == "bad_request" and reply.text_at("field") == field
           expect reply.text_at("message") == "{field}: can't be blank"
@@ -292,8 +329,8 @@ test "a study or a draft that an earlier release saved with invisible names stil
   status = each(Status.draft, Status.open)
   with_either_release(() => {
     ann = sign_up("ann")
-    form = kettles.replace("paid", "\u{200b}").replace("delivery", "\u{2800}")
-    study = saved_earlier(ann, form.replace("Kettles", "\u{3164}"), status)
+    form = Form { ..kettles, title: "\u{3164}" }.with_feature(0, "\u{2800}", ["free", "\u{200b}"])
+    study = saved_earlier(ann, form, status)
     if status is :draft { expect ask_open(ann, study).status() == 200 }
     answer(invite(ann, study), longest_warranty)
     close_study(ann, study)
@@ -312,8 +349,8 @@ fn unseen_chars() -> List<Char> {
 }
 
 // Why the body of a request to save a draft is refused, if it is.
-fn problem_with(form: Str) -> Text? {
-  _ = json.decode<StudyForm>(form) catch e { return "{e.path}: {e.reason}" }
+fn problem_with(form: Form) -> Text? {
+  _ = json.decode<StudyForm>(json.encode(form)) catch e { return "{e.path}: {e.reason}" }
   none
 }
 

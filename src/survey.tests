@@ -4,7 +4,8 @@ import tasks
 import server/scenarios { anonymous, kill }
 import ./forms { random_form }
 import ./scenes {
-  ask_open, close_study, create_draft, invite, open_study, pick, refusal, sign_up, with_server,
+  ask_open, ask_replace, close_study, create_draft, invite, open_study, pick, refusal, sign_up,
+  with_server,
 }
 
 test "a panelist sees each set in turn, and never the forbidden combination" with scenarios {
@@ -40,8 +41,8 @@ test "in any study, a panelist reads no forbidden combination, and no offer twic
     for _ in 0..5 {
       // The draft is replaced, so what's forbidden has to come from the last form.
       (first_form, form) = (random_form(edit rng), random_form(edit rng))
-      study = create_draft(ann, json.encode(first_form))
-      expect ann.put(study, json.encode(form)).status() == 200
+      study = create_draft(ann, first_form)
+      expect ask_replace(ann, study, form).status() == 200
       opened = ask_open(ann, study)
       expect json.decode<List<Named>>(opened.json_at("forbidden")) == form.forbidden
 

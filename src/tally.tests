@@ -1,26 +1,16 @@
 import json
 import tasks
 import server/scenarios { Reply, TestClient, kill, start, wait }
+import ./forms { Form, RulesForm }
+import ./sample_forms { kettles }
 import ./scenes {
   answer, ask_close, ask_open, close_study, create_draft, first_offer, invite, longest_warranty,
   open_study, pick, refusal, sign_up, with_server,
 }
 
-fn form(failed_attention: Bool = false, min_seconds: Int = 0) -> Text {
-  rules = json.object().put("failed_attention", failed_attention).put("min_seconds", min_seconds)
-  `
-    {
-      "title": "Kettles",
-      "features": [
-        {"name": "delivery", "levels": ["free", "paid"]},
-        {"name": "warranty", "levels": ["1y", "2y", "5y"]},
-        {"name": "price", "levels": ["$30", "$40", "$50"]}
-      ],
-      "offers_per_set": 3,
-      "sets": 8,
-      "exclusions": RULES
-    }
-    `.replace("RULES", rules.finish())
+// A panelist sees 9 sets, counting the repeat.
+fn form(failed_attention: Bool = false, min_seconds: Int = 0) -> Form {
+  Form { ..kettles, sets: 8, exclusions: RulesForm { failed_attention, min_seconds } }
 }
 
 // The counts in a tally, or in the results.
@@ -162,7 +152,7 @@ test "a tally that races with a last choice and with closing counts the response
     with scenarios {
   with_server(() => {
     ann = sign_up("ann")
-    study = open_study(ann, form().replace(`"sets": 8`, `"sets": 2`))
+    study = open_study(ann, Form { ..form(), sets: 2 })
     pat = invite(ann, study)
     answer(pat, first_offer, through: 2)
     replies = simulate(only: [], () => tasks.map_index(3, i => match i {

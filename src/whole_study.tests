@@ -222,7 +222,7 @@ test "results and predictions follow from what the used panelists read and chose
       min_seconds = if rng.below(2) == 0 { 0 } else { 30 + 60 * rng.below(15) }
       exclusions = RulesForm { failed_attention: rng.below(3) > 0, min_seconds }
       form = Form { ..random_form(edit rng), exclusions }
-      study = open_study(ann, json.encode(form))
+      study = open_study(ann, form)
       studies.push((study, form, run_panel(ann, study, form, edit rng)))
     }
 
@@ -356,7 +356,7 @@ test "segments follow from what their members read and chose" (seed: Int) with s
         exclusions: RulesForm { failed_attention: true, min_seconds: 0 },
       }
 
-      study = open_study(ann, json.encode(form))
+      study = open_study(ann, form)
       panel = run_panel(ann, study, form, edit rng, extra_people: rng.between(40, 100))
       close_study(ann, study)
       for count in 2..=5 {
@@ -373,7 +373,7 @@ test "a study that an earlier release opened with tied features goes on as any o
     ann = sign_up("ann")
     var rng = random.new(seed), form = random_tight_form(edit rng)
     while form.tied_features().is_empty() { form = random_tight_form(edit rng) }
-    study = saved_earlier(ann, json.encode(form), :open)
+    study = saved_earlier(ann, form, :open)
     expect refusal(ask_open(ann, study)) == "409 not_draft"
 
     panel = run_panel(ann, study, form, edit rng)
