@@ -13,8 +13,8 @@ import ./questionnaire
 import ./sample_forms { colors, shop, with_check, without_check }
 import ./samples { design_of }
 import ./scenes {
-  answer, ask_open, ask_split, close_study, first_offer, invite, open_study, refusal, sign_up,
-  with_server,
+  answer, ask_open, ask_shares, ask_split, close_study, first_offer, invite, open_study, refusal,
+  sign_up, with_server,
 }
 import ./study { Study }
 
@@ -94,14 +94,13 @@ test "a level that was only in the repeated set counts as not shown" with scenar
     close_study(ann, study)
     results = ann.get("{study}/results")
     expect results.int_at("choices_fitted") == 1
-    predict = "{study}/predictions"
-    expect ann.post(predict, json.object().put("offers", sets[1]).finish()).status() == 200
+    expect ask_shares(ann, study, sets[1]).status() == 200
     for offer in sets[2] {
       color = offer["color"]
       at = colors.features[1].levels.find(color) else panic("it's one of the colors")
       expect results.json_at("features.1.levels.{at}")
         == "\{\"name\":\"{color}\",\"times_shown\":0,\"score\":null,\"standard_error\":null}"
-      reply = ann.post(predict, json.object().put("offers", [sets[1][0], offer]).finish())
+      reply = ask_shares(ann, study, [sets[1][0], offer])
       expect refusal(reply) == "422 level_not_shown" and reply.text_at("field") == "offers[1].color"
     }
   })

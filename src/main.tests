@@ -5,10 +5,10 @@ import server/scenarios { TestClient, anonymous, day, wait }
 import server/two_worlds
 import ./fans { study_of_fans }
 import ./forms { Form }
-import ./sample_forms { kettles, short_shop }
+import ./sample_forms { kettles, shop_market, short_shop, two_kettles }
 import ./scenes {
   answer, ask_create, ask_replace, ask_shares, ask_split, close_study, create_draft, first_offer,
-  invite, log_in, longest_warranty, open_study, path_of, refusal, sign_up, two_kettles, with_server,
+  invite, log_in, longest_warranty, open_study, path_of, refusal, sign_up, with_server,
 }
 
 const two_forbidden = kettles.forbidding([("delivery", "free"), ("price", "$30")])
@@ -26,7 +26,7 @@ fn set_up_customer(name: Str) -> Customer {
   finished = open_study(analyst, form)
   answer(invite(analyst, finished, "neighbor of {name}"), longest_warranty)
   close_study(analyst, finished)
-  expect analyst.post("{finished}/predictions", two_kettles).status() == 200
+  expect ask_shares(analyst, finished, two_kettles).status() == 200
   expect refusal(ask_split(analyst, finished, 2)) == "422 segment_too_small"
   Customer {
     people: [analyst, panelist],
@@ -44,7 +44,7 @@ fn set_up_with_segments(name: Str) -> Customer {
   close_study(analyst, study)
   expect ask_split(analyst, study, 2).status() == 200
   expect analyst.get("{study}/panelists?segments=2").status() == 200
-  expect ask_shares(analyst, study, 2).status() == 200
+  expect ask_shares(analyst, study, shop_market, segments: 2).status() == 200
   customer
 }
 
@@ -63,14 +63,14 @@ test "a list of combinations or offers is no way into another analyst's study" w
     anns_closed = open_study(ann, two_forbidden)
     answer(invite(ann, anns_closed), longest_warranty)
     close_study(ann, anns_closed)
-    (draft, shares) = (ann.get(anns_draft), ann.post("{anns_closed}/predictions", two_kettles))
+    (draft, shares) = (ann.get(anns_draft), ask_shares(ann, anns_closed, two_kettles))
     expect draft.int_at("forbidden.size") == 2 and shares.int_at("shares.size") == 2
 
     // Requests that work for Ann get what they would if her studies didn't exist.
     missing = ask_replace(bo, "/studies/missing", two_forbidden)
     expect missing.status() == 404
     expect ask_replace(bo, anns_draft, Form { ..two_forbidden, title: "Bo's" }).body == missing.body
-    expect bo.post("{anns_closed}/predictions", two_kettles).body == missing.body
+    expect ask_shares(bo, anns_closed, two_kettles).body == missing.body
 
     // In Bo's own study, a second item can't name a level that only Ann has.
     bos_kettles = Form { ..kettles, forbidden: [] }.with_feature(1, "warranty", [
@@ -88,12 +88,12 @@ test "a list of combinations or offers is no way into another analyst's study" w
     bos_closed = open_study(bo, bos_form)
     answer(invite(bo, bos_closed), longest_warranty)
     close_study(bo, bos_closed)
-    predicted = bo.post("{bos_closed}/predictions", two_kettles)
+    predicted = ask_shares(bo, bos_closed, two_kettles)
     expect refusal(predicted) == "422 unknown_name"
     expect predicted.text_at("field") == "offers[1].warranty"
 
     expect ann.get(anns_draft).body == draft.body
-    expect ann.post("{anns_closed}/predictions", two_kettles).body == shares.body
+    expect ask_shares(ann, anns_closed, two_kettles).body == shares.body
   })
 }
 

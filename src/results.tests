@@ -1,11 +1,11 @@
 import json
 import tasks
 import server/scenarios { wait }
-import ./forms { FeatureForm, Form, RulesForm }
-import ./sample_forms { kettles, without_check }
+import ./forms { FeatureForm, Form, named, RulesForm }
+import ./sample_forms { kettles, two_kettles, without_check }
 import ./scenes {
-  answer, ask_close, ask_create, close_study, first_offer, invite, longest_warranty, open_study,
-  pick, refusal, sign_up, two_kettles, with_server,
+  answer, ask_close, ask_create, ask_shares, close_study, first_offer, invite, longest_warranty,
+  open_study, pick, refusal, sign_up, with_server,
 }
 
 test "every response is counted as used or excluded, once the study closes" with scenarios {
@@ -166,22 +166,24 @@ test "competing offers get shares once the study has closed" with scenarios {
     ann = sign_up("ann")
     study = open_study(ann)
     for _ in 0..5 { answer(invite(ann, study), longest_warranty) }
-    path = "{study}/predictions"
-    expect refusal(ann.post(path, two_kettles)) == "409 not_closed"
+    expect refusal(ask_shares(ann, study, two_kettles)) == "409 not_closed"
 
     close_study(ann, study)
-    longer = json.parse(ann.post(path, two_kettles).json_at("shares.1"))
+    longer = json.parse(ask_shares(ann, study, two_kettles).json_at("shares.1"))
     expect longer.at("offer").at("warranty").text() == "5 years"
       and longer.at("share").float() > 0.9
 
+    var market = copy two_kettles
     for level in ["9 years", "", "9".repeat(201)] {
-      expect refusal(ann.post(path, two_kettles.replace("5 years", level))) == "422 unknown_name"
+      market[1]["warranty"] = level
+      expect refusal(ask_shares(ann, study, market)) == "422 unknown_name"
     }
 
-    partial = ann.post(path, two_kettles.replace(`"delivery": "paid", `, ""))
+    no_delivery = named([("price", "$40"), ("warranty", "5 years")])
+    partial = ask_shares(ann, study, [two_kettles[0], no_delivery])
     expect refusal(partial) == "422 missing_feature"
     expect partial.text_at("field") == "offers[1].delivery"
-    expect ann.post(path, `{"offers":[]}`).status() == 400
+    expect ask_shares(ann, study, []).status() == 400
   })
 }
 
@@ -203,8 +205,8 @@ test "a prediction is refused for each level that no used response was shown" wi
 
     close_study(ann, study)
     for size in 0..9 {
-      market = [seen[0], "{size}"].map(level => Map.of_pairs([("size", level)]))
-      reply = ann.post("{study}/predictions", json.object().put("offers", market).finish())
+      market = [seen[0], "{size}"].map(level => named([("size", level)]))
+      reply = ask_shares(ann, study, market)
       if seen.has("{size}") {
         expect reply.status() == 200
       } else {

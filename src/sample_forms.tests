@@ -1,5 +1,6 @@
-// The studies that the scenes send. A scene varies one as in `Form { ..shop, sets: 2 }`.
-import ./forms { FeatureForm, Form, named, RulesForm }
+// The studies that the scenes send, and offers to predict for. A scene varies a study as in
+// `Form { ..shop, sets: 2 }`.
+import ./forms { FeatureForm, Form, Named, named, RulesForm }
 
 pub const with_check = RulesForm { failed_attention: true }
 pub const without_check = RulesForm { failed_attention: false }
@@ -17,6 +18,12 @@ pub const kettles = Form {
   exclusions: with_check,
 }
 
+// Would shoppers give up free delivery for a longer warranty?
+pub const two_kettles: List<Named> = [
+  named([("delivery", "free"), ("warranty", "1 year"), ("price", "$40")]),
+  named([("price", "$40"), ("delivery", "paid"), ("warranty", "5 years")]),
+]
+
 pub const shop = Form {
   title: "Shop",
   features: [
@@ -32,6 +39,12 @@ pub const shop = Form {
 
 // For scenes that are run many times over.
 pub const short_shop = Form { ..shop, sets: 2 }
+
+pub const shop_market: List<Named> = [
+  named([("brand", "Acme"), ("delivery", "free"), ("warranty", "2y"), ("price", "$40")]),
+  named([("brand", "Bolt"), ("delivery", "free"), ("warranty", "2y"), ("price", "$40")]),
+  named([("brand", "Acme"), ("delivery", "paid"), ("warranty", "5y"), ("price", "$40")]),
+]
 
 // It has more colors than one panelist can be shown.
 pub const colors = Form {

@@ -41,16 +41,15 @@ pub fn ask_split(analyst: TestClient, study: Str, count: Int) -> Reply {
   analyst.post("{study}/segments", json.object().put("count", count).finish())
 }
 
-pub const market = `
-  {"offers": [
-    {"brand": "Acme", "delivery": "free", "warranty": "2y", "price": "$40"},
-    {"brand": "Bolt", "delivery": "free", "warranty": "2y", "price": "$40"},
-    {"brand": "Acme", "delivery": "paid", "warranty": "5y", "price": "$40"}
-  ]}
-  `
+data MarketForm is Json { offers: List<Named>, segments: Int? }
 
-pub fn ask_shares(analyst: TestClient, study: Str, count: Int, body: Str = market) -> Reply {
-  analyst.post("{study}/predictions", body.replace(`"offers"`, "\"segments\": {count}, \"offers\""))
+pub fn ask_shares(
+  analyst: TestClient,
+  study: Str,
+  offers: [Named],
+  segments: Int? = none,
+) -> Reply {
+  analyst.post("{study}/predictions", json.encode(MarketForm { offers, segments }))
 }
 
 pub fn create_draft(analyst: TestClient, form: Form) -> Text { path_of(ask_create(analyst, form)) }
@@ -108,11 +107,3 @@ pub fn first_offer(_set: ShownSet) -> Int? { 0 }
 pub fn longest_warranty(set: ShownSet) -> Int? {
   set.offers.find_max_by(offer => (copy offer["warranty"], json.encode(offer)))
 }
-
-// Would shoppers give up free delivery for a longer warranty?
-pub const two_kettles = `
-  {"offers": [
-    {"delivery": "free", "warranty": "1 year", "price": "$40"},
-    {"price": "$40", "delivery": "paid", "warranty": "5 years"}
-  ]}
-  `

@@ -3,10 +3,10 @@
 import server/scenarios { Reply, TestClient, anonymous }
 import server/two_worlds
 import ./forms { Form }
-import ./sample_forms { kettles }
+import ./sample_forms { kettles, two_kettles }
 import ./scenes {
   answer, ask_close, ask_create, ask_replace, ask_shares, ask_split, first_offer, invite,
-  longest_warranty, open_study, pick, sign_up, two_kettles, with_server,
+  longest_warranty, open_study, pick, sign_up, with_server,
 }
 
 // two_worlds needs someone who can tell the worlds apart, and nobody may by a sealed choice. So
@@ -69,12 +69,12 @@ test "until the study closes, no route tells what a panelist chose" with scenari
 
     _ = pat.post("/survey/start", "")
     answer(sam, longest_warranty)
-    _ = ann.post("{study}/predictions", two_kettles)
+    _ = ask_shares(ann, study, two_kettles)
     for client in [ann, pat, sam, anonymous()] {
       _ = ask_replace(client, study, kettles)
       _ = client.delete(study)
       _ = ask_split(client, study, 2)
-      _ = ask_shares(client, study, 2, two_kettles)
+      _ = ask_shares(client, study, two_kettles, segments: 2)
       _ = client.get("{study}/panelists?segments=2")
     }
   }, except: telling)

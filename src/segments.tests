@@ -2,11 +2,11 @@ import json
 import tasks
 import server/scenarios { Reply, TestClient, kill, stored_rows, wait }
 import ./fans { fans_choice, study_of_fans }
-import ./forms { Form }
-import ./sample_forms { colors, shop, short_shop, with_check }
+import ./forms { Form, Named, named }
+import ./sample_forms { colors, shop, shop_market, short_shop, with_check }
 import ./scenes {
-  answer, ask_close, ask_shares, ask_split, close_study, first_offer, invite, market, number_at,
-  refusal, sign_up, with_server,
+  answer, ask_close, ask_shares, ask_split, close_study, first_offer, invite, number_at, refusal,
+  sign_up, with_server,
 }
 
 // An open study with 60 Acme fans and 40 Bolt fans, and 13 others who won't be used.
@@ -40,14 +40,13 @@ test "the used responses are split into their camps, and no other answer changes
       expect number_at(reply, "segments.{at}.features.0.levels.{at}.score") > 3.0
     }
 
-    shares = ask_shares(ann, study, 2)
+    shares = ask_shares(ann, study, shop_market, segments: 2)
     bolts = [("share", 0.4), ("standard_error", 0.05), ("by_segment.0", 0.0), ("by_segment.1", 1.0)]
     for (name, value) in bolts {
       expect (number_at(shares, "shares.1.{name}") - value).abs() < 0.01
     }
 
-    expect (number_at(ann.post("{study}/predictions", market), "shares.1.share") - 0.25).abs()
-      < 0.04
+    expect (number_at(ask_shares(ann, study, shop_market), "shares.1.share") - 0.25).abs() < 0.04
 
     expect_fans_listed(ann, study)
     expect plain_answers(ann, study) == before
@@ -73,7 +72,7 @@ fn expect_fans_listed(analyst: TestClient, study: Str) {
 fn plain_answers(analyst: TestClient, study: Str) -> List<Text> {
   [
     analyst.get("{study}/results").body,
-    analyst.post("{study}/predictions", market).body,
+    ask_shares(analyst, study, shop_market).body,
     analyst.get("{study}/panelists?limit=200").body,
   ]
 }
@@ -106,7 +105,7 @@ test "of two equal camps, the first is that of the first panelist" with scenario
 fn ask_each_route(analyst: TestClient, study: Str, count: Int) -> List<Reply> {
   [
     ask_split(analyst, study, count),
-    ask_shares(analyst, study, count),
+    ask_shares(analyst, study, shop_market, segments: count),
     analyst.get("{study}/panelists?segments={count}"),
   ]
 }
@@ -127,7 +126,7 @@ test "segments are for an analyst's own closed study, and number 2 to 5" with sc
 }
 
 fn expect_not_segmented(analyst: TestClient, study: Str, count: Int) {
-  expect refusal(ask_shares(analyst, study, count)) == "409 not_segmented"
+  expect refusal(ask_shares(analyst, study, shop_market, segments: count)) == "409 not_segmented"
   expect refusal(analyst.get("{study}/panelists?segments={count}")) == "409 not_segmented"
 }
 
@@ -169,13 +168,17 @@ test "a split doesn't predict for a level that one of its segments wasn't shown"
     expect reply.json_at("segments.1.features.1.levels.14")
       == `{"name":"c15","times_shown":0,"score":null,"standard_error":null}`
 
-    body = `{"offers": [{"brand": "Acme", "color": "c1"}, {"brand": "Bolt", "color": "c15"}]}`
-    refused = ask_shares(ann, study, 2, body)
+    var market: List<Named> = [
+      named([("brand", "Acme"), ("color", "c1")]),
+      named([("brand", "Bolt"), ("color", "c15")]),
+    ]
+    refused = ask_shares(ann, study, market, segments: 2)
     expect refusal(refused) == "422 level_not_shown"
       and refused.text_at("field") == "offers[1].color"
     expect refused.text_at("message").contains("segment 2")
-    expect ann.post("{study}/predictions", body).status() == 200
-    expect ask_shares(ann, study, 2, body.replace("c15", "c14")).status() == 200
+    expect ask_shares(ann, study, market).status() == 200
+    market[1]["color"] = "c14"
+    expect ask_shares(ann, study, market, segments: 2).status() == 200
   })
 }
 

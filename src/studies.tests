@@ -4,11 +4,11 @@ import tasks
 import unicode
 import server/scenarios { TestClient }
 import ./earlier { saved_earlier, with_either_release }
-import ./forms { FeatureForm, Form, random_tight_form, RulesForm }
+import ./forms { FeatureForm, Form, named, random_tight_form, RulesForm }
 import ./sample_forms { brands_sharing_a_price, kettles, tied_brands, without_check }
 import ./scenes {
-  answer, ask_close, ask_create, ask_open, ask_replace, close_study, create_draft, first_offer,
-  invite, longest_warranty, open_study, path_of, pick, refusal, sign_up, with_server,
+  answer, ask_close, ask_create, ask_open, ask_replace, ask_shares, close_study, create_draft,
+  first_offer, invite, longest_warranty, open_study, path_of, pick, refusal, sign_up, with_server,
 }
 
 // Sends the required fields and one more, for a body that a `Form` can't express.
@@ -279,14 +279,12 @@ test "a panelist who is halfway through a tied study finishes it, as does a new 
     answer(invite(ann, study, "sam"), longest_warranty)
     close_study(ann, study)
     expect ann.get("{study}/results").int_at("used") == 2
-    market = `
-      {"offers": [
-        {"brand": "Value", "price": "$20", "warranty": "1y"},
-        {"brand": "Luxe", "price": "$60", "warranty": "5y"}
-      ]}
-      `
+    market = [
+      named([("brand", "Value"), ("price", "$20"), ("warranty", "1y")]),
+      named([("brand", "Luxe"), ("price", "$60"), ("warranty", "5y")]),
+    ]
 
-    expect ann.post("{study}/predictions", market).int_at("shares.size") == 2
+    expect ask_shares(ann, study, market).int_at("shares.size") == 2
   })
 }
 

@@ -134,7 +134,7 @@ fn expect_best_fit(scores: Scores, fitted: [Choice]) {
 }
 
 fn expect_prediction(analyst: TestClient, study: Str, scores: Scores, market: List<Named>) {
-  reply = analyst.post("{study}/predictions", json.object().put("offers", market).finish())
+  reply = ask_shares(analyst, study, market)
   if market.any(offer => offer.any((feature, level) => not scores.has((feature, level)))) {
     expect refusal(reply) == "422 level_not_shown"
     return
@@ -339,8 +339,7 @@ fn expect_split(analyst: TestClient, study: Str, form: Form, panel: [Diary], cou
   }
 
   market = copy form.all_offers().last_items(count)
-  body = json.object().put("offers", market).finish()
-  expect_blended_shares(ask_shares(analyst, study, count, body), segments, market)
+  expect_blended_shares(ask_shares(analyst, study, market, segments: count), segments, market)
   true
 }
 
