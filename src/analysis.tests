@@ -1,18 +1,17 @@
 import random { Rng }
-import ./crowds { crowd, standard_errors, weights_of }
+import ./crowds { crowd, standard_errors, Taste, weights_of }
 import ./design { Design, OffersPerSet }
 import ./exclusions { ExclusionRules }
+import ./fitted_choices { RepeatedSet }
 import ./model { NotShown }
 import ./offers { Combination, Pick }
 import ./questionnaire { Questionnaire }
-import ./samples { design_of, pair }
+import ./samples { design_of, opened_study, pair }
+
+const rules = ExclusionRules { failed_attention: true, min_seconds: 10 }
 
 fn sample_study() -> Study {
-  Study {
-    title: "Kettles",
-    design: design_of([2, 3, 3], 3, 10, [pair(1, 2, 2, 0)]),
-    exclusions: ExclusionRules { min_seconds: 10 },
-  }
+  opened_study(design_of([2, 3, 3], 3, 10, [pair(1, 2, 2, 0)]), rules)
 }
 
 // The features' ranges are 1, 3 and 0.
@@ -20,23 +19,20 @@ const usual_tastes: List<List<F64>> = [[0.5, -0.5], [-1.5, 0.0, 1.5], [0.0, 0.0,
 
 // A panelist who chooses as the model says, and stands by their choice in the repeated set.
 fn attentive(study: Study, seed: Int, tastes: [List<F64>] = usual_tastes) -> Unsealed {
-  var rng = random.new(seed), choices = List<u8>()
+  var rng = random.new(seed)
   asked = questionnaire.build(study.design, edit rng)
-  for set in asked.sets[..study.design.set_count] {
-    weights = set.map(offer => [0, 1, 2].sum(feature => tastes[feature][offer[feature]]).exp())
-    choices.push(u8(rng.weighted(weights) else panic("a set has offers")))
-  }
-
-  favorite = asked.sets[asked.repeated][choices[asked.repeated]]
-  choices.push(u8(asked.sets[choices.size].find(favorite) else panic("the set is repeated")))
-  Unsealed { questionnaire: asked, choices, time_taken: 1m }
+  var response = Taste.scores(tastes).respond(asked, edit rng)
+  (first, last) = (asked.repeated, study.design.set_count)
+  favorite = asked.sets[first][response.choices[first]]
+  response.choices[last] = u8(asked.sets[last].find(favorite) else panic("the set is repeated"))
+  response
 }
 
 test "a panel's tastes are recovered from the questionnaires that it's given" {
   study = sample_study()
   model = analyze(study, List.filled_by(500, seed => attentive(study, seed))).results.model
   report = model.report(study.design.features)
-  expect model.choice_count == 5_000
+  expect model.choice_count == 500 * 9
   for at, feature in report {
     expect feature.importance is some(importance)
       and (importance - [0.25, 0.75, 0.0][at]).abs() < 0.03
@@ -50,7 +46,7 @@ test "a panel's tastes are recovered from the questionnaires that it's given" {
 }
 
 test "delivery is told apart from warranty, though the best of both is forbidden" {
-  study = Study { ..sample_study(), design: design_of([2, 2, 6], 2, 8, [pair(0, 0, 1, 0)]) }
+  study = opened_study(design_of([2, 2, 6], 2, 8, [pair(0, 0, 1, 0)]), rules)
   tastes: List<List<F64>> = [[0.25, -0.25], [1.0, -1.0], List.filled(6, 0.0)]
   model = analyze(study, List.filled_by(500, seed => attentive(study, seed, tastes))).results.model
   free_delivery = model.report(study.design.features)[0].levels[0]
@@ -88,10 +84,18 @@ test "whatever is forbidden, balance leaves no score much less certain than a bl
   }
 
   design = design_of(level_counts, offers_per_set, rng.between(2, 10), forbidden) catch _ { return }
-  study = Study { ..sample_study(), design }
-  balanced = List.filled_by(80, _ => questionnaire.build(design, edit rng))
-  blind = standard_errors(study, List.filled_by(80, _ => drawn_blindly(design, edit rng)))
-  for slot, error in standard_errors(study, balanced) { expect error < 3.0 * blind[slot] }
+
+  // Leaving out the repeated set takes more people to fit as many choices.
+  for repeated_set in RepeatedSet.all {
+    fitted_sets = design.set_count - if repeated_set is :left_out { 1 } else { 0 }
+    people = 80 * design.set_count / fitted_sets
+    balanced = List.filled_by(people, _ => questionnaire.build(design, edit rng))
+    blind = List.filled_by(people, _ => drawn_blindly(design, edit rng))
+    blind_errors = standard_errors(design, repeated_set, blind)
+    for slot, error in standard_errors(design, repeated_set, balanced) {
+      expect error < 3.0 * blind_errors[slot]
+    }
+  }
 }
 
 type Conduct = careful | quits | hurries | always_picks_the_first

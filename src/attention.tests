@@ -11,18 +11,16 @@ import ./fans { add_fans, fans_choice, study_of_fans }
 import ./forms { Form, Named }
 import ./questionnaire
 import ./sample_forms { colors, shop, with_check, without_check }
-import ./samples { design_of }
+import ./samples { design_of, opened_study }
 import ./scenes {
   answer, ask_open, ask_shares, ask_split, close_study, first_offer, invite, open_study, refusal,
   sign_up, with_server,
 }
-import ./study { Study }
 
 test "the attention check doesn't exaggerate the tastes of those who pass it" {
   set_time_limit(120s)
   design = design_of([3, 2, 3, 4], 3, each(2, 8))
-  var study = Study { title: "Shop", design, exclusions: ExclusionRules {} }
-  study.open()
+  study = opened_study(design, ExclusionRules { failed_attention: true })
   var rng = random.new(1)
   panel = List.filled_by(5_000, _ => {
     asked = questionnaire.build(design, edit rng)

@@ -2,13 +2,12 @@
 import random { Rng }
 import ./design { Design }
 import ./exclusions { Unsealed }
-import ./fitted_choices { FittedChoices }
+import ./fitted_choices { FittedChoices, RepeatedSet }
 import ./model { Model }
 import ./offers { Offer }
 import ./questionnaire { Questionnaire }
 import ./samples { design_of }
 import ./split { Panel }
-import ./study { Study }
 
 // A fan takes the first offer that has their level of the first feature, or else the first offer.
 // Anyone else chooses by the logit model, with a score for each level of each feature.
@@ -27,13 +26,17 @@ pub fn weights_of(scores: [List<F64>], set: [Offer]) -> List<F64> {
 }
 
 // Every level's, from a panel who always take the first offer.
-pub fn standard_errors(study: Study, asked: [Questionnaire]) -> List<F64> {
+pub fn standard_errors(
+  design: Design,
+  repeated_set: RepeatedSet,
+  asked: [Questionnaire],
+) -> List<F64> {
   used = asked.map(questionnaire => {
     choices = List<u8>.filled(questionnaire.sets.size, 0)
-    study.fitted_choices(Unsealed { questionnaire, choices, time_taken: 1m })
+    FittedChoices.of(Unsealed { questionnaire, choices, time_taken: 1m }, repeated_set)
   })
 
-  Model.of(study.design.features, used).report(study.design.features).flat_map(feature => {
+  Model.of(design.features, used).report(design.features).flat_map(feature => {
     feature.levels.map(level => level.standard_error else F64.infinity())
   })
 }

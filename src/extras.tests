@@ -9,7 +9,7 @@ import ./exclusions { ExclusionRules }
 import ./model { Model }
 import ./offers { Combination, Offer, Pick }
 import ./questionnaire { Questionnaire }
-import ./samples { design_of }
+import ./samples { design_of, opened_study }
 import ./study { Study }
 
 // The extras are the first features, and level 0 of each is "no". Returns every way to have `count`
@@ -23,12 +23,6 @@ fn ways_to_have(count: Int, level_counts: [Int]) -> List<Combination> {
   }
 
   ways.filter(picks => picks.size == count)
-}
-
-fn opened(design: Design, failed_attention: Bool) -> Study {
-  var study = Study { title: "Extras", design, exclusions: ExclusionRules { failed_attention } }
-  study.open()
-  study
 }
 
 fn fitted_to(study: Study, asked: [Questionnaire], taste: Taste, edit rng: Rng) -> Model {
@@ -48,7 +42,8 @@ test "extras are measured, though an offer has at most one or two" {
   }
 
   taste = Taste.scores(List<List<F64>>.filled(count, [0.0, 1.0]) + [[0.5, 0.0, -0.5]])
-  model = fitted_to(opened(design, false), asked, taste, edit rng)
+  study = opened_study(design, ExclusionRules { failed_attention: false })
+  model = fitted_to(study, asked, taste, edit rng)
   for feature in model.report(design.features)[..count] {
     error = feature.levels[1].standard_error else panic("it was shown")
     expect error <= limit
@@ -105,10 +100,13 @@ test "with at most one or two extras, no standard error is twice what random set
     return
   }
 
-  (study, allowed) = (opened(design, has_check), allowed_offers(design))
+  study = opened_study(design, ExclusionRules { failed_attention: has_check })
+  allowed = allowed_offers(design)
   people = 3_000 / (study.fitted_set_count() * offers_per_set)
   built = List.filled_by(people, _ => questionnaire.build(design, edit rng))
   drawn = List.filled_by(people, _ => drawn_at_random(design, allowed, edit rng))
-  at_random = standard_errors(study, drawn)
-  for slot, error in standard_errors(study, built) { expect error <= 2.0 * at_random[slot] }
+  at_random = standard_errors(design, study.repeated_set, drawn)
+  for slot, error in standard_errors(design, study.repeated_set, built) {
+    expect error <= 2.0 * at_random[slot]
+  }
 }

@@ -1,8 +1,10 @@
-// Small designs for tests.
+// Small designs and studies for tests.
 import random { Rng }
 import ./design { Design, OffersPerSet, SetCount }
+import ./exclusions { ExclusionRules }
 import ./features { Feature }
 import ./offers { Combination, Pick }
+import ./study { Study }
 
 // Features named f0, f1 and so on, whose levels are named l0, l1 and so on.
 pub fn numbered_features(level_counts: [Int]) -> List<Feature> {
@@ -37,6 +39,13 @@ pub fn design_of(
   forbidden: [Combination] = [],
 ) -> Design {
   Design(numbered_features(level_counts), forbidden, offers_per_set, set_count)
+}
+
+// Opening is what settles whether the repeated set is fitted.
+pub fn opened_study(design: Design, exclusions: ExclusionRules) -> Study {
+  var study = Study { title: "Sample", design, exclusions }
+  study.open()
+  study
 }
 
 // Twelve features, of which some may only be set as in a few products. Those have each

@@ -19,6 +19,7 @@ fn is_allowed(before: State, user_id: Str, make_edit: fn(edit State)) -> Bool {
   is_allowed_at(Moment.epoch(), before, user_id, make_edit)
 }
 
+// This skips `Study.open`, so its repeated set is fitted once, unless a test says otherwise.
 fn sample_study(status: Status = :draft) -> Study {
   Study { title: "Kettles", design: design_of([2, 2], 2, 2), exclusions: ExclusionRules {}, status }
 }
