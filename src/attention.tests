@@ -13,8 +13,8 @@ import ./questionnaire
 import ./sample_forms { colors, shop, with_check, without_check }
 import ./samples { design_of, opened_study }
 import ./scenes {
-  answer, ask_open, ask_shares, ask_split, close_study, first_offer, invite, open_study, refusal,
-  sign_up, with_server,
+  answer, ask_open, ask_replace, ask_shares, ask_split, close_study, create_draft, first_offer,
+  invite, longest_warranty, open_study, refusal, sign_up, with_server,
 }
 
 test "the attention check doesn't exaggerate the tastes of those who pass it" {
@@ -76,6 +76,19 @@ test "with the check off, the first answer to the repeated set is counted" with 
     results = ann.get("{study}/results")
     expect results.int_at("choices_fitted") == 80
     expect_showings(results.body, 240)
+  })
+}
+
+test "it's the check that a draft has when it opens that settles what's fitted" with scenarios {
+  (at_first, at_last, fitted) = each((with_check, without_check, 8), (without_check, with_check, 7))
+  with_server(() => {
+    ann = sign_up("ann")
+    study = create_draft(ann, Form { ..checked_shop, exclusions: at_first })
+    expect ask_replace(ann, study, Form { ..checked_shop, exclusions: at_last }).status() == 200
+    expect ask_open(ann, study).status() == 200
+    answer(invite(ann, study), longest_warranty)
+    close_study(ann, study)
+    expect ann.get("{study}/results").int_at("choices_fitted") == fitted
   })
 }
 

@@ -13,7 +13,7 @@ import ./scenes {
 
 const two_forbidden = kettles.forbidding([("delivery", "free"), ("price", "$30")])
 
-// Creates one customer, which is an analyst and their panelist. If a test below can't make a route
+// Creates one customer, which is an analyst and their panelists. If a test below can't make a route
 // work, send that route a request here.
 fn set_up_customer(name: Str) -> Customer {
   (analyst, spare) = (sign_up(name), log_in(name))
@@ -22,6 +22,7 @@ fn set_up_customer(name: Str) -> Customer {
   study = open_study(analyst, form)
   panelist = invite(analyst, study, "friend of {name}")
   answer(panelist, first_offer, through: 1)
+  yet_to_start = invite(analyst, study, "cousin of {name}")
 
   finished = open_study(analyst, form)
   answer(invite(analyst, finished, "neighbor of {name}"), longest_warranty)
@@ -29,8 +30,8 @@ fn set_up_customer(name: Str) -> Customer {
   expect ask_shares(analyst, finished, two_kettles).status() == 200
   expect refusal(ask_split(analyst, finished, 2)) == "422 segment_too_small"
   Customer {
-    people: [analyst, panelist],
-    refused: [(panelist, "/studies/*")],
+    people: [analyst, panelist, yet_to_start],
+    refused: [(panelist, "/studies/*"), (yet_to_start, "/studies/*")],
     leavers: [(spare, spare.new_request("POST", "/logout", ""))],
   }
 }

@@ -36,6 +36,23 @@ test "a study's panelists are listed in pages" with scenarios {
   })
 }
 
+test "panelists can share a label, and a page has 50 of them by default" with scenarios {
+  with_server(() => {
+    ann = sign_up("ann")
+    path = "{open_study(ann)}/panelists"
+    invited = List.filled_by(51, _ => ann.post(path, `{"label":"pat"}`))
+    for field in ["id", "token"] {
+      expect Set.of(invited.map(reply => reply.text_at(field))).size == 51
+    }
+
+    first = ann.get(path)
+    second = ann.get("{path}?from={first.text_at("next")}")
+    expect first.int_at("panelists.size") == 50 and second.int_at("panelists.size") == 1
+    expect second.json_at("next") == "null"
+    for limit in [0, 201] { expect ann.get("{path}?limit={limit}").status() == 400 }
+  })
+}
+
 test "an invitation that races with closing is either listed or refused" with scenarios {
   with_server(() => {
     ann = sign_up("ann")

@@ -2,10 +2,10 @@ import json
 import tasks
 import server/scenarios { wait }
 import ./forms { FeatureForm, Form, named, RulesForm }
-import ./sample_forms { kettles, two_kettles, without_check }
+import ./sample_forms { kettles, shop, two_kettles, with_check, without_check }
 import ./scenes {
   answer, ask_close, ask_create, ask_shares, close_study, first_offer, invite, longest_warranty,
-  open_study, pick, refusal, sign_up, with_server,
+  number_at, open_study, pick, refusal, sign_up, with_server,
 }
 
 test "every response is counted as used or excluded, once the study closes" with scenarios {
@@ -184,6 +184,34 @@ test "competing offers get shares once the study has closed" with scenarios {
     expect refusal(partial) == "422 missing_feature"
     expect partial.text_at("field") == "offers[1].delivery"
     expect ask_shares(ann, study, []).status() == 400
+  })
+}
+
+test "a study of three sets repeats the first, and predicts for an offer that it forbids"
+    with scenarios {
+  with_server(() => {
+    ann = sign_up("ann")
+    form = Form { ..shop, sets: 3, exclusions: with_check }
+    study = open_study(ann, form.forbidding([("warranty", "5y"), ("price", "$30")]))
+    for _ in 0..50 {
+      var sets = List<List<Named>>()
+      answer(invite(ann, study), set => {
+        sets.push(set.offers)
+        longest_warranty(set)
+      })
+
+      for at, offer in sets[3] { expect sets[0].has(offer) and sets[0][at] != offer }
+    }
+
+    close_study(ann, study)
+    expect ann.get("{study}/results").int_at("choices_fitted") == 100
+    forbidden =
+      named([("brand", "Acme"), ("delivery", "free"), ("warranty", "5y"), ("price", "$30")])
+    reply = ask_shares(ann, study, [forbidden, forbidden])
+    for at in 0..2 {
+      expect number_at(reply, "shares.{at}.share") == 0.5
+      expect number_at(reply, "shares.{at}.standard_error") == 0.0
+    }
   })
 }
 

@@ -145,6 +145,26 @@ test "using a split doesn't start one" with scenarios {
   })
 }
 
+test "a null or empty count is none, and a missing split is refused before an unknown name"
+    with scenarios {
+  with_server(() => {
+    ann = sign_up("ann")
+    study = study_of_fans(ann, 20, 20, Form { ..shop, sets: 8, exclusions: with_check })
+    close_study(ann, study)
+    plain = ask_shares(ann, study, shop_market)
+    with_null = "\{\"segments\": null, \"offers\": {json.encode(shop_market)}}"
+    expect plain.status() == 200 and ann.post("{study}/predictions", with_null).body == plain.body
+    expect ann.get("{study}/panelists?segments=").body == ann.get("{study}/panelists").body
+
+    var market = copy shop_market
+    market[0]["brand"] = "Zed"
+    expect refusal(ask_shares(ann, study, market, segments: 2)) == "409 not_segmented"
+    expect ask_split(ann, study, 2).int_at("used") == 40
+    unknown = ask_shares(ann, study, market, segments: 2)
+    expect refusal(unknown) == "422 unknown_name" and unknown.text_at("field") == "offers[0].brand"
+  })
+}
+
 test "a split doesn't predict for a level that one of its segments wasn't shown" with scenarios {
   with_server(() => {
     ann = sign_up("ann")

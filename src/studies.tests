@@ -5,7 +5,7 @@ import unicode
 import server/scenarios { TestClient }
 import ./earlier { saved_earlier, with_either_release }
 import ./forms { FeatureForm, Form, named, random_tight_form, RulesForm }
-import ./sample_forms { brands_sharing_a_price, kettles, tied_brands, without_check }
+import ./sample_forms { brands_sharing_a_price, kettles, shop, tied_brands, without_check }
 import ./scenes {
   answer, ask_close, ask_create, ask_open, ask_replace, ask_shares, close_study, create_draft,
   first_offer, invite, longest_warranty, open_study, path_of, pick, refusal, sign_up, with_server,
@@ -57,6 +57,16 @@ test "names that are blank or look alike are refused" with scenarios {
     expect ask_create(ann, same_feature).text_at("field") == "features[2].name"
     expect ask_create(ann, kettles.with_feature(0, "delivery", ["free", " "])).status() == 400
     expect ask_create(ann, kettles.with_feature(0, "delivery", ["free"])).status() == 400
+  })
+}
+
+test "a difference in case doesn't tell names apart, but one of alphabet does" with scenarios {
+  with_server(() => {
+    ann = sign_up("ann")
+    speeds = ask_create(ann, shop.with_feature(0, "speed", ["100 Mb/s", "100 MB/s"]))
+    expect refusal(speeds) == "422 duplicate_name"
+    expect speeds.text_at("field") == "features[0].levels[1]"
+    expect ask_create(ann, shop.with_feature(0, "brand", ["Acme", "\u{410}cme"])).status() == 201
   })
 }
 
@@ -319,6 +329,50 @@ test "a name that a panelist couldn't see is refused as blank" with scenarios {
     }
 
     expect ann.get(draft).body == heart.body
+  })
+}
+
+test "a name has at most 200 characters, but one that's also blank is refused for that"
+    with scenarios {
+  with_server(() => {
+    ann = sign_up("ann")
+    for (form, _) in named_studies("é".repeat(200)) { expect ask_create(ann, form).status() == 201 }
+    for (char, problem) in [
+      ("é", "can have at most 200 characters"),
+      ("\u{200b}", "can't be blank"),
+    ] {
+      for (form, field) in named_studies(char.repeat(201)) {
+        reply = ask_create(ann, form)
+        expect refusal(reply) == "400 bad_request" and reply.text_at("field") == field
+        expect reply.text_at("message") == "{field}: {problem}"
+      }
+    }
+  })
+}
+
+// Every feature but the first has 15 levels.
+fn sized_study(feature_count: Size, first_level_count: Size) -> Form {
+  features = List.filled_by(feature_count, at => {
+    level_count = if at == 0 { first_level_count } else { 15 }
+    FeatureForm { name: "f{at}", levels: List.filled_by(level_count, level => "l{level}") }
+  })
+
+  Form { features }
+}
+
+test "a draft has 1 to 12 features, each with 2 to 15 levels" with scenarios {
+  with_server(() => {
+    ann = sign_up("ann")
+    expect ask_create(ann, sized_study(12, 15)).status() == 201
+    for (form, field) in [
+      (sized_study(0, 15), "features"),
+      (sized_study(13, 15), "features"),
+      (sized_study(12, 1), "features[0].levels"),
+      (sized_study(12, 16), "features[0].levels"),
+    ] {
+      reply = ask_create(ann, form)
+      expect refusal(reply) == "400 bad_request" and reply.text_at("field") == field
+    }
   })
 }
 
