@@ -9,9 +9,9 @@ import server/http
 import server/private_rows { Private, Reader }
 import server/saved_state { Tx }
 import ./analysis { Results }
-import ./exclusions { Sealed, Unsealed }
 import ./questionnaire { Questionnaire }
 import ./response { Response }
+import ./response_views { Sealed, Unsealed }
 import ./split { SegmentCount, Split }
 import ./state { PanelistKey, SplitOutcome, State, StudyKey }
 import ./study { Study }

@@ -1,11 +1,23 @@
 // Proves that a study's tally agrees with its results. Nothing calls this code.
 import ./access { Analyst, ClosedStudy }
 import ./analysis
-import ./exclusions { Counts, KnownCounts }
+import ./counts { Counts, KnownCounts }
+import ./exclusions { ExclusionRules, Verdict }
+import ./response_views { Sealed }
 import ./results
 import ./state { State }
 import ./study { Study }
 import ./tally { Reasons, TallyView }
+
+// Each count that's known is the true one.
+spec fn are_true(known: KnownCounts, counts: Counts) -> Bool {
+  Counts { used, incomplete, failed_attention, too_fast } = counts
+  (known.used is none or known.used == used)
+    and (known.excluded is none or known.excluded == incomplete + failed_attention + too_fast)
+    and known.incomplete == incomplete
+    and (known.failed_attention is none or known.failed_attention == failed_attention)
+    and (known.too_fast is none or known.too_fast == too_fast)
+}
 
 // Each count that the tally gives is the true one, and the true ones add up to its `responses`.
 spec fn agrees(shown: TallyView, counts: Counts) -> Bool {
@@ -18,7 +30,7 @@ spec fn agrees(shown: TallyView, counts: Counts) -> Bool {
     too_fast,
   }
 
-  known.agree_with(counts)
+  are_true(known, counts)
     and shown.responses
       == counts.used + counts.incomplete + counts.failed_attention + counts.too_fast
 }
@@ -29,6 +41,22 @@ spec fn has_no_nulls(shown: TallyView) -> Bool {
     and shown.excluded is not none
     and failed_attention is not none
     and too_fast is not none
+}
+
+// Whatever was chosen, unsealing the responses changes no count that was known.
+pub proof fn known_counts_hold(rules: ExclusionRules, sealed: [Sealed], verdicts: [Verdict]) {
+  require verdicts.size == sealed.size
+  require every at, response in sealed {
+    verdicts[at] == rules.judge_sealed(response)
+      or (verdicts[at] is :failed_attention and rules.failed_attention and response.is_finished)
+  }
+
+  claim if KnownCounts.of(rules, sealed) returns known { are_true(known, Counts.of(verdicts)) }
+
+  so_far = sealed.map(response => rules.judge_sealed(response))
+  prove verdicts.count_of(:incomplete) == so_far.count_of(:incomplete)
+  prove verdicts.count_of(:used) <= so_far.count_of(:used)
+  prove verdicts.count_of(:too_fast) <= so_far.count_of(:too_fast)
 }
 
 // `closed` is the state as it would be if the study closed now, and `fitted` is what the fit would
@@ -58,7 +86,7 @@ pub fn open_tally_foretells_the_results(
       and sealed[at].time_taken == response.time_taken
   }
 
-  proof exclusions.known_counts_hold(rules, sealed, analyzed.verdicts)
+  proof known_counts_hold(rules, sealed, analyzed.verdicts)
   proof_only(
     agrees(shown, analyzed.results.counts)
       and shown.invited == closed.invitations.count_in(:under(analyst.key(id)))

@@ -1,8 +1,10 @@
 // Turns a closed study's responses into its results.
-import ./exclusions { Counts, Unsealed, Verdict }
+import ./counts { Counts }
+import ./exclusions { Verdict }
 import ./fitted_choices { FittedChoices }
 import ./model { Model }
 import ./offers { Offer }
+import ./response_views { Unsealed }
 import ./study { Study }
 
 pub data Results { counts: Counts, model: Model }

@@ -1,11 +1,11 @@
 // Simulated panels whose camps are known.
 import random { Rng }
 import ./design { Design }
-import ./exclusions { Unsealed }
 import ./fitted_choices { FittedChoices, RepeatedSet }
 import ./model { Model }
 import ./offers { Offer }
 import ./questionnaire { Questionnaire }
+import ./response_views { Unsealed }
 import ./samples { design_of }
 import ./split { Panel }
 

@@ -1,9 +1,9 @@
 // Picks out the choices of a used response that shape the scores. The fit and the split are given
 // only these, and never a whole response.
-import ./exclusions { Unsealed }
 import ./features { Feature }
 import ./offers { Offer }
 import ./questionnaire { Questionnaire }
+import ./response_views { Unsealed }
 
 // The second answer to the repeated set is never fitted, or that set would count twice. Where the
 // two answers decide who is used, the first has to be left out too. People who chose the same offer

@@ -1,5 +1,5 @@
-import ./exclusions { Unsealed }
 import ./questionnaire { Questionnaire }
+import ./response_views { Unsealed }
 import ./samples { numbered_features }
 
 // A response that chose the first offer from each of these sets, and from the repeat of the first.

@@ -1,9 +1,11 @@
-// Small designs and studies for tests.
+// Small designs, studies and responses for tests.
 import random { Rng }
 import ./design { Design, OffersPerSet, SetCount }
 import ./exclusions { ExclusionRules }
 import ./features { Feature }
 import ./offers { Combination, Pick }
+import ./questionnaire { Questionnaire }
+import ./response_views { Unsealed }
 import ./study { Study }
 
 // Features named f0, f1 and so on, whose levels are named l0, l1 and so on.
@@ -46,6 +48,12 @@ pub fn opened_study(design: Design, exclusions: ExclusionRules) -> Study {
   var study = Study { title: "Sample", design, exclusions }
   study.open()
   study
+}
+
+// A response to three sets. The third repeats the first, with its offers swapped.
+pub fn answered(choices: List<u8>, time_taken: Duration = 1m) -> Unsealed {
+  questionnaire = Questionnaire { sets: [[[0], [1]], [[1], [2]], [[1], [0]]], repeated: 0 }
+  Unsealed { questionnaire, choices, time_taken }
 }
 
 // Twelve features, of which some may only be set as in a few products. Those have each

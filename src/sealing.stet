@@ -4,6 +4,7 @@
 import error
 import server/private_rows { Private }
 import ./access { Analyst, Panelist }
+import ./counts { KnownCounts }
 import ./exclusions { ExclusionRules }
 import ./panelists
 import ./response { Response }
@@ -134,8 +135,8 @@ pub fn tally_tells_nothing(state: State, swap: Swap, analyst: Analyst, id: Str) 
   prove other_keys.map(key => access.saved_sealed(state, key))
     == other_keys.map(key => access.saved_sealed(swapped, key))
   prove every rules: ExclusionRules {
-    rules.count_sealed(keys.map(key => access.saved_sealed(state, key)))
-      == rules.count_sealed(other_keys.map(key => access.saved_sealed(swapped, key)))
+    KnownCounts.of(rules, keys.map(key => access.saved_sealed(state, key)))
+      == KnownCounts.of(rules, other_keys.map(key => access.saved_sealed(swapped, key)))
   }
 
   one = outcome(() => tally.view(state, analyst, id))

@@ -6,9 +6,11 @@ import server/private_rows { Private }
 import server/saved_state { Tx }
 import server/store
 import ./analysis { Results }
-import ./exclusions { Counts, Unsealed, Verdict }
+import ./counts { Counts }
+import ./exclusions { Verdict }
 import ./questionnaire { Questionnaire }
 import ./response { Response }
+import ./response_views { Unsealed }
 import ./split { Split }
 import ./study { Study }
 import ./ties { Ties }

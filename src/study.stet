@@ -1,9 +1,10 @@
 // A study, as it's stored.
 import error
 import ./design { Design }
-import ./exclusions { ExclusionRules, Unsealed }
+import ./exclusions { ExclusionRules }
 import ./features { Name }
 import ./fitted_choices { FittedChoices, RepeatedSet }
+import ./response_views { Unsealed }
 import ./ties { KnownTies, Ties }
 
 // A study goes through these in order, and never goes back.

@@ -3,7 +3,7 @@ import json { Json }
 import server/http { Request, SignedIn }
 import server/verbs { Verbs }
 import ./access { Analyst }
-import ./exclusions { KnownCounts }
+import ./counts { KnownCounts }
 import ./results
 import ./state { database, State }
 
@@ -30,7 +30,7 @@ fn show(caller: SignedIn<Text>, request: Request, id: Str) -> TallyView {
 
 pub fn view(state: State, analyst: Analyst, id: Str) -> TallyView {
   KnownCounts { used, excluded, incomplete, failed_attention, too_fast } =
-    counts(state, analyst, id)
+    known_counts(state, analyst, id)
   TallyView {
     invited: state.invitations.count_under(analyst.key(id)),
     responses: state.responses.count_under(analyst.key(id)),
@@ -40,7 +40,7 @@ pub fn view(state: State, analyst: Analyst, id: Str) -> TallyView {
   }
 }
 
-fn counts(state: State, analyst: Analyst, id: Str) -> KnownCounts {
+fn known_counts(state: State, analyst: Analyst, id: Str) -> KnownCounts {
   study = analyst.study(state, id)
   if study.status is :closed {
     (_, saved) = analyst.results(state, id)
@@ -48,5 +48,5 @@ fn counts(state: State, analyst: Analyst, id: Str) -> KnownCounts {
   }
 
   study.check_is(:open)
-  study.exclusions.count_sealed(analyst.sealed_responses(state, id))
+  KnownCounts.of(study.exclusions, analyst.sealed_responses(state, id))
 }
