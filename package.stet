@@ -6,8 +6,8 @@ limits src/main.stet
   may read $BACKUP_SENT
   // `including` lets an operator link a subfolder to another disk, which they name in MORE_DATA.
   may edit ($DATA or data) including $MORE_DATA
-  // Only the fit can read the choices, even after the study closes.
-  only src/fitting may use src/access.unseal
+  // Only the two jobs can read the choices, even after the study closes.
+  only src/fit_job, src/split_job may use src/access.unseal
   // Other code could guess at a saved response, by making one up and comparing the two.
   only src/survey may use src/response.Response.new, src/response.Response.choose
   // A share only comes by way of `Model.predict`, which refuses a level that wasn't shown.

@@ -15,12 +15,13 @@ import server/saved_state
 import ./access
 import ./accounts
 import ./agreement
-import ./fitting
+import ./fit_job
 import ./panelists
 import ./response
 import ./results
 import ./sealing
 import ./segments
+import ./split_job
 import ./studies
 import ./survey
 import ./tally
@@ -48,7 +49,8 @@ fn add_routes(edit router: http.Router<Text>) {
   tally.add_routes(edit router)
   results.add_routes(edit router)
   segments.add_routes(edit router)
-  fitting.add_workers(edit router)
+  fit_job.add_worker(edit router)
+  split_job.add_worker(edit router)
   router.health("/healthz", () => true)
 }
 

@@ -5,21 +5,15 @@ import server/http { Request, SignedIn }
 import server/verbs { Verbs }
 import ./access { Analyst }
 import ./features { Feature }
-import ./fitting
 import ./model { FeatureReport, Model, NotShown, Prediction }
 import ./offers { Named, Offer }
 import ./split { NotShownTo, SegmentCount, Split }
 import ./state { database, State }
+import ./waiting { wait_for_fit }
 
 pub fn add_routes(edit router: http.Router<Text>) {
   router.read("GET /studies/:id/results", show)
   router.read("POST /studies/:id/predictions", predict)
-}
-
-pub fn wait_for_fit(analyst: Analyst, id: Str) {
-  fitting.wait_while(state => {
-    analyst.study(state, id).status is :closed and not state.results.has(analyst.key(id))
-  })
 }
 
 pub data Reasons { incomplete: Int, failed_attention: Int, too_fast: Int }

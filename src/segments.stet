@@ -5,10 +5,11 @@ import server/http { Request, SignedIn }
 import server/private_rows { Private }
 import server/verbs { Verbs }
 import ./access { Analyst }
-import ./fitting
 import ./model { FeatureReport }
 import ./split { bic, min_members, SegmentCount }
+import ./split_job
 import ./state { database, SplitOutcome, State }
+import ./waiting { wait_while }
 
 pub fn add_routes(edit router: http.Router<Text>) {
   router.write("POST /studies/:id/segments", split_panel)
@@ -29,7 +30,7 @@ pub data SplitView is Json {
 fn split_panel(caller: SignedIn<Text>, request: Request, id: Str, form: SplitForm) -> SplitView {
   (analyst, count) = (access.analyst_reading(caller), form.count)
   if analyst.split_outcome(database.state(), id, count) is none { start(caller, id, count) }
-  fitting.wait_while(state => analyst.split_outcome(state, id, count) is some(:pending))
+  wait_while(state => analyst.split_outcome(state, id, count) is some(:pending))
   database.read(request, state => view(state, analyst, id, count))
 }
 
@@ -39,7 +40,7 @@ fn start(caller: SignedIn<Text>, id: Str, count: SegmentCount) {
     if analyst.split_outcome(state, id, count) is not none { return }  // Another request just did.
 
     state.splits.insert((analyst.id(), id, count), Private(tx.user_id, SplitOutcome.pending))
-    fitting.add_split_job(edit tx, analyst.key(id), count)
+    split_job.add(edit tx, analyst.key(id), count)
   })
 }
 

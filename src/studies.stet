@@ -8,7 +8,7 @@ import ./access
 import ./design { Design, OffersPerSet, SetCount }
 import ./exclusions { ExclusionRules }
 import ./features { Features, NewFeatures, VisibleName }
-import ./fitting
+import ./fit_job
 import ./offers { Named }
 import ./state { database }
 import ./study { Status, Study }
@@ -156,7 +156,7 @@ fn close(caller: SignedIn<Text>, request: Request, id: Str) -> Response {
     var study = analyst.study(state, id)
     study.check_is(:open)
     study.status = :closed
-    fitting.add_job(edit tx, analyst.key(id))
+    fit_job.add(edit tx, analyst.key(id))
     state.studies.put(analyst.key(id), Private(tx.user_id, study))
     http.json_of(200, view(id, study))
   })

@@ -4,8 +4,8 @@ import server/http { Request, SignedIn }
 import server/verbs { Verbs }
 import ./access { Analyst }
 import ./counts { KnownCounts }
-import ./results
 import ./state { database, State }
+import ./waiting { wait_for_fit }
 
 pub fn add_routes(edit router: http.Router<Text>) { router.read("GET /studies/:id/tally", show) }
 
@@ -24,7 +24,7 @@ pub data TallyView {
 TallyView is Json { writes_null = true }
 
 fn show(caller: SignedIn<Text>, request: Request, id: Str) -> TallyView {
-  results.wait_for_fit(access.analyst_reading(caller), id)
+  wait_for_fit(access.analyst_reading(caller), id)
   database.read(request, state => view(state, access.analyst_reading(caller), id))
 }
 
