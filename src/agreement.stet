@@ -7,7 +7,7 @@ import ./response_views { Sealed }
 import ./results
 import ./state { State }
 import ./study { Study }
-import ./tally { Reasons, TallyView }
+import ./tally { KnownReasons, TallyView }
 
 // Each count that's known is the true one.
 spec fn are_true(known: KnownCounts, counts: Counts) -> Bool {
@@ -21,7 +21,7 @@ spec fn are_true(known: KnownCounts, counts: Counts) -> Bool {
 
 // Each count that the tally gives is the true one, and the true ones add up to its `responses`.
 spec fn agrees(shown: TallyView, counts: Counts) -> Bool {
-  Reasons { incomplete, failed_attention, too_fast } = shown.excluded_for
+  KnownReasons { incomplete, failed_attention, too_fast } = shown.excluded_for
   known = KnownCounts {
     used: shown.used,
     excluded: shown.excluded,
@@ -36,7 +36,7 @@ spec fn agrees(shown: TallyView, counts: Counts) -> Bool {
 }
 
 spec fn has_no_nulls(shown: TallyView) -> Bool {
-  Reasons { failed_attention, too_fast, .. } = shown.excluded_for
+  KnownReasons { failed_attention, too_fast, .. } = shown.excluded_for
   shown.used is not none
     and shown.excluded is not none
     and failed_attention is not none

@@ -4,7 +4,7 @@ import random { Rng }
 import ./features { Feature }
 import ./logit
 import ./model { Model }
-import ./rough_fit { Choices, RoughFit }
+import ./rough_fit { RoughFit, RoughFitter }
 import ./split { min_members, Panel, SegmentCount, Split }
 
 // Returns none if it finds no split whose segments are all large enough. The same panel always gets
@@ -22,8 +22,8 @@ pub fn find_split(features: [Feature], panel: Panel, count: SegmentCount) -> Spl
 
   if panel.size < count * min_members { return none }
 
-  choices = Choices(features, panel.map((_, response) => model.observe_one(features, response)))
-  for proposal in propose(choices, count) {
+  fitter = RoughFitter(features, panel.map((_, response) => model.observe_one(features, response)))
+  for proposal in propose(fitter, count) {
     settled = Split.settle(features, panel, count, proposal.homes)
     if settled is not none { return settled }
   }
@@ -38,18 +38,18 @@ data Proposal { homes: List<Int>, camps: List<Camp>, log_likelihood: F64 }
 data Camp { size: F64, fit: RoughFit }
 
 // A small study gets more rounds of the search, since they cost it little.
-fn round_count(choices: Choices) -> Int { (10_000_000 / choices.volume()).clamp(4, 10) }
+fn round_count(fitter: RoughFitter) -> Int { (10_000_000 / fitter.volume()).clamp(4, 10) }
 
 // Returns splits whose camps are all large enough, likeliest first.
-fn propose(choices: Choices, count: Int) -> List<Proposal> {
+fn propose(fitter: RoughFitter, count: Int) -> List<Proposal> {
   var rng = random.new(0), found = List<Proposal>()
-  pooled = soften(choices, [Camp { size: 1.0, fit: choices.indifference() }])[0]
-  for _ in 0..round_count(choices) {
+  pooled = soften(fitter, [Camp { size: 1.0, fit: fitter.indifference() }])[0]
+  for _ in 0..round_count(fitter) {
     // Softening draws out large camps that differ only a little. But it can also spend a camp on a
     // few odd responses, so a start is tried without it too.
-    scattered = scatter(choices, pooled, count, edit rng)
-    keep(edit found, harden(choices, soften(choices, scattered)))
-    keep(edit found, harden(choices, scattered))
+    scattered = scatter(fitter, pooled, count, edit rng)
+    keep(edit found, harden(fitter, soften(fitter, scattered)))
+    keep(edit found, harden(fitter, scattered))
 
     // A random start seldom finds a small camp, so trade one of the best split's for a new one.
     for drops_at_random in [false, true] {
@@ -59,8 +59,8 @@ fn propose(choices: Choices, count: Int) -> List<Proposal> {
         camps = without(best.camps, dropped)
       }
 
-      while camps.size < count { camps.push(new_camp(choices, camps, pooled, edit rng)) }
-      keep(edit found, harden(choices, soften(choices, camps)))
+      while camps.size < count { camps.push(new_camp(fitter, camps, pooled, edit rng)) }
+      keep(edit found, harden(fitter, soften(fitter, camps)))
     }
   }
 
@@ -73,11 +73,11 @@ fn keep(edit found: List<Proposal>, take proposal: Proposal?) {
 }
 
 // Deals the responses out at random.
-fn scatter(choices: Choices, pooled: Camp, count: Int, edit rng: Rng) -> List<Camp> {
-  var homes = List.filled_by(choices.response_count(), response => response % count)
+fn scatter(fitter: RoughFitter, pooled: Camp, count: Int, edit rng: Rng) -> List<Camp> {
+  var homes = List.filled_by(fitter.response_count(), response => response % count)
   rng.shuffle(edit homes)
   List.filled_by(count, camp => {
-    Camp { size: 1.0 / F64(count), fit: choices.lean_toward(pooled.fit, membership(homes, camp)) }
+    Camp { size: 1.0 / F64(count), fit: fitter.lean_toward(pooled.fit, membership(homes, camp)) }
   })
 }
 
@@ -91,7 +91,7 @@ const founders_tried = 6
 
 // Builds a camp around one response and those most like it. Of several, it returns the one that
 // adds most to `camps`.
-fn new_camp(choices: Choices, camps: [Camp], pooled: Camp, edit rng: Rng) -> Camp {
+fn new_camp(fitter: RoughFitter, camps: [Camp], pooled: Camp, edit rng: Rng) -> Camp {
   totals = log_totals(camps)
   worst_first = List.filled_by(totals.size, response => response).sorted_by(at => totals[at])
   candidates = List.filled_by(founders_tried, _ => {
@@ -100,11 +100,11 @@ fn new_camp(choices: Choices, camps: [Camp], pooled: Camp, edit rng: Rng) -> Cam
     var weights = List.filled(totals.size, 0.0)
     weights[founder] = 1.0
     parent = if rng.chance(0.5) { pooled } else { camps[highest(log_matches(camps, founder))] }
-    leaning = choices.lean_toward(parent.fit, weights)
+    leaning = fitter.lean_toward(parent.fit, weights)
 
     most_alike = worst_first.sorted_by(at => totals[at] - leaning.log_chances[at])
     for response in most_alike.first_items(min_members) { weights[response] = 1.0 }
-    Camp { size: mean(weights), fit: choices.lean_toward(leaning, weights) }
+    Camp { size: mean(weights), fit: fitter.lean_toward(leaning, weights) }
   })
 
   candidates[highest(candidates.map(camp => log_likelihood(camps + [camp])))]
@@ -115,14 +115,11 @@ const max_soft_steps = 30
 const least_gain = 0.05
 
 // Improves the camps, with each response shared among them in proportion to its matches.
-fn soften(choices: Choices, take camps: List<Camp>) -> List<Camp> {
+fn soften(fitter: RoughFitter, take camps: List<Camp>) -> List<Camp> {
   for step in 1..=max_soft_steps {
     (before, totals) = (log_likelihood(camps), log_totals(camps))
     for edit camp in camps {
-      camp.learn(
-        choices,
-        List.filled_by(totals.size, at => (camp.log_match(at) - totals[at]).exp()),
-      )
+      camp.learn(fitter, List.filled_by(totals.size, at => (camp.log_match(at) - totals[at]).exp()))
     }
 
     // Camps that start out alike gain little until they've drifted apart.
@@ -137,17 +134,17 @@ const steps_without_a_move = 3
 
 // Improves the camps, with each response wholly in its best match, until the responses stay put.
 // Returns none if a camp gets too small.
-fn harden(choices: Choices, take camps: List<Camp>) -> Proposal? {
+fn harden(fitter: RoughFitter, take camps: List<Camp>) -> Proposal? {
   var homes = List<Int>(), last_move = 0
   for step in 0..max_hard_steps {
-    best = List.filled_by(choices.response_count(), at => highest(log_matches(camps, at)))
+    best = List.filled_by(fitter.response_count(), at => highest(log_matches(camps, at)))
     if best != homes { last_move = step }
     if step - last_move == steps_without_a_move { break }
 
     homes = best
     for at, edit camp in camps {
       if homes.count(home => home == at) < min_members { return none }
-      camp.learn(choices, membership(homes, at))
+      camp.learn(fitter, membership(homes, at))
     }
   }
 
@@ -158,9 +155,9 @@ fn membership(homes: [Int], camp: Int) -> List<F64> {
   homes.map(home => if home == camp { 1.0 } else { 0.0 })
 }
 
-fn Camp.learn(edit self, choices: Choices, weights: [F64]) {
+fn Camp.learn(edit self, fitter: RoughFitter, weights: [F64]) {
   @size = mean(weights)
-  @fit = choices.improve(@fit, weights)
+  @fit = fitter.improve(@fit, weights)
 }
 
 fn Camp.log_match(self, response: Int) -> F64 { @size.ln() + @fit.log_chances[response] }

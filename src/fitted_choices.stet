@@ -27,9 +27,9 @@ pub spec fn RepeatedSet.fits_level(
 }
 
 // `chosen` is a position in `shown`.
-pub data Choice { shown: List<Offer>, chosen: u8 }
+pub data FittedChoice { shown: List<Offer>, chosen: u8 }
 
-pub type FittedChoices { pub readonly choices: List<Choice> }
+pub type FittedChoices { pub readonly choices: List<FittedChoice> }
 
 // The response has to be complete.
 pub fn FittedChoices.of(response: Unsealed, repeated_set: RepeatedSet) -> FittedChoices {
@@ -56,8 +56,11 @@ pub fn FittedChoices.of(response: Unsealed, repeated_set: RepeatedSet) -> Fitted
   }
 
   Questionnaire { sets, repeated } = response.questionnaire
-  var choices =
-    List.filled_by(sets.size - 1, at => Choice { shown: sets[at], chosen: response.choices[at] })
+  var choices = List.filled_by(sets.size - 1, at => FittedChoice {
+    shown: sets[at],
+    chosen: response.choices[at],
+  })
+
   if repeated_set is :left_out { _ = choices.remove(repeated) }
   FittedChoices { choices }
 }

@@ -3,7 +3,7 @@ part observations
 
 import json { Json }
 import ./features { Feature, first_slots_of }
-import ./fitted_choices { Choice, FittedChoices }
+import ./fitted_choices { FittedChoice, FittedChoices }
 import ./logit { Fit, Observation, Slots }
 import ./matrix
 import ./offers { Offer }

@@ -21,7 +21,7 @@ spec fn are_choices_of(
   }
 }
 
-spec fn is_choice(features: [Feature], choice: Choice, observation: Observation) -> Bool {
+spec fn is_choice(features: [Feature], choice: FittedChoice, observation: Observation) -> Bool {
   choice.chosen == observation.chosen
     and choice.shown.size == observation.offers.size
     and every at, offer in choice.shown { are_slots_of(features, offer, observation.offers[at]) }

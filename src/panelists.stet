@@ -62,7 +62,7 @@ fn invite(caller: SignedIn<Text>, request: Request, id: Str, form: InvitationFor
 
 pub type PageSize = Int where 1 <= it <= 200
 
-pub data Wanted is http.Query {
+pub data PageQuery is http.Query {
   from: Text = "",
   limit: PageSize = 50,
   segments: SegmentCount? = none,
@@ -71,15 +71,15 @@ pub data Wanted is http.Query {
 pub data PanelistPage { panelists: List<PanelistView>, next: Text? }
 PanelistPage is Json { writes_null = true }
 
-fn list(caller: SignedIn<Text>, request: Request, id: Str, wanted: Wanted) -> PanelistPage {
-  database.read(request, state => page_of(state, access.analyst_reading(caller), id, wanted))
+fn list(caller: SignedIn<Text>, request: Request, id: Str, query: PageQuery) -> PanelistPage {
+  database.read(request, state => page_of(state, access.analyst_reading(caller), id, query))
 }
 
-pub fn page_of(state: State, analyst: Analyst, id: Str, wanted: Wanted) -> PanelistPage {
+pub fn page_of(state: State, analyst: Analyst, id: Str, query: PageQuery) -> PanelistPage {
   _ = analyst.study(state, id)
-  found = wanted.segments.map(count => analyst.split(state, id, count))
+  found = query.segments.map(count => analyst.split(state, id, count))
   rows = state.invitations.all().under(analyst.key(id))
-  page = rows.page(wanted.from, wanted.limit, (key, _) => key)
+  page = rows.page(query.from, query.limit, (key, _) => key)
   PanelistPage {
     panelists: page.items.map(key => view(state, analyst, key, found)),
     next: page.next,

@@ -5,33 +5,34 @@ import ./features { Feature, first_slots_of }
 import ./logit { Observation, prior_precision }
 import ./matrix
 
-// A row has the slots of all of one response's offers, with each set's chosen offer first.
-pub type Choices { features: List<Feature>, set_width: Int, rows: List<List<u8>> }
+// A panel's choices, packed for quick passes. A row has the slots of all of one response's offers,
+// with each set's chosen offer first.
+pub type RoughFitter { features: List<Feature>, set_width: Int, rows: List<List<u8>> }
 
 // There has to be a response, and all of the sets have to be the same size.
-pub fn Choices.new(features: [Feature], responses: [List<Observation>]) -> Choices {
+pub fn RoughFitter.new(features: [Feature], responses: [List<Observation>]) -> RoughFitter {
   rows = responses.map(observations => observations.flat_map(observation => {
     var offers = copy observation.offers
     offers.swap(0, observation.chosen)
     offers.flat_map(slots => slots)
   }))
 
-  Choices { features, set_width: responses[0][0].offers.size * features.size, rows }
+  RoughFitter { features, set_width: responses[0][0].offers.size * features.size, rows }
 }
 
-pub fn Choices.response_count(self) -> Size { @rows.size }
+pub fn RoughFitter.response_count(self) -> Size { @rows.size }
 
 // How many slots one pass over the choices reads.
-pub fn Choices.volume(self) -> Int { @rows.sum(row => row.size) }
+pub fn RoughFitter.volume(self) -> Int { @rows.sum(row => row.size) }
 
 // `log_chances` has the log of the chance of each response's choices under the scores.
 pub data RoughFit { scores: List<F64>, log_chances: List<F64> }
 
-pub fn Choices.indifference(self) -> RoughFit {
+pub fn RoughFitter.indifference(self) -> RoughFit {
   @judge(List.filled(@features.sum(feature => feature.levels.size), 0.0))
 }
 
-fn Choices.judge(self, take scores: List<F64>) -> RoughFit {
+fn RoughFitter.judge(self, take scores: List<F64>) -> RoughFit {
   factors = scores.map(score => score.exp())
   log_chances = @rows.map(row => {
     var log_chance = 0.0
@@ -55,7 +56,7 @@ fn appeal(factors: [F64], offer: [u8]) -> F64 {
 }
 
 // Takes a step toward the best fit, with each response counted as much as its weight.
-pub fn Choices.improve(self, fit: RoughFit, weights: [F64]) -> RoughFit {
+pub fn RoughFitter.improve(self, fit: RoughFit, weights: [F64]) -> RoughFit {
   step = @step(fit.scores, weights, prior_precision)
   start = fit.log_posterior(weights)
   for length in [1.0, 0.25, 0.0625] {
@@ -67,7 +68,7 @@ pub fn Choices.improve(self, fit: RoughFit, weights: [F64]) -> RoughFit {
 }
 
 // Like `improve`, but for when the weights pick out too few responses to be taken at their word.
-pub fn Choices.lean_toward(self, fit: RoughFit, weights: [F64]) -> RoughFit {
+pub fn RoughFitter.lean_toward(self, fit: RoughFit, weights: [F64]) -> RoughFit {
   @judge(logit.moved(fit.scores, @step(fit.scores, weights, caution: 1.0), 1.0))
 }
 
@@ -82,7 +83,7 @@ const damping = 2.0 / 3.0
 const longest_step = 2.0
 
 // A step of Newton's method for each score by itself. `caution` is added to its curvature.
-fn Choices.step(self, scores: [F64], weights: [F64], caution: F64) -> List<F64> {
+fn RoughFitter.step(self, scores: [F64], weights: [F64], caution: F64) -> List<F64> {
   (slopes, curvatures) = @derivatives(scores, weights)
   var step = List.filled_by(scores.size, at => damping * slopes[at] / (curvatures[at] + caution))
 
@@ -97,7 +98,7 @@ fn Choices.step(self, scores: [F64], weights: [F64], caution: F64) -> List<F64> 
   if longest > longest_step { step.map(each => each * longest_step / longest) } else { step }
 }
 
-fn Choices.derivatives(self, scores: [F64], weights: [F64]) -> (List<F64>, List<F64>) {
+fn RoughFitter.derivatives(self, scores: [F64], weights: [F64]) -> (List<F64>, List<F64>) {
   factors = scores.map(score => score.exp())
   var slopes = scores.map(score => -prior_precision * score)
   var curvatures = List.filled(scores.size, 0.0), appeals = List.filled(scores.size, 0.0)

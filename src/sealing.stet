@@ -12,7 +12,7 @@ import ./results { Market }
 import ./segments
 import ./split { SegmentCount }
 import ./state { PanelistKey, State }
-import ./survey { Choice }
+import ./survey { ChoiceForm }
 import ./tally
 
 // A response to save in place of the one at `key`.
@@ -87,7 +87,7 @@ pub fn choosing_tells_nothing(
   edit state: State,
   swap: Swap,
   panelist: Panelist,
-  choice: Choice,
+  choice: ChoiceForm,
   now: Moment,
 ) -> ProofOnly<Bool> fails nothing {
   proved require swap.only_changes_choices(state)
@@ -108,14 +108,14 @@ pub fn listing_tells_nothing(
   swap: Swap,
   analyst: Analyst,
   id: Str,
-  wanted: panelists.Wanted,
+  query: panelists.PageQuery,
 ) -> ProofOnly<Bool> fails nothing {
   proved require swap.only_changes_choices(state)
   claim result
 
   swapped = swap.applied_to(state)
-  one = outcome(() => panelists.page_of(state, analyst, id, wanted))
-  other = outcome(() => panelists.page_of(swapped, analyst, id, wanted))
+  one = outcome(() => panelists.page_of(state, analyst, id, query))
+  other = outcome(() => panelists.page_of(swapped, analyst, id, query))
   proof_only(identical(one, other))
 }
 

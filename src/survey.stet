@@ -83,12 +83,12 @@ pub fn record_start(edit state: State, panelist: Panelist, now: Moment) -> Surve
   view(state, panelist)
 }
 
-pub data Choice is Json { set: Int, offer: Int }
+pub data ChoiceForm is Json { set: Int, offer: Int }
 
 // The analyst has had the panelist's token, so a second try gets the same refusal whether or not it
 // matches the first. An idempotency key would tell the two apart, so it's ignored. The set's number
 // already makes a retry safe.
-fn choose(caller: SignedIn<Text>, request: Request, choice: Choice) -> http.Response {
+fn choose(caller: SignedIn<Text>, request: Request, choice: ChoiceForm) -> http.Response {
   database.write(request, rules.caller(caller).ignore_idempotency_key(), (state, tx) => {
     panelist = access.panelist_writing(state, tx)
     http.json_of(200, record_choice(edit state, panelist, choice, tx.now))
@@ -98,7 +98,7 @@ fn choose(caller: SignedIn<Text>, request: Request, choice: Choice) -> http.Resp
 pub fn record_choice(
   edit state: State,
   panelist: Panelist,
-  choice: Choice,
+  choice: ChoiceForm,
   now: Moment,
 ) -> SurveyView {
   // What's saved is the offer that was sent, as the choice for the set that was sent.

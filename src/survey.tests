@@ -118,7 +118,7 @@ test "whatever a panelist sends, their response is the only row that it adds" wi
     before = scenarios.stored_rows().map(row => (row.table, row.key))
     for set in 1..=6 {
       for at, (method, path) in scenarios.served_routes() {
-        body = if method == "GET" { "" } else { json.encode(Choice { set, offer: 1 }) }
+        body = if method == "GET" { "" } else { json.encode(ChoiceForm { set, offer: 1 }) }
         _ = pat.with_header("idempotency-key", "{set}-{at}").call(method, path, body)
       }
     }

@@ -10,15 +10,15 @@ import ./waiting { wait_for_fit }
 pub fn add_routes(edit router: http.Router<Text>) { router.read("GET /studies/:id/tally", show) }
 
 // A count is null while it depends on the attention check, since it would tell of sealed choices.
-pub data Reasons { incomplete: Int, failed_attention: Int?, too_fast: Int? }
-Reasons is Json { writes_null = true }
+pub data KnownReasons { incomplete: Int, failed_attention: Int?, too_fast: Int? }
+KnownReasons is Json { writes_null = true }
 
 pub data TallyView {
   invited: Int,
   responses: Int,
   used: Int?,
   excluded: Int?,
-  excluded_for: Reasons,
+  excluded_for: KnownReasons,
 }
 
 TallyView is Json { writes_null = true }
@@ -36,7 +36,7 @@ pub fn view(state: State, analyst: Analyst, id: Str) -> TallyView {
     responses: state.responses.count_under(analyst.key(id)),
     used,
     excluded,
-    excluded_for: Reasons { incomplete, failed_attention, too_fast },
+    excluded_for: KnownReasons { incomplete, failed_attention, too_fast },
   }
 }
 

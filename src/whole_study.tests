@@ -11,7 +11,7 @@ import ./scenes {
   sign_up, with_server,
 }
 
-data Choice { shown: List<Named>, chosen: Named }
+data DiaryEntry { shown: List<Named>, chosen: Named }
 
 // `goal` is how many choices the panelist will make. Someone who never starts has none.
 data Diary {
@@ -19,7 +19,7 @@ data Diary {
   label: Text,
   goal: Int?,
   is_attentive: Bool,
-  choices: List<Choice> = [],
+  choices: List<DiaryEntry> = [],
   seconds_taken: Int = 0,
 }
 
@@ -36,13 +36,13 @@ fn Diary.verdict(self, form: Form) -> Text? {
 }
 
 // The first choice that was made among these offers.
-fn first_time(choices: [Choice], offers: [Named]) -> Choice? {
+fn first_time(choices: [DiaryEntry], offers: [Named]) -> DiaryEntry? {
   choices.first_where(choice => offers.all(offer => choice.shown.has(offer)))
 }
 
 // The choices that may shape a score, which none does that decided the attention check. A study
 // that an earlier release opened still fits the first of those two.
-fn Diary.fitted(self, form: Form, was_opened_earlier: Bool = false) -> List<Choice> {
+fn Diary.fitted(self, form: Form, was_opened_earlier: Bool = false) -> List<DiaryEntry> {
   if was_opened_earlier or not form.exclusions.failed_attention { return @choices[..form.sets] }
   repeat = @choices[form.sets].shown
   @choices.filter(choice => not repeat.all(offer => choice.shown.has(offer)))
@@ -54,7 +54,7 @@ fn Diary.choose_next(edit self, edit rng: Rng) {
   position = earlier.map(choice => shown.find(choice.chosen) else panic("it's the same set"))
     else rng.below(shown.size)
   expect pick(@client, @choices.size + 1, position + 1).status() == 200
-  @choices.push(Choice { shown, chosen: shown[position] })
+  @choices.push(DiaryEntry { shown, chosen: shown[position] })
 }
 
 // The panelists all start together, and then choose in a random order, a minute apart.
@@ -101,7 +101,7 @@ fn plain_shares(scores: Scores, offers: [Named]) -> List<F64> {
 
 // Checks how often each level is said to have been shown, and returns the scores of those that
 // were.
-fn read_scores(results: json.Doc, form: Form, fitted: [Choice]) -> Scores {
+fn read_scores(results: json.Doc, form: Form, fitted: [DiaryEntry]) -> Scores {
   var scores = Scores()
   for at, feature in form.features {
     for level, name in feature.levels {
@@ -119,10 +119,10 @@ fn read_scores(results: json.Doc, form: Form, fitted: [Choice]) -> Scores {
 
 // At the best fit, and only there, each level was chosen as often as the scores say it would be,
 // apart from the prior's pull.
-fn expect_best_fit(scores: Scores, fitted: [Choice]) {
+fn expect_best_fit(scores: Scores, fitted: [DiaryEntry]) {
   for (feature, level), score in scores {
     var surplus = 0.0
-    for Choice { shown, chosen } in fitted {
+    for DiaryEntry { shown, chosen } in fitted {
       if chosen[feature] == level { surplus += 1.0 }
       for at, share in plain_shares(scores, shown) {
         if shown[at][feature] == level { surplus -= share }
@@ -265,9 +265,9 @@ fn read_segments(reply: Reply, listed: Reply, form: Form, panel: [Diary]) -> Lis
 }
 
 // A level that has no score counts as 0.
-fn SeenSegment.match_with(self, choices: [Choice]) -> F64 {
+fn SeenSegment.match_with(self, choices: [DiaryEntry]) -> F64 {
   var chance = 1.0
-  for Choice { shown, chosen } in choices {
+  for DiaryEntry { shown, chosen } in choices {
     weights = shown.map(offer => {
       offer.map((feature, level) => @scores.get((feature, level)) else 0.0).sum().exp()
     })
@@ -376,7 +376,7 @@ test "a study that an earlier release opened with tied features goes on as any o
     expect refusal(ask_open(ann, study)) == "409 not_draft"
 
     panel = run_panel(ann, study, form, edit rng)
-    for Choice { shown, .. } in panel.flat_map(diary => diary.choices) {
+    for DiaryEntry { shown, .. } in panel.flat_map(diary => diary.choices) {
       expect Set.of(shown.map(offer => json.encode(offer))).size == form.offers_per_set
       expect not shown.any(offer => form.forbids(offer))
     }
