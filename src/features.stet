@@ -3,31 +3,34 @@ import error
 import json { Json }
 import unicode
 
-// An earlier release may have saved one that's invisible, so only a `VisibleName` refuses those.
+const max_name_chars = 200
+
+// A name as it's saved, which may be invisible if an earlier release took it. The second condition
+// only picks the message for one that's both invisible and too long.
 pub type Name = Text
   where not unicode.trim(it).is_empty(), "can't be blank",
-    it.char_count() <= 200, "can have at most 200 characters"
+    it.char_count() <= max_name_chars or is_visible(it), "can't be blank",
+    it.char_count() <= max_name_chars, "can have at most 200 characters"
 
-pub type Levels = List<Name> where 2 <= it.size <= 15
-pub data Feature is Json { name: Name, levels: Levels }
-pub type Features = List<Feature> where 1 <= it.size <= 12
+// A name as an analyst has to send it.
+pub type VisibleName = Name where is_visible(it), "can't be blank"
 
-// The same types, as an analyst has to send them in a draft.
-pub type VisibleName = Text
-  where it.chars.any(char => not is_invisible(char)), "can't be blank",
-    it.char_count() <= 200, "can have at most 200 characters"
+// N is either kind of name.
+pub type LevelsOf<N> = List<N> where 2 <= it.size <= 15
+pub data FeatureOf<N> { name: N, levels: LevelsOf<N> }
+pub FeatureOf<N: Json> is Json
+pub type FeaturesOf<N> = List<FeatureOf<N>> where 1 <= it.size <= 12
 
-pub type NewLevels = List<VisibleName> where 2 <= it.size <= 15
-pub data NewFeature is Json { name: VisibleName, levels: NewLevels }
-pub type NewFeatures = List<NewFeature> where 1 <= it.size <= 12
+pub type Feature = FeatureOf<Name>
+pub type Features = FeaturesOf<Name>
 
-pub fn to_saved(sent: NewFeatures) -> Features {
+pub fn to_saved(sent: FeaturesOf<VisibleName>) -> Features {
   claim result.size == sent.size
   claim every at, feature in result {
     feature.name == sent[at].name and feature.levels == sent[at].levels
   }
 
-  sent.map(feature => Feature { name: feature.name, levels: feature.levels.map(level => level) })
+  sent.map(feature => Feature { name: feature.name, levels: feature.levels })
 }
 
 // Numbering all of the features' levels in a row gives each a slot. Returns the slot of each
@@ -76,6 +79,8 @@ fn first_lookalike(names: [Name]) -> Int? {
 
   none
 }
+
+fn is_visible(name: Str) -> Bool { name.chars.any(char => not is_invisible(char)) }
 
 fn visible_part(name: Str) -> Text { unicode.split_where(name, is_invisible).join("") }
 

@@ -7,7 +7,7 @@ import server/verbs { Verbs }
 import ./access
 import ./design { Design, OffersPerSet, SetCount }
 import ./exclusions { ExclusionRules }
-import ./features { Features, NewFeatures, VisibleName }
+import ./features { Features, FeaturesOf, VisibleName }
 import ./fit_job
 import ./offers { Named }
 import ./state { database }
@@ -28,7 +28,7 @@ type ForbiddenList = List<Named> where it.size <= 1_000
 
 data StudyForm is Json {
   title: VisibleName,
-  features: NewFeatures,
+  features: FeaturesOf<VisibleName>,
   forbidden: ForbiddenList = [],
   offers_per_set: OffersPerSet = 3,
   sets: SetCount = 8,
