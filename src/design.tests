@@ -44,7 +44,7 @@ test "an empty combination forbids everything" {
 
 test "a level that's only ruled out by way of two later features is found among many" {
   // Level 0 of the first feature leaves the last two with two levels each, which all clash.
-  var forbidden = [pair(0, 0, 10, 2), pair(0, 0, 11, 2)].map(each => each)
+  var forbidden: List<Combination> = [pair(0, 0, 10, 2), pair(0, 0, 11, 2)]
   for level in 0..4 { forbidden.push(pair(10, u8(level / 2), 11, u8(level % 2))) }
   level_counts = List.filled(10, 15) + [3, 3]
   expect outcome(() => design_of(level_counts, 3, 10, forbidden)) == "unusable_level"

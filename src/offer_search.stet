@@ -2,6 +2,7 @@
 // if the combinations are tangled enough, so a search has a limited number of steps.
 import random { Rng }
 import ./features { Feature }
+import ./level_sets { bit, LevelSet }
 import ./offers { Combination, Offer, Pick }
 
 pub data OutOfSteps {}
@@ -9,14 +10,13 @@ pub data OutOfSteps {}
 // An offer that's being built. A feature's level is none until it's chosen.
 pub type PartialOffer = List<u8?>
 
-// A bit for each level that a feature could still take without completing a forbidden combination.
-type OpenLevels = u16
-
 pub type Search {
   steps_left: Int,
   pub readonly steps_taken: Int = 0,
   level_counts: List<Int>,
-  open_at_first: List<OpenLevels>,
+
+  // A level is open while its feature could take it without completing a forbidden combination.
+  open_at_first: List<LevelSet>,
 
   // The combinations that have each level of each feature, so that a step looks at only those.
   forbidden_with: List<List<List<Combination>>>,
@@ -35,7 +35,7 @@ pub fn Search.new(
   steps: Int = steps_per_offer,
 ) -> Search {
   level_counts = features.map(feature => feature.levels.size)
-  var open = level_counts.map(count => u16((1 << count) - 1))
+  var open = level_counts.map(count => level_sets.all_of(count))
   var forbidden_with = level_counts.map(count => List.filled(count, List<Combination>()))
   var links = List.filled(features.size, List.filled(features.size, 0))
   for combination in forbidden {
@@ -97,7 +97,7 @@ fn shuffled_range(size: Size, edit rng: Rng) -> List<Int> {
 fn Search.complete<R: Ordered + Copy + Owned>(
   edit self,
   edit partial: PartialOffer,
-  open: [OpenLevels],
+  open: [LevelSet],
   order: [Int],
   rank: fn(PartialOffer, Pick) -> R,
   accepts: fn(Offer) -> Bool,
@@ -132,7 +132,7 @@ fn Search.complete<R: Ordered + Copy + Owned>(
 
 // So that a dead end shows up early, the next feature is the one with the fewest levels left for
 // each link that it has to those already chosen. Returns none if the offer is whole.
-fn Search.next_feature(self, partial: PartialOffer, open: [OpenLevels], order: [Int]) -> Int? {
+fn Search.next_feature(self, partial: PartialOffer, open: [LevelSet], order: [Int]) -> Int? {
   order.filter(feature => partial[feature] is none).min_by(feature => {
     left = Int(open[feature].count_ones())
     links = order.sum(other => if partial[other] is none { 0 } else { @links[feature][other] })
@@ -170,7 +170,7 @@ pub fn Search.wander(
 }
 
 // Closes each level that's all that `partial` lacks of one of these combinations.
-fn narrow(edit open: [OpenLevels], partial: PartialOffer, combinations: [Combination]) {
+fn narrow(edit open: [LevelSet], partial: PartialOffer, combinations: [Combination]) {
   for combination in combinations {
     if combination.count(pick => partial[pick.feature] != pick.level) != 1 { continue }
     for pick in combination {
@@ -178,5 +178,3 @@ fn narrow(edit open: [OpenLevels], partial: PartialOffer, combinations: [Combina
     }
   }
 }
-
-fn bit(level: u8) -> OpenLevels { u16(1) << level }

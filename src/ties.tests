@@ -40,7 +40,7 @@ test "a feature that settles another is tied to it, until one more pair is allow
 }
 
 test "exactly one of three extras is a tie, though none settles another" {
-  two_extras = [pair(1, 0, 2, 0), pair(1, 0, 3, 0), pair(2, 0, 3, 0)].map(each => each)
+  two_extras: List<Combination> = [pair(1, 0, 2, 0), pair(1, 0, 3, 0), pair(2, 0, 3, 0)]
   no_extra = twelve[1..4].map(feature => Pick { feature, level: 1 })
   expect ties_of([3, 2, 2, 2], two_extras + [no_extra]) == :among([1, 2, 3])
   expect ties_of([3, 2, 2, 2], two_extras) == :among([])

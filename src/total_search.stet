@@ -5,6 +5,7 @@
 // are.
 import big { Integer }
 import ./features { Feature }
+import ./level_sets { bit, LevelSet }
 import ./offer_search { OutOfSteps }
 import ./offers { Combination, Offer }
 
@@ -16,9 +17,6 @@ pub fn total(scores: Scores, offer: [u8]) -> Integer {
   for feature, level in offer { sum = sum.add(scores[feature][level]) }
   sum
 }
-
-// A bit for each of a feature's levels.
-type LevelSet = u16
 
 // Forbids every offer that has one of these levels for each of these features.
 type Ban = List<(Size, LevelSet)>
@@ -39,7 +37,7 @@ pub fn TotalSearch.new(
 ) -> TotalSearch {
   TotalSearch {
     steps_left: steps,
-    all_levels: features.map(feature => u16((1 << feature.levels.size) - 1)),
+    all_levels: features.map(feature => level_sets.all_of(feature.levels.size)),
     bans: bans_of(forbidden),
     example,
     dead_ends: List.filled(features.size, 0),
@@ -151,5 +149,3 @@ fn TotalSearch.spend(edit self, steps: Int) {
   if @steps_left < steps { fail OutOfSteps {} }
   @steps_left -= steps
 }
-
-fn bit(level: u8) -> LevelSet { u16(1) << level }
