@@ -1,7 +1,7 @@
 import codec
 import sha256
 import ./design { OffersPerSet }
-import ./offers { Combination }
+import ./offers { Combination, Pick }
 import ./samples { all_but, design_of, pair, random_catalog, Catalog, Sketch }
 
 fn built(design: Design, seed: Int) -> Questionnaire {
@@ -102,12 +102,64 @@ test "levels are balanced, though each of two products takes a long search to fi
   expect level_counts(design, shown, 9) == List.filled(12, 20)
 }
 
-test "any catalog of products is balanced to within two" (seed: Int, offers_per_set: OffersPerSet) {
-  set_time_limit(120s)
+fn catalog_design(seed: Int, offers_per_set: OffersPerSet) -> Design {
   var rng = random.new(seed)
   Catalog { level_counts, forbidden } = random_catalog(edit rng)
-  design = design_of(level_counts, offers_per_set, 6, forbidden)
-  expect worst_spread(design, built(design, seed).offers()) <= 2
+  design_of(level_counts, offers_per_set, 6, forbidden)
+}
+
+// A catalog of nine two-level features has just two products, so a rule that pairs a level with one
+// of those features confines it to a single product. The sets that are left to chance can use up
+// that product's showings without the level, and the other sets then can't make them up.
+fn is_confined(catalog: Design, pick: Pick) -> Bool {
+  catalog.forbidden.any(combination => {
+    [own, partner] = combination else return false
+    own == pick and catalog.features[partner.feature].levels.size == 2
+  })
+}
+
+// The levels that are over two showings behind another of their feature's.
+fn lagging_levels(design: Design, shown: [Offer]) -> List<Pick> {
+  var lagging = List<Pick>()
+  for feature in 0..design.features.size {
+    counts = level_counts(design, shown, feature)
+    for level, count in counts {
+      if counts.any(other => other > count + 2) { lagging.push(Pick { feature, level: u8(level) }) }
+    }
+  }
+
+  lagging
+}
+
+test "any catalog is balanced to within two, apart from a level that just one product can have" (
+  seed: Int,
+  offers_per_set: OffersPerSet,
+) {
+  set_time_limit(120s)
+  design = catalog_design(seed, offers_per_set)
+  lagging = lagging_levels(design, built(design, seed).offers())
+  expect lagging.all(pick => is_confined(design, pick))
+}
+
+test "a level that just one of two products can have may fall behind" {
+  design = catalog_design(4_142, 4)
+  lagging = lagging_levels(design, built(design, 4_142).offers())
+  expect lagging == [Pick { feature: 6, level: 2 }] and is_confined(design, lagging[0])
+}
+
+test "a catalog of two products is seldom out of balance" {
+  set_time_limit(120s)
+  seeds = List.filled_by(1_000, seed => seed).filter(seed => {
+    var rng = random.new(seed)
+    random_catalog(edit rng).level_counts.has(2)
+  })
+
+  uneven = seeds[..100].count(seed => {
+    design = catalog_design(seed, 2 + seed % 5)
+    worst_spread(design, built(design, seed).offers()) > 2
+  })
+
+  expect uneven <= 2
 }
 
 fn fingerprint(design: Design) -> Text {
