@@ -16,7 +16,8 @@ pub data Study {
   exclusions: ExclusionRules,
   status: Status = :draft,
 
-  // Opening sets this. A study that opened before it was saved has the default, and has to keep it.
+  // Opening sets this. Earlier releases had no such field, and always fitted the repeated set once.
+  // Their studies are read with this default, so it mustn't change.
   repeated_set: RepeatedSet = :fitted_once,
 }
 
