@@ -205,4 +205,4 @@ The numbers are those of the rules in NOTES.md. Every proof assumes that the sto
 
 The quotas are checked at run time. Everything else is only tested, including the scores, shares, standard errors and `bic`, the balance of the sets, that valid requests are accepted, and that races, crashes and a failing disk lose no accepted choice and change no answer.
 
-test/largest_study.py runs the largest design through the built server, and slow/largest_panel.sh does so with 5,000 panelists. test/largest_ties.py times the search for ties on the largest designs. test/largest_split.py times tallies and splits on the built server. slow/largest_split.sh does so with 5,000 panelists, which is long enough to run another study, kill the server and delete the study partway through.
+test/largest_study.py runs the largest design through the built server, and slow/largest_study.sh does so with 5,000 panelists. test/largest_ties.py times the search for ties on the largest designs. test/largest_split.py times tallies and splits on the built server. slow/largest_split.sh does so with 5,000 panelists, which is long enough to run another study, kill the server and delete the study partway through.

@@ -1,19 +1,15 @@
 #!/usr/bin/env python3
 """Times tallies and splits on the built server, and kills it partway through a split.
 
-PROGRAM is the server's path and PORT is a free port. Run it in an empty folder. The argument is the
-number of panelists for the largest design, who are in five clear camps.
+The argument is the number of panelists for the largest design, who are in five clear camps.
 """
-import http.client
-import json
 import math
-import os
 import random
-import subprocess
 import sys
-import threading
 import time
 from concurrent.futures import ThreadPoolExecutor
+
+from harness import Server, Stopwatch, run_panel
 
 PANEL = int(sys.argv[1]) if len(sys.argv) > 1 else 100
 SHOP = {
@@ -22,32 +18,6 @@ SHOP = {
     "warranty": {"1y": -0.5, "2y": 0, "5y": 0.5},
     "price": {"$30": 0.9, "$40": 0.3, "$50": -0.3, "$60": -0.9},
 }
-local = threading.local()
-
-
-def start():
-    local.connection = None
-    server = subprocess.Popen([os.environ["PROGRAM"]], stdout=subprocess.PIPE, stderr=log)
-    assert server.stdout.readline(), "the server didn't start"
-    return server
-
-
-def call(method, path, token, body=None, status=200, waits=False):
-    """With `waits`, it asks again after each 409 `fitting`."""
-    if not getattr(local, "connection", None):
-        local.connection = http.client.HTTPConnection("127.0.0.1", os.environ["PORT"], timeout=120)
-    headers = {"content-type": "application/json"}
-    if token:
-        headers["authorization"] = f"Bearer {token}"
-    sent_at = time.monotonic()
-    local.connection.request(method, path, None if body is None else json.dumps(body), headers)
-    reply = local.connection.getresponse()
-    answer = json.loads(reply.read() or "{}")
-    if waits and (reply.status, answer.get("error")) == (409, "fitting"):
-        assert 19 < time.monotonic() - sent_at < 25, "the server didn't wait 20 seconds"
-        return call(method, path, token, body, status, waits)
-    assert reply.status == status, (method, path, reply.status, answer)
-    return answer
 
 
 def run_study(camps, people, offers_per_set, sets):
@@ -60,49 +30,36 @@ def run_study(camps, people, offers_per_set, sets):
         "sets": sets,
         "exclusions": {"failed_attention": False},
     }
-    study = "/studies/" + call("POST", "/studies", analyst, form, 201)["id"]
-    call("POST", f"{study}/open", analyst)
+    study = server.open_study(analyst, form)
 
     def take_part(number):
         camp, rng = number % len(camps), random.Random(number)
-        token = call("POST", f"{study}/panelists", analyst, {"label": str(camp)}, 201)["token"]
-        survey = call("POST", "/survey/start", token)
-        while "set" in survey:
-            offers = survey["set"]["offers"]
-            weights = [math.exp(sum(camps[camp][name][offer[name]] for name in offer)) for offer in offers]
-            [position] = rng.choices(range(len(offers)), weights)
-            survey = call("POST", "/survey/choices", token, {"set": survey["set"]["number"], "offer": position + 1})
 
-    with ThreadPoolExecutor(8) as pool:
-        list(pool.map(take_part, range(people)))
-    local.connection = None
-    report(f"{people} panelists")
-    assert call("GET", f"{study}/tally", analyst)["used"] == people
-    report("tally", limit=1)
-    call("POST", f"{study}/close", analyst)
+        def choose(offers):
+            weights = [math.exp(sum(camps[camp][name][offer[name]] for name in offer)) for offer in offers]
+            return rng.choices(range(len(offers)), weights)[0]
+
+        server.take_survey(analyst, study, str(camp), choose)
+
+    run_panel(people, take_part)
+    stopwatch.report(f"{people} panelists")
+    assert server.call("GET", f"{study}/tally", analyst)["used"] == people
+    stopwatch.report("tally", limit=1)
+    server.call("POST", f"{study}/close", analyst)
     return study
 
 
 def split(study, count, status=200):
-    return call("POST", f"{study}/segments", analyst, {"count": count}, status, waits=True)
+    return server.call("POST", f"{study}/segments", analyst, {"count": count}, status, waits=True)
 
 
-def report(step, limit=math.inf):
-    global began
-    taken, began = time.monotonic() - began, time.monotonic()
-    print(f"{step}: {taken:.2f} s", flush=True)
-    assert taken < limit, f"that's over {limit} s"
-
-
-log = open("server.log", "w")
-server = start()
-try:
-    began = time.monotonic()
-    analyst = call("POST", "/join", None, {"name": "ann", "password": "a long password"})["token"]
+with Server() as server:
+    stopwatch = Stopwatch()
+    analyst = server.sign_up()
     loyal = [{**SHOP, "brand": {"Acme": score, "Bolt": -score, "Crest": 0}} for score in (2, -2)]
     shop = run_study(loyal, 600, 3, 10)
     assert all(abs(segment["size"] - 0.5) < 0.03 for segment in split(shop, 2)["segments"])
-    report("split in two", limit=5)
+    stopwatch.report("split in two", limit=5)
 
     rng = random.Random(1)
     camps = [
@@ -114,39 +71,31 @@ try:
     # This request loses its connection, unless the panel is small enough to be split by then.
     ThreadPoolExecutor().submit(split, largest, 5)
     time.sleep(PANEL / 500)
-    server.kill()
-    server.wait()
-    server = start()
-    report("kill and restart")
+    server.kill_and_restart()
+    stopwatch.report("kill and restart")
 
     splitting = ThreadPoolExecutor().submit(split, largest, 5)
     small = run_study(loyal, 40, 3, 10)
-    assert call("GET", f"{small}/results", analyst)["used"] == 40
+    assert server.call("GET", f"{small}/results", analyst)["used"] == 40
     assert PANEL < 5000 or not splitting.done(), "the small study waited for the split"
     assert [segment["members"] for segment in splitting.result()["segments"]] == [PANEL // 5] * 5
-    report("split in five", limit=300)
+    stopwatch.report("split in five", limit=300)
 
-    local.connection = None
     pairs, cursor = set(), ""
     while cursor is not None:
-        page = call("GET", f"{largest}/panelists?segments=5&limit=200&from={cursor}", analyst)
+        page = server.call("GET", f"{largest}/panelists?segments=5&limit=200&from={cursor}", analyst)
         pairs |= {(panelist["label"], panelist["segment"]) for panelist in page["panelists"]}
         cursor = page["next"]
     assert len(pairs) == 5, pairs
     market = [{name: rng.choice(list(levels)) for name, levels in camps[0].items()} for _ in range(100)]
-    shares = call("POST", f"{largest}/predictions", analyst, {"offers": market, "segments": 5})["shares"]
+    shares = server.call("POST", f"{largest}/predictions", analyst, {"offers": market, "segments": 5})["shares"]
     assert abs(sum(share["share"] for share in shares) - 1) < 1e-9
-    report("list and predict")
+    stopwatch.report("list and predict")
 
     # The analyst's next split mustn't have to wait for that of a deleted study.
     ThreadPoolExecutor().submit(split, largest, 4)
     time.sleep(PANEL / 2500)
-    call("DELETE", largest, analyst, status=204)
+    server.call("DELETE", largest, analyst, status=204)
     split(largest, 4, status=404)
     split(small, 2)
-    report("delete partway, and split another", limit=5)
-
-    server.terminate()
-    assert server.wait(30) == 0, "the server didn't stop cleanly"
-finally:
-    server.kill()
+    stopwatch.report("delete partway, and split another", limit=5)
