@@ -1,5 +1,5 @@
 // Steps that the tests of the routes share. They run the real server on a simulated network, disk
-// and clock. A step named `ask_…` returns the reply, whatever it is. The others expect to succeed.
+// and clock. `pick` and the steps named `ask_…` return the reply, even if it's a refusal.
 import json { Json }
 import server/scenarios { Reply, TestClient, anonymous, as_user, wait }
 import ./forms { Form, Named }
